@@ -1,0 +1,47 @@
+// Which differences between two spellings matter. Case, the style of an apostrophe, invisible
+// characters, the amount of space and any space before closing punctuation don't.
+import unicode
+
+// Returns the character that stands for all those that match `c`.
+pub fn folded(c: Char) -> Char {
+  if c is '’' | '‘' | 'ʼ' { '\'' } else { unicode.fold_char(c) }
+}
+
+// Soft hyphens and the like come along when text is pasted.
+pub fn is_invisible(c: Char) -> Bool { unicode.is_default_ignorable(c) }
+
+pub fn is_in_word(c: Char) -> Bool {
+  unicode.is_letter(c) or unicode.is_digit(c) or unicode.category(c) is :nonspacing_mark
+}
+
+// Closing punctuation attaches to the word before it.
+pub fn is_closing(c: Char) -> Bool { c is '.' | ',' | ';' | ':' | '!' | '?' | ')' }
+
+// Appends `text` without the spaces and invisible characters that don't matter. A space separates
+// it from what's already there.
+pub fn append_tidied(edit chars: List<Char>, text: Str) {
+  var is_after_space = true
+  for c in text.chars {
+    if is_invisible(c) { continue }
+    if c.is_space() {
+      is_after_space = true
+      continue
+    }
+
+    if is_after_space and not chars.is_empty() and not is_closing(c) { chars.push(' ') }
+    chars.push(c)
+    is_after_space = false
+  }
+}
+
+// Two texts match if their keys are equal.
+pub fn key(text: Str) -> Text {
+  var chars = List<Char>()
+  append_tidied(edit chars, text)
+  Text.from_chars(chars.map(folded))
+}
+
+expect key("  Très\u{a0} RAI\u{ad}DES : l’est ") == "très raides: l'est"
+expect key("in accessible") != key("inaccessible")
+expect key("1, 5 m") != key("1,5 m")
+expect key("où") != key("ou")
