@@ -1,0 +1,46 @@
+fn mistake_in(text: Str) -> Text {
+  _ = parse(text) catch e { return "{e.line else 0}: {e.message}" }
+  "none"
+}
+
+test "sentences and options are read with their lines" {
+  outline = parse("""
+    \u{feff}# A comment
+    languages: en de\r
+
+    sentence outlook
+      en: Outlook: \{trend}
+      de: Ausblick: \{trend}
+    choice trend
+      - en: rising
+        de: steigend
+      - de: sinkend
+        en: falling
+    """)
+  expect outline.languages == ["en", "de"]
+  expect outline.entries.map(entry => "{entry.kind.name} {entry.name} {entry.line}")
+    == ["sentence outlook 4", "choice trend 7"]
+  expect outline.entries[0].phrases[0].slot_names == ["trend"]
+  expect outline.entries[1].phrases.map(phrase => phrase.line) == [8, 10]
+  expect outline.entries[1].phrases[1].patterns.get("en")
+    == Pattern { parts: [[:words("falling")]] }
+}
+
+test "the languages come first" {
+  expect mistake_in(each("sentence a", "languages: en", "languages: en en", "languages: en, de"))
+    == `1: expected two or more languages, as in "languages: en de"`
+}
+
+test "a line that's out of place is refused" {
+  top = "languages: en de\n"
+  expect mistake_in(top + "en: a") == `2: expected "sentence NAME" or "choice NAME" first`
+  expect mistake_in(top + "choise a")
+    == `2: expected "sentence NAME", "choice NAME" or "LANGUAGE: …"`
+  expect mistake_in(top + "choice a.b") == "2: a name may only have A to Z, a to z, digits, _ and -"
+  expect mistake_in(top + "choice a\nen: a") == `3: each option begins with "-"`
+  expect mistake_in(top + "choice a\n- fr: a") == `3: "fr" isn't one of the catalog's languages`
+  expect mistake_in(top + "choice a\n- en: a\nen: b") == "4: en is given twice"
+  expect mistake_in(top + "sentence a\n- en: a") == "3: only a choice has options"
+  expect mistake_in(top + "sentence a\nen:")
+    == `3: a wording is blank; write {} if it's meant to have no words`
+}
