@@ -1,0 +1,186 @@
+// The approved sentences and choices. A Catalog only comes from `parse`, which checks that every
+// phrase is worded in every language, and that no wording leaves out or repeats a slot.
+import graph
+import ./catalog_file { CatalogError, DraftPhrase, Entry }
+import ./letters
+import ./pattern { Pattern, Piece }
+
+pub type Catalog {
+  pub readonly languages: List<Text>,
+  pub readonly phrases: List<Phrase>,
+  pub readonly choices: List<Choice>,
+  pub readonly sentences: List<PhraseId>,
+}
+
+// A position in the catalog's languages.
+pub type Language = Int
+pub type PhraseId = index of Catalog.phrases
+pub type ChoiceId = index of Catalog.choices
+
+// A sentence, or one option of a choice. It has that sentence's or that choice's name.
+pub data Phrase { name: Text, line: Int, slots: List<Slot>, patterns: List<Pattern> }
+pub data Slot { name: Text, choice: ChoiceId }
+pub data Choice { name: Text, line: Int, options: List<PhraseId> }
+
+pub fn Catalog.find_language(self, name: Str) -> Language? {
+  @languages.find_where(known => known == name)
+}
+
+pub fn parse(text: Str) -> Catalog {
+  outline = catalog_file.parse(text)
+  var catalog = Catalog { languages: outline.languages, phrases: [], choices: [], sentences: [] }
+
+  // A slot may name a choice that comes later, so those are all added first.
+  var choice_ids = Map<Text, ChoiceId>(), names = Set<(Text, Text)>()
+  for entry in outline.entries {
+    if not names.add((entry.kind.name, entry.name)) {
+      fail CatalogError { line: entry.line, message: "{entry.name} is defined twice" }
+    }
+
+    if entry.kind is :choice {
+      catalog.choices.push(Choice { name: entry.name, line: entry.line, options: [] })
+      choice_ids[entry.name] = ChoiceId.at(catalog.choices, catalog.choices.size - 1)
+    }
+  }
+
+  for entry in outline.entries { catalog.add_phrases(entry, choice_ids) }
+  if catalog.sentences.is_empty() {
+    fail CatalogError { line: none, message: "it has no sentences" }
+  }
+
+  catalog.check_splits()
+  for phrase in catalog.phrases { catalog.check_slots(phrase) }
+  catalog.check_sentences_have_words(catalog.innermost_first())
+  catalog
+}
+
+fn Catalog.add_phrases(edit self, entry: Entry, choice_ids: Map<Text, ChoiceId>) {
+  if entry.phrases.is_empty() {
+    fail CatalogError { line: entry.line, message: "{entry.name} has no options" }
+  }
+
+  for draft in entry.phrases {
+    @phrases.push(resolve(entry.name, draft, @languages, choice_ids))
+    id = PhraseId.at(@phrases, @phrases.size - 1)
+    match entry.kind {
+      :sentence => @sentences.push(id)
+      :choice => @choices[choice_ids.get(entry.name) else panic("it was added")].options.push(id)
+    }
+  }
+}
+
+fn resolve(name: Str, draft: DraftPhrase, languages: [Text], ids: Map<Text, ChoiceId>) -> Phrase {
+  line = draft.line
+  var phrase = Phrase { name, line, slots: [], patterns: [] }
+  for language in languages {
+    wording = draft.patterns.get(language)
+      else fail CatalogError { line, message: "the wording in {language} is missing" }
+
+    phrase.patterns.push(wording)
+  }
+
+  for slot_name in draft.slot_names {
+    choice_name = pattern.choice_name(slot_name)
+    choice = ids.get(choice_name)
+      else fail CatalogError { line, message: "there's no choice named {choice_name}" }
+
+    phrase.slots.push(Slot { name: slot_name, choice })
+  }
+
+  phrase
+}
+
+fn Catalog.part_count(self, choice: Choice, language: Language) -> Int {
+  @phrases[choice.options[0]].patterns[language].parts.size
+}
+
+fn Catalog.check_splits(self) {
+  for language, language_name in @languages {
+    for id in @sentences {
+      if @phrases[id].patterns[language].parts.size > 1 {
+        fail CatalogError { line: @phrases[id].line, message: "only an option can be split by |" }
+      }
+    }
+
+    for choice in @choices {
+      expected = @part_count(choice, language)
+      for id in choice.options {
+        if @phrases[id].patterns[language].parts.size != expected {
+          parts = expected.with_noun("part", "parts")
+          message =
+            "in {language_name}, each option of {choice.name} needs {parts}, as the first has"
+          fail CatalogError { line: @phrases[id].line, message }
+        }
+      }
+    }
+  }
+}
+
+// Each language has to place each part of each slot exactly once.
+fn Catalog.check_slots(self, phrase: Phrase) {
+  for language, language_name in @languages {
+    pieces = phrase.patterns[language].parts.flat_map(part => copy part)
+    for index, slot in phrase.slots {
+      part_count = @part_count(@choices[slot.choice], language)
+      uses = pieces.count(piece => piece is :slot(used, _) and used == index)
+      if uses == part_count and (every part in 0..part_count { pieces.has(:slot(index, part)) }) {
+        continue
+      }
+
+      wanted = if part_count == 1 {
+        "\{{slot.name}}"
+      } else {
+        "each of \{{slot.name}.1} to \{{slot.name}.{part_count}}"
+      }
+
+      message = "the wording in {language_name} has to have {wanted} exactly once"
+      fail CatalogError { line: phrase.line, message }
+    }
+  }
+}
+
+// Orders the choices so that each comes after those that it contains.
+fn Catalog.innermost_first(self) -> List<ChoiceId> {
+  inner = @choices.map(choice => {
+    choice.options.flat_map(id => @phrases[id].slots.map(slot => Int(slot.choice)))
+  })
+
+  order = graph.Graph.of_lists(inner).reverse_toposort() catch cycle {
+    first = @choices[Int(cycle.nodes[0])]
+    path = cycle.nodes.map(node => @choices[Int(node)].name).join(" > ")
+    message = "a choice can't contain itself: {path} > {first.name}"
+    fail CatalogError { line: first.line, message }
+  }
+
+  order.map(node => ChoiceId.at(@choices, node))
+}
+
+// A sentence that could come out with no words would vanish from that language's edition.
+fn Catalog.check_sentences_have_words(self, innermost_first: [ChoiceId]) {
+  for language, language_name in @languages {
+    var wordless = Set<ChoiceId>()
+    for choice in innermost_first {
+      options = @choices[choice].options
+      if options.any(id => @phrases[id].can_be_wordless(language, wordless)) {
+        _ = wordless.add(choice)
+      }
+    }
+
+    for id in @sentences {
+      if @phrases[id].can_be_wordless(language, wordless) {
+        message = "in {language_name}, this sentence can come out with no words"
+        fail CatalogError { line: @phrases[id].line, message }
+      }
+    }
+  }
+}
+
+fn Phrase.can_be_wordless(self, language: Language, wordless: Set<ChoiceId>) -> Bool {
+  @slots.all(slot => wordless.has(slot.choice))
+    and not @patterns[language].parts.any(part => part.any(has_word))
+}
+
+fn has_word(piece: Piece) -> Bool {
+  piece is :words(text)
+    and text.char_list().any(c => letters.is_in_word(c) and not letters.is_invisible(c))
+}

@@ -1,0 +1,58 @@
+// Each ";" in `body` starts a new line, and its first line is line 2.
+fn mistake_in(body: Str) -> Text {
+  _ = parse("languages: en de\n" + body.replace(";", "\n")) catch e {
+    return "{e.line else 0}: {e.message}"
+  }
+
+  "none"
+}
+
+const trend = "; choice trend; - en: rises; de: steigt | an"
+
+test "a slot finds its choice, even one that's defined later" {
+  catalog = parse(
+    `languages: en de;sentence s;de: Sie {trend.1} {trend.2};en: It {trend}`.replace(";", "\n")
+      + trend.replace(";", "\n")
+  )
+  sentence = catalog.phrases[catalog.sentences[0]]
+  expect catalog.choices[sentence.slots[0].choice].name == "trend"
+  expect catalog.find_language("en") == 0 and catalog.find_language("fr") is none
+  expect sentence.patterns[0].parts == [[:words("It"), :gap, :slot(0, 0)]]
+}
+
+test "nothing may be missing or defined twice" {
+  expect mistake_in("") == "0: it has no sentences"
+  expect mistake_in("sentence s; en: a") == "2: the wording in de is missing"
+  expect mistake_in(`sentence s; en: {x}; de: {x}`) == "2: there's no choice named x"
+  expect mistake_in("sentence s; en: a; de: b; choice x") == "5: x has no options"
+  expect mistake_in("sentence s; en: a; de: b" + trend + trend) == "8: trend is defined twice"
+}
+
+test "no language may leave out or repeat a slot, or a part of one" {
+  en = each("It", `{trend} {trend}`, `{trend.2}`, `{trend.1} {trend.2}`)
+  expect mistake_in("sentence s; en: {en}; " + `de: {trend.1} {trend.2}` + trend)
+    == `2: the wording in en has to have {trend} exactly once`
+
+  de = each("Sie", `{trend}`, `{trend.2} {trend.2}`, `{trend.1} {trend.2} {trend.3}`)
+  expect mistake_in("sentence s; de: {de}; " + `en: {trend}` + trend)
+    == `2: the wording in de has to have each of {trend.1} to {trend.2} exactly once`
+}
+
+test "the options of a choice are split alike, and a sentence isn't split" {
+  expect mistake_in("sentence s; en: a | b; de: c") == "2: only an option can be split by |"
+  expect mistake_in("sentence s; en: a; de: b" + trend + "; - en: falls; de: sinkt")
+    == "8: in de, each option of trend needs 2 parts, as the first has"
+}
+
+test "a choice can't contain itself" {
+  choices = `choice a; - en: x {b}; de: {b}; choice b; - en: {a}; de: {a}`
+  expect mistake_in("sentence s; en: a; de: b;" + choices)
+    == "5: a choice can't contain itself: a > b > a"
+}
+
+test "a sentence can't vanish from an edition" {
+  choices = `choice a; - en: {b}; de: {b}; choice b; - en: x; de: y; - en: z; de: {}`
+  expect mistake_in(`sentence s; en: {a}.; de: {a}.;` + choices)
+    == "2: in de, this sentence can come out with no words"
+  expect mistake_in(`sentence s; en: {a}.; de: Es {a}.;` + choices) == "none"
+}
