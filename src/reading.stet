@@ -1,0 +1,80 @@
+// A reading is a sentence with an option chosen for each of its slots. It's the same in every
+// language, so translating is only a matter of spelling it in another.
+import unicode
+import ./catalog { Catalog, Language, PhraseId }
+import ./letters
+import ./pattern { Piece }
+
+// While it's being matched, a slot that hasn't been reached has no filler, and `parts_left` counts
+// the parts of a split option that are still to come.
+pub data Reading { phrase: PhraseId, fillers: List<Frozen<Reading>?>, parts_left: Int = 0 }
+
+// Returns a finished reading of a sentence as it's printed in `language`.
+pub fn Reading.translate(self, catalog: Catalog, language: Language) -> Text {
+  capitalized(join(@expand(catalog, language, 0)))
+}
+
+spec fn is_approved(catalog: Catalog, language: Language, piece: Piece) -> Bool {
+  any phrase in catalog.phrases {
+    0 <= language < phrase.patterns.size
+      and (any pieces in phrase.patterns[language].parts { pieces.has(piece) })
+  }
+}
+
+// Returns one part of the phrase's pattern, with each slot that has a filler replaced by it.
+pub fn Reading.expand(self, catalog: Catalog, language: Language, part: Int) -> List<Piece> {
+  claim every piece in result { is_approved(catalog, language, piece) }
+
+  var pieces = List<Piece>()
+  for piece in catalog.phrases[@phrase].patterns[language].parts[part] {
+    if piece is :slot(slot, inner_part) and @fillers[slot] is some(filler) {
+      pieces.append(filler.expand(catalog, language, inner_part))
+    } else {
+      pieces.push(piece)
+    }
+  }
+
+  pieces
+}
+
+spec fn bytes_of(piece: Piece) -> [u8] {
+  if piece is :words(words) { words.bytes } else { [] }
+}
+
+spec fn without_spaces(bytes: [u8]) -> [u8] { bytes.filter(b => b != ' ') }
+
+// Gaps become one space, except at either end and before closing punctuation.
+pub fn join(pieces: [Piece]) -> Text {
+  // Apart from spaces, nothing is added, lost or moved.
+  claim without_spaces(result.bytes) == without_spaces(pieces.flat_map(piece => bytes_of(piece)))
+
+  var text = "", has_gap = false
+  for piece in pieces {
+    match piece {
+      :gap => has_gap = true
+      :words(words) => {
+        if has_gap and not text.is_empty() and not is_attached(words) { text.push(' ') }
+        text.add(words)
+        has_gap = false
+      }
+      :slot(_, _) => panic("a reading is finished before it's written")
+    }
+  }
+
+  text
+}
+
+fn is_attached(words: Str) -> Bool {
+  var rest = words
+  rest.next_char() is some(first) and (first == ' ' or letters.is_closing(first))
+}
+
+// An option doesn't know if it will begin a sentence. Dutch "'s nachts" keeps its small s.
+fn capitalized(text: Str) -> Text {
+  var chars = text.char_list()
+  if edit chars.first_where(c => letters.is_in_word(c) or letters.folded(c) == '\'') is some(c) {
+    c = unicode.title_char(c)
+  }
+
+  Text.from_chars(chars)
+}

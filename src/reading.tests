@@ -1,0 +1,28 @@
+expect join([:gap, :words("a"), :gap, :gap, :words("b"), :words("c"), :gap]) == "a bc"
+expect join([:words("a"), :gap, :words(", b"), :gap, :words("!")]) == "a, b!"
+expect join([:words("a"), :gap, :words(" : b")]) == "a : b"
+
+expect capitalized("über 2000 m") == "Über 2000 m"
+expect capitalized("¿dónde?") == "¿Dónde?"
+expect capitalized("30 cm") == "30 cm"
+expect capitalized("'s nachts") == "'s nachts"
+
+test "a split option's halves go to their own positions, with the choices inside them" {
+  catalog = catalog.parse("""
+    languages: en de
+    sentence s
+      en: the danger \{trend} today.
+      de: die Gefahr \{trend.1} heute \{trend.2}.
+    choice trend
+      - en: rises \{pace}
+        de: steigt | \{pace} an
+    choice pace
+      - en: quickly
+        de: rasch
+    """)
+  pace = Reading { phrase: catalog.choices[1].options[0], fillers: [] }
+  trend = Reading { phrase: catalog.choices[0].options[0], fillers: [Frozen.of(pace)] }
+  sentence = Reading { phrase: catalog.sentences[0], fillers: [Frozen.of(trend)] }
+  expect sentence.translate(catalog, 0) == "The danger rises quickly today."
+  expect sentence.translate(catalog, 1) == "Die Gefahr steigt heute rasch an."
+}
