@@ -1,0 +1,62 @@
+// The bulletin as it was typed. Only the catalog can tell a full stop from the dot in "St. Gallen",
+// or a heading from a wrapped line, so this just says where a sentence might end.
+import unicode
+import ./letters
+
+// `lines` has the line number of each character.
+pub type Paragraph { pub readonly chars: List<Char> = [], lines: List<Int> = [] }
+
+// Blank lines separate paragraphs. None of them is empty.
+pub fn paragraphs(text: Str) -> List<Paragraph> {
+  var found = List<Paragraph>(), current = Paragraph {}
+  for index, line in unicode.nfc(text).lines() {
+    size_before = current.chars.size
+    letters.append_tidied(edit current.chars, line)
+    current.lines.grow_to(current.chars.size, index + 1)
+
+    is_blank = current.chars.size == size_before
+    if is_blank and size_before > 0 { found.push(replace(edit current, Paragraph {})) }
+  }
+
+  if not current.chars.is_empty() { found.push(current) }
+  found
+}
+
+pub fn Paragraph.text(self, from: Int, to: Int) -> Text { Text.from_chars(@chars[from..to]).trim() }
+
+pub fn Paragraph.line_at(self, at: Int) -> Int { @lines[at] }
+
+pub fn Paragraph.is_space(self, at: Int) -> Bool { @chars.get(at) == ' ' }
+
+pub fn Paragraph.is_in_word(self, at: Int) -> Bool {
+  @chars.get(at) is some(c) and letters.is_in_word(c)
+}
+
+pub fn Paragraph.is_line_break(self, at: Int) -> Bool {
+  @is_space(at) and @lines[at] != @lines[at - 1]
+}
+
+// Returns true for the space after a sentence's final punctuation, and any quotes or brackets.
+pub fn Paragraph.follows_full_stop(self, at: Int) -> Bool {
+  @is_space(at)
+    and @chars[..at].last_where(c => not is_quote_or_bracket(c))
+      is some('.' | '!' | '?' | ':' | '…')
+}
+
+fn is_quote_or_bracket(c: Char) -> Bool { c is ')' | '"' | '\'' | '’' | '”' | '“' | '»' | '«' }
+
+pub fn Paragraph.can_end_sentence(self, at: Int) -> Bool {
+  at == @chars.size or @is_line_break(at) or @follows_full_stop(at)
+}
+
+test "blank lines separate paragraphs, and other line breaks are spaces" {
+  found = paragraphs("\u{feff}\n One\r\ntwo .\n \u{200b}\n\ne\u{301}")
+  expect found.map(each_one => each_one.text(0, each_one.chars.size)) == ["One two.", "é"]
+  expect (found[0].line_at(0), found[0].line_at(4), found[1].line_at(0)) == (2, 3, 6)
+  expect paragraphs(" \n").is_empty()
+}
+
+test "a sentence can end at a line break, or at a space after a full stop" {
+  paragraph = paragraphs("a b\n1.5 (c.) d")[0]
+  expect List.filled_by(15, at => at).filter(at => paragraph.can_end_sentence(at)) == [3, 12, 14]
+}
