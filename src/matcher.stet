@@ -3,38 +3,78 @@
 // A pattern is matched piece by piece, and all the candidates advance together. When a later part
 // of a split option comes up, it's matched against the option that the candidate has already
 // chosen.
+//
+// Each slot can double the number of readings, so the search merges candidates that translate
+// alike, and keeps only a few of those that differ. It never loses a match that way, and it looks
+// again with more room if what it left out could hide an ambiguity.
 import ./catalog { Catalog, ChoiceId, Language, PhraseId }
 import ./letters
 import ./reading { Reading }
 import ./typed { Paragraph }
 
-pub data Matcher { catalog: read Catalog, source: Language }
+// It takes two readings to show that a sentence is ambiguous.
+pub type Limit = Int where it >= 2
 
-// A sentence that ends at `end`.
-pub data Match { end: Int, readings: List<Reading> }
+// `limit` is how many different readings of a sentence are worth finding.
+pub data Matcher { catalog: read Catalog, source: Language, limit: Limit }
+
+// A sentence that ends at `end`. No two of its readings translate alike. `may_have_more` is only
+// true if there are already several.
+pub data Match { end: Int, readings: List<Reading>, may_have_more: Bool }
 
 // `has_gap` says that the pattern wants a space before its next word.
 data Cursor { at: Int, has_gap: Bool = false }
-data Candidate { reading: Reading, cursor: Cursor }
+
+// `has_rivals` says that it stands in for candidates that were left out, and may translate
+// otherwise.
+data Candidate { reading: Reading, cursor: Cursor, has_rivals: Bool = false }
 
 type Search {
   matcher: read Matcher,
   paragraph: read Paragraph,
   start: Int,
+  room: Int,  // for candidates that will match the same text from here on
   known: Map<(ChoiceId, Int, Cursor), List<Candidate>> = Map(),  // by choice, part and position
+}
+
+// Returns every language but the source.
+pub fn Matcher.targets(self) -> List<Language> {
+  List.filled_by(@catalog.languages.size, language => language).filter(other => other != @source)
+}
+
+// Returns the reading in each of the targets.
+pub fn Matcher.translations(self, found: Reading) -> List<Text> {
+  @targets().map(language => found.translate(@catalog, language))
 }
 
 // Returns a Match for each position where a sentence from `start` can end.
 pub fn Matcher.find(self, paragraph: Paragraph, start: Int) -> List<Match> {
-  var search = Search { matcher: self, paragraph, start }
-  var matches = List<Match>()
-  for end, candidates in search.match_sentences().group_by(candidate => candidate.cursor.at) {
-    readings = candidates.map(candidate => candidate.reading)
-    for found in readings { @check_spelling(found, paragraph.text(start, end)) }
-    matches.push(Match { end, readings })
+  claim every found in result { found.readings.size > 1 or not found.may_have_more }
+
+  var room: Int = @limit
+  loop {
+    var search = Search { matcher: self, paragraph, start, room }
+    var matches = List<Match>()
+    for end, candidates in search.match_sentences().group_by(candidate => candidate.cursor.at) {
+      for candidate in candidates {
+        @check_spelling(candidate.reading, paragraph.text(start, end))
+      }
+
+      matches.push(@match_of(end, candidates))
+    }
+
+    if matches.all(found => found.readings.size > 1 or not found.may_have_more) { return matches }
+    room *= 2
+  }
+}
+
+fn Matcher.match_of(self, end: Int, candidates: [Candidate]) -> Match {
+  var readings = List<Reading>(), seen = Set<List<Text>>()
+  for candidate in candidates {
+    if seen.add(@translations(candidate.reading)) { readings.push(candidate.reading) }
   }
 
-  matches
+  Match { end, readings, may_have_more: candidates.any(candidate => candidate.has_rivals) }
 }
 
 // A bug in the search must never lead to the translation of something that wasn't typed.
@@ -52,7 +92,7 @@ fn Search.match_sentences(edit self) -> List<Candidate> {
 fn Search.match_choice(edit self, choice: ChoiceId, part: Int, cursor: Cursor) -> List<Candidate> {
   if @known.get((choice, part, cursor)) is some(candidates) { return candidates }
 
-  candidates = @match_phrases(@matcher.catalog.choices[choice].options, part, cursor)
+  candidates = @thinned(@match_phrases(@matcher.catalog.choices[choice].options, part, cursor))
   @known[(choice, part, cursor)] = candidates
   candidates
 }
@@ -95,7 +135,7 @@ fn Search.match_part(edit self, take begun: Reading, part: Int, cursor: Cursor) 
       }
     }
 
-    candidates = advanced
+    candidates = if piece is :slot(_, _) { @thinned(advanced) } else { advanced }
   }
 
   for edit candidate in candidates { candidate.reading.parts_left -= 1 }
@@ -112,9 +152,36 @@ fn Search.fill_slot(edit self, outer: Candidate, slot: Int, part: Int) -> List<C
 
   fillers.map(filler => {
     var filled = Candidate { ..outer, cursor: filler.cursor }
+    if filler.has_rivals { filled.has_rivals = true }
     filled.reading.fillers[slot] = Frozen.of(filler.reading)
     filled
   })
+}
+
+// Candidates with the same cursor and the same open phrases will match the same text from here on,
+// so any one of them can stand in for the rest.
+fn Search.thinned(self, take candidates: List<Candidate>) -> List<Candidate> {
+  if candidates.size < 2 { return candidates }
+
+  var kept = List<Candidate>()
+  for _, group in candidates.group_by(
+    each_one => (each_one.cursor, each_one.reading.open_phrases())
+  ) {
+    first = kept.size
+    var seen = Set<List<Text>>()
+    for candidate in group {
+      is_new = group.size == 1 or seen.add(@matcher.sketches(candidate.reading))
+      is_kept = is_new and seen.size <= @room
+      if is_kept { kept.push(candidate) }
+      if candidate.has_rivals or (is_new and not is_kept) { kept[first].has_rivals = true }
+    }
+  }
+
+  kept
+}
+
+fn Matcher.sketches(self, begun: Reading) -> List<Text> {
+  @targets().flat_map(language => begun.sketch(@catalog, language))
 }
 
 fn Search.match_words(self, words: Str, cursor: Cursor) -> Cursor? {

@@ -8,7 +8,7 @@ const fr = 2
 fn translations(text: Str, from: Language, to: Language) -> List<Text> {
   sample = samples.sample()
   paragraph = typed.paragraphs(text)[0]
-  matches = Matcher { catalog: sample, source: from }.find(paragraph, 0)
+  matches = Matcher { catalog: sample, source: from, limit: 2 }.find(paragraph, 0)
   whole = matches.first_where(found => found.end == paragraph.chars.size) else return []
   whole.readings.map(found => found.translate(sample, to))
 }
@@ -39,4 +39,49 @@ test "case, spacing and apostrophes may differ from the catalog's" {
 test "every reading is found" {
   expect translations("They are large.", en, fr)
     == ["Elles sont de grande taille.", "Ils sont de grande taille."]
+}
+
+// Matches `count` words "x" against a sentence of 40 slots, each with these options.
+fn match_forty_slots(options: Str, count: Int) -> List<Match> {
+  slots = List.filled_by(40, n => "\{c#{n}}").join(" ")
+  forty =
+    catalog.parse("languages: en de\nsentence s\nen: a {slots}\nde: b {slots}\nchoice c\n{options}")
+  Matcher { catalog: forty, source: en, limit: 2 }.find(
+    typed.paragraphs("a" + " x".repeat(count))[0],
+    0,
+  )
+}
+
+test "a trillion readings that differ don't have to be listed" {
+  options = "- en: x\nde: y\n- en: x\nde: z"
+  expect match_forty_slots(options, 40) is [found]
+    and found.readings.size == 2
+    and found.may_have_more
+  expect match_forty_slots(options, 41).is_empty()
+}
+
+test "billions of readings that translate alike count as one" {
+  options = "- en: x\nde: y\n- en: \{}\nde: \{}"
+  expect match_forty_slots(options, 20) is [found] and found.readings.size == 1
+}
+
+test "a reading that differs isn't lost behind others that only seemed to" {
+  crowded = catalog.parse("""
+    languages: en de
+    sentence s
+      en: \{c}
+      de: \{c.1} \{c.2}
+    choice c
+      - en: x
+        de: a b | \{}
+      - en: x
+        de: a | b
+      - en: x
+        de: \{} | a b
+      - en: x
+        de: b | a
+    """)
+  matcher = Matcher { catalog: crowded, source: en, limit: 2 }
+  matches = matcher.find(typed.paragraphs("x")[0], 0)
+  expect matches[0].readings.map(found => matcher.translations(found)) == [["A b"], ["B a"]]
 }

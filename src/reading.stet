@@ -14,6 +14,31 @@ pub fn Reading.translate(self, catalog: Catalog, language: Language) -> Text {
   capitalized(join(@expand(catalog, language, 0)))
 }
 
+// Lists the phrases that have parts still to come, each followed by the same for its slots. A slot
+// that's finished or not yet reached is a none.
+pub fn Reading.open_phrases(self) -> List<PhraseId?> {
+  if @parts_left == 0 { return [none] }
+
+  var phrases: List<PhraseId?> = [@phrase]
+  for filler in @fillers {
+    if filler is some(inner) { phrases.append(inner.open_phrases()) } else { phrases.push(none) }
+  }
+
+  phrases
+}
+
+// Returns each part as far as it's known. Readings with the same open phrases and the same sketch
+// will translate alike, however they're finished and whatever surrounds them.
+pub fn Reading.sketch(self, catalog: Catalog, language: Language) -> List<Text> {
+  // No wording has a brace. At the ends, this keeps the gaps that `join` would drop.
+  unknown = Piece.words("\{}")
+  List.filled_by(catalog.phrases[@phrase].patterns[language].parts.size, part => {
+    pieces = @expand(catalog, language, part)
+      .map(piece => if piece is :slot(_, _) { unknown } else { piece })
+    join([unknown] + pieces + [unknown])
+  })
+}
+
 spec fn is_approved(catalog: Catalog, language: Language, piece: Piece) -> Bool {
   any phrase in catalog.phrases {
     0 <= language < phrase.patterns.size
