@@ -7,9 +7,11 @@
 // Each slot can double the number of readings, so the search merges candidates that translate
 // alike, and keeps only a few of those that differ. It never loses a match that way, and it looks
 // again with more room if what it left out could hide an ambiguity.
+import unicode
 import ./catalog { Catalog, ChoiceId, Language, PhraseId }
 import ./letters
 import ./reading { Reading }
+import ./stop { Stop }
 import ./typed { Paragraph }
 
 // It takes two readings to show that a sentence is ambiguous.
@@ -22,6 +24,10 @@ pub data Matcher { catalog: read Catalog, source: Language, limit: Limit }
 // true if there are already several.
 pub data Match { end: Int, readings: List<Reading>, may_have_more: Bool }
 
+// `matches` has one for each position where the sentence can end. `stop` is where the patterns that
+// didn't match got furthest.
+pub data Attempt { matches: List<Match>, stop: Stop }
+
 // `has_gap` says that the pattern wants a space before its next word.
 data Cursor { at: Int, has_gap: Bool = false }
 
@@ -33,6 +39,7 @@ type Search {
   matcher: read Matcher,
   paragraph: read Paragraph,
   start: Int,
+  stop: Stop,
   room: Int,  // for candidates that will match the same text from here on
   known: Map<(ChoiceId, Int, Cursor), List<Candidate>> = Map(),  // by choice, part and position
 }
@@ -47,13 +54,12 @@ pub fn Matcher.translations(self, found: Reading) -> List<Text> {
   @targets().map(language => found.translate(@catalog, language))
 }
 
-// Returns a Match for each position where a sentence from `start` can end.
-pub fn Matcher.find(self, paragraph: Paragraph, start: Int) -> List<Match> {
-  claim every found in result { found.readings.size > 1 or not found.may_have_more }
+pub fn Matcher.find(self, paragraph: Paragraph, start: Int) -> Attempt {
+  claim every found in result.matches { found.readings.size > 1 or not found.may_have_more }
 
   var room: Int = @limit
   loop {
-    var search = Search { matcher: self, paragraph, start, room }
+    var search = Search { matcher: self, paragraph, start, stop: Stop { start, at: start }, room }
     var matches = List<Match>()
     for end, candidates in search.match_sentences().group_by(candidate => candidate.cursor.at) {
       for candidate in candidates {
@@ -63,7 +69,10 @@ pub fn Matcher.find(self, paragraph: Paragraph, start: Int) -> List<Match> {
       matches.push(@match_of(end, candidates))
     }
 
-    if matches.all(found => found.readings.size > 1 or not found.may_have_more) { return matches }
+    if matches.all(found => found.readings.size > 1 or not found.may_have_more) {
+      return Attempt { matches, stop: search.stop }
+    }
+
     room *= 2
   }
 }
@@ -84,9 +93,16 @@ fn Matcher.check_spelling(self, found: Reading, typed_text: Str) {
 }
 
 fn Search.match_sentences(edit self) -> List<Candidate> {
-  var found = @match_phrases(@matcher.catalog.sentences, 0, Cursor { at: @start })
-  found.retain(candidate => @paragraph.can_end_sentence(candidate.cursor.at))
-  found
+  var ended = List<Candidate>()
+  for candidate in @match_phrases(@matcher.catalog.sentences, 0, Cursor { at: @start }) {
+    if @paragraph.can_end_sentence(candidate.cursor.at) {
+      ended.push(candidate)
+    } else {
+      @stop.note(@paragraph, candidate.cursor.at, wants_space: true, rest: "")
+    }
+  }
+
+  ended
 }
 
 fn Search.match_choice(edit self, choice: ChoiceId, part: Int, cursor: Cursor) -> List<Candidate> {
@@ -184,9 +200,9 @@ fn Matcher.sketches(self, begun: Reading) -> List<Text> {
   @targets().flat_map(language => begun.sketch(@catalog, language))
 }
 
-fn Search.match_words(self, words: Str, cursor: Cursor) -> Cursor? {
+fn Search.match_words(edit self, words: Str, cursor: Cursor) -> Cursor? {
   var at = cursor.at, has_gap = cursor.has_gap
-  for c in words.chars {
+  for (offset, c) in unicode.char_indices(words) {
     if letters.is_invisible(c) { continue }
     if c.is_space() {
       has_gap = true
@@ -194,11 +210,19 @@ fn Search.match_words(self, words: Str, cursor: Cursor) -> Cursor? {
     }
 
     if has_gap and at > @start and not letters.is_closing(c) {
-      if not @paragraph.is_space(at) { return none }
+      if not @paragraph.is_space(at) {
+        @stop.note(@paragraph, at, wants_space: true, rest: words[offset..])
+        return none
+      }
+
       at += 1
     }
 
-    if @paragraph.chars.get(at).map(letters.folded) != letters.folded(c) { return none }
+    if @paragraph.chars.get(at).map(letters.folded) != letters.folded(c) {
+      @stop.note(@paragraph, at, wants_space: false, rest: words[offset..])
+      return none
+    }
+
     at += 1
     has_gap = false
   }

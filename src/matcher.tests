@@ -8,7 +8,7 @@ const fr = 2
 fn translations(text: Str, from: Language, to: Language) -> List<Text> {
   sample = samples.sample()
   paragraph = typed.paragraphs(text)[0]
-  matches = Matcher { catalog: sample, source: from, limit: 2 }.find(paragraph, 0)
+  matches = Matcher { catalog: sample, source: from, limit: 2 }.find(paragraph, 0).matches
   whole = matches.first_where(found => found.end == paragraph.chars.size) else return []
   whole.readings.map(found => found.translate(sample, to))
 }
@@ -46,10 +46,8 @@ fn match_forty_slots(options: Str, count: Int) -> List<Match> {
   slots = List.filled_by(40, n => "\{c#{n}}").join(" ")
   forty =
     catalog.parse("languages: en de\nsentence s\nen: a {slots}\nde: b {slots}\nchoice c\n{options}")
-  Matcher { catalog: forty, source: en, limit: 2 }.find(
-    typed.paragraphs("a" + " x".repeat(count))[0],
-    0,
-  )
+  paragraph = typed.paragraphs("a" + " x".repeat(count))[0]
+  Matcher { catalog: forty, source: en, limit: 2 }.find(paragraph, 0).matches
 }
 
 test "a trillion readings that differ don't have to be listed" {
@@ -82,6 +80,39 @@ test "a reading that differs isn't lost behind others that only seemed to" {
         de: b | a
     """)
   matcher = Matcher { catalog: crowded, source: en, limit: 2 }
-  matches = matcher.find(typed.paragraphs("x")[0], 0)
+  matches = matcher.find(typed.paragraphs("x")[0], 0).matches
   expect matches[0].readings.map(found => matcher.translations(found)) == [["A b"], ["B a"]]
+}
+
+// Returns the text with a bar where matching stopped, and then what could come next.
+fn stop_in(text: Str, source: Language) -> Text {
+  sample = samples.sample()
+  paragraph = typed.paragraphs(text)[0]
+  found = Matcher { catalog: sample, source, limit: 2 }.find(paragraph, 0).stop
+  next = found.next.map(item => if item is :words(words) { words } else { "({item})" })
+  before = paragraph.text(0, found.at)
+  "{before}|{paragraph.text(found.at, paragraph.chars.size)} > {next.sorted().join(" / ")}"
+}
+
+test "matching stops before the first word that doesn't fit" {
+  expect stop_in("Snow.", en) == "|Snow. > Avoid / The danger / they are"
+  expect stop_in("The danger rises slowly.", en) == "The danger rises|slowly. > . / quickly / today"
+  expect stop_in("The danger eases today", en) == "The danger eases today| > ."
+  expect stop_in("The danger ease today.", en)
+    == "The danger|ease today. > (new_line) / eases / grows / rises"
+}
+
+test "only the second halves that fit the first are offered" {
+  expect stop_in("Die Gefahr nimmt heute an.", de) == "Die Gefahr nimmt heute|an. > ab / zu"
+}
+
+test "a word that's made of several pieces is offered whole" {
+  expect stop_in("Meide Nordwesthänge.", de) == "Meide|Nordwesthänge. > Nordhänge / Nordost"
+  expect stop_in("Meide Nord hänge.", de) == "Meide|Nord hänge. > Nordhänge / Nordost"
+}
+
+test "a missing or an extra space is pointed out" {
+  expect stop_in("They arelarge.", en) == "They|arelarge. > are large."
+  expect stop_in("They are large.They", en) == "They are large.|They > (space)"
+  expect stop_in("Aujourd' hui le danger", fr) == "Aujourd'|hui le danger > (no_space)"
 }

@@ -1,0 +1,41 @@
+// Where matching stopped, and what could come next there.
+import ./letters
+import ./typed { Paragraph }
+
+pub type Next = words(Text) | space | no_space | new_line
+
+// The sentence that begins at `start` matched as far as `at`, which is never inside a word.
+pub data Stop { start: Int, at: Int, next: Set<Next> = Set() }
+
+// Notes that a pattern wanted `rest` at `at`, after a space if `wants_space`, and that something
+// else was typed. If `rest` is empty, the pattern was finished, but a sentence can't end here.
+pub fn Stop.note(edit self, paragraph: Paragraph, at: Int, wants_space: Bool, rest: Str) {
+  // Only the attempts that got furthest are kept.
+  claim @at >= old @at
+
+  here = if paragraph.is_space(at) { at + 1 } else { at }
+  if here < @at { return }
+
+  wants_word = not wants_space and rest.first_chars(1).char_list().any(letters.is_in_word)
+  follows_word = at > @start and paragraph.is_in_word(at - 1)
+  if follows_word and (wants_word or paragraph.is_in_word(at)) {
+    var word_start = at
+    while word_start > @start and paragraph.is_in_word(word_start - 1) { word_start -= 1 }
+
+    space = if wants_space and not rest.is_empty() { " " } else { "" }
+    @add(word_start, :words("{paragraph.text(word_start, at)}{space}{rest}"))
+  } else if wants_space and paragraph.is_in_word(at) {
+    @add(here, :space)
+  } else if wants_word and paragraph.is_space(at) {
+    @add(here, :no_space)
+  } else if rest.is_empty() {
+    @add(here, :new_line)
+  } else {
+    @add(here, :words(rest))
+  }
+}
+
+fn Stop.add(edit self, at: Int, take next: Next) {
+  if at > @at { self = Stop { start: @start, at } }
+  if at == @at { _ = @next.add(next) }
+}
