@@ -13,6 +13,7 @@ import ./letters
 import ./reading { Reading }
 import ./stop { Stop }
 import ./typed { Paragraph }
+import ./version { Version }
 
 // It takes two readings to show that a sentence is ambiguous.
 pub type Limit = Int where it >= 2
@@ -20,9 +21,21 @@ pub type Limit = Int where it >= 2
 // `limit` is how many different readings of a sentence are worth finding.
 pub data Matcher { catalog: read Catalog, source: Language, limit: Limit }
 
-// A sentence that ends at `end`. No two of its readings translate alike. `may_have_more` is only
+// A sentence that ends at `end`. No two of its versions translate alike. `may_have_more` is only
 // true if there are already several.
-pub data Match { end: Int, readings: List<Reading>, may_have_more: Bool }
+pub data Match { end: Int, versions: List<Version>, may_have_more: Bool }
+
+pub fn Match.limited_to(take self, limit: Limit) -> Match {
+  // An ambiguous sentence stays ambiguous.
+  claim (result.versions.size > 1) == ((old @versions).size > 1)
+
+  if @versions.size > limit {
+    @versions.truncate(limit)
+    @may_have_more = true
+  }
+
+  self
+}
 
 // `matches` has one for each position where the sentence can end. `stop` is where the patterns that
 // didn't match got furthest.
@@ -49,13 +62,8 @@ pub fn Matcher.targets(self) -> List<Language> {
   List.filled_by(@catalog.languages.size, language => language).filter(other => other != @source)
 }
 
-// Returns the reading in each of the targets.
-pub fn Matcher.translations(self, found: Reading) -> List<Text> {
-  @targets().map(language => found.translate(@catalog, language))
-}
-
 pub fn Matcher.find(self, paragraph: Paragraph, start: Int) -> Attempt {
-  claim every found in result.matches { found.readings.size > 1 or not found.may_have_more }
+  claim every found in result.matches { found.versions.size > 1 or not found.may_have_more }
 
   var room: Int = @limit
   loop {
@@ -69,7 +77,7 @@ pub fn Matcher.find(self, paragraph: Paragraph, start: Int) -> Attempt {
       matches.push(@match_of(end, candidates))
     }
 
-    if matches.all(found => found.readings.size > 1 or not found.may_have_more) {
+    if matches.all(found => found.versions.size > 1 or not found.may_have_more) {
       return Attempt { matches, stop: search.stop }
     }
 
@@ -78,12 +86,13 @@ pub fn Matcher.find(self, paragraph: Paragraph, start: Int) -> Attempt {
 }
 
 fn Matcher.match_of(self, end: Int, candidates: [Candidate]) -> Match {
-  var readings = List<Reading>(), seen = Set<List<Text>>()
-  for candidate in candidates {
-    if seen.add(@translations(candidate.reading)) { readings.push(candidate.reading) }
-  }
+  versions = candidates.map(candidate => Version {
+    readings: [candidate.reading],
+    translations: @targets().map(language => candidate.reading.translate(@catalog, language)),
+  })
 
-  Match { end, readings, may_have_more: candidates.any(candidate => candidate.has_rivals) }
+  may_have_more = candidates.any(candidate => candidate.has_rivals)
+  Match { end, versions: version.distinct(versions), may_have_more }
 }
 
 // A bug in the search must never lead to the translation of something that wasn't typed.

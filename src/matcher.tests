@@ -10,7 +10,7 @@ fn translations(text: Str, from: Language, to: Language) -> List<Text> {
   paragraph = typed.paragraphs(text)[0]
   matches = Matcher { catalog: sample, source: from, limit: 2 }.find(paragraph, 0).matches
   whole = matches.first_where(found => found.end == paragraph.chars.size) else return []
-  whole.readings.map(found => found.translate(sample, to))
+  whole.versions.map(found => found.readings[0].translate(sample, to))
 }
 
 test "a choice is split in the translation" {
@@ -53,14 +53,14 @@ fn match_forty_slots(options: Str, count: Int) -> List<Match> {
 test "a trillion readings that differ don't have to be listed" {
   options = "- en: x\nde: y\n- en: x\nde: z"
   expect match_forty_slots(options, 40) is [found]
-    and found.readings.size == 2
+    and found.versions.size == 2
     and found.may_have_more
   expect match_forty_slots(options, 41).is_empty()
 }
 
 test "billions of readings that translate alike count as one" {
   options = "- en: x\nde: y\n- en: \{}\nde: \{}"
-  expect match_forty_slots(options, 20) is [found] and found.readings.size == 1
+  expect match_forty_slots(options, 20) is [found] and found.versions.size == 1
 }
 
 test "a reading that differs isn't lost behind others that only seemed to" {
@@ -81,7 +81,7 @@ test "a reading that differs isn't lost behind others that only seemed to" {
     """)
   matcher = Matcher { catalog: crowded, source: en, limit: 2 }
   matches = matcher.find(typed.paragraphs("x")[0], 0).matches
-  expect matches[0].readings.map(found => matcher.translations(found)) == [["A b"], ["B a"]]
+  expect matches[0].versions.map(found => found.translations) == [["A b"], ["B a"]]
 }
 
 // Returns the text with a bar where matching stopped, and then what could come next.

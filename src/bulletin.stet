@@ -1,0 +1,148 @@
+// Divides a typed bulletin into sentences, and decides what becomes of each.
+import ./letters
+import ./matcher { Match, Matcher }
+import ./stop { Next, Stop }
+import ./typed { Paragraph }
+import ./version { Version }
+
+// If the catalog can divide some text into sentences in several ways, all of it is one Sentence.
+// `separator` is the space, line break or blank line that comes before it.
+pub data Sentence { line: Int, separator: Text, text: Text, outcome: Outcome }
+
+pub type Outcome =
+  | translated(Version)
+  | ambiguous(versions: List<Version>, may_have_more: Bool)
+  | unmatched(Miss)
+
+// Matching stopped on `line`, between `matched` and `rest`.
+pub data Miss { line: Int, matched: Text, rest: Text, next: List<Next> }
+
+pub fn read_sentences(matcher: Matcher, text: Str) -> List<Sentence> {
+  abbreviations = abbreviations_in(matcher)
+  var sentences = List<Sentence>()
+  for paragraph in typed.paragraphs(text) {
+    var start = 0, separator = if sentences.is_empty() { "" } else { "\n\n" }
+
+    // This is kept from one sentence to the next, since a faulty sentence may begin with a whole
+    // shorter one, such as a heading.
+    var furthest = Stop { start, at: start }
+    while start < paragraph.chars.size {
+      (end, outcome) = if match_passage(matcher, paragraph, start, edit furthest) is some(found) {
+        (found.end, outcome_of(found))
+      } else {
+        resume = end_of_unmatched(matcher, paragraph, furthest, abbreviations)
+        (resume, Outcome.unmatched(miss_at(paragraph, furthest, resume)))
+      }
+
+      line = paragraph.line_at(start)
+      sentences.push(Sentence { line, separator, text: paragraph.text(start, end), outcome })
+      separator = separator_at(paragraph, end)
+      start = end + 1
+    }
+  }
+
+  sentences
+}
+
+fn separator_at(paragraph: Paragraph, at: Int) -> Text {
+  if paragraph.is_line_break(at) { "\n" } else { " " }
+}
+
+fn outcome_of(found: Match) -> Outcome {
+  // A sentence is only translated if all the versions that were found agree with the translation.
+  claim if result is :translated(chosen) {
+    found.versions.has(chosen)
+      and (every other in found.versions { other.translations == chosen.translations })
+  }
+
+  if found.versions is [only] {
+    :translated(only)
+  } else {
+    :ambiguous(found.versions, found.may_have_more)
+  }
+}
+
+// Follows every way of dividing the text from `start` into sentences, until just one end is left.
+// Returns none if no sentence begins there.
+fn match_passage(
+  matcher: Matcher,
+  paragraph: Paragraph,
+  start: Int,
+  edit furthest: Stop,
+) -> Match? {
+  var open = find(matcher, paragraph, start, edit furthest)
+  loop {
+    shortest = open.remove(try open.find_min_by(found => found.end)).limited_to(matcher.limit)
+    if open.is_empty() { return shortest }
+
+    separator = separator_at(paragraph, shortest.end)
+    for next in find(matcher, paragraph, shortest.end + 1, edit furthest) {
+      if not open.any(found => found.end == next.end) {
+        open.push(Match { end: next.end, versions: [], may_have_more: false })
+      }
+
+      edit longer = open.first_where(found => found.end == next.end) else panic("it was just added")
+      joined = shortest.versions.flat_map(first => {
+        next.versions.map(second => first.followed_by(separator, second))
+      })
+
+      longer.versions = version.distinct(longer.versions + joined)
+      longer.may_have_more = longer.may_have_more or shortest.may_have_more or next.may_have_more
+    }
+  }
+}
+
+fn find(matcher: Matcher, paragraph: Paragraph, start: Int, edit furthest: Stop) -> List<Match> {
+  attempt = matcher.find(paragraph, start)
+  if attempt.stop.at >= furthest.at { furthest = attempt.stop }
+  attempt.matches
+}
+
+fn miss_at(paragraph: Paragraph, stop: Stop, end: Int) -> Miss {
+  at = min(stop.at, end)  // A sentence that's cut short stops beyond the space that ends it.
+  Miss {
+    line: paragraph.line_at(if at == end { end - 1 } else { at }),
+    matched: paragraph.text(stop.start, at),
+    rest: paragraph.text(at, end),
+    next: stop.next.keys(),
+  }
+}
+
+// Guesses where an unmatched sentence ends, so that the ones after it can be checked too.
+fn end_of_unmatched(
+  matcher: Matcher,
+  paragraph: Paragraph,
+  stop: Stop,
+  abbreviations: Set<Text>,
+) -> Int {
+  for at in max(stop.start, stop.at - 1)..paragraph.chars.size {
+    if not paragraph.can_end_sentence(at) { continue }
+
+    word_start = paragraph.chars[..at].find_last_where(c => c == ' ') else 0
+    word = letters.key(paragraph.text(word_start, at))
+    looks_final =
+      paragraph.follows_full_stop(at) and not word.ends_with(":") and not abbreviations.has(word)
+    if (at >= stop.at and looks_final) or not matcher.find(paragraph, at + 1).matches.is_empty() {
+      return at
+    }
+  }
+
+  paragraph.chars.size
+}
+
+// Returns the keys of the words that end with a dot but don't end their pattern, such as "St.".
+fn abbreviations_in(matcher: Matcher) -> Set<Text> {
+  var found = Set<Text>()
+  for phrase in matcher.catalog.phrases {
+    for pieces in phrase.patterns[matcher.source].parts {
+      for index, piece in pieces {
+        :words(text) = piece else continue
+        var words = text.words().list()
+        if index == pieces.size - 1 { _ = words.pop() }
+        found.extend(words.filter(word => word.ends_with(".")).map(word => letters.key(word)))
+      }
+    }
+  }
+
+  found
+}

@@ -1,0 +1,65 @@
+import ./catalog { Catalog }
+import ./samples
+
+// Returns each sentence's line, and its last translation or where it stopped.
+fn outcomes(phrases: Catalog, text: Str) -> List<Text> {
+  read_sentences(Matcher { catalog: phrases, source: 0, limit: 3 }, text).map(sentence => {
+    match sentence.outcome {
+      :translated(only) => "{sentence.line} {only.translations[0]}"
+      :ambiguous(versions, may_have_more) => {
+        more = if may_have_more { " or more" } else { "" }
+        "{sentence.line} {versions.map(each_one => each_one.translations[0]).join(" or ")}{more}"
+      }
+      :unmatched(miss) => "{miss.line} {miss.matched}|{miss.rest}"
+    }
+  })
+}
+
+test "the catalog tells headings, wrapped lines and abbreviations from the ends of sentences" {
+  text = "The danger\nThe danger\neases. Avoid north-facing slopes near St.\nMoritz."
+  expect outcomes(samples.sample(), text)
+    == ["1 Die Gefahr", "2 Die Gefahr nimmt ab.", "3 Meide Nordhänge bei St. Moritz."]
+}
+
+test "each unmatched sentence is reported once, and those around it are still matched" {
+  text = "Avoid west slopes near St. Moritz. Note: snow.\nOutlook\nThe danger\nThe danger eases\nThe danger grows."
+  expect outcomes(samples.sample(), text) == [
+    "1 Avoid|west slopes near St. Moritz.",
+    "1 |Note: snow.",
+    "2 |Outlook",
+    "3 Die Gefahr",
+    "4 The danger eases|",
+    "5 Die Gefahr nimmt zu.",
+  ]
+}
+
+test "an unmatched line with no full stop runs on into an unmatched line after it" {
+  expect outcomes(samples.sample(), "Outlook\nThe danger eases\nThe danger grows.")
+    == ["1 |Outlook The danger eases", "3 Die Gefahr nimmt zu."]
+}
+
+test "a faulty sentence that begins like a heading stops at its fault" {
+  expect outcomes(samples.sample(), "The danger\nrises\nslowly.").last()
+    == "3 The danger rises|slowly."
+}
+
+fn catalog_of(pairs: [(Str, Str)]) -> Catalog {
+  var text = "languages: en de\n"
+  for number, (en, de) in pairs { text.add("sentence s{number}\nen: {en}\nde: {de}\n") }
+  catalog.parse(text)
+}
+
+test "text that can be divided in two ways is ambiguous if they translate differently" {
+  phrases = catalog_of([("a.", "A."), ("b.", "B."), ("a. b.", "C."), ("b. a.", "B. A.")])
+  expect outcomes(phrases, "a. b.\n\nb. a.") == ["1 C. or A. B.", "3 B. A."]
+}
+
+test "a longer sentence gives way if nothing can follow it" {
+  phrases = catalog_of([("a.", "A."), ("a. b.", "C."), ("b. c.", "D.")])
+  expect outcomes(phrases, "a. b. c.") == ["1 A. D."]
+}
+
+test "no more versions than the limit are listed" {
+  phrases = catalog_of([("a.", "A."), ("a.", "B."), ("a.", "C."), ("a.", "D.")])
+  expect outcomes(phrases, "a.") == ["1 A. or B. or C. or more"]
+}

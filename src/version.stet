@@ -1,0 +1,43 @@
+// A version is one way to understand some typed text, together with its translations.
+import ./reading { Reading }
+
+// It has a reading for each catalog sentence that the text is made of, and a translation for each
+// language but the source.
+pub data Version { readings: List<Reading>, translations: List<Text> }
+
+pub fn Version.followed_by(self, separator: Str, next: Version) -> Version {
+  Version {
+    readings: @readings + next.readings,
+    translations: List.filled_by(@translations.size, target => {
+      "{@translations[target]}{separator}{next.translations[target]}"
+    }),
+  }
+}
+
+// Keeps the first of the versions that translate alike.
+pub fn distinct(versions: [Version]) -> List<Version> {
+  // No translation is lost, and none is repeated or made up.
+  claim every given in versions {
+    any kept in result { kept.translations == given.translations }
+  }
+
+  claim every i in 0..result.size {
+    every j in 0..i { result[i].translations != result[j].translations }
+  }
+
+  claim every kept in result { versions.has(kept) }
+
+  var kept = List<Version>(), seen = Set<List<Text>>()
+  for version in versions {
+    if seen.add(version.translations) { kept.push(version) }
+  }
+
+  kept
+}
+
+test "versions that differ in any one language are all kept" {
+  a = Version { readings: [], translations: ["x", "y"] }
+  b = Version { readings: [], translations: ["x", "z"] }
+  expect distinct([a, b, a, b]) == [a, b]
+  expect a.followed_by("\n", b).translations == ["x\nx", "y\nz"]
+}
