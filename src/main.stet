@@ -5,6 +5,7 @@ import ./bulletin { Sentence }
 import ./catalog { Catalog, Language }
 import ./edition
 import ./matcher { Limit, Matcher }
+import ./report { Reporter }
 
 // Nothing but editions goes to standard output, and only once the bulletin's sentences have all
 // been translated.
@@ -98,8 +99,14 @@ fn run(options: Options) {
     fail Failure { message: "{name_of(options.bulletin)}: it's empty" }
   }
 
+  reporter = Reporter { matcher, file_name: name_of(options.bulletin) }
+  for sentence in sentences {
+    lines = reporter.describe(sentence)
+    if not lines.is_empty() { io.print_error("{lines.join("\n")}\n") }
+  }
+
   if not edition.is_complete(sentences) {
-    fail Failure { exit_code: exit_incomplete, message: "no edition was written" }
+    fail Failure { exit_code: exit_incomplete, message: report.summary(sentences) }
   }
 
   print_editions(matcher, sentences, only)

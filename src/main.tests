@@ -51,6 +51,55 @@ test "one unmatched or ambiguous sentence holds back every edition" with scenari
   })
 }
 
+test "an unmatched sentence shows where it stopped, and the likeliest next words first"
+    with scenarios {
+  with_tool(() => {
+    write_file("today", "The danger eases. The danger\nrises todai.\n\nAvoid north-facing slopes")
+    expect run_command("phrases today --limit 2") == CommandResult {
+      exit_code: 1,
+      stderr: """
+        today:2: unmatched sentence
+          matched:    The danger rises
+          stopped at: todai.
+          could come next:
+            today
+            quickly
+            (and 1 more, which a higher --limit shows)
+
+        today:4: unmatched sentence
+          matched:    Avoid north-facing slopes
+          stopped at: (the end)
+          could come next:
+            near St. Moritz
+            , please
+            (and 1 more, which a higher --limit shows)
+
+        bulletin: no edition was written: 2 unmatched, 0 ambiguous
+
+        """,
+    }
+  })
+}
+
+test "an ambiguous sentence shows the translations that differ" with scenarios {
+  with_tool(() => {
+    expect run_command("phrases", input: "They are large.") == CommandResult {
+      exit_code: 1,
+      stderr: """
+        standard input:1: ambiguous sentence
+          They are large.
+          reading 1:
+            fr: Elles sont de grande taille.
+          reading 2:
+            fr: Ils sont de grande taille.
+
+        bulletin: no edition was written: 0 unmatched, 1 ambiguous
+
+        """,
+    }
+  })
+}
+
 test "input that can't be used is refused" with scenarios {
   with_tool(() => {
     write_file("broken", "languages: en de\nsentence s\nen: a")

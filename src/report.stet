@@ -1,0 +1,86 @@
+// What the forecaster is told about the sentences that hold back the editions.
+import ./bulletin { Miss, Sentence }
+import ./letters
+import ./matcher { Matcher }
+import ./stop { Next }
+import ./version { Version }
+
+// `file_name` is the bulletin's.
+pub data Reporter { matcher: read Matcher, file_name: Text }
+
+// Returns the lines about one sentence, if there's anything to say.
+pub fn Reporter.describe(self, sentence: Sentence) -> List<Text> {
+  match sentence.outcome {
+    :translated(_) => []
+    :ambiguous(versions, may_have_more) => @describe_versions(sentence, versions, may_have_more)
+    :unmatched(miss) => @describe_miss(miss)
+  }
+}
+
+pub fn summary(sentences: [Sentence]) -> Text {
+  unmatched = sentences.count(sentence => sentence.outcome is :unmatched(_))
+  ambiguous = sentences.count(sentence => sentence.outcome is :ambiguous(_, _))
+  "no edition was written: {unmatched} unmatched, {ambiguous} ambiguous"
+}
+
+fn Reporter.describe_miss(self, miss: Miss) -> List<Text> {
+  var lines: List<Text> = [
+    "{@file_name}:{miss.line}: unmatched sentence",
+    "  matched:    {if miss.matched.is_empty() { "(nothing)" } else { miss.matched }}",
+    "  stopped at: {if miss.rest.is_empty() { "(the end)" } else { miss.rest }}",
+    "  could come next:",
+  ]
+
+  typed_key = letters.key(miss.rest)
+  likeliest_first = miss.next.sorted_by(next => -likeness(next, typed_key))
+  for next in likeliest_first.first_items(@matcher.limit) { lines.push("    {label(next)}") }
+  if miss.next.size > @matcher.limit {
+    lines.push("    (and {miss.next.size - @matcher.limit} more, which a higher --limit shows)")
+  }
+
+  lines
+}
+
+// Returns how many bytes of what was typed this agrees with.
+fn likeness(next: Next, typed_key: Str) -> Int {
+  match next {
+    :words(words) => letters.key(words).common_prefix(typed_key).size
+    :space | :no_space => typed_key.size
+    :new_line => 0
+  }
+}
+
+fn label(next: Next) -> Text {
+  match next {
+    :words(words) => words
+    :space => "(a space)"
+    :no_space => "(no space here)"
+    :new_line => "(a new line)"
+  }
+}
+
+fn Reporter.describe_versions(
+  self,
+  sentence: Sentence,
+  versions: [Version],
+  may_have_more: Bool,
+) -> List<Text> {
+  var lines: List<Text> = ["{@file_name}:{sentence.line}: ambiguous sentence", "  {sentence.text}"]
+  for index, version in versions {
+    lines.push("  reading {index + 1}:")
+    for target, language in @matcher.targets() {
+      translation = version.translations[target]
+      if versions.all(other => other.translations[target] == translation) { continue }
+
+      lines.push(
+        "    {@matcher.catalog.languages[language]}: {translation.replace("\n", "\n      ")}"
+      )
+    }
+  }
+
+  if may_have_more {
+    lines.push("  (there may be more readings, which a higher --limit shows)")
+  }
+
+  lines
+}
