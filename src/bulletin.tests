@@ -1,4 +1,6 @@
+import random
 import ./catalog { Catalog }
+import ./model
 import ./samples
 
 // Returns each sentence's line, and its last translation or where it stopped.
@@ -62,4 +64,60 @@ test "a longer sentence gives way if nothing can follow it" {
 test "no more versions than the limit are listed" {
   phrases = catalog_of([("a.", "A."), ("a.", "B."), ("a.", "C."), ("a.", "D.")])
   expect outcomes(phrases, "a.") == ["1 A. or B. or C. or more"]
+}
+
+test "sentences, with and without typos, are read as the model reads them" (seed: Int) {
+  var rng = random.new(seed)
+  made_up = model.made_up(edit rng)
+  phrases = catalog.parse(made_up.catalog_text)
+  for _ in 0..20 {
+    source = rng.below(3)
+    var text = copy made_up.rows[rng.below(made_up.rows.size)][source]
+    if rng.below(2) == 0 {
+      at = rng.below(text.size)
+      removed = if at < text.size - 1 { rng.below(2) } else { 0 }
+      text.replace_range(at, at + removed, ["", " ", "a", "b", ","][rng.below(5)])
+    }
+
+    [sentence] = read_sentences(Matcher { catalog: phrases, source, limit: 2 }, text) else {
+      panic("one full stop makes one sentence")
+    }
+
+    tidy = model.tidied(text)
+    expected = made_up.translations(source, tidy)
+    match sentence.outcome {
+      :translated(only) => expect expected.keys() == [only.translations]
+      :ambiguous(versions, may_have_more) => {
+        found = Set.of(versions.map(each_one => each_one.translations))
+        expect found.size == 2 and expected.has_all(found)
+        expect may_have_more or found == expected
+      }
+      :unmatched(miss) => {
+        expect expected.is_empty()
+        check_miss(miss, tidy, made_up.rows.map(row => row[source]))
+      }
+    }
+  }
+}
+
+// `possible` is every sentence that the catalog can produce.
+fn check_miss(miss: Miss, text: Str, possible: [Text]) {
+  expect text.starts_with(miss.matched) and text.ends_with(miss.rest)
+  expect not miss.next.is_empty()
+
+  // No sentence agrees with the text beyond the word where matching stopped.
+  word_size = miss.rest.bytes.find_where(b => not b.is_letter()) else miss.rest.size
+  word_end = text.size - miss.rest.size + word_size
+  expect possible.all(other => other.common_prefix(text).size <= word_end)
+
+  // All that's offered can come next, and all that can come next is offered.
+  endings = possible.filter_map(other => other.strip_prefix(miss.matched))
+  offered = miss.next.filter_map(next => if next is :words(words) { words } else { none })
+  expect offered.all(words => endings.any(ending => ending.trim().starts_with(words)))
+  for ending in endings {
+    extends_last_word = miss.matched.bytes.last() is some('a' | 'b') and ending[0].is_letter()
+    expect extends_last_word
+      or offered.any(words => ending.trim().starts_with(words))
+      or miss.next.has(if ending[0] == ' ' { :space } else { :no_space })
+  }
 }
