@@ -116,3 +116,12 @@ test "a missing or an extra space is pointed out" {
   expect stop_in("They are large.They", en) == "They are large.|They > (space)"
   expect stop_in("Aujourd' hui le danger", fr) == "Aujourd'|hui le danger > (no_space)"
 }
+
+test "options that differ only by a space at their edge translate differently" {
+  spaced = catalog.parse(
+    "languages: en de\nsentence s\nen: \{c}\nde: in\{c}\nchoice c\n- en: x\nde: a\n- en: x\nde: \{} a"
+  )
+  matches =
+    Matcher { catalog: spaced, source: en, limit: 2 }.find(typed.paragraphs("x")[0], 0).matches
+  expect matches[0].versions.map(found => found.translations) == [["Ina"], ["In a"]]
+}
