@@ -5,15 +5,16 @@ import ./bulletin { Sentence }
 import ./catalog { Catalog, Language }
 import ./edition
 import ./matcher { Limit, Matcher }
+import ./picks { Picks }
 import ./report { Reporter }
 
-// Nothing but editions goes to standard output, and only once the bulletin's sentences have all
-// been translated.
+// Nothing but editions goes to standard output, and they're made from all of the sentences that
+// were read, which print_editions requires to be translated.
 claim never uses Stdout except [print_editions, cli.read, cli.report]
 
 claim before print_editions(_, sentences, _) {
   any bulletin.read_sentences(_, _) returned found {
-    found == sentences and (every sentence in found { sentence.outcome is :translated(_) })
+    any Picks.apply(_, given) returned settled { given == found and settled == sentences }
   }
 }
 
@@ -24,11 +25,16 @@ data Options {
   bulletin: cli.File?,
   from: Text?,        // the bulletin's language, if it isn't the catalog's first
   to: Text?,          // print only this edition, with no heading
+  pick: List<Text>,   // settle an ambiguous sentence, by the code that its report gave
   limit: Limit = 12,  // how many readings or next phrases to list for a sentence
 }
 
 Options is cli.Cli {
-  catalog as "CATALOG", bulletin as "BULLETIN", from as "--from LANGUAGE", to as "--to LANGUAGE"
+  catalog as "CATALOG",
+  bulletin as "BULLETIN",
+  from as "--from LANGUAGE",
+  to as "--to LANGUAGE",
+  pick as "--pick CODE"
 }
 
 const exit_incomplete: u8 = 1
@@ -94,15 +100,24 @@ fn run(options: Options) {
   matcher = Matcher { catalog: phrases, source, limit: options.limit }
   only = options.to.map(name => target_named(matcher, name))
 
-  sentences = bulletin.read_sentences(matcher, read_text(options.bulletin))
-  if sentences.is_empty() {
+  text = read_text(options.bulletin)
+  found = bulletin.read_sentences(matcher, text)
+  if found.is_empty() {
     fail Failure { message: "{name_of(options.bulletin)}: it's empty" }
   }
 
-  reporter = Reporter { matcher, file_name: name_of(options.bulletin) }
-  for sentence in sentences {
-    lines = reporter.describe(sentence)
+  given = Picks(text, options.pick)
+  sentences = given.apply(found)
+  reporter = Reporter { matcher, picks: given, file_name: name_of(options.bulletin) }
+  for position, sentence in sentences {
+    lines = reporter.describe(position, sentence)
     if not lines.is_empty() { io.print_error("{lines.join("\n")}\n") }
+  }
+
+  if given.unused(found).first() is some(code) {
+    fail Failure {
+      message: "--pick {code} settles nothing; give one code for a sentence, from a report on this exact text",
+    }
   }
 
   if not edition.is_complete(sentences) {

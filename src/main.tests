@@ -88,15 +88,45 @@ test "an ambiguous sentence shows the translations that differ" with scenarios {
       stderr: """
         standard input:1: ambiguous sentence
           They are large.
-          reading 1:
+          reading 1, chosen by --pick dfdde11f
             fr: Elles sont de grande taille.
-          reading 2:
+          reading 2, chosen by --pick cdc5e4cd
             fr: Ils sont de grande taille.
 
         bulletin: no edition was written: 0 unmatched, 1 ambiguous
 
         """,
     }
+  })
+}
+
+fn codes_in(result: CommandResult) -> List<Text> {
+  result.stderr.lines().filter_map(line => line.cut_text("chosen by ").1.map(code => Text(code)))
+}
+
+test "each ambiguous sentence needs a pick of its own" with scenarios {
+  with_tool(() => {
+    write_file("today", "They are large. They are large.")
+    [_, first_ils, second_elles, _] = codes_in(run_command("phrases today")) else panic("four")
+
+    partly = run_command("phrases today {first_ils}")
+    expect partly.exit_code == 1 and partly.stdout == "" and codes_in(partly).size == 2
+    expect run_command("phrases today --to fr {first_ils} {second_elles}")
+      == CommandResult { stdout: "Ils sont de grande taille. Elles sont de grande taille.\n" }
+  })
+}
+
+test "a pick is refused if it contradicts another, or the bulletin has changed" with scenarios {
+  with_tool(() => {
+    [elles, ils] = codes_in(run_command("phrases", input: "They are large.")) else panic("two")
+    (arguments, input) = each(
+      ("phrases {elles} {ils}", "They are large."),
+      ("phrases {elles}", "They are large. The danger eases."),
+      ("phrases {elles}", "The danger eases."),
+    )
+    result = run_command(arguments, input: input)
+    expect result.exit_code == 2 and result.stdout == ""
+    expect result.stderr.contains("bulletin: {elles} settles nothing")
   })
 }
 

@@ -2,17 +2,19 @@
 import ./bulletin { Miss, Sentence }
 import ./letters
 import ./matcher { Matcher }
+import ./picks { Picks }
 import ./stop { Next }
 import ./version { Version }
 
 // `file_name` is the bulletin's.
-pub data Reporter { matcher: read Matcher, file_name: Text }
+pub data Reporter { matcher: read Matcher, picks: read Picks, file_name: Text }
 
 // Returns the lines about one sentence, if there's anything to say.
-pub fn Reporter.describe(self, sentence: Sentence) -> List<Text> {
+pub fn Reporter.describe(self, position: Int, sentence: Sentence) -> List<Text> {
   match sentence.outcome {
     :translated(_) => []
-    :ambiguous(versions, may_have_more) => @describe_versions(sentence, versions, may_have_more)
+    :ambiguous(versions, may_have_more) =>
+      @describe_versions(position, sentence, versions, may_have_more)
     :unmatched(miss) => @describe_miss(miss)
   }
 }
@@ -61,13 +63,14 @@ fn label(next: Next) -> Text {
 
 fn Reporter.describe_versions(
   self,
+  position: Int,
   sentence: Sentence,
   versions: [Version],
   may_have_more: Bool,
 ) -> List<Text> {
   var lines: List<Text> = ["{@file_name}:{sentence.line}: ambiguous sentence", "  {sentence.text}"]
   for index, version in versions {
-    lines.push("  reading {index + 1}:")
+    lines.push("  reading {index + 1}, chosen by --pick {@picks.code(position, version)}")
     for target, language in @matcher.targets() {
       translation = version.translations[target]
       if versions.all(other => other.translations[target] == translation) { continue }
