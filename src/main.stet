@@ -26,6 +26,7 @@ data Options {
   from: Text?,        // the bulletin's language, if it isn't the catalog's first
   to: Text?,          // print only this edition, with no heading
   pick: List<Text>,   // settle an ambiguous sentence, by the code that its report gave
+  explain: Bool,      // show the choices that make up each sentence, on standard error
   limit: Limit = 12,  // how many readings or next phrases to list for a sentence
 }
 
@@ -108,7 +109,13 @@ fn run(options: Options) {
 
   given = Picks(text, options.pick)
   sentences = given.apply(found)
-  reporter = Reporter { matcher, picks: given, file_name: name_of(options.bulletin) }
+  reporter = Reporter {
+    matcher,
+    picks: given,
+    file_name: name_of(options.bulletin),
+    explains: options.explain,
+  }
+
   for position, sentence in sentences {
     lines = reporter.describe(position, sentence)
     if not lines.is_empty() { io.print_error("{lines.join("\n")}\n") }

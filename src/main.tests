@@ -100,6 +100,28 @@ test "an ambiguous sentence shows the translations that differ" with scenarios {
   })
 }
 
+test "--explain shows the choices that produce each sentence and each reading" with scenarios {
+  with_tool(() => {
+    expect run_command("phrases --from de --to en --explain", input: "Die Gefahr steigt rasch an.")
+      == CommandResult {
+        stdout: "The danger rises quickly.\n",
+        stderr: """
+          standard input:1: Die Gefahr steigt rasch an.
+            sentence trend (catalog line 4)
+              trend: steigt | rasch an (line 25)
+                pace: rasch (line 39)
+              when: \{} (line 44)
+
+
+          """,
+      }
+
+    expect run_command("phrases --explain", input: "They are large.").stderr.contains(
+      "Ils sont de grande taille.\n    sentence size (catalog line 14)\n      they: they are (line 74)"
+    )
+  })
+}
+
 fn codes_in(result: CommandResult) -> List<Text> {
   result.stderr.lines().filter_map(line => line.cut_text("chosen by ").1.map(code => Text(code)))
 }

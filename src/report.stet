@@ -1,18 +1,22 @@
-// What the forecaster is told about the sentences that hold back the editions.
+// What the forecaster is told about the sentences that hold back the editions, and, on request,
+// about the choices that make up the others.
 import ./bulletin { Miss, Sentence }
 import ./letters
 import ./matcher { Matcher }
 import ./picks { Picks }
+import ./reading { Reading }
 import ./stop { Next }
 import ./version { Version }
 
 // `file_name` is the bulletin's.
-pub data Reporter { matcher: read Matcher, picks: read Picks, file_name: Text }
+pub data Reporter { matcher: read Matcher, picks: read Picks, file_name: Text, explains: Bool }
 
 // Returns the lines about one sentence, if there's anything to say.
 pub fn Reporter.describe(self, position: Int, sentence: Sentence) -> List<Text> {
   match sentence.outcome {
-    :translated(_) => []
+    :translated(_) if not @explains => []
+    :translated(version) =>
+      ["{@file_name}:{sentence.line}: {sentence.text}"] + @describe_choices(version, "  ")
     :ambiguous(versions, may_have_more) =>
       @describe_versions(position, sentence, versions, may_have_more)
     :unmatched(miss) => @describe_miss(miss)
@@ -79,6 +83,8 @@ fn Reporter.describe_versions(
         "    {@matcher.catalog.languages[language]}: {translation.replace("\n", "\n      ")}"
       )
     }
+
+    if @explains { lines.append(@describe_choices(version, "    ")) }
   }
 
   if may_have_more {
@@ -86,4 +92,30 @@ fn Reporter.describe_versions(
   }
 
   lines
+}
+
+fn Reporter.describe_choices(self, version: Version, indent: Str) -> List<Text> {
+  var lines = List<Text>()
+  for sentence in version.readings {
+    phrase = @matcher.catalog.phrases[sentence.phrase]
+    lines.push("{indent}sentence {phrase.name} (catalog line {phrase.line})")
+    @add_fillers(edit lines, sentence, "{indent}  ")
+  }
+
+  lines
+}
+
+fn Reporter.add_fillers(self, edit lines: List<Text>, outer: Reading, indent: Str) {
+  catalog = @matcher.catalog
+  for index, slot in catalog.phrases[outer.phrase].slots {
+    filler = outer.fillers[index] else panic("a matched sentence has every slot filled")
+    option = catalog.phrases[filler.phrase]
+    parts = List.filled_by(option.patterns[@matcher.source].parts.size, part => {
+      words = reading.join(filler.expand(catalog, @matcher.source, part))
+      if words.is_empty() { "\{}" } else { words }
+    })
+
+    lines.push("{indent}{slot.name}: {parts.join(" | ")} (line {option.line})")
+    @add_fillers(edit lines, filler.value, "{indent}  ")
+  }
 }
