@@ -1,4 +1,5 @@
 import random
+import unicode
 import ./catalog { Catalog }
 import ./model
 import ./samples
@@ -120,4 +121,75 @@ fn check_miss(miss: Miss, text: Str, possible: [Text]) {
       or offered.any(words => ending.trim().starts_with(words))
       or miss.next.has(if ending[0] == ' ' { :space } else { :no_space })
   }
+}
+
+// Each sentence of this catalog is its English, and then its German.
+const overlapping: List<(Str, Str)> = [
+  ("a.", "A."),
+  ("b.", "B."),
+  ("a. b.", "A. B."),
+  ("b. b.", "E."),
+  ("b. c.", "F."),
+  ("c. a. a.", "G."),
+]
+
+// Tries every way of dividing `text`, in which each sentence is followed by a space.
+fn all_translations(text: Str) -> List<Text> {
+  if text.is_empty() { return [""] }
+
+  overlapping.flat_map(((en, de)) => {
+    rest = text.strip_prefix("{en} ") else return []
+    all_translations(rest).map(after => "{de} {after}")
+  })
+}
+
+type Word = a | b | c
+
+test "a paragraph is translated only if all the ways to divide it agree" (words: List<Word>) {
+  text = words.first_items(10).map(word => "{word.name}. ").join("")
+  matcher = Matcher { catalog: catalog_of(overlapping), source: 0, limit: 2 }
+  sentences = read_sentences(matcher, text)
+  translations = sentences.filter_map(sentence => {
+    if sentence.outcome is :translated(only) { "{only.translations[0]} " } else { none }
+  })
+
+  match Set.of(all_translations(text)).keys() {
+    [] => expect sentences.any(sentence => sentence.outcome is :unmatched(_))
+    [only] => expect translations.size == sentences.size and translations.join("") == only
+    else => {
+      expect sentences.any(sentence => sentence.outcome is :ambiguous(_, _))
+      expect sentences.all(sentence => sentence.outcome is not :unmatched(_))
+    }
+  }
+}
+
+table Fragment | text: Str {
+  heading      | "The danger"
+  ending       | " eases."
+  unfinished   | "Avoid north-facing slopes near St."
+  ambiguous    | "They are large."
+  stop         | "."
+  quote        | "»"
+  space        | " "
+  line_break   | "\n"
+}
+
+test "nothing that was typed is left out of the sentences" (
+  fragments: List<Fragment>,
+  noise: Text,
+) {
+  text = fragments.map(fragment => fragment.text).join("") + noise
+  sentences = read_sentences(Matcher { catalog: samples.sample(), source: 0, limit: 2 }, text)
+  rejoined = sentences.map(sentence => "{sentence.separator}{sentence.text}").join("")
+  expect letters.key(rejoined) == letters.key(unicode.nfc(text))
+}
+
+test "a damaged catalog is refused, or can be used without a panic" (position: u16, new_byte: u8?) {
+  var bytes = copy samples.sample_file
+  index = Int(position) % bytes.size
+  if new_byte is some(byte) { bytes[index] = byte } else { _ = bytes.remove(index) }
+
+  phrases = catalog.parse(bytes.utf8_lossy()) catch _ { return }
+  text = "The danger rises quickly today. Avoid north-facing slopes, please. They are large."
+  expect not outcomes(phrases, text).is_empty()
 }
