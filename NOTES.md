@@ -19,3 +19,24 @@
 5. Any sentence that the catalog can produce is recognized. For any other, I see where matching
    stopped, and what's offered next really can come next.
 6. No translation leaves out a place, a slope or a condition because the catalog forgot it.
+
+## Other rules that a user would notice
+- Matching ignores case, the style of apostrophes, invisible characters, how accents are encoded, the
+  amount of space, and any space before `. , ; : ! ? )`. Accents and all other punctuation count.
+- A sentence may be wrapped over lines, but not over a blank line. It ends at the end of a line, or at
+  a space after `. ! ? : …`, wherever the catalog lets it. So a heading is a sentence on its own line.
+- Text that the catalog can divide into sentences in two ways is ambiguous too, if they translate
+  differently.
+- Readings are compared in all the other languages, even if `--to` names just one. Those that
+  translate alike count as one.
+- Numbers and place names come from the catalog like any other word. Nothing typed is passed through.
+- Editions keep paragraphs and the line breaks between sentences, but not those inside one.
+- A sentence's first letter is capitalized. The space beside a slot is dropped before closing
+  punctuation that comes from an option, or that follows an empty one.
+- What could come next is listed with the most like the typed text first, and then in catalog order.
+- Where an unmatched sentence ends is a guess: at its next full stop that isn't one of the catalog's
+  abbreviations, or where a sentence matches again. So two in a row may be reported as one.
+- A pick that settles nothing is refused. So are two picks for one sentence. A pick from beyond the
+  usual list needs the same `--limit` as the report that showed it.
+- An empty bulletin is refused. So is a catalog in which a sentence can come out with no words.
+- Both files are UTF-8. A wording can't contain `{`, `}` or `|`. Only a catalog's first mistake is reported.
