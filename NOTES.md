@@ -39,4 +39,7 @@
 - A pick that settles nothing is refused. So are two picks for one sentence. A pick from beyond the
   usual list needs the same `--limit` as the report that showed it.
 - An empty bulletin is refused. So is a catalog in which a sentence can come out with no words.
-- Both files are UTF-8. A wording can't contain `{`, `}` or `|`. Only a catalog's first mistake is reported.
+- Both files are UTF-8, and their lines end with LF or CR LF. Any other line break is a space in a
+  bulletin, and is refused inside a catalog's line.
+- A wording can't contain `{`, `}` or `|`, or be only spaces and invisible characters. Only a catalog's
+  first mistake is reported.

@@ -22,6 +22,12 @@ pub fn parse(text: Str) -> Outline {
   var outline = Outline { languages: [], entries: [] }
   for index, raw_line in unicode.nfc(text).lines() {
     content = unicode.trim(raw_line)
+
+    // An editor may show these as the end of the line, so what follows isn't part of a wording.
+    if content.chars.any(c => c is '\r' | '\u{b}' | '\u{c}' | '\u{85}' | '\u{2028}' | '\u{2029}') {
+      fail CatalogError { line: index + 1, message: "a line has to end with LF or CR LF" }
+    }
+
     if content.is_empty() or content.starts_with("#") { continue }
 
     if outline.languages.is_empty() {

@@ -44,3 +44,10 @@ test "a line that's out of place is refused" {
   expect mistake_in(top + "sentence a\nen:")
     == `3: a wording is blank; write {} if it's meant to have no words`
 }
+
+test "a comment can't get into a wording, or hide one, behind another kind of line break" {
+  line_break = each("\r", "\u{b}", "\u{c}", "\u{85}", "\u{2028}", "\u{2029}")
+  lines = each("de: b{line_break}# ask Anna", "# ask Anna{line_break}de: b")
+  expect mistake_in("languages: en de\nsentence s\nen: a\n{lines}")
+    == "4: a line has to end with LF or CR LF"
+}

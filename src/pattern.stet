@@ -34,7 +34,7 @@ pub fn parse(text: Str, edit slot_names: List<Text>) -> Pattern {
 }
 
 fn parse_part(text: Str, edit slot_names: List<Text>) -> List<Piece> {
-  if text.is_empty() { fail Mistake.blank }
+  if text.char_list().all(c => c.is_space() or letters.is_invisible(c)) { fail Mistake.blank }
 
   var pieces = List<Piece>(), rest = text
   loop {

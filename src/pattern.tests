@@ -24,3 +24,8 @@ test "a malformed pattern is refused" {
   expect parts_of(each(`{a`, `a}`, `{a | b}`)) fails :unbalanced
   expect parts_of(each(`{a b}`, `{a.0}`, `{a.}`, `{a#}`, `{.1}`, `{{a}}`)) fails :bad_slot
 }
+
+test "a wording that only looks blank is refused too" {
+  nothing = each("\u{200b}", "\u{a0}", "\u{ad} \u{202f}")
+  expect parts_of(each(nothing, "{nothing}| an")) fails :blank
+}
