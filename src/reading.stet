@@ -68,7 +68,8 @@ spec fn bytes_of(piece: Piece) -> [u8] {
 
 spec fn without_spaces(bytes: [u8]) -> [u8] { bytes.filter(b => b != ' ') }
 
-// Gaps become one space, except at either end and before closing punctuation.
+// Gaps become one space, except at either end, before closing punctuation, and beside a space that
+// the wording has itself, such as a no-break one.
 pub fn join(pieces: [Piece]) -> Text {
   // Apart from spaces, nothing is added, lost or moved.
   claim without_spaces(result.bytes) == without_spaces(pieces.flat_map(piece => bytes_of(piece)))
@@ -78,7 +79,7 @@ pub fn join(pieces: [Piece]) -> Text {
     match piece {
       :gap => has_gap = true
       :words(words) => {
-        if has_gap and not text.is_empty() and not is_attached(words) { text.push(' ') }
+        if has_gap and can_take_space(text) and not is_attached(words) { text.push(' ') }
         text.add(words)
         has_gap = false
       }
@@ -89,9 +90,13 @@ pub fn join(pieces: [Piece]) -> Text {
   text
 }
 
+fn can_take_space(text: Str) -> Bool {
+  text.last_bytes(4).chars.last() is some(last) and not last.is_space()
+}
+
 fn is_attached(words: Str) -> Bool {
   var rest = words
-  rest.next_char() is some(first) and (first == ' ' or letters.is_closing(first))
+  rest.next_char() is some(first) and (first.is_space() or letters.is_closing(first))
 }
 
 // An option doesn't know if it will begin a sentence. Dutch "'s nachts" keeps its small s.

@@ -1,6 +1,8 @@
 expect join([:gap, :words("a"), :gap, :gap, :words("b"), :words("c"), :gap]) == "a bc"
 expect join([:words("a"), :gap, :words(", b"), :gap, :words("!")]) == "a, b!"
 expect join([:words("a"), :gap, :words(" : b")]) == "a : b"
+expect join([:words("a"), :gap, :words("\u{a0}!")]) == "a\u{a0}!"
+expect join([:words("«\u{202f}"), :gap, :words("a")]) == "«\u{202f}a"
 
 expect capitalized("über 2000 m") == "Über 2000 m"
 expect capitalized("¿dónde?") == "¿Dónde?"
