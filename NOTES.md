@@ -24,7 +24,8 @@
 - Matching ignores case, the style of apostrophes, invisible characters, how accents are encoded, the
   amount of space, and any space before `. , ; : ! ? )`. Accents and all other punctuation count.
 - A sentence may be wrapped over lines, but not over a blank line. It ends at the end of a line, or at
-  a space after `. ! ? : …`, wherever the catalog lets it. So a heading is a sentence on its own line.
+  a space after `. ! ? : …` and any quotes or brackets, wherever the catalog lets it. So a heading is a
+  sentence on its own line. If the next one begins with closing punctuation, that space is optional.
 - Text that the catalog can divide into sentences in two ways is ambiguous too, if they translate
   differently.
 - Readings are compared in all the other languages, even if `--to` names just one. Those that

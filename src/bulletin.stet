@@ -37,7 +37,7 @@ pub fn read_sentences(matcher: Matcher, text: Str) -> List<Sentence> {
       line = paragraph.line_at(start)
       sentences.push(Sentence { line, separator, text: paragraph.text(start, end), outcome })
       separator = separator_at(paragraph, end)
-      start = end + 1
+      start = paragraph.start_after(end)
     }
   }
 
@@ -76,7 +76,7 @@ fn match_passage(
     if open.is_empty() { return shortest }
 
     separator = separator_at(paragraph, shortest.end)
-    for next in find(matcher, paragraph, shortest.end + 1, edit furthest) {
+    for next in find(matcher, paragraph, paragraph.start_after(shortest.end), edit furthest) {
       if not open.any(found => found.end == next.end) {
         open.push(Match { end: next.end, versions: [], may_have_more: false })
       }
@@ -120,11 +120,12 @@ fn end_of_unmatched(
 
     word_start = paragraph.chars[..at].find_last_where(c => c == ' ') else 0
     word = letters.key(paragraph.text(word_start, at))
-    looks_final =
-      paragraph.follows_full_stop(at) and not word.ends_with(":") and not abbreviations.has(word)
-    if (at >= stop.at and looks_final) or not matcher.find(paragraph, at + 1).matches.is_empty() {
-      return at
-    }
+    looks_final = paragraph.is_space(at)
+      and paragraph.follows_full_stop(at)
+      and not word.ends_with(":")
+      and not abbreviations.has(word)
+    if at >= stop.at and looks_final { return at }
+    if not matcher.find(paragraph, paragraph.start_after(at)).matches.is_empty() { return at }
   }
 
   paragraph.chars.size

@@ -62,6 +62,24 @@ test "a longer sentence gives way if nothing can follow it" {
   expect outcomes(phrases, "a. b. c.") == ["1 A. D."]
 }
 
+test "a sentence that ends with a quote can be followed on the same line" {
+  (wording, typed_as) = each(
+    ("Say 'no.'", "Say ‘no.‘"),
+    ("Say 'no.'", "Say ʼno.ʼ"),
+    ("Dis «\u{a0}non.\u{a0}»", "Dis « non. »"),
+    ("Di ‹no.›", "Di ‹no.›"),
+    ("[None.]", "[None.]"),
+  )
+  expect outcomes(catalog_of([(wording, "A.")]), "{typed_as} {typed_as}") == ["1 A.", "1 A."]
+}
+
+test "a sentence that begins with closing punctuation can follow another" {
+  phrases = catalog_of([("Danger", "G"), ("High.", "H."), ("... and rising.", "S.")])
+  expect outcomes(phrases, "Danger\n... and rising.") == ["1 G", "2 S."]
+  expect outcomes(phrases, "High. ... and rising.") == ["1 H.", "1 S."]
+  expect outcomes(phrases, "Low... High.") == ["1 |Low...", "1 H."]
+}
+
 test "no more versions than the limit are listed" {
   phrases = catalog_of([("a.", "A."), ("a.", "B."), ("a.", "C."), ("a.", "D.")])
   expect outcomes(phrases, "a.") == ["1 A. or B. or C. or more"]

@@ -13,7 +13,7 @@ pub fn Stop.note(edit self, paragraph: Paragraph, at: Int, wants_space: Bool, re
   // Only the attempts that got furthest are kept.
   claim @at >= old @at
 
-  here = if paragraph.is_space(at) { at + 1 } else { at }
+  here = paragraph.start_after(at)
   if here < @at { return }
 
   wants_word = not wants_space and rest.first_chars(1).char_list().any(letters.is_in_word)

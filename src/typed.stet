@@ -32,21 +32,40 @@ pub fn Paragraph.is_in_word(self, at: Int) -> Bool {
   @chars.get(at) is some(c) and letters.is_in_word(c)
 }
 
+// Returns true where a space was typed, or may have been: those before closing punctuation are
+// gone.
+fn Paragraph.is_break(self, at: Int) -> Bool {
+  at > 0 and @chars.get(at) is some(c) and (c == ' ' or letters.is_closing(c))
+}
+
 pub fn Paragraph.is_line_break(self, at: Int) -> Bool {
-  @is_space(at) and @lines[at] != @lines[at - 1]
+  @is_break(at) and @lines[at] != @lines[at - 1]
 }
 
-// Returns true for the space after a sentence's final punctuation, and any quotes or brackets.
+// Returns true after a sentence's final punctuation, and any quotes or brackets.
 pub fn Paragraph.follows_full_stop(self, at: Int) -> Bool {
-  @is_space(at)
-    and @chars[..at].last_where(c => not is_quote_or_bracket(c))
-      is some('.' | '!' | '?' | ':' | '…')
+  for before in reverse 0..at {
+    c = @chars[before]
+    is_french_space = c == ' ' and before + 1 < at and @chars[before + 1] is '»' | '›'
+    if not is_quote_or_bracket(c) and not is_french_space {
+      return c is '.' | '!' | '?' | ':' | '…'
+    }
+  }
+
+  false
 }
 
-fn is_quote_or_bracket(c: Char) -> Bool { c is ')' | '"' | '\'' | '’' | '”' | '“' | '»' | '«' }
+fn is_quote_or_bracket(c: Char) -> Bool {
+  letters.folded(c) is ')' | ']' | '"' | '\'' | '”' | '“' | '»' | '«' | '›' | '‹'
+}
 
 pub fn Paragraph.can_end_sentence(self, at: Int) -> Bool {
-  at == @chars.size or @is_line_break(at) or @follows_full_stop(at)
+  at == @chars.size or @is_line_break(at) or (@is_break(at) and @follows_full_stop(at))
+}
+
+// Returns where the next sentence or word begins, if one ends at `end`.
+pub fn Paragraph.start_after(self, end: Int) -> Int {
+  if @is_space(end) { end + 1 } else { end }
 }
 
 test "blank lines separate paragraphs, and other line breaks are spaces" {
@@ -56,7 +75,8 @@ test "blank lines separate paragraphs, and other line breaks are spaces" {
   expect paragraphs(" \n").is_empty()
 }
 
-test "a sentence can end at a line break, or at a space after a full stop" {
+test "a sentence can end at a line break, or where a space may follow a full stop" {
   paragraph = paragraphs("a b\n1.5 (c.) d")[0]
-  expect List.filled_by(15, at => at).filter(at => paragraph.can_end_sentence(at)) == [3, 12, 14]
+  expect List.filled_by(15, at => at).filter(at => paragraph.can_end_sentence(at))
+    == [3, 11, 12, 14]
 }
