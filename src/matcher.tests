@@ -117,6 +117,13 @@ test "a missing or an extra space is pointed out" {
   expect stop_in("Aujourd' hui le danger", fr) == "Aujourd'|hui le danger > (no_space)"
 }
 
+test "a space isn't offered after a heading, which needs a new line" {
+  headed = catalog.parse("languages: en de\nsentence s\nen: Danger (north)\nde: x")
+  paragraph = typed.paragraphs("Danger (north)High.")[0]
+  found = Matcher { catalog: headed, source: en, limit: 2 }.find(paragraph, 0).stop
+  expect found.at == 14 and found.next.keys() == [:new_line]
+}
+
 test "options that differ only by a space at their edge translate differently" {
   spaced = catalog.parse(
     "languages: en de\nsentence s\nen: \{c}\nde: in\{c}\nchoice c\n- en: x\nde: a\n- en: x\nde: \{} a"

@@ -24,12 +24,12 @@ pub fn Stop.note(edit self, paragraph: Paragraph, at: Int, wants_space: Bool, re
 
     space = if wants_space and not rest.is_empty() { " " } else { "" }
     @add(word_start, :words("{paragraph.text(word_start, at)}{space}{rest}"))
+  } else if rest.is_empty() {
+    @add(here, if paragraph.follows_full_stop(at) { :space } else { :new_line })
   } else if wants_space and paragraph.is_in_word(at) {
     @add(here, :space)
   } else if wants_word and paragraph.is_space(at) {
     @add(here, :no_space)
-  } else if rest.is_empty() {
-    @add(here, :new_line)
   } else {
     @add(here, :words(rest))
   }
