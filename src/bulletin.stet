@@ -115,7 +115,8 @@ fn end_of_unmatched(
   stop: Stop,
   abbreviations: Set<Text>,
 ) -> Int {
-  for at in max(stop.start, stop.at - 1)..paragraph.chars.size {
+  earliest = if paragraph.is_space(stop.at - 1) { stop.at - 1 } else { stop.at }
+  for at in max(stop.start, earliest)..paragraph.chars.size {
     if not paragraph.can_end_sentence(at) { continue }
 
     word_start = paragraph.chars[..at].find_last_where(c => c == ' ') else 0

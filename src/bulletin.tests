@@ -1,6 +1,7 @@
 import random
 import unicode
 import ./catalog { Catalog }
+import ./forecaster
 import ./model
 import ./samples
 
@@ -80,6 +81,10 @@ test "a sentence that begins with closing punctuation can follow another" {
   expect outcomes(phrases, "Low... High.") == ["1 |Low...", "1 H."]
 }
 
+test "an unmatched sentence keeps the punctuation that matched, even if another could begin there" {
+  expect outcomes(catalog_of([("a..b", "A"), (".c", "C")]), "a..c") == ["1 a..|c"]
+}
+
 test "no more versions than the limit are listed" {
   phrases = catalog_of([("a.", "A."), ("a.", "B."), ("a.", "C."), ("a.", "D.")])
   expect outcomes(phrases, "a.") == ["1 A. or B. or C. or more"]
@@ -87,8 +92,9 @@ test "no more versions than the limit are listed" {
 
 test "sentences, with and without typos, are read as the model reads them" (seed: Int) {
   var rng = random.new(seed)
-  made_up = model.made_up(edit rng)
+  made_up = model.made_up(edit rng, model.plain)
   phrases = catalog.parse(made_up.catalog_text)
+  translations = List.filled_by(3, source => made_up.translations(source))
   for _ in 0..20 {
     source = rng.below(3)
     var text = copy made_up.rows[rng.below(made_up.rows.size)][source]
@@ -103,7 +109,7 @@ test "sentences, with and without typos, are read as the model reads them" (seed
     }
 
     tidy = model.tidied(text)
-    expected = made_up.translations(source, tidy)
+    expected = translations[source].get(tidy) else Set<List<Text>>()
     match sentence.outcome {
       :translated(only) => expect expected.keys() == [only.translations]
       :ambiguous(versions, may_have_more) => {
@@ -139,6 +145,55 @@ fn check_miss(miss: Miss, text: Str, possible: [Text]) {
       or offered.any(words => ending.trim().starts_with(words))
       or miss.next.has(if ending[0] == ' ' { :space } else { :no_space })
   }
+}
+
+test "with realistic wordings, matching stops and offers what the model does" (seed: Int) {
+  var rng = random.new(seed)
+  made_up = model.made_up(edit rng, model.realistic)
+  phrases = catalog.parse(made_up.catalog_text)
+  for source in 0..3 {
+    possible = made_up.translations(source).keys()
+    for _ in 0..10 {
+      text = forecaster.with_typo(edit rng, model.one_of(edit rng, possible))
+      typed_as = forecaster.disguised(edit rng, text)
+      first = read_sentences(Matcher { catalog: phrases, source, limit: 2 }, typed_as).first()
+      :unmatched(miss) = first?.outcome else continue
+      expect not possible.has(model.key(text))
+      check_offers(miss, possible)
+      check_stop(miss, model.key(text), possible)
+    }
+  }
+}
+
+// All that's offered can come next, and all that can come next is offered.
+fn check_offers(miss: Miss, possible: [Text]) {
+  matched = model.key(miss.matched)
+  endings = possible.filter_map(other => other.strip_prefix(matched))
+  expect miss.next.all(next => endings.any(ending => begins(ending, next, matched)))
+  for ending in endings {
+    extends_last_word =
+      matched.chars.last() is some(last) and model.is_in_word(last) and begins_word(ending)
+    expect extends_last_word or miss.next.any(next => begins(ending, next, matched))
+  }
+}
+
+fn begins(ending: Str, next: Next, matched: Str) -> Bool {
+  match next {
+    :words(words) => ending.trim().starts_with(model.key(words))
+    :space => ending.starts_with(" ") or (ending.is_empty() and model.ends_with_full_stop(matched))
+    :no_space => begins_word(ending)
+    :new_line => ending.is_empty()
+  }
+}
+
+fn begins_word(text: Str) -> Bool { text.chars.first() is some(c) and model.is_in_word(c) }
+
+// No sentence agrees with the text beyond the word where matching stopped.
+fn check_stop(miss: Miss, text: Str, possible: [Text]) {
+  rest = text.strip_prefix(model.key(miss.matched)) else panic("what matched was typed")
+  var after_word = rest.trim()
+  while begins_word(after_word) { _ = after_word.next_char() }
+  expect possible.all(other => other.common_prefix(text).size <= text.size - after_word.size)
 }
 
 // Each sentence of this catalog is its English, and then its German.

@@ -11,6 +11,8 @@ pub fn folded(c: Char) -> Char {
 pub fn is_invisible(c: Char) -> Bool { unicode.is_default_ignorable(c) }
 
 pub fn is_in_word(c: Char) -> Bool {
+  if c == 'ʼ' { return false }  // Unicode calls this apostrophe a letter.
+
   unicode.is_letter(c) or unicode.is_digit(c) or unicode.category(c) is :nonspacing_mark
 }
 

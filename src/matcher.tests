@@ -117,6 +117,12 @@ test "a missing or an extra space is pointed out" {
   expect stop_in("Aujourd' hui le danger", fr) == "Aujourd'|hui le danger > (no_space)"
 }
 
+test "where matching stops doesn't depend on the style of an apostrophe" {
+  apostrophe = each("'", "’", "‘", "ʼ")
+  expect stop_in("Aujourd{apostrophe}huy le danger", fr)
+    == "Aujourd{apostrophe}|huy le danger > hui"
+}
+
 test "a space isn't offered after a heading, which needs a new line" {
   headed = catalog.parse("languages: en de\nsentence s\nen: Danger (north)\nde: x")
   paragraph = typed.paragraphs("Danger (north)High.")[0]

@@ -12,14 +12,47 @@ data Choice { part_counts: List<Int>, expansions: List<Wordings> }
 // Each row is one reading, in each language.
 pub data Model { catalog_text: Text, rows: List<List<Text>> }
 
-pub fn made_up(edit rng: random.Rng) -> Model {
+// In `words`, "_" stands for a space that the translator put before closing punctuation.
+pub data Style { words: List<Text>, max_parts: Int, endings: List<Text> }
+
+pub const plain = Style { words: ["a", "a", "b", ","], max_parts: 2, endings: ["."] }
+
+// A sentence with no ending is a heading.
+pub const realistic = Style {
+  words: [
+    "a",
+    "A",
+    "e",
+    "é",
+    "É",
+    "l'",
+    "l’",
+    "St.",
+    "1,5",
+    "-",
+    ",",
+    "_:",
+    "\u{a0}!",
+    "«\u{a0}a.\u{a0}»",
+  ],
+  max_parts: 3,
+  endings: [".", ".", "\u{a0}!", "", ""],
+}
+
+pub fn made_up(edit rng: random.Rng, style: Style) -> Model {
   var text = "languages: {languages.join(" ")}\n", choices = List<Choice>()
   for number in 0..4 {
     text.add("choice c{number}\n")
-    var choice = Choice { part_counts: List.filled_by(3, _ => 1 + rng.below(2)), expansions: [] }
+    var choice = Choice {
+      part_counts: List.filled_by(3, _ => 1 + rng.below(style.max_parts)),
+      expansions: [],
+    }
+
     for _ in 0..=rng.below(3) {
       text.add("- ")
-      choice.expansions.append(add_phrase(edit text, edit rng, choices, choice.part_counts, false))
+      choice.expansions.append(
+        add_phrase(edit text, edit rng, style, choices, choice.part_counts, false)
+      )
     }
 
     choices.push(choice)
@@ -28,7 +61,7 @@ pub fn made_up(edit rng: random.Rng) -> Model {
   var rows = List<List<Text>>()
   for number in 0..2 {
     text.add("sentence s{number}\n")
-    for wordings in add_phrase(edit text, edit rng, choices, [1, 1, 1], true) {
+    for wordings in add_phrase(edit text, edit rng, style, choices, [1, 1, 1], true) {
       rows.push(wordings.map(parts => tidied(parts[0])))
     }
   }
@@ -40,6 +73,7 @@ pub fn made_up(edit rng: random.Rng) -> Model {
 fn add_phrase(
   edit text: Text,
   edit rng: random.Rng,
+  style: Style,
   choices: [Choice],
   part_counts: [Int],
   is_sentence: Bool,
@@ -58,18 +92,18 @@ fn add_phrase(
       List.filled_by(choice.part_counts[language], part => "\{{slot}.{part + 1}}")
     })
 
-    for _ in 0..rng.below(3) { items.push(["a", "a", "b", ","][rng.below(4)]) }
+    for _ in 0..rng.below(3) { items.push(one_of(edit rng, style.words)) }
     if is_sentence { items.push("a") }
     rng.shuffle(edit items)
 
     var parts = List.filled(part_counts[language], Text("\{}"))
     for item in items {
-      space = if item == "," or rng.below(5) == 0 { "" } else { " " }
+      space = if item is "," | "\u{a0}!" or rng.below(5) == 0 { "" } else { " " }
       parts[rng.below(parts.size)].add("{space}{item}")
     }
 
-    if is_sentence { parts[0].add(".") }
-    text.add("{name}: {parts.join(" | ")}\n")
+    if is_sentence { parts[0].add(one_of(edit rng, style.endings)) }
+    text.add("{name}: {parts.join(" | ").replace("_", " ")}\n")
     patterns.push(parts.map(part => part.replace("\{}", "")))
   }
 
@@ -82,6 +116,8 @@ fn add_phrase(
   expansions
 }
 
+pub fn one_of(edit rng: random.Rng, texts: [Text]) -> Text { texts[rng.below(texts.size)] }
+
 fn filled(take outer: Wordings, slot: Str, inner: Wordings) -> Wordings {
   for language, parts in inner {
     for part, words in parts {
@@ -93,15 +129,45 @@ fn filled(take outer: Wordings, slot: Str, inner: Wordings) -> Wordings {
 }
 
 pub fn tidied(text: Str) -> Text {
-  text.words().list().join(" ").replace(" ,", ",").replace(" .", ".")
+  var tidy = text.words().list().join(" ")
+  for attached in [",", ".", "_", "\u{a0}"] { tidy = tidy.replace(" {attached}", attached) }
+  tidy.replace("_", " ")
 }
 
-// Returns the different ways in which `text` translates from `source` to the other languages.
-pub fn Model.translations(self, source: Int, text: Str) -> Set<List<Text>> {
-  Set.of(@rows.filter(row => row[source] == text).map(row => {
-    (row[..source] + row[source + 1..]).map(words => {
-      first = words.bytes.find_where(b => b.is_letter()) else panic("a sentence has a letter")
-      words[..first + 1].upper_ascii() + words[first + 1..]
-    })
-  }))
+// Returns the one spelling that stands for all those that match `text`.
+pub fn key(text: Str) -> Text {
+  var simple = text.lower_ascii().replace("É", "é").replace("\u{a0}", " ")
+  for apostrophe in ["’", "‘", "ʼ"] { simple = simple.replace(apostrophe, "'") }
+  without_space_before_marks(simple.words().list().join(" "))
+}
+
+pub fn without_space_before_marks(text: Str) -> Text {
+  text.replace(" ,", ",").replace(" .", ".").replace(" :", ":").replace(" !", "!")
+}
+
+pub fn is_in_word(c: Char) -> Bool { c is 'a'..='z' | 'A'..='Z' | '0'..='9' | 'é' | 'É' }
+
+pub fn ends_with_full_stop(text: Str) -> Bool {
+  var bare = text.replace("\n", " ").replace(" »", "")
+  for quote in ["'", "«", "»"] { bare = bare.replace(quote, "") }
+  bare.bytes.last() is some('.' | '!' | ':')
+}
+
+fn capitalized(text: Str) -> Text {
+  var chars = text.char_list()
+  first = chars.find_where(is_in_word) else panic("a sentence has a letter")
+  chars[first] = if chars[first] == 'é' { 'É' } else { chars[first].upper_ascii() }
+  Text.from_chars(chars)
+}
+
+// Returns the different ways in which each sentence, by its key, translates from `source` to the
+// other languages.
+pub fn Model.translations(self, source: Int) -> Map<Text, Set<List<Text>>> {
+  var found = Map<Text, Set<List<Text>>>()
+  for row in @rows {
+    others = (row[..source] + row[source + 1..]).map(words => capitalized(words))
+    _ = found.get_or_insert(key(row[source]), Set()).add(others)
+  }
+
+  found
 }
