@@ -2,6 +2,24 @@
 import random
 import ./model { one_of }
 
+// Writes a few of the `possible` sentences, with line breaks and blank lines between them, and
+// wraps some of them. One in five has a typo.
+pub fn bulletin(edit rng: random.Rng, possible: [Text]) -> Text {
+  var text = ""
+  for _ in 0..=rng.below(3) {
+    if not text.is_empty() { text.add(one_of(edit rng, [" ", " ", "\n", "\n", "\n\n"])) }
+
+    var sentence = one_of(edit rng, possible)
+    if rng.below(5) == 0 { sentence = with_typo(edit rng, sentence) }
+    if sentence.is_empty() { sentence = "e" }
+    for c in sentence.chars {
+      text.push_char(if c == ' ' and rng.below(5) == 0 { '\n' } else { c })
+    }
+  }
+
+  model.without_space_before_marks(text)
+}
+
 // Adds, removes or replaces one character.
 pub fn with_typo(edit rng: random.Rng, text: Str) -> Text {
   chars = text.char_list()

@@ -1,5 +1,8 @@
 // These tests run the real main on a simulated machine.
+import random
 import server/scenarios { CommandResult, run_command, start_command, write_file }
+import ./forecaster
+import ./model
 import ./samples
 
 fn with_tool(scene: fn()) {
@@ -176,4 +179,52 @@ test "editions that can't be printed aren't reported as written" with scenarios 
     process.close_output()
     expect process.wait_for_exit(1m) == 3
   })
+}
+
+test "a bulletin on a realistic catalog comes out as the model says" (seed: Int) with scenarios {
+  var rng = random.new(seed)
+  made_up = model.made_up(edit rng, model.realistic)
+  with_tool(() => {
+    write_file("drawn", made_up.catalog_text)
+    for source, from in model.languages {
+      translations = made_up.translations(source)
+      targets = model.languages.filter(language => language != from)
+      for _ in 0..4 {
+        text = forecaster.bulletin(edit rng, translations.keys())
+        write_file("today", forecaster.disguised(edit rng, text))
+        check_run("drawn today --from {from}", targets, model.editions(translations, text).keys())
+      }
+    }
+  })
+}
+
+// `expected` has an edition for each target, for each way to understand the bulletin.
+fn check_run(command: Str, targets: [Text], expected: [List<Text>]) {
+  outputs: List<Text> = expected.map(editions => {
+    "[{targets[0]}]\n{editions[0]}\n\n[{targets[1]}]\n{editions[1]}\n"
+  })
+
+  result = run_command(command)
+  if expected is [editions] {
+    expect result == CommandResult { stdout: outputs[0] }
+    for at, target in targets {
+      expect run_command("{command} --to {target}") == CommandResult { stdout: "{editions[at]}\n" }
+    }
+
+    return
+  }
+
+  expect result.exit_code == 1 and result.stdout == ""
+  expect result.stderr.contains(": unmatched sentence") == expected.is_empty()
+  if expected.is_empty() { return }
+
+  // The first reading of each ambiguous sentence gives one set of editions, and the second another.
+  picked = [1, 2].map(number => {
+    picks =
+      result.stderr.lines().filter_map(line => line.strip_prefix("  reading {number}, chosen by "))
+    run_command("{command} {picks.join(" ")}")
+  })
+
+  expect picked.all(each_one => each_one.exit_code == 0 and outputs.has(each_one.stdout))
+  expect picked[0].stdout != picked[1].stdout
 }

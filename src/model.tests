@@ -171,3 +171,37 @@ pub fn Model.translations(self, source: Int) -> Map<Text, Set<List<Text>>> {
 
   found
 }
+
+// Tries every way of dividing `text` into sentences, and returns each different set of editions.
+// `text` is spelled as a key is, except for its line breaks.
+pub fn editions(translations: Map<Text, Set<List<Text>>>, text: Str) -> Set<List<Text>> {
+  var found = Set<List<Text>>()
+  for end in 1..=text.size {
+    sentence = text.slice(0, end) else continue
+    if sentence.contains("\n\n") { break }
+
+    firsts = translations.get(key(sentence)) else continue
+    if end == text.size { found.add_all(firsts) }
+
+    separator = separator_between(sentence, text[end..]) else continue
+    for later in editions(translations, text[end..].trim_start()) {
+      for first in firsts {
+        _ = found.add(List.filled_by(first.size, at => "{first[at]}{separator}{later[at]}"))
+      }
+    }
+  }
+
+  found
+}
+
+// Returns none if a sentence can't end there.
+fn separator_between(sentence: Str, rest: Str) -> Text? {
+  if sentence.bytes.last() is some(' ' | '\n') { return none }
+  if rest.starts_with("\n\n") { return "\n\n" }
+  if rest.starts_with("\n") { return "\n" }
+  if rest.bytes.first() is some(' ' | ',' | '.' | ':' | '!') and ends_with_full_stop(sentence) {
+    " "
+  } else {
+    none
+  }
+}
