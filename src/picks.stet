@@ -24,17 +24,21 @@ fn Picks.picked(self, position: Int, sentence: Sentence) -> Version? {
   only
 }
 
+// An ambiguous sentence is settled if the code of exactly one of its versions was given, and then
+// as that version. Nothing else changes.
+pub spec fn Picks.settles(self, position: Int, before: Sentence, after: Sentence) -> Bool {
+  :ambiguous(versions, _) = before.outcome else return after == before
+  if versions.count(version => @codes.has(@code(position, version))) != 1 { return after == before }
+
+  after.outcome is :translated(chosen)
+    and after == Sentence { ..before, outcome: after.outcome }
+    and versions.has(chosen)
+    and @codes.has(@code(position, chosen))
+}
+
 pub fn Picks.apply(self, sentences: [Sentence]) -> List<Sentence> {
-  // A sentence only changes if it was ambiguous, and then to a version whose code was given.
   claim result.size == sentences.size
-  claim every position, sentence in sentences {
-    result[position] == sentence
-      or (sentence.outcome is :ambiguous(versions, _)
-        and result[position].outcome is :translated(chosen)
-        and result[position].separator == sentence.separator
-        and versions.has(chosen)
-        and @codes.has(@code(position, chosen)))
-  }
+  claim every position, sentence in sentences { @settles(position, sentence, result[position]) }
 
   List.filled_by(sentences.size, position => {
     sentence = sentences[position]
