@@ -26,6 +26,13 @@ pub fn Catalog.find_language(self, name: Str) -> Language? {
   @languages.find_where(known => known == name)
 }
 
+// One part of a phrase's wording, or nothing if there's no such part.
+pub spec fn Catalog.pieces(self, id: PhraseId, language: Language, part: Int) -> [Piece] {
+  phrase = @phrases.get(Int(id)) else return []
+  wording = phrase.patterns.get(language) else return []
+  wording.parts.get(part) else []
+}
+
 pub fn parse(text: Str) -> Catalog {
   outline = catalog_file.parse(text)
   var catalog = Catalog { languages: outline.languages, phrases: [], choices: [], sentences: [] }

@@ -19,6 +19,10 @@ pub fn is_in_word(c: Char) -> Bool {
 // Closing punctuation attaches to the word before it.
 pub fn is_closing(c: Char) -> Bool { c is '.' | ',' | ';' | ':' | '!' | '?' | ')' }
 
+pub spec fn without_spaces(bytes: [u8]) -> [u8] {
+  bytes.filter(b => b is not (' ' | '\t' | '\n' | '\r' | 12))
+}
+
 // Appends `text` without the spaces and invisible characters that don't matter. A space separates
 // it from what's already there.
 pub fn append_tidied(edit chars: List<Char>, text: Str) {

@@ -7,6 +7,14 @@ pub type Piece =
   | gap  // a space, which is dropped if the choices around it leave it nothing to separate
   | slot(slot: Int, part: Int)  // both count from 0
 
+spec fn bytes_of(piece: Piece) -> [u8] {
+  if piece is :words(words) { words.bytes } else { [] }
+}
+
+pub spec fn words_in(pieces: [Piece]) -> [u8] {
+  letters.without_spaces(pieces.flat_map(piece => bytes_of(piece)))
+}
+
 // An option that's split has a part for each of its positions. Anything else has one part.
 pub data Pattern { parts: List<List<Piece>> }
 

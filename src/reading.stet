@@ -2,8 +2,8 @@
 // language, so translating is only a matter of spelling it in another.
 import unicode
 import ./catalog { Catalog, Language, PhraseId }
-import ./letters
-import ./pattern { Piece }
+import ./letters { without_spaces }
+import ./pattern { Piece, words_in }
 
 // While it's being matched, a slot that hasn't been reached has no filler, and `parts_left` counts
 // the parts of a split option that are still to come.
@@ -11,6 +11,12 @@ pub data Reading { phrase: PhraseId, fillers: List<Frozen<Reading>?>, parts_left
 
 // Returns a finished reading of a sentence as it's printed in `language`.
 pub fn Reading.translate(self, catalog: Catalog, language: Language) -> Text {
+  // It's the words of the chosen options, all of them and in order, with one capital letter.
+  claim any plain: Text {
+    without_spaces(plain.bytes) == words_in(@chosen(catalog, language, 0))
+      and is_capitalized(result, plain)
+  }
+
   capitalized(join(@expand(catalog, language, 0)))
 }
 
@@ -46,12 +52,43 @@ spec fn is_approved(catalog: Catalog, language: Language, piece: Piece) -> Bool 
   }
 }
 
+pub spec fn Reading.phrase_count(self) -> Int {
+  claim result > 0
+  claim every filler in @fillers {
+    if filler is some(inner) { inner.phrase_count() < result }
+  }
+
+  1 + @fillers.sum(filler => if filler is some(inner) { inner.phrase_count() } else { 0 })
+}
+
+// The pattern of the phrase that was chosen, with each filled slot replaced by the option that was
+// chosen for it, and so on down.
+pub spec fn Reading.chosen(self, catalog: Catalog, language: Language, part: Int) -> [Piece] {
+  @filled(catalog, language, catalog.pieces(@phrase, language, part))
+}
+
+pub spec fn Reading.filled(self, catalog: Catalog, language: Language, pieces: [Piece]) -> [Piece] {
+  decreases (@phrase_count(), pieces.size)
+
+  last = pieces.last() else return []
+  before = @filled(catalog, language, pieces[..pieces.size - 1])
+  if last is :slot(slot, part) and 0 <= slot < @fillers.size and @fillers[slot] is some(filler) {
+    before + filler.filled(catalog, language, catalog.pieces(filler.phrase, language, part))
+  } else {
+    before + [last]
+  }
+}
+
 // Returns one part of the phrase's pattern, with each slot that has a filler replaced by it.
 pub fn Reading.expand(self, catalog: Catalog, language: Language, part: Int) -> List<Piece> {
   claim every piece in result { is_approved(catalog, language, piece) }
+  claim result == @chosen(catalog, language, part)
 
   var pieces = List<Piece>()
-  for piece in catalog.phrases[@phrase].patterns[language].parts[part] {
+  own = catalog.phrases[@phrase].patterns[language].parts[part]
+  for at, piece in own {
+    invariant pieces == @filled(catalog, language, own[..at])
+
     if piece is :slot(slot, inner_part) and @fillers[slot] is some(filler) {
       pieces.append(filler.expand(catalog, language, inner_part))
     } else {
@@ -62,17 +99,11 @@ pub fn Reading.expand(self, catalog: Catalog, language: Language, part: Int) -> 
   pieces
 }
 
-spec fn bytes_of(piece: Piece) -> [u8] {
-  if piece is :words(words) { words.bytes } else { [] }
-}
-
-spec fn without_spaces(bytes: [u8]) -> [u8] { bytes.filter(b => b != ' ') }
-
 // Gaps become one space, except at either end, before closing punctuation, and beside a space that
 // the wording has itself, such as a no-break one.
 pub fn join(pieces: [Piece]) -> Text {
   // Apart from spaces, nothing is added, lost or moved.
-  claim without_spaces(result.bytes) == without_spaces(pieces.flat_map(piece => bytes_of(piece)))
+  claim without_spaces(result.bytes) == words_in(pieces)
 
   var text = "", has_gap = false
   for piece in pieces {
@@ -99,11 +130,25 @@ fn is_attached(words: Str) -> Bool {
   rest.next_char() is some(first) and (first.is_space() or letters.is_closing(first))
 }
 
+// A character can only differ by being its capital, and only if no letter or digit comes before it.
+pub spec fn is_capitalized(text: Str, plain: Str) -> Bool {
+  after = utf8_chars(text)
+  before = plain.chars.remaining()
+  after.size == before.size
+    and (every at, c in before {
+      after[at] == Int(c)
+        or (after[at] == Int(unicode.title_char(c))
+          and (every earlier in before[..at] { not letters.is_in_word(earlier) }))
+    })
+}
+
 // An option doesn't know if it will begin a sentence. Dutch "'s nachts" keeps its small s.
 fn capitalized(text: Str) -> Text {
+  claim is_capitalized(result, text)
+
   var chars = text.char_list()
-  if edit chars.first_where(c => letters.is_in_word(c) or letters.folded(c) == '\'') is some(c) {
-    c = unicode.title_char(c)
+  if chars.find_where(c => letters.is_in_word(c) or letters.folded(c) == '\'') is some(at) {
+    chars[at] = unicode.title_char(chars[at])
   }
 
   Text.from_chars(chars)
