@@ -14,10 +14,20 @@ pub type Outcome =
   | ambiguous(versions: List<Version>, may_have_more: Bool)
   | unmatched(Miss)
 
+pub spec fn Outcome.versions(self) -> [Version] {
+  match self {
+    :translated(only) => [only]
+    :ambiguous(versions, _) => versions
+    :unmatched(_) => []
+  }
+}
+
 // Matching stopped on `line`, between `matched` and `rest`.
 pub data Miss { line: Int, matched: Text, rest: Text, next: List<Next> }
 
 pub fn read_sentences(matcher: Matcher, text: Str) -> List<Sentence> {
+  claim every sentence in result { matcher.are_faithful(sentence.outcome.versions()) }
+
   abbreviations = abbreviations_in(matcher)
   var sentences = List<Sentence>()
   for paragraph in typed.paragraphs(text) {
@@ -49,13 +59,17 @@ fn separator_at(paragraph: Paragraph, at: Int) -> Text {
 }
 
 fn outcome_of(found: Match) -> Outcome {
-  // A sentence is only translated if all the versions that were found agree with the translation.
+  claim result.versions() == found.versions
+
+  // A sentence is only translated if all the versions that were found agree with the translation,
+  // and the search left none out.
   claim if result is :translated(chosen) {
     found.versions.has(chosen)
+      and not found.may_have_more
       and (every other in found.versions { other.translations == chosen.translations })
   }
 
-  if found.versions is [only] {
+  if found.versions is [only] and not found.may_have_more {
     :translated(only)
   } else {
     :ambiguous(found.versions, found.may_have_more)
@@ -70,25 +84,45 @@ fn match_passage(
   start: Int,
   edit furthest: Stop,
 ) -> Match? {
+  claim if result is some(found) { matcher.are_faithful(found.versions) }
+
   var open = find(matcher, paragraph, start, edit furthest)
   loop {
+    invariant every found in open { matcher.are_faithful(found.versions) }
+
     shortest = open.remove(try open.find_min_by(found => found.end)).limited_to(matcher.limit)
     if open.is_empty() { return shortest }
 
     separator = separator_at(paragraph, shortest.end)
     for next in find(matcher, paragraph, paragraph.start_after(shortest.end), edit furthest) {
-      if not open.any(found => found.end == next.end) {
-        open.push(Match { end: next.end, versions: [], may_have_more: false })
+      invariant every found in open { matcher.are_faithful(found.versions) }
+
+      longer = shortest.followed_by(separator, next)
+      prove matcher.are_faithful(longer.versions) by {
+        matcher.joining_is_faithful(shortest, separator, next, longer)
       }
 
-      edit longer = open.first_where(found => found.end == next.end) else panic("it was just added")
-      joined = shortest.versions.flat_map(first => {
-        next.versions.map(second => first.followed_by(separator, second))
-      })
-
-      longer.versions = version.distinct(longer.versions + joined)
-      longer.may_have_more = longer.may_have_more or shortest.may_have_more or next.may_have_more
+      add_match(edit open, longer)
     }
+  }
+}
+
+// Merges `added` with any match that ends at the same place.
+fn add_match(edit open: List<Match>, take added: Match) {
+  claim every found in open {
+    every each_one in found.versions {
+      any given in old open + [old added] {
+        given.end == found.end and given.versions.has(each_one)
+      }
+    }
+  }
+
+  if open.find_where(found => found.end == added.end) is some(at) {
+    edit same = open[at]
+    same.versions = version.distinct(same.versions + added.versions)
+    same.may_have_more = same.may_have_more or added.may_have_more
+  } else {
+    open.push(added)
   }
 }
 

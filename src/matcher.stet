@@ -9,7 +9,7 @@
 // again with more room if what it left out could hide an ambiguity.
 import unicode
 import ./catalog { Catalog, ChoiceId, Language, PhraseId }
-import ./letters
+import ./letters { without_spaces }
 import ./reading { Reading }
 import ./stop { Stop }
 import ./typed { Paragraph }
@@ -37,6 +37,30 @@ pub fn Match.limited_to(take self, limit: Limit) -> Match {
   self
 }
 
+pub spec fn Match.joins(self, first: Match, separator: Str, second: Match) -> Bool {
+  @end == second.end
+    and (every both in @versions {
+      any a in first.versions {
+        any b in second.versions { both.joins(a, separator, b) }
+      }
+    })
+}
+
+// Pairs each version of this sentence with each version of the next.
+pub fn Match.followed_by(self, separator: Str, next: Match) -> Match {
+  claim result.joins(self, separator, next)
+
+  joined = @versions.flat_map(first => {
+    next.versions.map(second => first.followed_by(separator, second))
+  })
+
+  Match {
+    end: next.end,
+    versions: version.distinct(joined),
+    may_have_more: @may_have_more or next.may_have_more,
+  }
+}
+
 // `matches` has one for each position where the sentence can end. `stop` is where the patterns that
 // didn't match got furthest.
 pub data Attempt { matches: List<Match>, stop: Stop }
@@ -57,13 +81,52 @@ type Search {
   known: Map<(ChoiceId, Int, Cursor), List<Candidate>> = Map(),  // by choice, part and position
 }
 
+// The targets are the catalog's languages in order, without the source.
+pub spec fn Matcher.language_of(self, target: Int) -> Int {
+  if target < @source { target } else { target + 1 }
+}
+
 // Returns every language but the source.
 pub fn Matcher.targets(self) -> List<Language> {
-  List.filled_by(@catalog.languages.size, language => language).filter(other => other != @source)
+  require 0 <= @source < @catalog.languages.size
+  claim result.size == @catalog.languages.size - 1
+  claim every target, language in result { language == @language_of(target) }
+
+  List.filled_by(@catalog.languages.size - 1, target => if target < @source {
+    target
+  } else {
+    target + 1
+  })
+}
+
+// Each of the version's translations is made from its readings, in that target's language.
+pub spec fn Matcher.is_faithful(self, found: Version) -> Bool {
+  found.translations.size == @catalog.languages.size - 1
+    and (every target, text in found.translations {
+      version.is_translation(text, found.readings, @catalog, @language_of(target))
+    })
+}
+
+pub spec fn Matcher.are_faithful(self, versions: [Version]) -> Bool {
+  every each_one in versions { @is_faithful(each_one) }
+}
+
+pub proof fn Matcher.joining_is_faithful(
+  self,
+  first: Match,
+  separator: Str,
+  second: Match,
+  both: Match,
+) {
+  require @are_faithful(first.versions), @are_faithful(second.versions)
+  require without_spaces(separator.bytes).size == 0
+  require both.joins(first, separator, second)
+  claim @are_faithful(both.versions)
 }
 
 pub fn Matcher.find(self, paragraph: Paragraph, start: Int) -> Attempt {
   claim every found in result.matches { found.versions.size > 1 or not found.may_have_more }
+  claim every found in result.matches { @are_faithful(found.versions) }
 
   var room: Int = @limit
   loop {
@@ -86,6 +149,8 @@ pub fn Matcher.find(self, paragraph: Paragraph, start: Int) -> Attempt {
 }
 
 fn Matcher.match_of(self, end: Int, candidates: [Candidate]) -> Match {
+  claim @are_faithful(result.versions)
+
   versions = candidates.map(candidate => Version {
     readings: [candidate.reading],
     translations: @targets().map(language => candidate.reading.translate(@catalog, language)),
