@@ -75,19 +75,13 @@ fn target_named(matcher: Matcher, name: Str) -> Int {
 }
 
 fn print_editions(matcher: Matcher, sentences: [Sentence], only: Int?) {
-  proved require every sentence in sentences { sentence.outcome is :translated(_) }
-
-  var output = ""
-  if only is some(target) {
-    output.add("{edition.write(sentences, target)}\n")
-  } else {
-    for target, language in matcher.targets() {
-      if target > 0 { output.add("\n") }
-      output.add("[{matcher.catalog.languages[language]}]\n{edition.write(sentences, target)}\n")
-    }
+  proved require every sentence in sentences {
+    sentence.outcome is :translated(version) and matcher.is_faithful(version)
   }
 
-  io.write_stdout(output) catch e {
+  claim if succeeds { io.printed() == edition.output(matcher, sentences, only) }
+
+  io.write_stdout(edition.write_output(matcher, sentences, only)) catch e {
     fail Failure {
       exit_code: exit_output_lost,
       message: "the output is incomplete: {e.unquoted()}",
@@ -96,6 +90,18 @@ fn print_editions(matcher: Matcher, sentences: [Sentence], only: Int?) {
 }
 
 fn run(options: Options) {
+  // --to gives the edition in that language, and without it they're all printed.
+  claim before print_editions(matcher, _, only) {
+    if options.to is some(name) {
+      only is some(target) and matcher.catalog.languages.get(matcher.language_of(target)) == name
+    } else {
+      only is none
+    }
+  }
+
+  // It only reports success once the editions are out.
+  claim if succeeds { print_editions returned _ }
+
   phrases = read_catalog(options.catalog)
   source = if options.from is some(name) { language_named(phrases, name) } else { 0 }
   matcher = Matcher { catalog: phrases, source, limit: options.limit }
