@@ -1,5 +1,6 @@
 // Divides a typed bulletin into sentences, and decides what becomes of each.
-import ./letters
+import unicode
+import ./letters { visible, visible_chars }
 import ./matcher { Match, Matcher }
 import ./stop { Next, Stop }
 import ./typed { Paragraph }
@@ -25,18 +26,41 @@ pub spec fn Outcome.versions(self) -> [Version] {
 // Matching stopped on `line`, between `matched` and `rest`.
 pub data Miss { line: Int, matched: Text, rest: Text, next: List<Next> }
 
+pub spec fn typed_in(sentences: [Sentence]) -> [Int] {
+  sentences.flat_map(sentence => visible(sentence.text))
+}
+
+pub proof fn same_texts(a: [Sentence], b: [Sentence]) {
+  require a.size == b.size, every at, sentence in b { a[at].text == sentence.text }
+  claim typed_in(a) == typed_in(b)
+
+  flat_map_same(a, sentence => visible(sentence.text), b, sentence => visible(sentence.text))
+}
+
 pub fn read_sentences(matcher: Matcher, text: Str) -> List<Sentence> {
+  // Each visible character that was typed is in one sentence, and they're in order.
+  claim typed_in(result) == visible(unicode.nfc_spec(text))
+
+  // Sentences are only set apart by spaces and line breaks.
+  claim every sentence in result { sentence.separator is "" | " " | "\n" | "\n\n" }
   claim every sentence in result { matcher.are_faithful(sentence.outcome.versions()) }
 
   abbreviations = abbreviations_in(matcher)
   var sentences = List<Sentence>()
-  for paragraph in typed.paragraphs(text) {
+  paragraphs = typed.paragraphs(text)
+  for index, paragraph in paragraphs {
+    invariant typed_in(sentences) == paragraphs[..index].flat_map(done => visible_chars(done.chars))
+
+    spec earlier = typed_in(sentences)
     var start = 0, separator = if sentences.is_empty() { "" } else { "\n\n" }
 
     // This is kept from one sentence to the next, since a faulty sentence may begin with a whole
     // shorter one, such as a heading.
     var furthest = Stop { start, at: start }
     while start < paragraph.chars.size {
+      invariant 0 <= start <= paragraph.chars.size
+      invariant typed_in(sentences) == earlier + visible_chars(paragraph.chars[..start])
+
       (end, outcome) = if match_passage(matcher, paragraph, start, edit furthest) is some(found) {
         (found.end, outcome_of(found))
       } else {
@@ -47,6 +71,7 @@ pub fn read_sentences(matcher: Matcher, text: Str) -> List<Sentence> {
       line = paragraph.line_at(start)
       sentences.push(Sentence { line, separator, text: paragraph.text(start, end), outcome })
       separator = separator_at(paragraph, end)
+      proof paragraph.skips_nothing(0, start, end)
       start = paragraph.start_after(end)
     }
   }

@@ -23,9 +23,28 @@ pub spec fn without_spaces(bytes: [u8]) -> [u8] {
   bytes.filter(b => b is not (' ' | '\t' | '\n' | '\r' | 12))
 }
 
+// Proofs take a text as a list of code points.
+pub spec fn points(chars: [Char]) -> [Int] { chars.map(c => Int(u32(c))) }
+
+pub spec fn shows(point: Int) -> Bool {
+  u32.of(point) is some(number)
+    and Char.of(number) is some(c)
+    and not c.is_space()
+    and not is_invisible(c)
+}
+
+// All but the spaces, line breaks and invisible characters.
+pub spec fn visible(text: [u8]) -> [Int] { utf8_chars(text).filter(point => shows(point)) }
+
+pub spec fn visible_chars(chars: [Char]) -> [Int] { points(chars).filter(point => shows(point)) }
+
 // Appends `text` without the spaces and invisible characters that don't matter. A space separates
 // it from what's already there.
 pub fn append_tidied(edit chars: List<Char>, text: Str) {
+  claim visible_chars(chars) == visible_chars(old chars) + visible(text)
+  claim chars.size >= old chars.size
+  claim if chars.size == old chars.size { chars == old chars }
+
   var is_after_space = true
   for c in text.chars {
     if is_invisible(c) { continue }

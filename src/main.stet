@@ -1,9 +1,11 @@
 // The command line. This is the only module that reads or prints anything.
 import cli
 import io
+import unicode
 import ./bulletin { Sentence }
 import ./catalog { Catalog, Language }
 import ./edition
+import ./letters
 import ./matcher { Limit, Matcher }
 import ./picks { Picks }
 import ./report { Reporter }
@@ -45,6 +47,10 @@ const exit_output_lost: u8 = 3
 data Failure { exit_code: u8 = exit_bad_input, message: Text }
 
 fn read_text(file: cli.File?) -> Text {
+  claim if succeeds {
+    any io.Reader.read_all returned contents { result.bytes == contents }
+  }
+
   bytes = io.reader_or_stdin(file?.path()).read_all() catch e {
     fail Failure { message: "{e.unquoted()}" }
   }
@@ -99,6 +105,14 @@ fn run(options: Options) {
     }
   }
 
+  // The sentences that are printed cover all of the bulletin that was named.
+  claim before print_editions(_, sentences, _) {
+    any read_text(file) returned text {
+      identical(file, options.bulletin)
+        and bulletin.typed_in(sentences) == letters.visible(unicode.nfc_spec(text))
+    }
+  }
+
   // It only reports success once the editions are out.
   claim if succeeds { print_editions returned _ }
 
@@ -115,6 +129,10 @@ fn run(options: Options) {
 
   given = Picks(text, options.pick)
   sentences = given.apply(found)
+  prove bulletin.typed_in(sentences) == bulletin.typed_in(found) by {
+    bulletin.same_texts(sentences, found)
+  }
+
   reporter = Reporter {
     matcher,
     picks: given,

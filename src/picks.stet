@@ -38,6 +38,7 @@ pub spec fn Picks.settles(self, position: Int, before: Sentence, after: Sentence
 
 pub fn Picks.apply(self, sentences: [Sentence]) -> List<Sentence> {
   claim result.size == sentences.size
+  claim every position, sentence in sentences { result[position].text == sentence.text }
   claim every position, sentence in sentences { @settles(position, sentence, result[position]) }
 
   List.filled_by(sentences.size, position => {

@@ -1,15 +1,25 @@
 // The bulletin as it was typed. Only the catalog can tell a full stop from the dot in "St. Gallen",
 // or a heading from a wrapped line, so this just says where a sentence might end.
 import unicode
-import ./letters
+import ./letters { visible, visible_chars }
 
 // `lines` has the line number of each character.
 pub type Paragraph { pub readonly chars: List<Char> = [], lines: List<Int> = [] }
 
 // Blank lines separate paragraphs. None of them is empty.
 pub fn paragraphs(text: Str) -> List<Paragraph> {
+  claim result.flat_map(paragraph => visible_chars(paragraph.chars))
+    == visible(unicode.nfc_spec(text))
+
   var found = List<Paragraph>(), current = Paragraph {}
-  for index, line in unicode.nfc(text).lines() {
+  composed = unicode.nfc(text)
+  lines = composed.lines()
+  proof utf8_chars_lines(composed, point => letters.shows(point))
+  for index, line in lines {
+    invariant found.flat_map(paragraph => visible_chars(paragraph.chars))
+        + visible_chars(current.chars)
+      == lines[..index].flat_map(done => visible(done))
+
     size_before = current.chars.size
     letters.append_tidied(edit current.chars, line)
     current.lines.grow_to(current.chars.size, index + 1)
@@ -22,7 +32,14 @@ pub fn paragraphs(text: Str) -> List<Paragraph> {
   found
 }
 
-pub fn Paragraph.text(self, from: Int, to: Int) -> Text { Text.from_chars(@chars[from..to]).trim() }
+pub fn Paragraph.text(self, from: Int, to: Int) -> Text {
+  claim 0 <= from <= to <= @chars.size
+  claim visible(result) == visible_chars(@chars[from..to])
+
+  untrimmed = Text.from_chars(@chars[from..to])
+  proof utf8_chars_trimmed(untrimmed, point => letters.shows(point))
+  untrimmed.trim()
+}
 
 pub fn Paragraph.line_at(self, at: Int) -> Int { @lines[at] }
 
@@ -66,6 +83,13 @@ pub fn Paragraph.can_end_sentence(self, at: Int) -> Bool {
 // Returns where the next sentence or word begins, if one ends at `end`.
 pub fn Paragraph.start_after(self, end: Int) -> Int {
   if @is_space(end) { end + 1 } else { end }
+}
+
+pub proof fn Paragraph.skips_nothing(self, from: Int, middle: Int, end: Int) {
+  require 0 <= from <= middle <= end <= @chars.size
+  claim end <= @start_after(end) <= @chars.size
+  claim visible_chars(@chars[from..@start_after(end)])
+    == visible_chars(@chars[from..middle]) + visible_chars(@chars[middle..end])
 }
 
 test "blank lines separate paragraphs, and other line breaks are spaces" {
