@@ -44,6 +44,9 @@ pub fn read_sentences(matcher: Matcher, text: Str) -> List<Sentence> {
   // Sentences are only set apart by spaces and line breaks.
   claim every sentence in result { sentence.separator is "" | " " | "\n" | "\n\n" }
   claim every sentence in result { matcher.are_faithful(sentence.outcome.versions()) }
+  claim every sentence in result {
+    matcher.all_spell(sentence.outcome.versions(), visible(sentence.text))
+  }
 
   abbreviations = abbreviations_in(matcher)
   var sentences = List<Sentence>()
@@ -110,10 +113,12 @@ fn match_passage(
   edit furthest: Stop,
 ) -> Match? {
   claim if result is some(found) { matcher.are_faithful(found.versions) }
+  claim if result is some(found) { matcher.covers(found, paragraph, start) }
 
   var open = find(matcher, paragraph, start, edit furthest)
   loop {
     invariant every found in open { matcher.are_faithful(found.versions) }
+    invariant every found in open { matcher.covers(found, paragraph, start) }
 
     shortest = open.remove(try open.find_min_by(found => found.end)).limited_to(matcher.limit)
     if open.is_empty() { return shortest }
@@ -121,12 +126,14 @@ fn match_passage(
     separator = separator_at(paragraph, shortest.end)
     for next in find(matcher, paragraph, paragraph.start_after(shortest.end), edit furthest) {
       invariant every found in open { matcher.are_faithful(found.versions) }
+      invariant every found in open { matcher.covers(found, paragraph, start) }
 
       longer = shortest.followed_by(separator, next)
       prove matcher.are_faithful(longer.versions) by {
         matcher.joining_is_faithful(shortest, separator, next, longer)
       }
 
+      proof matcher.joining_spells(shortest, separator, next, longer, paragraph, start)
       add_match(edit open, longer)
     }
   }
@@ -134,6 +141,10 @@ fn match_passage(
 
 // Merges `added` with any match that ends at the same place.
 fn add_match(edit open: List<Match>, take added: Match) {
+  claim every found in open {
+    any given in old open + [old added] { given.end == found.end }
+  }
+
   claim every found in open {
     every each_one in found.versions {
       any given in old open + [old added] {

@@ -38,12 +38,29 @@ pub spec fn visible(text: [u8]) -> [Int] { utf8_chars(text).filter(point => show
 
 pub spec fn visible_chars(chars: [Char]) -> [Int] { points(chars).filter(point => shows(point)) }
 
+pub spec fn folded_point(point: Int) -> Int {
+  if u32.of(point) is some(number) and Char.of(number) is some(c) {
+    Int(u32(folded(c)))
+  } else {
+    point
+  }
+}
+
+// What two texts that match have in common, given their visible characters.
+pub spec fn spelling(shown: [Int]) -> [Int] {
+  shown.map(point => folded_point(point)).filter(point => point != ' ')
+}
+
 // Appends `text` without the spaces and invisible characters that don't matter. A space separates
 // it from what's already there.
 pub fn append_tidied(edit chars: List<Char>, text: Str) {
   claim visible_chars(chars) == visible_chars(old chars) + visible(text)
   claim chars.size >= old chars.size
   claim if chars.size == old chars.size { chars == old chars }
+
+  claim if every c in old chars { c == ' ' or shows(Int(c)) } {
+    every c in chars { c == ' ' or shows(Int(c)) }
+  }
 
   var is_after_space = true
   for c in text.chars {
@@ -61,9 +78,34 @@ pub fn append_tidied(edit chars: List<Char>, text: Str) {
 
 // Two texts match if their keys are equal.
 pub fn key(text: Str) -> Text {
+  claim utf8_chars(result).filter(point => point != ' ') == spelling(visible(text))
+
   var chars = List<Char>()
   append_tidied(edit chars, text)
+  proof folding_keeps_spaces(chars)
   Text.from_chars(chars.map(folded))
+}
+
+proof fn folding_keeps_spaces(chars: [Char]) {
+  require every c in chars { c == ' ' or shows(Int(c)) }
+  claim points(chars.map(c => folded(c))).filter(point => point != ' ')
+    == spelling(visible_chars(chars))
+
+  if chars.last() is some(last) {
+    before = chars[..chars.size - 1]
+    folding_keeps_spaces(before)
+    prove folded(' ') == ' ' and not shows(' ')
+    prove folded_point(Int(last)) == Int(folded(last))
+    prove chars == before + [last]
+    prove points(chars.map(c => folded(c)))
+      == points(before.map(c => folded(c))) + [Int(folded(last))]
+    prove visible_chars(chars) == visible_chars(before) + visible_chars([last])
+    spelling_joins(visible_chars(before), visible_chars([last]))
+  }
+}
+
+pub proof fn spelling_joins(a: [Int], b: [Int]) {
+  claim spelling(a + b) == spelling(a) + spelling(b)
 }
 
 expect key("  Très\u{a0} RAI\u{ad}DES : l’est ") == "très raides: l'est"

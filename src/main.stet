@@ -82,7 +82,9 @@ fn target_named(matcher: Matcher, name: Str) -> Int {
 
 fn print_editions(matcher: Matcher, sentences: [Sentence], only: Int?) {
   proved require every sentence in sentences {
-    sentence.outcome is :translated(version) and matcher.is_faithful(version)
+    sentence.outcome is :translated(version)
+      and matcher.is_faithful(version)
+      and matcher.all_spell([version], letters.visible(sentence.text))
   }
 
   claim if succeeds { io.printed() == edition.output(matcher, sentences, only) }

@@ -28,6 +28,7 @@ pub data Match { end: Int, versions: List<Version>, may_have_more: Bool }
 pub fn Match.limited_to(take self, limit: Limit) -> Match {
   // An ambiguous sentence stays ambiguous.
   claim (result.versions.size > 1) == ((old @versions).size > 1)
+  claim result.end == old @end and (every kept in result.versions { (old @versions).has(kept) })
 
   if @versions.size > limit {
     @versions.truncate(limit)
@@ -111,6 +112,43 @@ pub spec fn Matcher.are_faithful(self, versions: [Version]) -> Bool {
   every each_one in versions { @is_faithful(each_one) }
 }
 
+// In the source language, each version's readings spell all of `shown`, and nothing more.
+pub spec fn Matcher.all_spell(self, versions: [Version], shown: [Int]) -> Bool {
+  every each_one in versions {
+    each_one.readings.flat_map(found => found.spelling(@catalog, @source))
+      == letters.spelling(shown)
+  }
+}
+
+pub spec fn Matcher.covers(self, found: Match, paragraph: Paragraph, start: Int) -> Bool {
+  0 <= start <= found.end <= paragraph.chars.size
+    and @all_spell(found.versions, letters.visible_chars(paragraph.chars[start..found.end]))
+}
+
+pub proof fn Matcher.joining_spells(
+  self,
+  first: Match,
+  separator: Str,
+  second: Match,
+  both: Match,
+  paragraph: Paragraph,
+  start: Int,
+) {
+  require @covers(first, paragraph, start),
+    @covers(second, paragraph, paragraph.start_after(first.end))
+  require both.joins(first, separator, second)
+  claim @covers(both, paragraph, start)
+
+  middle = paragraph.start_after(first.end)
+  paragraph.skips_nothing(start, start, first.end)
+  a = letters.visible_chars(paragraph.chars[start..first.end])
+  b = letters.visible_chars(paragraph.chars[middle..second.end])
+  prove paragraph.chars[start..second.end]
+    == paragraph.chars[start..middle] + paragraph.chars[middle..second.end]
+  prove letters.visible_chars(paragraph.chars[start..second.end]) == a + b
+  prove letters.spelling(a + b) == letters.spelling(a) + letters.spelling(b)
+}
+
 pub proof fn Matcher.joining_is_faithful(
   self,
   first: Match,
@@ -127,20 +165,29 @@ pub proof fn Matcher.joining_is_faithful(
 pub fn Matcher.find(self, paragraph: Paragraph, start: Int) -> Attempt {
   claim every found in result.matches { found.versions.size > 1 or not found.may_have_more }
   claim every found in result.matches { @are_faithful(found.versions) }
+  claim every found in result.matches { @covers(found, paragraph, start) }
 
   var room: Int = @limit
   loop {
     var search = Search { matcher: self, paragraph, start, stop: Stop { start, at: start }, room }
     var matches = List<Match>()
     for end, candidates in search.match_sentences().group_by(candidate => candidate.cursor.at) {
-      for candidate in candidates {
-        @check_spelling(candidate.reading, paragraph.text(start, end))
+      invariant every found in matches { @covers(found, paragraph, start) }
+
+      typed_text = paragraph.text(start, end)
+      for candidate in candidates { @check_spelling(candidate.reading, typed_text) }
+
+      spec shown = letters.visible_chars(paragraph.chars[start..end])
+      prove every candidate in candidates {
+        candidate.reading.spelling(@catalog, @source) == letters.spelling(shown)
       }
 
-      matches.push(@match_of(end, candidates))
+      found = @match_of(end, candidates)
+      prove @all_spell(found.versions, shown)
+      matches.push(found)
     }
 
-    if matches.all(found => found.versions.size > 1 or not found.may_have_more) {
+    if matches.all(each_one => each_one.versions.size > 1 or not each_one.may_have_more) {
       return Attempt { matches, stop: search.stop }
     }
 
@@ -150,6 +197,10 @@ pub fn Matcher.find(self, paragraph: Paragraph, start: Int) -> Attempt {
 
 fn Matcher.match_of(self, end: Int, candidates: [Candidate]) -> Match {
   claim @are_faithful(result.versions)
+  claim result.end == end
+  claim every each_one in result.versions {
+    any candidate in candidates { each_one.readings == [candidate.reading] }
+  }
 
   versions = candidates.map(candidate => Version {
     readings: [candidate.reading],
@@ -162,6 +213,8 @@ fn Matcher.match_of(self, end: Int, candidates: [Candidate]) -> Match {
 
 // A bug in the search must never lead to the translation of something that wasn't typed.
 fn Matcher.check_spelling(self, found: Reading, typed_text: Str) {
+  claim found.spelling(@catalog, @source) == letters.spelling(letters.visible(typed_text))
+
   spelled = reading.join(found.expand(@catalog, @source, 0))
   if letters.key(spelled) != letters.key(typed_text) { panic("a reading spells what was typed") }
 }

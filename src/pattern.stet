@@ -15,6 +15,10 @@ pub spec fn words_in(pieces: [Piece]) -> [u8] {
   letters.without_spaces(pieces.flat_map(piece => bytes_of(piece)))
 }
 
+pub spec fn visible_in(pieces: [Piece]) -> [Int] {
+  pieces.flat_map(piece => letters.visible(bytes_of(piece)))
+}
+
 // An option that's split has a part for each of its positions. Anything else has one part.
 pub data Pattern { parts: List<List<Piece>> }
 

@@ -79,6 +79,11 @@ pub spec fn Reading.filled(self, catalog: Catalog, language: Language, pieces: [
   }
 }
 
+// What has to be typed for this sentence, apart from spaces.
+pub spec fn Reading.spelling(self, catalog: Catalog, language: Language) -> [Int] {
+  letters.spelling(pattern.visible_in(@chosen(catalog, language, 0)))
+}
+
 // Returns one part of the phrase's pattern, with each slot that has a filler replaced by it.
 pub fn Reading.expand(self, catalog: Catalog, language: Language, part: Int) -> List<Piece> {
   claim every piece in result { is_approved(catalog, language, piece) }
@@ -104,13 +109,18 @@ pub fn Reading.expand(self, catalog: Catalog, language: Language, part: Int) -> 
 pub fn join(pieces: [Piece]) -> Text {
   // Apart from spaces, nothing is added, lost or moved.
   claim without_spaces(result.bytes) == words_in(pieces)
+  claim letters.visible(result) == pattern.visible_in(pieces)
 
   var text = "", has_gap = false
-  for piece in pieces {
+  for at, piece in pieces {
+    invariant letters.visible(text) == pattern.visible_in(pieces[..at])
+
     match piece {
       :gap => has_gap = true
       :words(words) => {
         if has_gap and can_take_space(text) and not is_attached(words) { text.push(' ') }
+        prove letters.visible(text) == pattern.visible_in(pieces[..at])
+        proof utf8_chars_join(text, words)
         text.add(words)
         has_gap = false
       }
