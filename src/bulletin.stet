@@ -141,6 +141,15 @@ fn match_passage(
 
 // Merges `added` with any match that ends at the same place.
 fn add_match(edit open: List<Match>, take added: Match) {
+  // No translation is lost, and nor is the warning that there may be more.
+  claim every given in old open + [old added] {
+    any found in open {
+      found.end == given.end
+        and (found.may_have_more or not given.may_have_more)
+        and (every each_one in given.versions { version.has_alike(found.versions, each_one) })
+    }
+  }
+
   claim every found in open {
     any given in old open + [old added] { given.end == found.end }
   }

@@ -28,6 +28,7 @@ pub data Match { end: Int, versions: List<Version>, may_have_more: Bool }
 pub fn Match.limited_to(take self, limit: Limit) -> Match {
   // An ambiguous sentence stays ambiguous.
   claim (result.versions.size > 1) == ((old @versions).size > 1)
+  claim result.may_have_more == (old @may_have_more or result.versions.size < (old @versions).size)
   claim result.end == old @end and (every kept in result.versions { (old @versions).has(kept) })
 
   if @versions.size > limit {
@@ -50,6 +51,14 @@ pub spec fn Match.joins(self, first: Match, separator: Str, second: Match) -> Bo
 // Pairs each version of this sentence with each version of the next.
 pub fn Match.followed_by(self, separator: Str, next: Match) -> Match {
   claim result.joins(self, separator, next)
+
+  // An ambiguity on either side isn't lost.
+  claim result.may_have_more == (@may_have_more or next.may_have_more)
+  claim every first in @versions {
+    every second in next.versions {
+      version.has_alike(result.versions, first.followed_by(separator, second))
+    }
+  }
 
   joined = @versions.flat_map(first => {
     next.versions.map(second => first.followed_by(separator, second))
@@ -198,6 +207,17 @@ pub fn Matcher.find(self, paragraph: Paragraph, start: Int) -> Attempt {
 fn Matcher.match_of(self, end: Int, candidates: [Candidate]) -> Match {
   claim @are_faithful(result.versions)
   claim result.end == end
+  claim result.may_have_more == (any candidate in candidates { candidate.has_rivals })
+
+  // No reading's translation is lost.
+  claim every candidate in candidates {
+    any kept in result.versions {
+      every target, text in kept.translations {
+        text == candidate.reading.translate(@catalog, @language_of(target))
+      }
+    }
+  }
+
   claim every each_one in result.versions {
     any candidate in candidates { each_one.readings == [candidate.reading] }
   }

@@ -39,12 +39,14 @@ pub fn Version.followed_by(self, separator: Str, next: Version) -> Version {
   }
 }
 
+pub spec fn has_alike(versions: [Version], given: Version) -> Bool {
+  any kept in versions { kept.translations == given.translations }
+}
+
 // Keeps the first of the versions that translate alike.
 pub fn distinct(versions: [Version]) -> List<Version> {
   // No translation is lost, and none is repeated or made up.
-  claim every given in versions {
-    any kept in result { kept.translations == given.translations }
-  }
+  claim every given in versions { has_alike(result, given) }
 
   claim every i in 0..result.size {
     every j in 0..i { result[i].translations != result[j].translations }
