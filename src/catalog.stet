@@ -33,7 +33,51 @@ pub spec fn Catalog.pieces(self, id: PhraseId, language: Language, part: Int) ->
   wording.parts.get(part) else []
 }
 
+// How many parts a phrase's wording has.
+pub spec fn Catalog.parts_of(self, id: PhraseId, language: Language) -> Int {
+  phrase = @phrases.get(Int(id)) else return 0
+  wording = phrase.patterns.get(language) else return 0
+  wording.parts.size
+}
+
+pub spec fn Catalog.options_of(self, slot: Slot) -> [PhraseId] {
+  choice = @choices.get(Int(slot.choice)) else return []
+  choice.options
+}
+
+// Whichever option fills one of the phrase's slots, its wording has a place for each part of it.
+pub spec fn Catalog.places_slots(self, phrase: Phrase, language: Language) -> Bool {
+  0 <= language < phrase.patterns.size
+    and (every index, slot in phrase.slots {
+      @places(phrase.patterns[language], index, slot, language)
+    })
+}
+
+pub spec fn Catalog.places(
+  self,
+  wording: Pattern,
+  index: Int,
+  slot: Slot,
+  language: Language,
+) -> Bool {
+  every option in @options_of(slot) {
+    every part in 0..@parts_of(option, language) {
+      any pieces in wording.parts { pieces.has(:slot(index, part)) }
+    }
+  }
+}
+
+// In every language, each phrase has a wording that places its slots, and no sentence is split.
+pub spec fn Catalog.is_complete(self) -> Bool {
+  every language in 0..@languages.size {
+    (every phrase in @phrases { @places_slots(phrase, language) })
+      and (every id in @sentences { @parts_of(id, language) <= 1 })
+  }
+}
+
 pub fn parse(text: Str) -> Catalog {
+  claim if succeeds { result.is_complete() }
+
   outline = catalog_file.parse(text)
   var catalog = Catalog { languages: outline.languages, phrases: [], choices: [], sentences: [] }
 
@@ -101,17 +145,40 @@ fn Catalog.part_count(self, choice: Choice, language: Language) -> Int {
   @phrases[choice.options[0]].patterns[language].parts.size
 }
 
+spec fn Catalog.is_split_alike(self, choice: Choice, language: Language) -> Bool {
+  every id in choice.options {
+    @parts_of(id, language) == @parts_of(choice.options[0], language)
+  }
+}
+
+spec fn Catalog.has_even_splits(self, language: Language) -> Bool {
+  (every id in @sentences { @parts_of(id, language) <= 1 })
+    and (every choice in @choices { @is_split_alike(choice, language) })
+}
+
 fn Catalog.check_splits(self) {
+  claim if succeeds {
+    every language in 0..@languages.size { @has_even_splits(language) }
+  }
+
   for language, language_name in @languages {
-    for id in @sentences {
+    invariant every done in 0..language { @has_even_splits(done) }
+
+    for at, id in @sentences {
+      invariant every done in @sentences[..at] { @parts_of(done, language) <= 1 }
+
       if @phrases[id].patterns[language].parts.size > 1 {
         fail CatalogError { line: @phrases[id].line, message: "only an option can be split by |" }
       }
     }
 
-    for choice in @choices {
+    for number, choice in @choices {
+      invariant every done in @choices[..number] { @is_split_alike(done, language) }
+
       expected = @part_count(choice, language)
-      for id in choice.options {
+      for at, id in choice.options {
+        invariant every done in choice.options[..at] { @parts_of(done, language) == expected }
+
         if @phrases[id].patterns[language].parts.size != expected {
           parts = expected.with_noun("part", "parts")
           message =
@@ -125,12 +192,27 @@ fn Catalog.check_splits(self) {
 
 // Each language has to place each part of each slot exactly once.
 fn Catalog.check_slots(self, phrase: Phrase) {
+  proved require every language in 0..@languages.size { @has_even_splits(language) }
+  claim if succeeds {
+    every language in 0..@languages.size { @places_slots(phrase, language) }
+  }
+
   for language, language_name in @languages {
-    pieces = phrase.patterns[language].parts.flat_map(part => copy part)
+    invariant every done in 0..language { @places_slots(phrase, done) }
+
+    parts = phrase.patterns[language].parts
+    pieces = parts.flat_map(part => copy part)
     for index, slot in phrase.slots {
+      invariant every done in 0..index {
+        @places(phrase.patterns[language], done, phrase.slots[done], language)
+      }
+
       part_count = @part_count(@choices[slot.choice], language)
       uses = pieces.count(piece => piece is :slot(used, _) and used == index)
-      if uses == part_count and (every part in 0..part_count { pieces.has(:slot(index, part)) }) {
+      has_every_part = every part in 0..part_count { parts.any(own => own.has(:slot(index, part))) }
+      if uses == part_count and has_every_part {
+        prove @is_split_alike(@choices[slot.choice], language)
+        prove every option in @options_of(slot) { @parts_of(option, language) == part_count }
         continue
       }
 

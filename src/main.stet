@@ -87,6 +87,7 @@ fn print_editions(matcher: Matcher, sentences: [Sentence], only: Int?) {
       and matcher.all_spell([version], letters.visible(sentence.text))
   }
 
+  proved require matcher.catalog.is_complete()
   claim if succeeds { io.printed() == edition.output(matcher, sentences, only) }
 
   io.write_stdout(edition.write_output(matcher, sentences, only)) catch e {

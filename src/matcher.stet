@@ -91,6 +91,19 @@ type Search {
   known: Map<(ChoiceId, Int, Cursor), List<Candidate>> = Map(),  // by choice, part and position
 }
 
+spec fn Matcher.all_fit(self, candidates: [Candidate], ids: [PhraseId]) -> Bool {
+  every candidate in candidates {
+    ids.has(candidate.reading.phrase) and candidate.reading.fits(@catalog)
+  }
+}
+
+spec fn Search.is_sound(self) -> Bool {
+  every key, candidates in @known {
+    @matcher.catalog.choices.get(Int(key.0)) is some(choice)
+      and @matcher.all_fit(candidates, choice.options)
+  }
+}
+
 // The targets are the catalog's languages in order, without the source.
 pub spec fn Matcher.language_of(self, target: Int) -> Int {
   if target < @source { target } else { target + 1 }
@@ -109,9 +122,13 @@ pub fn Matcher.targets(self) -> List<Language> {
   })
 }
 
-// Each of the version's translations is made from its readings, in that target's language.
+// The version's readings are sentences of the catalog, and each of its translations is made from
+// them, in that target's language.
 pub spec fn Matcher.is_faithful(self, found: Version) -> Bool {
-  found.translations.size == @catalog.languages.size - 1
+  (every sentence in found.readings {
+    @catalog.sentences.has(sentence.phrase) and sentence.fits(@catalog)
+  })
+    and found.translations.size == @catalog.languages.size - 1
     and (every target, text in found.translations {
       version.is_translation(text, found.readings, @catalog, @language_of(target))
     })
@@ -205,6 +222,7 @@ pub fn Matcher.find(self, paragraph: Paragraph, start: Int) -> Attempt {
 }
 
 fn Matcher.match_of(self, end: Int, candidates: [Candidate]) -> Match {
+  proved require @all_fit(candidates, @catalog.sentences)
   claim @are_faithful(result.versions)
   claim result.end == end
   claim result.may_have_more == (any candidate in candidates { candidate.has_rivals })
@@ -240,6 +258,9 @@ fn Matcher.check_spelling(self, found: Reading, typed_text: Str) {
 }
 
 fn Search.match_sentences(edit self) -> List<Candidate> {
+  proved require @is_sound()
+  claim (old @matcher).all_fit(result, (old @matcher).catalog.sentences)
+
   var ended = List<Candidate>()
   for candidate in @match_phrases(@matcher.catalog.sentences, 0, Cursor { at: @start }) {
     if @paragraph.can_end_sentence(candidate.cursor.at) {
@@ -253,6 +274,11 @@ fn Search.match_sentences(edit self) -> List<Candidate> {
 }
 
 fn Search.match_choice(edit self, choice: ChoiceId, part: Int, cursor: Cursor) -> List<Candidate> {
+  proved require @is_sound()
+  claim @is_sound() and identical(@matcher, old @matcher)
+  claim @matcher.catalog.choices.get(Int(choice)) is some(own)
+    and @matcher.all_fit(result, own.options)
+
   if @known.get((choice, part, cursor)) is some(candidates) { return candidates }
 
   candidates = @thinned(@match_phrases(@matcher.catalog.choices[choice].options, part, cursor))
@@ -261,6 +287,10 @@ fn Search.match_choice(edit self, choice: ChoiceId, part: Int, cursor: Cursor) -
 }
 
 fn Search.match_phrases(edit self, ids: [PhraseId], part: Int, cursor: Cursor) -> List<Candidate> {
+  proved require @is_sound()
+  claim @is_sound() and identical(@matcher, old @matcher)
+  claim @matcher.all_fit(result, ids)
+
   var candidates = List<Candidate>()
   for id in ids {
     phrase = @matcher.catalog.phrases[id]
@@ -277,6 +307,11 @@ fn Search.match_phrases(edit self, ids: [PhraseId], part: Int, cursor: Cursor) -
 }
 
 fn Search.match_part(edit self, take begun: Reading, part: Int, cursor: Cursor) -> List<Candidate> {
+  proved require begun.fits(@matcher.catalog)
+  proved require @is_sound()
+  claim @is_sound() and identical(@matcher, old @matcher)
+  claim @matcher.all_fit(result, [(old begun).phrase])
+
   pieces = @matcher.catalog.phrases[begun.phrase].patterns[@matcher.source].parts[part]
   var candidates: List<Candidate> = [Candidate { reading: begun, cursor }]
   for piece in pieces {
@@ -306,6 +341,11 @@ fn Search.match_part(edit self, take begun: Reading, part: Int, cursor: Cursor) 
 }
 
 fn Search.fill_slot(edit self, outer: Candidate, slot: Int, part: Int) -> List<Candidate> {
+  proved require outer.reading.fits(@matcher.catalog)
+  proved require @is_sound()
+  claim @is_sound() and identical(@matcher, old @matcher)
+  claim @matcher.all_fit(result, [outer.reading.phrase])
+
   fillers = if outer.reading.fillers[slot] is some(begun) {
     @match_part(begun.value, part, outer.cursor)
   } else {
@@ -324,6 +364,10 @@ fn Search.fill_slot(edit self, outer: Candidate, slot: Int, part: Int) -> List<C
 // Candidates with the same cursor and the same open phrases will match the same text from here on,
 // so any one of them can stand in for the rest.
 fn Search.thinned(self, take candidates: List<Candidate>) -> List<Candidate> {
+  claim every kept in result {
+    any given in old candidates { kept.reading == given.reading }
+  }
+
   if candidates.size < 2 { return candidates }
 
   var kept = List<Candidate>()

@@ -1,5 +1,7 @@
 // A reading is a sentence with an option chosen for each of its slots. It's the same in every
 // language, so translating is only a matter of spelling it in another.
+part proofs/left_out
+
 import unicode
 import ./catalog { Catalog, Language, PhraseId }
 import ./letters { without_spaces }
@@ -16,6 +18,8 @@ pub fn Reading.translate(self, catalog: Catalog, language: Language) -> Text {
     without_spaces(plain.bytes) == words_in(@chosen(catalog, language, 0))
       and is_capitalized(result, plain)
   }
+
+  claim every piece in @chosen(catalog, language, 0) { piece is not :slot(_, _) }
 
   capitalized(join(@expand(catalog, language, 0)))
 }
@@ -77,6 +81,19 @@ pub spec fn Reading.filled(self, catalog: Catalog, language: Language, pieces: [
   } else {
     before + [last]
   }
+}
+
+// Each filled slot has one of its own choice's options, and so on down.
+pub spec fn Reading.fits(self, catalog: Catalog) -> Bool {
+  decreases @phrase_count()
+
+  phrase = catalog.phrases.get(Int(@phrase)) else return false
+  @fillers.size == phrase.slots.size
+    and (every index, filler in @fillers {
+      if filler is some(inner) {
+        catalog.options_of(phrase.slots[index]).has(inner.phrase) and inner.fits(catalog)
+      }
+    })
 }
 
 // What has to be typed for this sentence, apart from spaces.
