@@ -1,5 +1,7 @@
 // A pattern is the wording of a sentence or an option in one language, such as
 // "Die Gefahr {trend.1} {when} {trend.2}." or, for an option that's split, "steigt | an".
+part proofs/marks
+
 import ./letters
 
 pub type Piece =
@@ -37,51 +39,146 @@ pub fn is_name(text: Str) -> Bool {
 // A label, as in "aspect#from", lets a pattern make the same choice more than once.
 pub fn choice_name(slot_name: Str) -> Str { slot_name.cut('#').0 }
 
+// What a wording says, apart from its spaces: a byte of a word, or a slot by its name and its part.
+pub spec type Mark = byte(u8) | slot(name: [u8], part: Int)
+
+pub spec fn marks_of_words(words: [u8]) -> [Mark] {
+  letters.without_spaces(words).map(b => Mark.byte(b))
+}
+
+pub spec fn mark_of_slot(inside: [u8]) -> Mark {
+  (name, digits) = inside.cut('.')
+  Mark.slot(name, (digits else "1".bytes).parse_digits(10) else 0)
+}
+
+pub spec fn marks_of_text(text: [u8]) -> [Mark] {
+  decreases text.size
+
+  (words, some(opened)) = text.cut('{') else return marks_of_words(text)
+  (inside, some(rest)) = opened.cut('}') else return marks_of_words(text)
+  marks_of_words(words)
+    + (if inside.size == 0 { [] } else { [mark_of_slot(inside)] })
+    + marks_of_text(rest)
+}
+
+pub spec fn marks_of_piece(piece: Piece, slot_names: [Text]) -> [Mark] {
+  match piece {
+    :words(words) => marks_of_words(words.bytes)
+    :gap => []
+    :slot(slot, part) => if slot_names.get(slot) is some(name) {
+      [Mark.slot(name.bytes, part + 1)]
+    } else {
+      []
+    }
+  }
+}
+
+pub spec fn says(pieces: [Piece], slot_names: [Text], marks: [Mark]) -> Bool {
+  (every piece in pieces {
+    if piece is :slot(slot, _) { 0 <= slot < slot_names.size }
+  }) and pieces.flat_map(piece => marks_of_piece(piece, slot_names)) == marks
+}
+
+// Each part has the words and the slots of that part of `text`, in order, and nothing else.
+pub spec fn Pattern.is_read_from(self, text: [u8], slot_names: [Text]) -> Bool {
+  @parts.size == text.parts('|').size
+    and (every at, pieces in @parts {
+      says(pieces, slot_names, marks_of_text(text.parts('|')[at].trim()))
+    })
+}
+
 // The languages of one sentence or option share `slot_names`, so that they number their slots
 // alike, whatever their word order. New names are added to it.
 pub fn parse(text: Str, edit slot_names: List<Text>) -> Pattern {
+  claim if succeeds {
+    result.is_read_from(text, slot_names) and (old slot_names).is_prefix_of(slot_names)
+  }
+
   var parts = List<List<Piece>>()
-  for part in text.split('|') { parts.push(parse_part(part.trim(), edit slot_names)) }
+  texts = text.split('|').list()
+  for at, part in texts {
+    invariant parts.size == at and (old slot_names).is_prefix_of(slot_names)
+    invariant every done, pieces in parts {
+      says(pieces, slot_names, marks_of_text(texts[done].trim()))
+    }
+
+    spec names_before = slot_names
+    pieces = parse_part(part.trim(), edit slot_names)
+    prove every done, earlier in parts {
+      says(earlier, slot_names, marks_of_text(texts[done].trim()))
+    } by {
+      more_names(earlier, names_before, slot_names, marks_of_text(texts[done].trim()))
+    }
+
+    parts.push(pieces)
+  }
+
   Pattern { parts }
 }
 
 fn parse_part(text: Str, edit slot_names: List<Text>) -> List<Piece> {
+  claim if succeeds {
+    says(result, slot_names, marks_of_text(text)) and (old slot_names).is_prefix_of(slot_names)
+  }
+
   if text.char_list().all(c => c.is_space() or letters.is_invisible(c)) { fail Mistake.blank }
 
   var pieces = List<Piece>(), rest = text
+  spec var marks: [Mark] = []
   loop {
+    invariant says(pieces, slot_names, marks) and marks + marks_of_text(rest) == marks_of_text(text)
+    invariant (old slot_names).is_prefix_of(slot_names)
+
     (before, after_brace) = rest.cut('{')
     if before.has('}') { fail Mistake.unbalanced }
-    push_words(edit pieces, before)
+    words = parse_words(before)
+    proof only_words(words, slot_names)
+    pieces.append(words)
+    spec marks += marks_of_words(before)
+    prove says(pieces, slot_names, marks)
 
     opened = after_brace else return pieces
     (inside, some(after)) = opened.cut('}') else fail Mistake.unbalanced
-    if not inside.is_empty() { pieces.push(parse_slot(inside, edit slot_names)) }
+    if not inside.is_empty() {
+      spec names_before = slot_names
+      slot = parse_slot(inside, edit slot_names)
+      proof more_names(pieces, names_before, slot_names, marks)
+      pieces.push(slot)
+      spec marks += [mark_of_slot(inside)]
+    }
+
     rest = after
   }
 }
 
-fn push_words(edit pieces: List<Piece>, text: Str) {
-  words = text.words().list().join(" ")
-  first = words.char_list().first() else {
-    if not text.is_empty() { pieces.push(:gap) }
-    return
-  }
+// Returns the pieces for the text between two slots.
+fn parse_words(text: Str) -> List<Piece> {
+  claim every piece in result { piece is not :slot(_, _) }
+  claim words_in(result) == letters.without_spaces(text)
 
-  if text.trim_start().size == text.size {
-    pieces.push(:words(words))
+  words = text.words().list().join(" ")
+  proof rejoined_words(text)
+  first = words.char_list().first() else return if text.is_empty() { [] } else { [:gap] }
+
+  var pieces: List<Piece> = if text.trim_start().size == text.size {
+    [:words(words)]
   } else if letters.is_closing(first) {
     // A gap would be dropped here, but the translator wants this space, as in French " :".
-    pieces.push(:words(" {words}"))
+    [:words(" {words}")]
   } else {
-    pieces.push(:gap)
-    pieces.push(:words(words))
+    [:gap, :words(words)]
   }
 
+  prove words_in(pieces) == letters.without_spaces(text)
   if text.trim_end().size < text.size { pieces.push(:gap) }
+  pieces
 }
 
 fn parse_slot(text: Str, edit slot_names: List<Text>) -> Piece {
+  claim if succeeds {
+    says([result], slot_names, [mark_of_slot(text)]) and (old slot_names).is_prefix_of(slot_names)
+  }
+
   (name, digits) = text.cut('.')
   (choice, label) = name.cut('#')
   part = (digits else "1").parse_digits(10) else fail Mistake.bad_slot
