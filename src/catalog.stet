@@ -75,8 +75,27 @@ pub spec fn Catalog.is_complete(self) -> Bool {
   }
 }
 
+// Each of the phrase's patterns was read from one of its own lines, which names that language.
+pub spec fn Phrase.is_from(self, lines: [Text], languages: [Text]) -> Bool {
+  @patterns.size == languages.size
+    and (every language, wording in @patterns {
+      catalog_file.is_approved(
+        lines,
+        @line,
+        languages[language],
+        wording,
+        @slots.map(slot => slot.name),
+      )
+    })
+}
+
+pub spec fn Catalog.is_from(self, lines: [Text]) -> Bool {
+  every phrase in @phrases { phrase.is_from(lines, @languages) }
+}
+
 pub fn parse(text: Str) -> Catalog {
   claim if succeeds { result.is_complete() }
+  claim if succeeds { result.is_from(catalog_file.lines_of(text)) }
 
   outline = catalog_file.parse(text)
   var catalog = Catalog { languages: outline.languages, phrases: [], choices: [], sentences: [] }
@@ -94,7 +113,13 @@ pub fn parse(text: Str) -> Catalog {
     }
   }
 
-  for entry in outline.entries { catalog.add_phrases(entry, choice_ids) }
+  spec lines = catalog_file.lines_of(text)
+  for entry in outline.entries {
+    invariant catalog.is_from(lines)
+
+    catalog.add_phrases(entry, choice_ids, proof_only(lines))
+  }
+
   if catalog.sentences.is_empty() {
     fail CatalogError { line: none, message: "it has no sentences" }
   }
@@ -105,7 +130,15 @@ pub fn parse(text: Str) -> Catalog {
   catalog
 }
 
-fn Catalog.add_phrases(edit self, entry: Entry, choice_ids: Map<Text, ChoiceId>) {
+fn Catalog.add_phrases(
+  edit self,
+  entry: Entry,
+  choice_ids: Map<Text, ChoiceId>,
+  lines: ProofOnly<List<Text>>,
+) {
+  proved require @is_from(lines), entry.is_from(lines)
+  claim if succeeds { @is_from(lines) }
+
   if entry.phrases.is_empty() {
     fail CatalogError { line: entry.line, message: "{entry.name} has no options" }
   }
@@ -121,6 +154,13 @@ fn Catalog.add_phrases(edit self, entry: Entry, choice_ids: Map<Text, ChoiceId>)
 }
 
 fn resolve(name: Str, draft: DraftPhrase, languages: [Text], ids: Map<Text, ChoiceId>) -> Phrase {
+  claim if succeeds {
+    result.line == draft.line
+      and result.slots.map(slot => slot.name) == draft.slot_names
+      and result.patterns.size == languages.size
+      and (every at, language in languages { draft.patterns.get(language) == result.patterns[at] })
+  }
+
   line = draft.line
   var phrase = Phrase { name, line, slots: [], patterns: [] }
   for language in languages {

@@ -1,4 +1,6 @@
 // Reads the lines of a catalog. The catalog module checks that what they say fits together.
+part proofs/lines
+
 import unicode
 import ./pattern { Pattern }
 
@@ -18,10 +20,63 @@ pub data DraftPhrase {
   patterns: Map<Text, Pattern> = Map(),  // by language
 }
 
+pub fn lines_of(text: Str) -> List<Text> {
+  spec raw_lines = unicode.nfc(text).lines()
+  claim result.size == raw_lines.size
+  claim every at, line in result { line == unicode.trim(raw_lines[at]) }
+
+  unicode.nfc(text).lines().map(line => Text(unicode.trim(line)))
+}
+
+// A line such as "sentence NAME" or "choice NAME", or an option's first.
+pub spec fn is_boundary(line: [u8]) -> Bool {
+  line.starts_with("-")
+    or (line.word_list() is [keyword, _] and (keyword == "sentence" or keyword == "choice"))
+}
+
+pub spec fn gives(line: [u8], language: [u8], wording: Pattern, slot_names: [Text]) -> Bool {
+  (label, some(text)) = line.cut(':') else return false
+  (label.strip_prefix("-") else label).trim() == language and wording.is_read_from(text, slot_names)
+}
+
+// The phrase that begins on line `first` has a line with this wording for `language`, before the
+// next phrase begins.
+pub spec fn is_approved(
+  lines: [Text],
+  first: Int,
+  language: Str,
+  wording: Pattern,
+  slot_names: [Text],
+) -> Bool {
+  first >= 1
+    and (any at in first - 1..lines.size {
+      gives(lines[at].bytes, language.bytes, wording, slot_names)
+        and has_no_boundary(lines, first, at + 1)
+    })
+}
+
+pub spec fn has_no_boundary(lines: [Text], from: Int, to: Int) -> Bool {
+  1 <= from <= to <= lines.size and (every at in from..to { not is_boundary(lines[at].bytes) })
+}
+
+pub spec fn DraftPhrase.is_from(self, lines: [Text]) -> Bool {
+  every language, wording in @patterns { is_approved(lines, @line, language, wording, @slot_names) }
+}
+
+pub spec fn Entry.is_from(self, lines: [Text]) -> Bool {
+  every phrase in @phrases { phrase.is_from(lines) }
+}
+
 pub fn parse(text: Str) -> Outline {
+  claim if succeeds {
+    every entry in result.entries { entry.is_from(lines_of(text)) }
+  }
+
   var outline = Outline { languages: [], entries: [] }
-  for index, raw_line in unicode.nfc(text).lines() {
-    content = unicode.trim(raw_line)
+  lines = lines_of(text)
+  for index, content in lines {
+    invariant outline.has_read(lines, index)
+    invariant outline.entries.is_empty() or not outline.languages.is_empty()
 
     // An editor may show these as the end of the line, so what follows isn't part of a wording.
     if content.chars.any(c => c is '\r' | '\u{b}' | '\u{c}' | '\u{85}' | '\u{2028}' | '\u{2029}') {
@@ -33,7 +88,7 @@ pub fn parse(text: Str) -> Outline {
     if outline.languages.is_empty() {
       outline.languages = parse_languages(content, index + 1)
     } else {
-      outline.add_line(content, index + 1)
+      outline.add_line(lines, index + 1)
     }
   }
 
@@ -51,7 +106,12 @@ fn parse_languages(content: Str, line: Int) -> List<Text> {
   languages
 }
 
-fn Outline.add_line(edit self, content: Str, line: Int) {
+fn Outline.add_line(edit self, lines: [Text], line: Int) {
+  require 1 <= line <= lines.size
+  proved require @has_read(lines, line - 1)
+  claim if succeeds { @has_read(lines, line) and @languages == old @languages }
+
+  content = lines[line - 1]
   if content.words().list() is [keyword, name] and EntryKind.from_name(keyword) is some(kind) {
     if not pattern.is_name(name) {
       fail CatalogError { line, message: "a name may only have A to Z, a to z, digits, _ and -" }
@@ -75,28 +135,33 @@ fn Outline.add_line(edit self, content: Str, line: Int) {
   edit entry = @entries.last()
     else fail CatalogError { line, message: `expected "sentence NAME" or "choice NAME" first` }
 
-  entry.add_wording(content.starts_with("-"), language, wording, line)
-}
-
-fn Entry.add_wording(edit self, starts_option: Bool, language: Str, wording: Str, line: Int) {
-  if starts_option {
-    if @kind is :sentence {
+  if content.starts_with("-") {
+    if entry.kind is :sentence {
       fail CatalogError { line, message: "only a choice has options" }
     }
 
-    @phrases.push(DraftPhrase { line })
+    entry.phrases.push(DraftPhrase { line })
   }
 
-  edit phrase = @phrases.last()
+  edit phrase = entry.phrases.last()
     else fail CatalogError { line, message: `each option begins with "-"` }
 
-  if phrase.patterns.has(language) {
+  prove has_no_boundary(lines, phrase.line, line)
+  spec before = phrase
+  phrase.add_wording(language, wording, line)
+  proof wording_added(lines, line, before, phrase, language, wording)
+}
+
+fn DraftPhrase.add_wording(edit self, language: Str, wording: Str, line: Int) {
+  claim if succeeds { @extends(old self, language, wording) }
+
+  if @patterns.has(language) {
     fail CatalogError { line, message: "{language} is given twice" }
   }
 
-  parsed = pattern.parse(wording, edit phrase.slot_names) catch mistake {
+  parsed = pattern.parse(wording, edit @slot_names) catch mistake {
     fail CatalogError { line, message: mistake.message }
   }
 
-  phrase.patterns[language] = parsed
+  @patterns[language] = parsed
 }

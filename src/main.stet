@@ -4,6 +4,7 @@ import io
 import unicode
 import ./bulletin { Sentence }
 import ./catalog { Catalog, Language }
+import ./catalog_file
 import ./edition
 import ./letters
 import ./matcher { Limit, Matcher }
@@ -105,6 +106,14 @@ fn run(options: Options) {
       only is some(target) and matcher.catalog.languages.get(matcher.language_of(target)) == name
     } else {
       only is none
+    }
+  }
+
+  // The wordings come from the catalog that was named.
+  claim before print_editions(matcher, _, _) {
+    any read_text(file) returned text {
+      identical(file, some(options.catalog))
+        and matcher.catalog.is_from(catalog_file.lines_of(text))
     }
   }
 
