@@ -109,6 +109,17 @@ fn run(options: Options) {
     }
   }
 
+  // The bulletin is read in the language that --from names, and settled only by the codes given.
+  claim before bulletin.read_sentences(matcher, _) {
+    if options.from is some(name) {
+      matcher.catalog.languages.get(matcher.source) == name
+    } else {
+      matcher.source == 0
+    }
+  }
+
+  claim before Picks.apply(picks, _) { picks.codes == options.pick }
+
   // The wordings come from the catalog that was named.
   claim before print_editions(matcher, _, _) {
     any read_text(file) returned text {
