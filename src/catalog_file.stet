@@ -34,6 +34,7 @@ pub spec fn is_boundary(line: [u8]) -> Bool {
     or (line.word_list() is [keyword, _] and (keyword == "sentence" or keyword == "choice"))
 }
 
+// The line is "LANGUAGE: wording", perhaps after a "-".
 pub spec fn gives(line: [u8], language: [u8], wording: Pattern, slot_names: [Text]) -> Bool {
   (label, some(text)) = line.cut(':') else return false
   (label.strip_prefix("-") else label).trim() == language and wording.is_read_from(text, slot_names)

@@ -7,6 +7,8 @@
 // Each slot can double the number of readings, so the search merges candidates that translate
 // alike, and keeps only a few of those that differ. It never loses a match that way, and it looks
 // again with more room if what it left out could hide an ambiguity.
+part proofs/search
+
 import unicode
 import ./catalog { Catalog, ChoiceId, Language, PhraseId }
 import ./letters { without_spaces }
@@ -39,6 +41,7 @@ pub fn Match.limited_to(take self, limit: Limit) -> Match {
   self
 }
 
+// Each version is one of the first match's, followed by one of the second's.
 pub spec fn Match.joins(self, first: Match, separator: Str, second: Match) -> Bool {
   @end == second.end
     and (every both in @versions {
@@ -91,19 +94,6 @@ type Search {
   known: Map<(ChoiceId, Int, Cursor), List<Candidate>> = Map(),  // by choice, part and position
 }
 
-spec fn Matcher.all_fit(self, candidates: [Candidate], ids: [PhraseId]) -> Bool {
-  every candidate in candidates {
-    ids.has(candidate.reading.phrase) and candidate.reading.fits(@catalog)
-  }
-}
-
-spec fn Search.is_sound(self) -> Bool {
-  every key, candidates in @known {
-    @matcher.catalog.choices.get(Int(key.0)) is some(choice)
-      and @matcher.all_fit(candidates, choice.options)
-  }
-}
-
 // The targets are the catalog's languages in order, without the source.
 pub spec fn Matcher.language_of(self, target: Int) -> Int {
   if target < @source { target } else { target + 1 }
@@ -115,10 +105,8 @@ pub fn Matcher.targets(self) -> List<Language> {
   claim result.size == @catalog.languages.size - 1
   claim every target, language in result { language == @language_of(target) }
 
-  List.filled_by(@catalog.languages.size - 1, target => if target < @source {
-    target
-  } else {
-    target + 1
+  List.filled_by(@catalog.languages.size - 1, target => {
+    if target < @source { target } else { target + 1 }
   })
 }
 
@@ -146,46 +134,10 @@ pub spec fn Matcher.all_spell(self, versions: [Version], shown: [Int]) -> Bool {
   }
 }
 
+// Each version of the match spells the paragraph from `start` to the match's end.
 pub spec fn Matcher.covers(self, found: Match, paragraph: Paragraph, start: Int) -> Bool {
   0 <= start <= found.end <= paragraph.chars.size
     and @all_spell(found.versions, letters.visible_chars(paragraph.chars[start..found.end]))
-}
-
-pub proof fn Matcher.joining_spells(
-  self,
-  first: Match,
-  separator: Str,
-  second: Match,
-  both: Match,
-  paragraph: Paragraph,
-  start: Int,
-) {
-  require @covers(first, paragraph, start),
-    @covers(second, paragraph, paragraph.start_after(first.end))
-  require both.joins(first, separator, second)
-  claim @covers(both, paragraph, start)
-
-  middle = paragraph.start_after(first.end)
-  paragraph.skips_nothing(start, start, first.end)
-  a = letters.visible_chars(paragraph.chars[start..first.end])
-  b = letters.visible_chars(paragraph.chars[middle..second.end])
-  prove paragraph.chars[start..second.end]
-    == paragraph.chars[start..middle] + paragraph.chars[middle..second.end]
-  prove letters.visible_chars(paragraph.chars[start..second.end]) == a + b
-  prove letters.spelling(a + b) == letters.spelling(a) + letters.spelling(b)
-}
-
-pub proof fn Matcher.joining_is_faithful(
-  self,
-  first: Match,
-  separator: Str,
-  second: Match,
-  both: Match,
-) {
-  require @are_faithful(first.versions), @are_faithful(second.versions)
-  require without_spaces(separator.bytes).size == 0
-  require both.joins(first, separator, second)
-  claim @are_faithful(both.versions)
 }
 
 pub fn Matcher.find(self, paragraph: Paragraph, start: Int) -> Attempt {

@@ -56,6 +56,7 @@ spec fn is_approved(catalog: Catalog, language: Language, piece: Piece) -> Bool 
   }
 }
 
+// This is only here to show that the recursions below end.
 pub spec fn Reading.phrase_count(self) -> Int {
   claim result > 0
   claim every filler in @fillers {

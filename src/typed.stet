@@ -85,6 +85,7 @@ pub fn Paragraph.start_after(self, end: Int) -> Int {
   if @is_space(end) { end + 1 } else { end }
 }
 
+// Going on from one sentence to the next passes over no visible character.
 pub proof fn Paragraph.skips_nothing(self, from: Int, middle: Int, end: Int) {
   require 0 <= from <= middle <= end <= @chars.size
   claim end <= @start_after(end) <= @chars.size
