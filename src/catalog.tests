@@ -56,3 +56,8 @@ test "a sentence can't vanish from an edition" {
     == "2: in de, this sentence can come out with no words"
   expect mistake_in(`sentence s; en: {a}.; de: Es {a}.;` + choices) == "none"
 }
+
+test "an invisible letter isn't a word" {
+  expect mistake_in("sentence s; en: a.; de: \u{3164}.")
+    == "2: in de, this sentence can come out with no words"
+}

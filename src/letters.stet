@@ -112,3 +112,22 @@ expect key("  Très\u{a0} RAI\u{ad}DES : l’est ") == "très raides: l'est"
 expect key("in accessible") != key("inaccessible")
 expect key("1, 5 m") != key("1,5 m")
 expect key("où") != key("ou")
+
+test "a space is only ignored before closing punctuation" {
+  mark = each(".", ",", ";", ":", "!", "?", ")")
+  expect key("a {mark}") == key("a{mark}") and key("{mark} a") != key("{mark}a")
+  expect key("a {each("(", "-", "%")}").contains(" ")
+}
+
+// The editions' capitals have to be recognized when they're read back.
+test "a capital matches its small letter, except for the Turkish dotless i" {
+  var exceptions = List<Char>()
+  for number in 0..0x2_0000 {
+    c = Char.of(u32(number)) else continue
+    if folded(unicode.title_char(c)) != folded(c) { exceptions.push(c) }
+  }
+
+  expect exceptions == ['ı']
+}
+
+expect is_in_word('\u{301}') and not is_in_word(each('\'', '’', '‘', 'ʼ', '-'))

@@ -103,6 +103,33 @@ test "an ambiguous sentence shows the translations that differ" with scenarios {
   })
 }
 
+test "a report shows each language in which any reading differs, and says if there are more"
+    with scenarios {
+  with_tool(() => {
+    sentences = ["a\nfr: a", "a\nfr: b", "b\nfr: b", "c\nfr: c"].map(rest => "en: x\nde: {rest}\n")
+    write_file(
+      "four",
+      "languages: en de fr\nchoice c\n- {sentences.join("- ")}sentence s\nen: \{c}\nde: \{c}\nfr: \{c}",
+    )
+    report_lines = run_command("four --limit 3", input: "x").stderr
+      .lines()
+      .filter(line => line.starts_with("    ") or line.starts_with("  ("))
+    expect report_lines.map(line => line.trim()).join(", ")
+      == "de: A, fr: A, de: A, fr: B, de: B, fr: B, (there may be more readings, which a higher --limit shows)"
+  })
+}
+
+test "a space or a line break that could come next is named" with scenarios {
+  with_tool(() => {
+    (input, offered) = each(
+      ("Le danger Le danger", "(a new line)"),
+      ("Le danger diminue !Le danger", "(a space)"),
+      ("Aujourd' hui le danger diminue !", "(no space here)"),
+    )
+    expect run_command("phrases --from fr", input: input).stderr.contains("\n    {offered}\n")
+  })
+}
+
 test "--explain shows the choices that produce each sentence and each reading" with scenarios {
   with_tool(() => {
     expect run_command("phrases --from de --to en --explain", input: "Die Gefahr steigt rasch an.")

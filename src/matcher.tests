@@ -138,3 +138,27 @@ test "options that differ only by a space at their edge translate differently" {
     Matcher { catalog: spaced, source: en, limit: 2 }.find(typed.paragraphs("x")[0], 0).matches
   expect matches[0].versions.map(found => found.translations) == [["Ina"], ["In a"]]
 }
+
+// Each ";" in `body` starts a new line.
+fn versions_of(body: Str, text: Str) -> List<Text> {
+  phrases = catalog.parse("languages: en de\n" + body.replace(";", "\n"))
+  matcher = Matcher { catalog: phrases, source: en, limit: 2 }
+  matcher.find(typed.paragraphs(text)[0], 0).matches
+    .flat_map(found => found.versions.map(each_one => each_one.translations[0]))
+}
+
+test "options that differ only by a space at their end translate differently" {
+  options = `choice c; - en: x; de: a; - en: x; de: a {}`
+  expect versions_of(`sentence s; en: {c}; de: {c}in;` + options, "x") == ["Ain", "A in"]
+}
+
+test "readings that put a word on different sides of a later slot translate differently" {
+  sentence = `sentence s; en: {c#1} {c#2} {last}; de: {c#1} {last} {c#2};`
+  choices = `choice c; - en: x; de: a; - en: {}; de: {}; choice last; - en: y; de: b`
+  expect versions_of(sentence + choices, "x y") == ["A b", "B a"]
+}
+
+test "a catalog's invisible characters needn't be typed, and stay in the edition" {
+  sentence = "sentence s; en: ava\u{ad}lanche; de: La\u{ad}wine"
+  expect versions_of(sentence, each("avalanche", "aval\u{ad}anche")) == ["La\u{ad}wine"]
+}

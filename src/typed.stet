@@ -105,3 +105,12 @@ test "a sentence can end at a line break, or where a space may follow a full sto
   expect List.filled_by(15, at => at).filter(at => paragraph.can_end_sentence(at))
     == [3, 11, 12, 14]
 }
+
+test "each final mark can end a sentence, with or without a quote after it" {
+  mark = each(".", "!", "?", ":", "…")
+  quote = each("", "\"", "'", "’", "”", "“", "»", "«", "›", "‹", ")", "]", " »", " ›")
+  paragraph = paragraphs("a{mark}{quote} b")[0]
+  expect paragraph.can_end_sentence(paragraph.chars.size - 2)
+}
+
+expect not paragraphs("a{each(",", ";", ")", "»")} b")[0].can_end_sentence(2)
