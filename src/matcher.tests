@@ -153,12 +153,18 @@ test "options that differ only by a space at their end translate differently" {
 }
 
 test "readings that put a word on different sides of a later slot translate differently" {
-  sentence = `sentence s; en: {c#1} {c#2} {last}; de: {c#1} {last} {c#2};`
+  sentence = `sentence s; en: {c#1} {c#2} {last}; de: o {c#1} {last} {c#2} o;`
   choices = `choice c; - en: x; de: a; - en: {}; de: {}; choice last; - en: y; de: b`
-  expect versions_of(sentence + choices, "x y") == ["A b", "B a"]
+  expect versions_of(sentence + choices, "x y") == ["O a b o", "O b a o"]
 }
 
 test "a catalog's invisible characters needn't be typed, and stay in the edition" {
   sentence = "sentence s; en: ava\u{ad}lanche; de: La\u{ad}wine"
   expect versions_of(sentence, each("avalanche", "aval\u{ad}anche")) == ["La\u{ad}wine"]
+}
+
+test "options aren't merged if a slot that's still to be matched tells them apart" {
+  sentence = `sentence s; en: {c} {last}; de: o {c.1} {last} {c.2} o;`
+  choices = `choice c; - en: x; de: a | {}; - en: x; de: {} | a; choice last; - en: y; de: b`
+  expect versions_of(sentence + choices, "x y") == ["O a b o", "O b a o"]
 }
