@@ -33,8 +33,6 @@ pub spec fn typed_in(sentences: [Sentence]) -> [Int] {
 pub proof fn same_texts(a: [Sentence], b: [Sentence]) {
   require a.size == b.size, every at, sentence in b { a[at].text == sentence.text }
   claim typed_in(a) == typed_in(b)
-
-  flat_map_same(a, sentence => visible(sentence.text), b, sentence => visible(sentence.text))
 }
 
 pub fn read_sentences(matcher: Matcher, text: Str) -> List<Sentence> {
@@ -61,7 +59,6 @@ pub fn read_sentences(matcher: Matcher, text: Str) -> List<Sentence> {
     // shorter one, such as a heading.
     var furthest = Stop { start, at: start }
     while start < paragraph.chars.size {
-      invariant 0 <= start <= paragraph.chars.size
       invariant typed_in(sentences) == earlier + visible_chars(paragraph.chars[..start])
 
       (end, outcome) = if match_passage(matcher, paragraph, start, edit furthest) is some(found) {

@@ -114,11 +114,7 @@ pub fn parse(text: Str) -> Catalog {
   }
 
   spec lines = catalog_file.lines_of(text)
-  for entry in outline.entries {
-    invariant catalog.is_from(lines)
-
-    catalog.add_phrases(entry, choice_ids, proof_only(lines))
-  }
+  for entry in outline.entries { catalog.add_phrases(entry, choice_ids, proof_only(lines)) }
 
   if catalog.sentences.is_empty() {
     fail CatalogError { line: none, message: "it has no sentences" }
@@ -202,11 +198,7 @@ fn Catalog.check_splits(self) {
   }
 
   for language, language_name in @languages {
-    invariant every done in 0..language { @has_even_splits(done) }
-
-    for at, id in @sentences {
-      invariant every done in @sentences[..at] { @parts_of(done, language) <= 1 }
-
+    for id in @sentences {
       if @phrases[id].patterns[language].parts.size > 1 {
         fail CatalogError { line: @phrases[id].line, message: "only an option can be split by |" }
       }
@@ -216,9 +208,7 @@ fn Catalog.check_splits(self) {
       invariant every done in @choices[..number] { @is_split_alike(done, language) }
 
       expected = @part_count(choice, language)
-      for at, id in choice.options {
-        invariant every done in choice.options[..at] { @parts_of(done, language) == expected }
-
+      for id in choice.options {
         if @phrases[id].patterns[language].parts.size != expected {
           parts = expected.with_noun("part", "parts")
           message =

@@ -76,6 +76,7 @@ pub fn parse(text: Str) -> Outline {
   var outline = Outline { languages: [], entries: [] }
   lines = lines_of(text)
   for index, content in lines {
+    // The phrases so far come from their own lines, and the last one may still get more.
     invariant outline.has_read(lines, index)
     invariant outline.entries.is_empty() or not outline.languages.is_empty()
 
@@ -147,7 +148,6 @@ fn Outline.add_line(edit self, lines: [Text], line: Int) {
   edit phrase = entry.phrases.last()
     else fail CatalogError { line, message: `each option begins with "-"` }
 
-  prove has_no_boundary(lines, phrase.line, line)
   spec before = phrase
   phrase.add_wording(language, wording, line)
   proof wording_added(lines, line, before, phrase, language, wording)

@@ -150,8 +150,6 @@ pub fn Matcher.find(self, paragraph: Paragraph, start: Int) -> Attempt {
     var search = Search { matcher: self, paragraph, start, stop: Stop { start, at: start }, room }
     var matches = List<Match>()
     for end, candidates in search.match_sentences().group_by(candidate => candidate.cursor.at) {
-      invariant every found in matches { @covers(found, paragraph, start) }
-
       typed_text = paragraph.text(start, end)
       for candidate in candidates { @check_spelling(candidate.reading, typed_text) }
 
@@ -161,7 +159,6 @@ pub fn Matcher.find(self, paragraph: Paragraph, start: Int) -> Attempt {
       }
 
       found = @match_of(end, candidates)
-      prove @all_spell(found.versions, shown)
       matches.push(found)
     }
 

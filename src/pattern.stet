@@ -96,12 +96,7 @@ pub fn parse(text: Str, edit slot_names: List<Text>) -> Pattern {
 
   var parts = List<List<Piece>>()
   texts = text.split('|').list()
-  for at, part in texts {
-    invariant parts.size == at and (old slot_names).is_prefix_of(slot_names)
-    invariant every done, pieces in parts {
-      says(pieces, slot_names, marks_of_text(texts[done].trim()))
-    }
-
+  for part in texts {
     spec names_before = slot_names
     pieces = parse_part(part.trim(), edit slot_names)
     prove every done, earlier in parts {
@@ -127,7 +122,6 @@ fn parse_part(text: Str, edit slot_names: List<Text>) -> List<Piece> {
   spec var marks: [Mark] = []
   loop {
     invariant says(pieces, slot_names, marks) and marks + marks_of_text(rest) == marks_of_text(text)
-    invariant (old slot_names).is_prefix_of(slot_names)
 
     (before, after_brace) = rest.cut('{')
     if before.has('}') { fail Mistake.unbalanced }
@@ -135,7 +129,6 @@ fn parse_part(text: Str, edit slot_names: List<Text>) -> List<Piece> {
     proof only_words(words, slot_names)
     pieces.append(words)
     spec marks += marks_of_words(before)
-    prove says(pieces, slot_names, marks)
 
     opened = after_brace else return pieces
     (inside, some(after)) = opened.cut('}') else fail Mistake.unbalanced

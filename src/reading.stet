@@ -108,10 +108,7 @@ pub fn Reading.expand(self, catalog: Catalog, language: Language, part: Int) -> 
   claim result == @chosen(catalog, language, part)
 
   var pieces = List<Piece>()
-  own = catalog.phrases[@phrase].patterns[language].parts[part]
-  for at, piece in own {
-    invariant pieces == @filled(catalog, language, own[..at])
-
+  for piece in catalog.phrases[@phrase].patterns[language].parts[part] {
     if piece is :slot(slot, inner_part) and @fillers[slot] is some(filler) {
       pieces.append(filler.expand(catalog, language, inner_part))
     } else {

@@ -45,7 +45,6 @@ pub proof fn nothing_is_left_out(
       }
     } by {
       phrase = catalog.phrases[outer.phrase]
-      prove catalog.places(phrase.patterns[language], slot, phrase.slots[slot], language)
       if phrase.patterns[language].parts.find_where(pieces => pieces.has(:slot(slot, inner_part)))
           is some(outer_part) {
         slot_keeps_run(
@@ -57,12 +56,8 @@ pub proof fn nothing_is_left_out(
           inner_part,
           run,
         )
-        prove is_inside(run, outer.chosen(catalog, language, outer_part))
       }
     }
-  } else {
-    inside_at(run, run, 0)
-    prove is_inside(run, outer.chosen(catalog, language, part))
   }
 }
 
@@ -90,28 +85,9 @@ proof fn slot_keeps_run(
 
   if last is :slot(s, p) and 0 <= s < outer.fillers.size and outer.fillers[s] is some(filler) {
     inside_either(run, outer.filled(catalog, language, before), filler.chosen(catalog, language, p))
-  } else {
-    inside_either(run, outer.filled(catalog, language, before), [last])
   }
-}
-
-proof fn inside_at(run: [Piece], whole: [Piece], at: Int) {
-  require 0 <= at <= whole.size - run.size, whole[at..at + run.size] == run
-  claim is_inside(run, whole)
 }
 
 proof fn inside_either(run: [Piece], a: [Piece], b: [Piece]) {
   claim if is_inside(run, a) or is_inside(run, b) { is_inside(run, a + b) }
-
-  prove every at in 0..=a.size - run.size {
-    if a[at..at + run.size] == run { is_inside(run, a + b) }
-  } by {
-    inside_at(run, a + b, at)
-  }
-
-  prove every at in 0..=b.size - run.size {
-    if b[at..at + run.size] == run { is_inside(run, a + b) }
-  } by {
-    inside_at(run, a + b, a.size + at)
-  }
 }

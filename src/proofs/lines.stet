@@ -42,9 +42,7 @@ proof fn wording_added(
   prove every name, wording in after.patterns {
     is_approved(lines, after.line, name, wording, after.slot_names)
   } by {
-    if name == language {
-      prove gives(lines[line - 1].bytes, name.bytes, wording, after.slot_names)
-    } else {
+    if name != language {
       still_approved(lines, before.line, name, wording, before.slot_names, after.slot_names)
     }
   }

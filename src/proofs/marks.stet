@@ -13,13 +13,6 @@ proof fn only_words(pieces: [Piece], names: [Text]) {
 proof fn more_names(pieces: [Piece], names: [Text], longer: [Text], marks: [Mark]) {
   require says(pieces, names, marks), names.is_prefix_of(longer)
   claim says(pieces, longer, marks)
-
-  flat_map_same(
-    pieces,
-    piece => marks_of_piece(piece, names),
-    pieces,
-    piece => marks_of_piece(piece, longer),
-  )
 }
 
 pub proof fn Pattern.survives_more_names(self, text: [u8], names: [Text], longer: [Text]) {
@@ -36,16 +29,7 @@ pub proof fn Pattern.survives_more_names(self, text: [u8], names: [Text], longer
 proof fn rejoined_words(text: [u8]) {
   claim letters.without_spaces(text.word_list().join(" ".bytes)) == letters.without_spaces(text)
 
-  joining_adds_spaces(text.word_list())
   splitting_drops_spaces(text)
-}
-
-proof fn joining_adds_spaces(words: [List<u8>]) {
-  decreases words.size
-  claim letters.without_spaces(words.join(" ".bytes))
-    == words.flat_map(word => letters.without_spaces(word))
-
-  if words.size > 0 { joining_adds_spaces(words[..words.size - 1]) }
 }
 
 proof fn splitting_drops_spaces(text: [u8]) {
@@ -58,9 +42,7 @@ proof fn splitting_drops_spaces(text: [u8]) {
   if start < text.size {
     end = text.word_end(start + 1)
     splitting_drops_spaces(text[end..])
-    prove text == text[..start] + text[start..end] + text[end..]
     prove letters.without_spaces(text)
       == letters.without_spaces(text[start..end]) + letters.without_spaces(text[end..])
-    flat_map_join([text[start..end]], text[end..].word_list(), word => letters.without_spaces(word))
   }
 }

@@ -31,7 +31,6 @@ pub proof fn Matcher.joining_spells(
   claim @covers(both, paragraph, start)
 
   middle = paragraph.start_after(first.end)
-  paragraph.skips_nothing(start, start, first.end)
   a = letters.visible_chars(paragraph.chars[start..first.end])
   b = letters.visible_chars(paragraph.chars[middle..second.end])
   prove paragraph.chars[start..second.end]
