@@ -7,6 +7,9 @@
   none, so that a draft can't be published by mistake.
 - May a choice contain itself, as for a list of any length? Here it may not, so a catalog spells out
   lists of one, two or three places, and so on.
+- Should `GROSS` match `groß`, and will a catalog have Turkish? Here case is ignored letter for letter,
+  by rules that are the same for every language. So `SS` doesn't match `ß`, nor `I` the dotless `ı`,
+  and a sentence that begins with `i` gets a plain `I`.
 
 ## Rules that must always hold
 1. Every word of an edition was approved in the catalog, for that language.
@@ -23,6 +26,7 @@
 ## Other rules that a user would notice
 - Matching ignores case, the style of apostrophes, invisible characters, how accents are encoded, the
   amount of space, and any space before `. , ; : ! ? )`. Accents and all other punctuation count.
+  A combining accent has to follow its letter directly, and in a catalog, in the same wording.
 - A sentence may be wrapped over lines, but not over a blank line. It ends at the end of a line, or at
   a space after `. ! ? : …` and any quotes or brackets, wherever the catalog lets it. So a heading is a
   sentence on its own line. If the next one begins with closing punctuation, that space is optional.

@@ -84,20 +84,40 @@ The example catalog shows all of these. No translator has approved its wordings.
 
 ## What's proved, and what isn't
 
-Proved:
-- A sentence is put together only from pieces that the catalog has in that language, and joining them
-  changes nothing but spaces. Capitalizing its first letter afterward is only tested.
-- Editions are only printed when all the sentences that were read are translated, and nothing else but
-  the help goes to standard output. An edition is those translations, in order. Dividing the text into
-  sentences, and putting each edition under the right heading, are only tested.
-- Merging the finished readings of a sentence loses no translation, and one is only used if all those
-  that are left agree, or if its code was picked. Finding the readings is only tested.
+The numbers are those of the rules in NOTES.md. A program that refused every bulletin would meet these
+proofs, so it's the tests that show that good ones get through.
 
-Checked on every run: the catalog's rules above, and that each reading spells what was typed.
+Proved, from the text that's read to the bytes that are printed:
+- **Only approved words (1).** Apart from spaces and a capital at its start, a printed sentence is the
+  wordings of the options that were chosen, in order. Each wording has the words and slots of a line in
+  the catalog's file, which names that language and belongs to that sentence or option. Where the spaces
+  go, and that the capital is made, are only tested.
+- **Complete editions (2).** Editions are only printed if every sentence is translated, and nothing else
+  but the help goes to standard output. The sentences hold every visible character of the bulletin, in
+  order. Each edition is their translations, under its own language's heading, or alone for `--to`.
+  Where the sentences, lines and paragraphs divide is only tested.
+- **Nothing left out (6).** A catalog is only accepted if each language has a place for every part of
+  every slot. Each slot is filled from its own choice, by one option for all its parts (4), and each
+  option that was chosen comes out whole, however deep it's nested. Which choice a slot's name finds,
+  and which choice an option is filed under, are only tested.
 
-Tested against a model that writes out every sentence of small random catalogs: that each is
-recognized and rightly translated, that ambiguous ones are flagged and no others, where matching stops,
-and what's offered next. Reading the catalog's file, the reports and the options are tested by examples.
+Proved a step at a time, with the steps' order only tested:
+- **No guessing (3).** Merging finished readings, and joining sentences into a passage, lose no
+  translation. Cutting the list to `--limit` leaves it ambiguous. A sentence is only translated if one
+  translation is left and the search reports no others. An ambiguous one is settled just when the code of
+  exactly one of its readings was given, and then as that reading. Finding the readings, merging
+  unfinished ones and making the codes are only tested.
+
+Checked on every run: the catalog's rules above, and that each reading spells what was typed (4). It's
+proved that, apart from spaces, the readings behind a printed sentence have passed that check for all of
+its text. Which characters count as alike, or as invisible, is only tested.
+
+Only tested: that every sentence is recognized, where matching stops and what's offered next (5), and
+that ambiguous sentences are flagged and no others. A model writes out every sentence of small random
+catalogs, and tries every way of dividing a bulletin. The catalogs have headings, capitals, accents,
+apostrophes, abbreviations, no-break spaces and options in up to three parts. The bulletins have wrapped
+lines, typos and other spellings, and go through the whole command. The catalog's error messages and the
+reports' layout are tested by examples.
 
 With 200 sentences and 20,000 options, the catalog loads in about 50 ms and a sentence takes about 2 ms.
 Matching slows down if many split choices are open at once in the bulletin's language and their options
