@@ -47,6 +47,14 @@ test "a faulty sentence that begins like a heading stops at its fault" {
     == "3 The danger rises|slowly."
 }
 
+test "a fault just after what could be a heading still offers the rest of the sentence" {
+  matcher = Matcher { catalog: samples.sample(), source: 0, limit: 2 }
+  expect read_sentences(matcher, "The danger\nrizes.").last()?.outcome is some(:unmatched(miss))
+    and (miss.line, miss.matched, miss.rest) == (2, "The danger", "rizes.")
+    and miss.next.has(:words("rises"))
+    and miss.next.has(:words("Avoid"))
+}
+
 fn catalog_of(pairs: [(Str, Str)]) -> Catalog {
   var text = "languages: en de\n"
   for number, (en, de) in pairs { text.add("sentence s{number}\nen: {en}\nde: {de}\n") }
