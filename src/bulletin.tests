@@ -204,6 +204,51 @@ fn check_stop(miss: Miss, text: Str, possible: [Text]) {
   expect possible.all(other => other.common_prefix(text).size <= text.size - after_word.size)
 }
 
+test "a fault later in a paragraph is offered all that any way to divide it allows" (seed: Int) {
+  var rng = random.new(seed)
+  sentences = List.filled_by(4, _ => {
+    List.filled_by(1 + rng.below(3), _ => model.one_of(edit rng, ["a", "b", "c."]))
+  })
+
+  wordings = sentences.map(words => words.join(" "))
+  phrases = catalog_of(wordings.map(wording => (wording[..], wording[..])))
+  for _ in 0..20 {
+    var words = List<Text>()
+    for _ in 0..=rng.below(3) { words.extend(sentences[rng.below(4)]) }
+    words[rng.below(words.size)] = "x"
+
+    spaced = words.map(word => word + model.one_of(edit rng, [" ", "\n"]))
+    offers = read_sentences(Matcher { catalog: phrases, source: 0, limit: 2 }, spaced.join(""))
+      .filter_map(found => if found.outcome is :unmatched(miss) { miss.next } else { none })
+    expect Set.of(offers[0]) == furthest_offers(sentences, spaced)
+  }
+}
+
+// Tries each sentence wherever one can begin, and returns what those that got furthest want next.
+// Each of the `spaced` words ends with a space or a line break.
+fn furthest_offers(sentences: [List<Text>], spaced: [Text]) -> Set<Next> {
+  var starts = Set.of([0]), offers = List.filled(spaced.size + 1, Set<Next>())
+  for start in 0..spaced.size {
+    if not starts.has(start) { continue }
+
+    for words in sentences {
+      var count = 0
+      while count < words.size and spaced.get(start + count)?.trim() == words[count] { count += 1 }
+
+      end = start + count
+      if count < words.size {
+        _ = offers[end].add(:words(words[count..].join(" ")))
+      } else if spaced[end - 1].ends_with("\n") or spaced[end - 1].ends_with(". ") {
+        _ = starts.add(end)
+      } else {
+        _ = offers[end].add(:new_line)
+      }
+    }
+  }
+
+  offers.last_where(next => not next.is_empty()) else panic("the text has a fault")
+}
+
 // Each sentence of this catalog is its English, and then its German.
 const overlapping: List<(Str, Str)> = [
   ("a.", "A."),
