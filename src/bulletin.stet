@@ -170,7 +170,7 @@ fn add_match(edit open: List<Match>, take added: Match) {
 
 fn find(matcher: Matcher, paragraph: Paragraph, start: Int, edit furthest: Stop) -> List<Match> {
   attempt = matcher.find(paragraph, start)
-  if attempt.stop.at >= furthest.at { furthest = attempt.stop }
+  furthest.merge(attempt.stop)
   attempt.matches
 }
 

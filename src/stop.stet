@@ -35,6 +35,16 @@ pub fn Stop.note(edit self, paragraph: Paragraph, at: Int, wants_space: Bool, re
   }
 }
 
+// Keeps the stop that got further. If they got equally far, either one's offers can come next.
+pub fn Stop.merge(edit self, take other: Stop) {
+  if other.at > @at {
+    self = other
+  } else if other.at == @at {
+    @start = min(@start, other.start)
+    @next.add_all(other.next)
+  }
+}
+
 fn Stop.add(edit self, at: Int, take next: Next) {
   if at > @at { self = Stop { start: @start, at } }
   if at == @at { _ = @next.add(next) }
