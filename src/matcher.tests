@@ -117,6 +117,15 @@ test "a missing or an extra space is pointed out" {
   expect stop_in("Aujourd' hui le danger", fr) == "Aujourd'|hui le danger > (no_space)"
 }
 
+test "a missing or an extra space is pointed out before punctuation too" {
+  expect stop_in("Avoid north -facing slopes.", en) == "Avoid north|-facing slopes. > (no_space)"
+
+  noted = catalog.parse("languages: en de\nsentence s\nen: High (4).\nde: x")
+  paragraph = typed.paragraphs("High(4).")[0]
+  found = Matcher { catalog: noted, source: en, limit: 2 }.find(paragraph, 0).stop
+  expect found.at == 4 and found.next.keys() == [:space]
+}
+
 test "where matching stops doesn't depend on the style of an apostrophe" {
   apostrophe = each("'", "’", "‘", "ʼ")
   expect stop_in("Aujourd{apostrophe}huy le danger", fr)
