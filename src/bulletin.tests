@@ -168,6 +168,7 @@ test "with realistic wordings, matching stops and offers what the model does" (s
       :unmatched(miss) = first?.outcome else continue
       expect not possible.has(model.key(text))
       check_offers(miss, possible)
+      check_offers_differ(miss)
       check_stop(miss, model.key(text), possible)
     }
   }
@@ -182,6 +183,15 @@ fn check_offers(miss: Miss, possible: [Text]) {
     extends_last_word =
       matched.chars.last() is some(last) and model.is_in_word(last) and begins_word(ending)
     expect extends_last_word or miss.next.any(next => begins(ending, next, matched))
+  }
+}
+
+// Taking an offer changes the text: its words aren't the ones that are already there.
+fn check_offers_differ(miss: Miss) {
+  for next in miss.next {
+    :words(words) = next else continue
+    after = model.key(miss.rest).strip_prefix(model.key(words)) else continue
+    expect words.chars.last() is some(last) and model.is_in_word(last) and begins_word(after)
   }
 }
 
