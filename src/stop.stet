@@ -16,7 +16,9 @@ pub fn Stop.note(edit self, paragraph: Paragraph, at: Int, wants_space: Bool, re
   here = paragraph.start_after(at)
   if here < @at { return }
 
-  wants_word = not wants_space and rest.first_chars(1).char_list().any(letters.is_in_word)
+  wanted = rest.chars.first()
+  wants_word = not wants_space and wanted is some(c) and letters.is_in_word(c)
+  wants_what_follows = wanted.map(letters.folded) == paragraph.chars.get(here).map(letters.folded)
   follows_word = at > @start and paragraph.is_in_word(at - 1)
   if follows_word and (wants_word or paragraph.is_in_word(at)) {
     var word_start = at
@@ -26,9 +28,9 @@ pub fn Stop.note(edit self, paragraph: Paragraph, at: Int, wants_space: Bool, re
     @add(word_start, :words("{paragraph.text(word_start, at)}{space}{rest}"))
   } else if rest.is_empty() {
     @add(here, if paragraph.follows_full_stop(at) { :space } else { :new_line })
-  } else if wants_space and paragraph.is_in_word(at) {
+  } else if wants_space and (paragraph.is_in_word(at) or wants_what_follows) {
     @add(here, :space)
-  } else if wants_word and paragraph.is_space(at) {
+  } else if paragraph.is_space(at) and (wants_word or wants_what_follows) {
     @add(here, :no_space)
   } else {
     @add(here, :words(rest))
