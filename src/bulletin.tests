@@ -93,6 +93,11 @@ test "an unmatched sentence keeps the punctuation that matched, even if another 
   expect outcomes(catalog_of([("a..b", "A"), (".c", "C")]), "a..c") == ["1 a..|c"]
 }
 
+test "matching doesn't stop inside a word that has a vowel sign" {
+  expect outcomes(catalog_of([("हिमस्खलन का खतरा", "A")]), "हिमस्खलन की खतरा")
+    == ["1 हिमस्खलन|की खतरा"]
+}
+
 test "no more versions than the limit are listed" {
   phrases = catalog_of([("a.", "A."), ("a.", "B."), ("a.", "C."), ("a.", "D.")])
   expect outcomes(phrases, "a.") == ["1 A. or B. or C. or more"]
