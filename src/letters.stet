@@ -131,3 +131,13 @@ test "a capital matches its small letter, except for the Turkish dotless i" {
 }
 
 expect is_in_word('\u{301}') and not is_in_word(each('\'', '’', '‘', 'ʼ', '-'))
+
+test "a word is made of letters, marks and numbers, in any script" {
+  var exceptions = List<Char>()
+  for number in 0..0x2_0000 {
+    c = Char.of(u32(number)) else continue
+    if is_in_word(c) != (unicode.category(c).label[0] is 'L' | 'M' | 'N') { exceptions.push(c) }
+  }
+
+  expect exceptions == ['ʼ']
+}

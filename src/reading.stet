@@ -155,7 +155,12 @@ fn is_attached(words: Str) -> Bool {
   rest.next_char() is some(first) and (first.is_space() or letters.is_closing(first))
 }
 
-// A character can only differ by being its capital, and only if no letter or digit comes before it.
+// This doesn't call the letters module, so that a slip there can't change the claim too.
+spec fn is_read_aloud(c: Char) -> Bool {
+  unicode.is_letter(c) or unicode.category(c) is :decimal_number | :letter_number | :other_number
+}
+
+// A character can only differ by being its capital, and only if no letter or number is before it.
 pub spec fn is_capitalized(text: Str, plain: Str) -> Bool {
   after = utf8_chars(text)
   before = plain.chars.remaining()
@@ -163,7 +168,7 @@ pub spec fn is_capitalized(text: Str, plain: Str) -> Bool {
     and (every at, c in before {
       after[at] == Int(c)
         or (after[at] == Int(unicode.title_char(c))
-          and (every earlier in before[..at] { not letters.is_in_word(earlier) }))
+          and (every earlier in before[..at] { not is_read_aloud(earlier) }))
     })
 }
 
