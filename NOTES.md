@@ -36,9 +36,10 @@
   translate alike count as one.
 - Numbers and place names come from the catalog like any other word. Nothing typed is passed through.
 - Editions keep paragraphs and the line breaks between sentences, but not those inside one.
-- A sentence's first letter is capitalized. The space beside a slot is dropped before closing
-  punctuation that comes from an option, or that follows an empty one. It's also dropped beside a
-  no-break space, which editions keep.
+- A sentence's first letter is capitalized, unless a number or an apostrophe comes before it, as in
+  `½ m` or `'s nachts`. A single quote counts as an apostrophe.
+- The space beside a slot is dropped before closing punctuation that comes from an option, or that
+  follows an empty one. It's also dropped beside a no-break space, which editions keep.
 - What could come next is listed with the most like the typed text first, and then in catalog order.
 - Where an unmatched sentence ends is a guess: at its next full stop that isn't one of the catalog's
   abbreviations, or where a sentence matches again. So two in a row may be reported as one.

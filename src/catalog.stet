@@ -301,5 +301,5 @@ fn Phrase.can_be_wordless(self, language: Language, wordless: Set<ChoiceId>) -> 
 
 fn has_word(piece: Piece) -> Bool {
   piece is :words(text)
-    and text.char_list().any(c => letters.is_in_word(c) and not letters.is_invisible(c))
+    and text.char_list().any(c => letters.is_letter_or_number(c) and not letters.is_invisible(c))
 }

@@ -10,10 +10,15 @@ pub fn folded(c: Char) -> Char {
 // Soft hyphens and the like come along when text is pasted.
 pub fn is_invisible(c: Char) -> Bool { unicode.is_default_ignorable(c) }
 
-pub fn is_in_word(c: Char) -> Bool {
+pub fn is_letter_or_number(c: Char) -> Bool {
   if c == 'ʼ' { return false }  // Unicode calls this apostrophe a letter.
 
-  unicode.is_letter(c) or unicode.is_digit(c) or unicode.category(c) is :nonspacing_mark
+  unicode.is_letter(c) or unicode.category(c) is :decimal_number | :letter_number | :other_number
+}
+
+pub fn is_in_word(c: Char) -> Bool {
+  is_letter_or_number(c)
+    or unicode.category(c) is :nonspacing_mark | :spacing_mark | :enclosing_mark
 }
 
 // Closing punctuation attaches to the word before it.

@@ -177,7 +177,8 @@ fn capitalized(text: Str) -> Text {
   claim is_capitalized(result, text)
 
   var chars = text.char_list()
-  if chars.find_where(c => letters.is_in_word(c) or letters.folded(c) == '\'') is some(at) {
+  if chars.find_where(c => letters.is_letter_or_number(c) or letters.folded(c) == '\'')
+      is some(at) {
     chars[at] = unicode.title_char(chars[at])
   }
 
