@@ -120,6 +120,6 @@ lines, typos and other spellings, and go through the whole command. The catalog'
 reports' layout are tested by examples.
 
 With 200 sentences and 20,000 options, the catalog loads in about 50 ms and a sentence takes about 2 ms.
-Matching slows down if many split choices are open at once in the bulletin's language and their options
-begin alike: 18 of them, with two options each, take over a second, and each one more doubles that.
+Matching slows down if many split choices in a row could each take the same repeated word: 16 of them
+take half a second, and each one more doubles that.
 Choices that are nested tens of thousands deep overflow the stack, and then no edition is printed.

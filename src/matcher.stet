@@ -1,8 +1,8 @@
 // Finds the readings of the sentence that starts at some position in a paragraph.
 //
-// A pattern is matched piece by piece, and all the candidates advance together. When a later part
-// of a split option comes up, it's matched against the option that the candidate has already
-// chosen.
+// A pattern is matched piece by piece, and all the candidates advance together. A split choice is
+// only made at its last part, among the options that fit the text that its other parts took. So
+// options that begin alike don't multiply the candidates.
 //
 // Each slot can double the number of readings, so the search merges candidates that translate
 // alike, and keeps only a few of those that differ. It never loses a match that way, and it looks
@@ -81,9 +81,17 @@ pub data Attempt { matches: List<Match>, stop: Stop }
 // `has_gap` says that the pattern wants a space before its next word.
 data Cursor { at: Int, has_gap: Bool = false }
 
-// `has_rivals` says that it stands in for candidates that were left out, and may translate
-// otherwise.
-data Candidate { reading: Reading, cursor: Cursor, has_rivals: Bool = false }
+// The text that one part of a split choice took.
+data Span { slot: Int, part: Int, from: Cursor, to: Cursor }
+
+data Candidate {
+  reading: Reading,
+  cursor: Cursor,
+  parts_left: Int,         // of its own phrase
+  spans: List<Span> = [],  // of the slots that have parts still to come
+  // it stands in for others that were left out, and may translate otherwise
+  has_rivals: Bool = false,
+}
 
 type Search {
   matcher: read Matcher,
@@ -91,7 +99,7 @@ type Search {
   start: Int,
   stop: Stop,
   room: Int,  // for candidates that will match the same text from here on
-  known: Map<(ChoiceId, Int, Cursor), List<Candidate>> = Map(),  // by choice, part and position
+  known: Map<(ChoiceId, List<Span>, Int, Cursor), List<Candidate>> = Map(),  // from match_choice
 }
 
 // The targets are the catalog's languages in order, without the source.
@@ -222,16 +230,35 @@ fn Search.match_sentences(edit self) -> List<Candidate> {
   ended
 }
 
-fn Search.match_choice(edit self, choice: ChoiceId, part: Int, cursor: Cursor) -> List<Candidate> {
+// Matches one part of each option whose other parts so far took the `earlier` spans.
+fn Search.match_choice(
+  edit self,
+  choice: ChoiceId,
+  earlier: [Span],
+  part: Int,
+  cursor: Cursor,
+) -> List<Candidate> {
   proved require @is_sound()
   claim @is_sound() and identical(@matcher, old @matcher)
   claim @matcher.catalog.choices.get(Int(choice)) is some(own)
     and @matcher.all_fit(result, own.options)
 
-  if @known.get((choice, part, cursor)) is some(candidates) { return candidates }
+  key = (choice, copy earlier, part, cursor)
+  if @known.get(key) is some(candidates) { return candidates }
 
-  candidates = @thinned(@match_phrases(@matcher.catalog.choices[choice].options, part, cursor))
-  @known[(choice, part, cursor)] = candidates
+  var found = List<Candidate>()
+  if earlier.last() is some(last) {
+    for begun in @match_choice(choice, earlier[..earlier.size - 1], last.part, last.from) {
+      if begun.cursor == last.to {
+        found.append(@match_part(Candidate { ..begun, cursor }, part))
+      }
+    }
+  } else {
+    found = @match_phrases(@matcher.catalog.choices[choice].options, part, cursor)
+  }
+
+  candidates = @thinned(found)
+  @known[key] = candidates
   candidates
 }
 
@@ -243,26 +270,26 @@ fn Search.match_phrases(edit self, ids: [PhraseId], part: Int, cursor: Cursor) -
   var candidates = List<Candidate>()
   for id in ids {
     phrase = @matcher.catalog.phrases[id]
-    begun = Reading {
-      phrase: id,
-      fillers: List.filled(phrase.slots.size, none),
+    begun = Candidate {
+      reading: Reading { phrase: id, fillers: List.filled(phrase.slots.size, none) },
+      cursor,
       parts_left: phrase.patterns[@matcher.source].parts.size,
     }
 
-    candidates.append(@match_part(begun, part, cursor))
+    candidates.append(@match_part(begun, part))
   }
 
   candidates
 }
 
-fn Search.match_part(edit self, take begun: Reading, part: Int, cursor: Cursor) -> List<Candidate> {
-  proved require begun.fits(@matcher.catalog)
+fn Search.match_part(edit self, take begun: Candidate, part: Int) -> List<Candidate> {
+  proved require begun.reading.fits(@matcher.catalog)
   proved require @is_sound()
   claim @is_sound() and identical(@matcher, old @matcher)
-  claim @matcher.all_fit(result, [(old begun).phrase])
+  claim @matcher.all_fit(result, [(old begun).reading.phrase])
 
-  pieces = @matcher.catalog.phrases[begun.phrase].patterns[@matcher.source].parts[part]
-  var candidates: List<Candidate> = [Candidate { reading: begun, cursor }]
+  pieces = @matcher.catalog.phrases[begun.reading.phrase].patterns[@matcher.source].parts[part]
+  var candidates: List<Candidate> = [begun]
   for piece in pieces {
     if candidates.is_empty() { break }
 
@@ -285,7 +312,7 @@ fn Search.match_part(edit self, take begun: Reading, part: Int, cursor: Cursor) 
     candidates = if piece is :slot(_, _) { @thinned(advanced) } else { advanced }
   }
 
-  for edit candidate in candidates { candidate.reading.parts_left -= 1 }
+  for edit candidate in candidates { candidate.parts_left -= 1 }
   candidates
 }
 
@@ -295,23 +322,33 @@ fn Search.fill_slot(edit self, outer: Candidate, slot: Int, part: Int) -> List<C
   claim @is_sound() and identical(@matcher, old @matcher)
   claim @matcher.all_fit(result, [outer.reading.phrase])
 
-  fillers = if outer.reading.fillers[slot] is some(begun) {
-    @match_part(begun.value, part, outer.cursor)
-  } else {
-    choice = @matcher.catalog.phrases[outer.reading.phrase].slots[slot].choice
-    @match_choice(choice, part, outer.cursor)
+  choice = @matcher.catalog.phrases[outer.reading.phrase].slots[slot].choice
+  fillers = @match_choice(choice, outer.spans.filter(span => span.slot == slot), part, outer.cursor)
+  if fillers.any(filler => filler.parts_left > 0) {
+    return Set.of(fillers.map(filler => filler.cursor)).keys().map(to => {
+      Candidate {
+        ..outer,
+        cursor: to,
+        spans: outer.spans + [Span { slot, part, from: outer.cursor, to }],
+      }
+    })
   }
 
   fillers.map(filler => {
     var filled = Candidate { ..outer, cursor: filler.cursor }
+    filled.spans.retain(span => span.slot != slot)
     if filler.has_rivals { filled.has_rivals = true }
     filled.reading.fillers[slot] = Frozen.of(filler.reading)
     filled
   })
 }
 
-// Candidates with the same cursor and the same open phrases will match the same text from here on,
-// so any one of them can stand in for the rest.
+// Candidates with the same prospects will match the same text from here on, with the same options.
+fn Candidate.prospects(self) -> (Cursor, PhraseId?, List<Span>) {
+  (@cursor, if @parts_left > 0 { @reading.phrase } else { none }, @spans)
+}
+
+// Among candidates with the same prospects, any one can stand in for the rest.
 fn Search.thinned(self, take candidates: List<Candidate>) -> List<Candidate> {
   claim every kept in result {
     any given in old candidates { kept.reading == given.reading }
@@ -320,9 +357,7 @@ fn Search.thinned(self, take candidates: List<Candidate>) -> List<Candidate> {
   if candidates.size < 2 { return candidates }
 
   var kept = List<Candidate>()
-  for _, group in candidates.group_by(
-    each_one => (each_one.cursor, each_one.reading.open_phrases())
-  ) {
+  for _, group in candidates.group_by(each_one => each_one.prospects()) {
     first = kept.size
     var seen = Set<List<Text>>()
     for candidate in group {

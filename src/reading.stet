@@ -7,9 +7,8 @@ import ./catalog { Catalog, Language, PhraseId }
 import ./letters { without_spaces }
 import ./pattern { Piece, words_in }
 
-// While it's being matched, a slot that hasn't been reached has no filler, and `parts_left` counts
-// the parts of a split option that are still to come.
-pub data Reading { phrase: PhraseId, fillers: List<Frozen<Reading>?>, parts_left: Int = 0 }
+// While it's being matched, a slot has no filler until its last part is reached.
+pub data Reading { phrase: PhraseId, fillers: List<Frozen<Reading>?> }
 
 // Returns a finished reading of a sentence as it's printed in `language`.
 pub fn Reading.translate(self, catalog: Catalog, language: Language) -> Text {
@@ -24,21 +23,8 @@ pub fn Reading.translate(self, catalog: Catalog, language: Language) -> Text {
   capitalized(join(@expand(catalog, language, 0)))
 }
 
-// Lists the phrases that have parts still to come, each followed by the same for its slots. A slot
-// that's finished or not yet reached is a none.
-pub fn Reading.open_phrases(self) -> List<PhraseId?> {
-  if @parts_left == 0 { return [none] }
-
-  var phrases: List<PhraseId?> = [@phrase]
-  for filler in @fillers {
-    if filler is some(inner) { phrases.append(inner.open_phrases()) } else { phrases.push(none) }
-  }
-
-  phrases
-}
-
-// Returns each part as far as it's known. Readings with the same open phrases and the same sketch
-// will translate alike, however they're finished and whatever surrounds them.
+// Returns each part as far as it's known. Readings with the same sketch will translate alike, if
+// their empty slots are filled alike, whatever surrounds them.
 pub fn Reading.sketch(self, catalog: Catalog, language: Language) -> List<Text> {
   // No wording has a brace. At the ends, this keeps the gaps that `join` would drop.
   unknown = Piece.words("\{}")
