@@ -195,17 +195,19 @@ fn end_of_unmatched(
   for at in max(stop.start, earliest)..paragraph.chars.size {
     if not paragraph.can_end_sentence(at) { continue }
 
-    word_start = paragraph.chars[..at].find_last_where(c => c == ' ') else 0
-    word = letters.key(paragraph.text(word_start, at))
-    looks_final = paragraph.is_space(at)
-      and paragraph.follows_full_stop(at)
-      and not word.ends_with(":")
-      and not abbreviations.has(word)
-    if at >= stop.at and looks_final { return at }
+    if at >= stop.at and looks_final(paragraph, at, abbreviations) { return at }
     if not matcher.find(paragraph, paragraph.start_after(at)).matches.is_empty() { return at }
   }
 
   paragraph.chars.size
+}
+
+fn looks_final(paragraph: Paragraph, at: Int, abbreviations: Set<Text>) -> Bool {
+  if not paragraph.is_space(at) or not paragraph.follows_full_stop(at) { return false }
+
+  word_start = paragraph.chars[..at].find_last_where(c => c == ' ') else 0
+  word = letters.key(paragraph.text(word_start, at))
+  not word.ends_with(":") and not abbreviations.has(word)
 }
 
 // Returns the keys of the words that end with a dot but don't end their pattern, such as "St.".

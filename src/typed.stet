@@ -3,8 +3,11 @@
 import unicode
 import ./letters { visible, visible_chars }
 
-// `lines` has the line number of each character.
-pub type Paragraph { pub readonly chars: List<Char> = [], lines: List<Int> = [] }
+pub type Paragraph {
+  pub readonly chars: List<Char> = [],
+  lines: List<Int> = [],      // the line number of each character
+  is_final: List<Bool> = [],  // whether each is a full stop, or a quote or a bracket after one
+}
 
 // Blank lines separate paragraphs. None of them is empty.
 pub fn paragraphs(text: Str) -> List<Paragraph> {
@@ -23,6 +26,7 @@ pub fn paragraphs(text: Str) -> List<Paragraph> {
     size_before = current.chars.size
     letters.append_tidied(edit current.chars, line)
     current.lines.grow_to(current.chars.size, index + 1)
+    mark_final(current.chars, edit current.is_final)
 
     is_blank = current.chars.size == size_before
     if is_blank and size_before > 0 { found.push(replace(edit current, Paragraph {})) }
@@ -60,16 +64,19 @@ pub fn Paragraph.is_line_break(self, at: Int) -> Bool {
 }
 
 // Returns true after a sentence's final punctuation, and any quotes or brackets.
-pub fn Paragraph.follows_full_stop(self, at: Int) -> Bool {
-  for before in reverse 0..at {
-    c = @chars[before]
-    is_french_space = c == ' ' and before + 1 < at and @chars[before + 1] is '»' | '›'
-    if not is_quote_or_bracket(c) and not is_french_space {
-      return c is '.' | '!' | '?' | ':' | '…'
-    }
-  }
+pub fn Paragraph.follows_full_stop(self, at: Int) -> Bool { at > 0 and @is_final[at - 1] }
 
-  false
+// Extends `is_final` to all of `chars`.
+fn mark_final(chars: [Char], edit is_final: List<Bool>) {
+  for at in is_final.size..chars.size {
+    c = chars[at]
+    has_french_space = c is '»' | '›' and chars.get(at - 1) == ' '
+    before = if has_french_space { at - 2 } else { at - 1 }
+    is_final.push(
+      c is '.' | '!' | '?' | ':' | '…'
+        or (is_quote_or_bracket(c) and before >= 0 and is_final[before])
+    )
+  }
 }
 
 fn is_quote_or_bracket(c: Char) -> Bool {
