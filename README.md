@@ -95,7 +95,7 @@ Proved, from the text that's read to the bytes that are printed:
 - **Complete editions (2).** Editions are only printed if every sentence is translated, and nothing else
   but the help goes to standard output. The sentences hold every visible character of the bulletin, in
   order. Each edition is their translations, under its own language's heading, or alone for `--to`.
-  Where the sentences, lines and paragraphs divide is only tested.
+  They're printed once, after every check. Where the sentences, lines and paragraphs divide is only tested.
 - **Nothing left out (6).** A catalog is only accepted if each language has a place for every part of
   every slot. Each slot is filled from its own choice, by one option for all its parts (4), and each
   option that was chosen comes out whole, however deep it's nested. Which choice a slot's name finds,

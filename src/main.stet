@@ -139,6 +139,10 @@ fn run(options: Options) {
   // It only reports success once the editions are out.
   claim if succeeds { print_editions returned _ }
 
+  // They're printed once, and nothing is found to be wrong after that.
+  claim print_editions.calls.size <= 1
+  claim if print_editions returned _ { succeeds }
+
   phrases = read_catalog(options.catalog)
   source = if options.from is some(name) { language_named(phrases, name) } else { 0 }
   matcher = Matcher { catalog: phrases, source, limit: options.limit }
