@@ -174,7 +174,7 @@ fn run(options: Options) {
 
   if given.unused(found).first() is some(code) {
     fail Failure {
-      message: "--pick {code} settles nothing; give one code for a sentence, from a report on this exact text",
+      message: "--pick {code} settles nothing; give one code for a sentence, from a report on this exact text with the same --limit",
     }
   }
 

@@ -182,6 +182,19 @@ test "a pick is refused if it contradicts another, or the bulletin has changed" 
   })
 }
 
+test "a pick from a longer list needs its --limit, and the refusal says so" with scenarios {
+  with_tool(() => {
+    sentences = ["a", "b", "c"].map(word => "sentence {word}\nen: x\nde: {word}\n")
+    write_file("three", "languages: en de\n{sentences.join("")}")
+    [_, _, third] = codes_in(run_command("three --limit 3", input: "x")) else panic("three")
+    expect run_command("three --limit 3 {third}", input: "x")
+      == CommandResult { stdout: "[de]\nC\n" }
+
+    result = run_command("three --limit 2 {third}", input: "x")
+    expect result.exit_code == 2 and result.stderr.ends_with("with the same --limit\n")
+  })
+}
+
 test "input that can't be used is refused" with scenarios {
   with_tool(() => {
     write_file("broken", "languages: en de\nsentence s\nen: a")
