@@ -9,7 +9,19 @@
   lists of one, two or three places, and so on.
 - Should `GROSS` match `groß`, and will a catalog have Turkish? Here case is ignored letter for letter,
   by rules that are the same for every language. So `SS` doesn't match `ß`, nor `I` the dotless `ı`,
-  and a sentence that begins with `i` gets a plain `I`.
+  and a sentence that begins with `i` gets a plain `I`. That misspells Turkish `İleri` and Dutch `IJs`.
+  Rules for each language would need the catalog to use standard language codes.
+- Should an empty option take its space with it inside brackets or quotes? Here `({steep} north)` gives
+  `( north)`, and has to be typed that way, unless the catalog puts the space in the option. A rule
+  could do it for brackets, but a quote that opens in one language closes in another.
+- Are two readings ambiguous if their translations differ only by a line break? Here they are, since
+  one may be a heading. So wrapping a line can flag a pair of sentences that the catalog also has as one.
+- Must a heading begin its line? Here it only has to end it, so a sentence that's cut off where it
+  happens to spell a heading is published as that heading.
+- May a comment follow a wording? Here `de: Nord # ask Anna` is published whole. Refusing it would rule
+  out wordings such as `gully #3`.
+- Should a catalog's nesting have a limit? Here it has none, so tens of thousands of levels crash the
+  command, with no edition, where a limit would refuse the catalog.
 
 ## Rules that must always hold
 1. Every word of an edition was approved in the catalog, for that language.
@@ -28,8 +40,9 @@
   amount of space, and any space before `. , ; : ! ? )`. Accents and all other punctuation count.
   A combining accent has to follow its letter directly, and in a catalog, in the same wording.
 - A sentence may be wrapped over lines, but not over a blank line. It ends at the end of a line, or at
-  a space after `. ! ? : …` and any quotes or brackets, wherever the catalog lets it. So a heading is a
-  sentence on its own line. If the next one begins with closing punctuation, that space is optional.
+  a space after `. ! ? : …` and any quotes or brackets, wherever the catalog lets it. So a heading, or a
+  sentence that ends with another mark such as `。`, has to end its line. If the next one begins with
+  closing punctuation, that space is optional.
 - Text that the catalog can divide into sentences in two ways is ambiguous too, if they translate
   differently.
 - Readings are compared in all the other languages, even if `--to` names just one. Those that
@@ -39,12 +52,13 @@
 - A sentence's first letter is capitalized, unless a number or an apostrophe comes before it, as in
   `½ m` or `'s nachts`. A single quote counts as an apostrophe.
 - The space beside a slot is dropped before closing punctuation that comes from an option, or that
-  follows an empty one. It's also dropped beside a no-break space, which editions keep.
+  follows an empty one. It's also dropped beside a no-break space, which editions keep, unless it ends a
+  line of the catalog.
 - What could come next is listed with the most like the typed text first, and then in catalog order.
 - Where an unmatched sentence ends is a guess: at its next full stop that isn't one of the catalog's
   abbreviations, or where a sentence matches again. So two in a row may be reported as one.
-- A pick that settles nothing is refused. So are two picks for one sentence. A pick from beyond the
-  usual list needs the same `--limit` as the report that showed it.
+- A pick that settles nothing is refused. So are two picks for one sentence. If a list of readings
+  is cut short, a pick needs the same `--limit` as the report that showed it.
 - An empty bulletin is refused. So is a catalog in which a sentence can come out with no words.
 - Both files are UTF-8, and their lines end with LF or CR LF. Any other line break is a space in a
   bulletin, and is refused inside a catalog's line.

@@ -77,6 +77,8 @@ A code only holds for that exact bulletin, so mend the unmatched sentences befor
 - `|` splits an option across positions, which are then `{name.1}` and `{name.2}`. In one language,
   all of a choice's options have the same number of parts.
 - `{}` means no words. `{region#first}` and `{region#second}` make the same choice twice.
+- `{}` also keeps a space at a wording's edge. Beside a bracket or a quote, write `({steep}north)` with
+  the options `{}` and `steep {}`, so that the empty one leaves no space.
 - Every sentence and option needs every language, and each language has to place every slot, or every
   part of it, exactly once. A catalog that breaks a rule is refused, with the line.
 
@@ -95,7 +97,8 @@ Proved, from the text that's read to the bytes that are printed:
 - **Complete editions (2).** Editions are only printed if every sentence is translated, and nothing else
   but the help goes to standard output. The sentences hold every visible character of the bulletin, in
   order. Each edition is their translations, under its own language's heading, or alone for `--to`.
-  They're printed once, after every check. Where the sentences, lines and paragraphs divide is only tested.
+  They're printed once, and a bulletin is never refused after that. Where the sentences, lines and
+  paragraphs divide, and the exit codes, are only tested.
 - **Nothing left out (6).** A catalog is only accepted if each language has a place for every part of
   every slot. Each slot is filled from its own choice, by one option for all its parts (4), and each
   option that was chosen comes out whole, however deep it's nested. Which choice a slot's name finds,
@@ -122,4 +125,5 @@ reports' layout are tested by examples.
 With 200 sentences and 20,000 options, the catalog loads in about 50 ms and a sentence takes about 2 ms.
 Matching slows down if many split choices in a row could each take the same repeated word: 16 of them
 take half a second, and each one more doubles that.
-Choices that are nested tens of thousands deep overflow the stack, and then no edition is printed.
+Choices that are nested tens of thousands deep overflow the stack, which exits with 101 and no edition.
+An unmatched sentence holds all that could come next until the report, at 1 MB for 10,000 phrases.
