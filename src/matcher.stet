@@ -84,12 +84,13 @@ data Cursor { at: Int, has_gap: Bool = false }
 // The text that one part of a split choice took.
 data Span { slot: Int, part: Int, from: Cursor, to: Cursor }
 
+// `has_rivals` says that it stands in for candidates that were left out, and may translate
+// otherwise.
 data Candidate {
   reading: Reading,
   cursor: Cursor,
   parts_left: Int,         // of its own phrase
   spans: List<Span> = [],  // of the slots that have parts still to come
-  // it stands in for others that were left out, and may translate otherwise
   has_rivals: Bool = false,
 }
 
@@ -325,12 +326,10 @@ fn Search.fill_slot(edit self, outer: Candidate, slot: Int, part: Int) -> List<C
   choice = @matcher.catalog.phrases[outer.reading.phrase].slots[slot].choice
   fillers = @match_choice(choice, outer.spans.filter(span => span.slot == slot), part, outer.cursor)
   if fillers.any(filler => filler.parts_left > 0) {
-    return Set.of(fillers.map(filler => filler.cursor)).keys().map(to => {
-      Candidate {
-        ..outer,
-        cursor: to,
-        spans: outer.spans + [Span { slot, part, from: outer.cursor, to }],
-      }
+    ends = Set.of(fillers.map(filler => filler.cursor))
+    return ends.keys().map(to => {
+      span = Span { slot, part, from: outer.cursor, to }
+      Candidate { ..outer, cursor: to, spans: outer.spans + [span] }
     })
   }
 
