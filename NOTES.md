@@ -1,27 +1,13 @@
 # Notes
 
 ## Open questions
-- Does a flagged sentence hold back the editions? SPEC.md only says so of an unmatched one. Here it
-  does, until the forecaster rewords it or picks a reading, since a guess could be the wrong warning.
-- Should a bulletin with an unmatched sentence give partial editions, marked as drafts? Here it gives
-  none, so that a draft can't be published by mistake.
-- May a choice contain itself, as for a list of any length? Here it may not, so a catalog spells out
-  lists of one, two or three places, and so on.
-- Should `GROSS` match `groß`, and will a catalog have Turkish? Here case is ignored letter for letter,
-  by rules that are the same for every language. So `SS` doesn't match `ß`, nor `I` the dotless `ı`,
-  and a sentence that begins with `i` gets a plain `I`. That misspells Turkish `İleri` and Dutch `IJs`.
-  Rules for each language would need the catalog to use standard language codes.
 - Should an empty option take its space with it inside brackets or quotes? Here `({steep} north)` gives
   `( north)`, and has to be typed that way, unless the catalog puts the space in the option. A rule
   could do it for brackets, but a quote that opens in one language closes in another.
-- Are two readings ambiguous if their translations differ only by a line break? Here they are, since
-  one may be a heading. So wrapping a line can flag a pair of sentences that the catalog also has as one.
 - Must a heading begin its line? Here it only has to end it, so a sentence that's cut off where it
   happens to spell a heading is published as that heading.
 - May a comment follow a wording? Here `de: Nord # ask Anna` is published whole. Refusing it would rule
   out wordings such as `gully #3`.
-- Should a catalog's nesting have a limit? Here it has none, so tens of thousands of levels crash the
-  command, with no edition, where a limit would refuse the catalog.
 
 ## Rules that must always hold
 1. Every word of an edition was approved in the catalog, for that language.
@@ -39,14 +25,18 @@
 - Matching ignores case, the style of apostrophes, invisible characters, how accents are encoded, the
   amount of space, and any space before `. , ; : ! ? )`. Accents and all other punctuation count.
   A combining accent has to follow its letter directly, and in a catalog, in the same wording.
+- Case is handled letter for letter, alike in every language. So `SS` doesn't match `ß`, nor `I` the
+  dotless `ı`, and a sentence that begins with `i` gets a plain `I`.
 - A sentence may be wrapped over lines, but not over a blank line. It ends at the end of a line, or at
   a space after `. ! ? : …` and any quotes or brackets, wherever the catalog lets it. So a heading, or a
   sentence that ends with another mark such as `。`, has to end its line. If the next one begins with
   closing punctuation, that space is optional.
+- An ambiguous sentence holds back the editions, until it's reworded or a reading is picked. There are
+  no drafts or partial editions.
 - Text that the catalog can divide into sentences in two ways is ambiguous too, if they translate
   differently.
 - Readings are compared in all the other languages, even if `--to` names just one. Those that
-  translate alike count as one.
+  translate alike count as one. Those whose translations differ only by a line break are ambiguous.
 - Numbers and place names come from the catalog like any other word. Nothing typed is passed through.
 - Editions keep paragraphs and the line breaks between sentences, but not those inside one.
 - A sentence's first letter is capitalized, unless a number or an apostrophe comes before it, as in
@@ -60,6 +50,8 @@
 - A pick that settles nothing is refused. So are two picks for one sentence. If a list of readings
   is cut short, a pick needs the same `--limit` as the report that showed it.
 - An empty bulletin is refused. So is a catalog in which a sentence can come out with no words.
+- A choice can't contain itself, so a catalog spells out lists of one, two or three places, and so on.
+  Otherwise nesting has no limit.
 - Both files are UTF-8, and their lines end with LF or CR LF. Any other line break is a space in a
   bulletin, and is refused inside a catalog's line.
 - A wording can't contain `{`, `}` or `|`, or be only spaces and invisible characters. Only a catalog's

@@ -79,6 +79,8 @@ A code only holds for that exact bulletin, so mend the unmatched sentences befor
 - `{}` means no words. `{region#first}` and `{region#second}` make the same choice twice.
 - `{}` also keeps a space at a wording's edge. Beside a bracket or a quote, write `({steep}north)` with
   the options `{}` and `steep {}`, so that the empty one leaves no space.
+- A sentence's first letter is capitalized letter for letter, alike in every language. So a word such as
+  Turkish `İleri` or Dutch `IJs` needs its capital written in the catalog.
 - Every sentence and option needs every language, and each language has to place every slot, or every
   part of it, exactly once. A catalog that breaks a rule is refused, with the line.
 
