@@ -268,3 +268,64 @@ fn check_run(command: Str, targets: [Text], expected: [List<Text>]) {
   expect picked.all(each_one => each_one.exit_code == 0 and outputs.has(each_one.stdout))
   expect picked[0].stdout != picked[1].stdout
 }
+
+const headed = """
+  languages: en de
+  sentence title
+    en: The danger
+    de: Die Gefahr
+  sentence trend
+    en: The danger \{trend}.
+    de: Die Gefahr \{trend}.
+  choice trend
+    - en: eases
+      de: sinkt
+    - en: rises
+      de: steigt
+  sentence outlook
+    en: Outlook
+    de: Tendenz
+  """
+
+fn to_german(catalog_text: Str, input: Str) -> CommandResult {
+  write_file("catalog", catalog_text)
+  run_command("catalog --to de", input: input)
+}
+
+test "a sentence that's cut off after another isn't published as a heading" with scenarios {
+  with_tool(() => {
+    expect to_german(headed, "The danger eases. The danger\n") == CommandResult {
+      exit_code: 1,
+      stderr: """
+        standard input:1: unmatched sentence
+          matched:    The danger
+          stopped at: (the end)
+          could come next:
+            eases
+            rises
+          a heading needs a line of its own
+
+        bulletin: no edition was written: 1 unmatched, 0 ambiguous
+
+        """,
+    }
+  })
+}
+
+test "a heading that ends a line that it didn't begin needs a line of its own" with scenarios {
+  with_tool(() => {
+    result = to_german(headed, "The danger eases. Outlook\nThe danger rises.\n")
+    expect result.exit_code == 1 and result.stdout == ""
+    expect result.stderr.contains("a line of its own") and not result.stderr.contains("new line")
+    expect result.stderr.contains(" 1 unmatched")
+  })
+}
+
+test "a heading may be indented or wrapped" with scenarios {
+  with_tool(() => {
+    input = "The danger\nThe danger eases. The danger\nrises.\n  Outlook\n\nThe\ndanger\n"
+    expect to_german(headed, input) == CommandResult {
+      stdout: "Die Gefahr\nDie Gefahr sinkt. Die Gefahr steigt.\nTendenz\n\nDie Gefahr\n",
+    }
+  })
+}
