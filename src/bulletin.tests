@@ -179,6 +179,28 @@ test "with realistic wordings, matching stops and offers what the model does" (s
   }
 }
 
+test "after another sentence on its line, nothing is offered that only leads to a heading" (
+  seed: Int,
+) {
+  var rng = random.new(seed)
+  made_up = model.made_up(edit rng, model.realistic)
+  phrases = catalog.parse(made_up.catalog_text + "sentence first\nx: o.\ny: o.\nz: o.")
+  for source in 0..3 {
+    all_sentences = made_up.translations(source).keys()
+    possible = all_sentences.filter(sentence => model.ends_with_full_stop(sentence)) + ["o."]
+    for _ in 0..10 {
+      text = forecaster.with_typo(edit rng, model.one_of(edit rng, all_sentences))
+      typed_as = forecaster.disguised(edit rng, "o. {text}")
+      second = read_sentences(Matcher { catalog: phrases, source, limit: 2 }, typed_as).get(1)
+      :unmatched(miss) = second?.outcome else continue
+      expect not possible.has(text)
+      check_offers(miss, possible)
+      check_offers_differ(miss)
+      check_stop(miss, text, possible)
+    }
+  }
+}
+
 // All that's offered can come next, and all that can come next is offered.
 fn check_offers(miss: Miss, possible: [Text]) {
   matched = model.key(miss.matched)
@@ -246,7 +268,10 @@ fn furthest_offers(sentences: [List<Text>], spaced: [Text]) -> Set<Next> {
   for start in 0..spaced.size {
     if not starts.has(start) { continue }
 
+    begins_line = start == 0 or spaced[start - 1].ends_with("\n")
     for words in sentences {
+      if not begins_line and not words[words.size - 1].ends_with(".") { continue }
+
       var count = 0
       while count < words.size and spaced.get(start + count)?.trim() == words[count] { count += 1 }
 

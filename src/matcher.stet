@@ -154,6 +154,11 @@ pub fn Matcher.find(self, paragraph: Paragraph, start: Int) -> Attempt {
   claim every found in result.matches { @are_faithful(found.versions) }
   claim every found in result.matches { @covers(found, paragraph, start) }
 
+  // Text that shares a line with another sentence is never taken for a heading.
+  claim every found in result.matches {
+    paragraph.follows_full_stop(found.end) or paragraph.has_own_lines(start, found.end)
+  }
+
   var room: Int = @limit
   loop {
     var search = Search { matcher: self, paragraph, start, stop: Stop { start, at: start }, room }

@@ -174,17 +174,22 @@ pub fn Model.translations(self, source: Int) -> Map<Text, Set<List<Text>>> {
 
 // Tries every way of dividing `text` into sentences, and returns each different set of editions.
 // `text` is spelled as a key is, except for its line breaks.
-pub fn editions(translations: Map<Text, Set<List<Text>>>, text: Str) -> Set<List<Text>> {
+pub fn editions(
+  translations: Map<Text, Set<List<Text>>>,
+  text: Str,
+  begins_line: Bool = true,
+) -> Set<List<Text>> {
   var found = Set<List<Text>>()
   for end in 1..=text.size {
     sentence = text.slice(0, end) else continue
     if sentence.contains("\n\n") { break }
+    if not begins_line and not ends_with_full_stop(sentence) { continue }
 
     firsts = translations.get(key(sentence)) else continue
     if end == text.size { found.add_all(firsts) }
 
     separator = separator_between(sentence, text[end..]) else continue
-    for later in editions(translations, text[end..].trim_start()) {
+    for later in editions(translations, text[end..].trim_start(), separator != " ") {
       for first in firsts {
         _ = found.add(List.filled_by(first.size, at => "{first[at]}{separator}{later[at]}"))
       }

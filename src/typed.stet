@@ -87,6 +87,13 @@ pub fn Paragraph.can_end_sentence(self, at: Int) -> Bool {
   at == @chars.size or @is_line_break(at) or (@is_break(at) and @follows_full_stop(at))
 }
 
+// No other text is on the lines where the text from `start` to `end` begins and ends.
+pub spec fn Paragraph.has_own_lines(self, start: Int, end: Int) -> Bool {
+  before = if @chars.get(start - 1) == ' ' { start - 1 } else { start }
+  (start == 0 or @lines.get(before - 1) != @lines.get(before))
+    and (end == @chars.size or @lines.get(end - 1) != @lines.get(end))
+}
+
 // Returns where the next sentence or word begins, if one ends at `end`.
 pub fn Paragraph.start_after(self, end: Int) -> Int {
   if @is_space(end) { end + 1 } else { end }
