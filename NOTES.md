@@ -4,8 +4,6 @@
 - Should an empty option take its space with it inside brackets or quotes? Here `({steep} north)` gives
   `( north)`, and has to be typed that way, unless the catalog puts the space in the option. A rule
   could do it for brackets, but a quote that opens in one language closes in another.
-- Must a heading begin its line? Here it only has to end it, so a sentence that's cut off where it
-  happens to spell a heading is published as that heading.
 - May a comment follow a wording? Here `de: Nord # ask Anna` is published whole. Refusing it would rule
   out wordings such as `gully #3`.
 
@@ -20,6 +18,7 @@
 5. Any sentence that the catalog can produce is recognized. For any other, I see where matching
    stopped, and what's offered next really can come next.
 6. No translation leaves out a place, a slope or a condition because the catalog forgot it.
+7. Text that shares a line with another sentence is never published as a heading.
 
 ## Other rules that a user would notice
 - Matching ignores case, the style of apostrophes, invisible characters, how accents are encoded, the
@@ -28,9 +27,14 @@
 - Case is handled letter for letter, alike in every language. So `SS` doesn't match `ß`, nor `I` the
   dotless `ı`, and a sentence that begins with `i` gets a plain `I`.
 - A sentence may be wrapped over lines, but not over a blank line. It ends at the end of a line, or at
-  a space after `. ! ? : …` and any quotes or brackets, wherever the catalog lets it. So a heading, or a
-  sentence that ends with another mark such as `。`, has to end its line. If the next one begins with
-  closing punctuation, that space is optional.
+  a space after `. ! ? : …` and any quotes or brackets, wherever the catalog lets it. If the next one
+  begins with closing punctuation, that space is optional.
+- Any sentence that, as typed, doesn't end with those marks is a heading, even if it ends with another
+  such as `。`. It has to begin its line as well as end it, but may be indented or wrapped.
+- After another sentence on the same line, nothing is offered that only leads to a heading. A new line
+  is only offered after a whole heading that began its line.
+- Where a whole heading ends a line that it didn't begin, the report says that it needs a line of its
+  own. It doesn't if the words go on into the next line as a longer sentence, and none begins there.
 - An ambiguous sentence holds back the editions, until it's reworded or a reading is picked. There are
   no drafts or partial editions.
 - Text that the catalog can divide into sentences in two ways is ambiguous too, if they translate

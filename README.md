@@ -51,6 +51,10 @@ output couldn't be written.
 
 A code only holds for that exact bulletin, so mend the unmatched sentences before you pick.
 
+A heading is any sentence that doesn't end with one of `. ! ? : …` and any quotes or brackets. It needs
+a line of its own, though it may be indented or wrapped. A cut-off sentence that's alone on its line and
+spells a heading can't be told from one, so it's published as that heading.
+
 ## Writing a catalog
 
     # A line that begins with # is a comment. Indentation is only for the reader.

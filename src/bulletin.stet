@@ -23,8 +23,9 @@ pub spec fn Outcome.versions(self) -> [Version] {
   }
 }
 
-// Matching stopped on `line`, between `matched` and `rest`.
-pub data Miss { line: Int, matched: Text, rest: Text, next: List<Next> }
+// Matching stopped on `line`, between `matched` and `rest`. `has_heading` says that a whole heading
+// ends a line there that it didn't begin.
+pub data Miss { line: Int, matched: Text, rest: Text, next: List<Next>, has_heading: Bool }
 
 pub spec fn typed_in(sentences: [Sentence]) -> [Int] {
   sentences.flat_map(sentence => visible(sentence.text))
@@ -65,7 +66,7 @@ pub fn read_sentences(matcher: Matcher, text: Str) -> List<Sentence> {
         (found.end, outcome_of(found))
       } else {
         resume = end_of_unmatched(matcher, paragraph, furthest, abbreviations)
-        (resume, Outcome.unmatched(miss_at(paragraph, furthest, resume)))
+        (resume, Outcome.unmatched(miss_at(matcher, paragraph, furthest, start, resume)))
       }
 
       line = paragraph.line_at(start)
@@ -170,18 +171,31 @@ fn add_match(edit open: List<Match>, take added: Match) {
 
 fn find(matcher: Matcher, paragraph: Paragraph, start: Int, edit furthest: Stop) -> List<Match> {
   attempt = matcher.find(paragraph, start)
-  furthest.merge(attempt.stop)
+
+  // A stop inside a sentence that matched is never reported, so it isn't worth working out.
+  if attempt.matches.all(found => found.end <= max(attempt.stop.at, attempt.stop.heading_end)) {
+    furthest.merge(matcher.without_headings(paragraph, attempt.stop))
+  }
+
   attempt.matches
 }
 
-fn miss_at(paragraph: Paragraph, stop: Stop, end: Int) -> Miss {
+fn miss_at(matcher: Matcher, paragraph: Paragraph, stop: Stop, start: Int, end: Int) -> Miss {
   at = min(stop.at, end)  // A sentence that's cut short stops beyond the space that ends it.
   Miss {
     line: paragraph.line_at(if at == end { end - 1 } else { at }),
     matched: paragraph.text(stop.start, at),
     rest: paragraph.text(at, end),
     next: stop.next.keys(),
+    has_heading: stop.heading_end > start and not is_wrapped(matcher, paragraph, stop),
   }
+}
+
+// A heading's words were only the start of a wrapped sentence if matching went on into the next
+// line, and no other sentence begins there.
+fn is_wrapped(matcher: Matcher, paragraph: Paragraph, stop: Stop) -> Bool {
+  next_line = paragraph.start_after(stop.heading_end)
+  stop.at > next_line and matcher.find(paragraph, next_line).matches.is_empty()
 }
 
 // Guesses where an unmatched sentence ends, so that the ones after it can be checked too.
@@ -192,11 +206,13 @@ fn end_of_unmatched(
   abbreviations: Set<Text>,
 ) -> Int {
   earliest = if paragraph.is_space(stop.at - 1) { stop.at - 1 } else { stop.at }
-  for at in max(stop.start, earliest)..paragraph.chars.size {
+  for at in max(max(stop.start, earliest), stop.heading_end)..paragraph.chars.size {
     if not paragraph.can_end_sentence(at) { continue }
 
     if at >= stop.at and looks_final(paragraph, at, abbreviations) { return at }
-    if not matcher.find(paragraph, paragraph.start_after(at)).matches.is_empty() { return at }
+
+    attempt = matcher.find(paragraph, paragraph.start_after(at))
+    if not attempt.matches.is_empty() or attempt.stop.heading_end > at { return at }
   }
 
   paragraph.chars.size

@@ -359,3 +359,57 @@ test "a damaged catalog is refused, or can be used without a panic" (position: u
   text = "The danger rises quickly today. Avoid north-facing slopes, please. They are large."
   expect not outcomes(phrases, text).is_empty()
 }
+
+// Returns each unmatched sentence, what it's offered, and whether it's said to be a heading.
+fn misses(phrases: Catalog, text: Str) -> List<Text> {
+  read_sentences(Matcher { catalog: phrases, source: 0, limit: 2 }, text).filter_map(sentence => {
+    :unmatched(miss) = sentence.outcome else return none
+    next = miss.next.map(item => if item is :words(words) { words } else { "({item})" })
+    "{miss.matched}|{miss.rest} > {next.join(" / ")}{if miss.has_heading { " (heading)" } else { "" }}"
+  })
+}
+
+test "a new line is only offered after a heading that begins its line" {
+  phrases = catalog_of([("a.", "A."), ("b", "B")])
+  expect misses(phrases, "b a.") == ["b|a. > (new_line)"]
+  expect misses(phrases, "a. b a.") == ["|b a. > a."]
+}
+
+test "a heading that ends a line that it didn't begin is pointed out, whatever is around it" {
+  phrases = catalog_of([
+    ("a.", "A."),
+    ("b", "B"),
+    ("b c d.", "C."),
+    ("c e.", "E."),
+    ("f. g", "F"),
+    (", h", "H"),
+  ])
+  expect misses(phrases, "a. b\na. x.") == ["b| > c d. (heading)", "|x. > a. / b c d. / c e."]
+  expect misses(phrases, "a. b\nc e.") == ["b c|e. > d. (heading)"]
+  expect misses(phrases, "a. b\nc x.") == ["b c|x. > d."]
+  expect misses(phrases, "a. f.\ng") == ["|f. g > a. / b c d. / c e. (heading)"]
+  expect misses(phrases, "a., h") == ["|, h > a. / b c d. / c e. (heading)"]
+  expect misses(phrases, "x: b").last() == "b| > c d. (heading)"
+}
+
+test "a heading isn't a rival reading for the end of a sentence" {
+  phrases = catalog_of([("a.", "A."), ("b", "B"), ("a. b", "C")])
+  expect outcomes(phrases, "a. b") == ["1 C"]
+}
+
+test "after another sentence, an option isn't offered if its later part makes a heading" {
+  phrases = catalog.parse("""
+    languages: en de
+    sentence s
+      en: \{c.1} x \{c.2}
+      de: s \{c}
+    choice c
+      - en: a | b.
+        de: \{}
+      - en: c | d
+        de: \{}
+    """)
+  expect misses(phrases, "y") == ["|y > a / c"]
+  expect misses(phrases, "a x b. y") == ["|y > a"]
+  expect misses(phrases, "a x b. c y") == ["|c y > a"]
+}

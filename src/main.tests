@@ -329,3 +329,10 @@ test "a heading may be indented or wrapped" with scenarios {
     }
   })
 }
+
+test "if the catalog has only headings, nothing can follow a full stop on its line" with scenarios {
+  with_tool(() => {
+    result = to_german("languages: en de\nsentence s\nen: Outlook\nde: Tendenz", "Snow. Outlook")
+    expect result.stderr.contains("next:\n    (nothing on this line)\n  a heading needs a line")
+  })
+}

@@ -7,7 +7,7 @@
 // Each slot can double the number of readings, so the search merges candidates that translate
 // alike, and keeps only a few of those that differ. It never loses a match that way, and it looks
 // again with more room if what it left out could hide an ambiguity.
-part proofs/search
+part mid_line, proofs/search
 
 import unicode
 import ./catalog { Catalog, ChoiceId, Language, PhraseId }
@@ -75,11 +75,12 @@ pub fn Match.followed_by(self, separator: Str, next: Match) -> Match {
 }
 
 // `matches` has one for each position where the sentence can end. `stop` is where the patterns that
-// didn't match got furthest.
+// didn't match got furthest, and has to go through `without_headings` before it's shown.
 pub data Attempt { matches: List<Match>, stop: Stop }
 
-// `has_gap` says that the pattern wants a space before its next word.
-data Cursor { at: Int, has_gap: Bool = false }
+// `has_gap` says that the pattern wants a space before its next word. Past a fault, a scout's
+// cursor has no position, and just says how the pattern's words so far end.
+data Cursor { at: Int, has_gap: Bool = false, past_fault: Ending? = none }
 
 // The text that one part of a split choice took.
 data Span { slot: Int, part: Int, from: Cursor, to: Cursor }
@@ -92,6 +93,7 @@ data Candidate {
   parts_left: Int,         // of its own phrase
   spans: List<Span> = [],  // of the slots that have parts still to come
   has_rivals: Bool = false,
+  fault: Int? = none,  // in a scout's `faults`
 }
 
 type Search {
@@ -101,6 +103,8 @@ type Search {
   stop: Stop,
   room: Int,  // for candidates that will match the same text from here on
   known: Map<(ChoiceId, List<Span>, Int, Cursor), List<Candidate>> = Map(),  // from match_choice
+  is_scout: Bool = false,  // it follows each pattern past its fault, to see how it can end
+  faults: List<Fault> = [],
 }
 
 // The targets are the catalog's languages in order, without the source.
@@ -223,17 +227,30 @@ fn Matcher.check_spelling(self, found: Reading, typed_text: Str) {
 fn Search.match_sentences(edit self) -> List<Candidate> {
   proved require @is_sound()
   claim (old @matcher).all_fit(result, (old @matcher).catalog.sentences)
+  claim every candidate in result {
+    (old @paragraph).follows_full_stop(candidate.cursor.at)
+      or (old @paragraph).has_own_lines(old @start, candidate.cursor.at)
+  }
 
   var ended = List<Candidate>()
   for candidate in @match_phrases(@matcher.catalog.sentences, 0, Cursor { at: @start }) {
-    if @paragraph.can_end_sentence(candidate.cursor.at) {
-      ended.push(candidate)
-    } else {
-      @stop.note(@paragraph, candidate.cursor.at, wants_space: true, rest: "")
-    }
+    if @match_end(candidate.cursor.at) { ended.push(candidate) }
   }
 
   ended
+}
+
+// Returns true if the sentence can end at `at`, and otherwise notes why not.
+fn Search.match_end(edit self, at: Int) -> Bool {
+  is_misplaced_heading = not @paragraph.follows_full_stop(at) and not @paragraph.begins_line(@start)
+  if @paragraph.can_end_sentence(at) {
+    if not is_misplaced_heading { return true }
+    @stop.heading_end = max(@stop.heading_end, at)
+  } else if not is_misplaced_heading {
+    @stop.note(@paragraph, at, wants_space: true, rest: "")
+  }
+
+  false
 }
 
 // Matches one part of each option whose other parts so far took the `earlier` spans.
@@ -305,11 +322,13 @@ fn Search.match_part(edit self, take begun: Candidate, part: Int) -> List<Candid
         :gap => {
           advanced.push(Candidate {
             ..candidate,
-            cursor: Cursor { at: candidate.cursor.at, has_gap: true },
+            cursor: Cursor { ..candidate.cursor, has_gap: true },
           })
         }
         :words(words) => if @match_words(words, candidate.cursor) is some(after) {
           advanced.push(Candidate { ..candidate, cursor: after })
+        } else if @is_scout {
+          advanced.push(@pass_fault(candidate, words))
         }
         :slot(slot, inner_part) => advanced.append(@fill_slot(candidate, slot, inner_part))
       }
@@ -342,14 +361,15 @@ fn Search.fill_slot(edit self, outer: Candidate, slot: Int, part: Int) -> List<C
     var filled = Candidate { ..outer, cursor: filler.cursor }
     filled.spans.retain(span => span.slot != slot)
     if filler.has_rivals { filled.has_rivals = true }
+    if filler.fault is not none { filled.fault = filler.fault }
     filled.reading.fillers[slot] = Frozen.of(filler.reading)
     filled
   })
 }
 
 // Candidates with the same prospects will match the same text from here on, with the same options.
-fn Candidate.prospects(self) -> (Cursor, PhraseId?, List<Span>) {
-  (@cursor, if @parts_left > 0 { @reading.phrase } else { none }, @spans)
+fn Candidate.prospects(self) -> (Cursor, PhraseId?, List<Span>, Int?) {
+  (@cursor, if @parts_left > 0 { @reading.phrase } else { none }, @spans, @fault)
 }
 
 // Among candidates with the same prospects, any one can stand in for the rest.
@@ -362,6 +382,11 @@ fn Search.thinned(self, take candidates: List<Candidate>) -> List<Candidate> {
 
   var kept = List<Candidate>()
   for _, group in candidates.group_by(each_one => each_one.prospects()) {
+    if @is_scout {  // It has no use for translations.
+      kept.push(group[0])
+      continue
+    }
+
     first = kept.size
     var seen = Set<List<Text>>()
     for candidate in group {
@@ -380,6 +405,8 @@ fn Matcher.sketches(self, begun: Reading) -> List<Text> {
 }
 
 fn Search.match_words(edit self, words: Str, cursor: Cursor) -> Cursor? {
+  if cursor.past_fault is not none { return none }
+
   var at = cursor.at, has_gap = cursor.has_gap
   for (offset, c) in unicode.char_indices(words) {
     if letters.is_invisible(c) { continue }

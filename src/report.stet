@@ -37,12 +37,16 @@ fn Reporter.describe_miss(self, miss: Miss) -> List<Text> {
     "  could come next:",
   ]
 
+  if miss.next.is_empty() { lines.push("    (nothing on this line)") }
+
   typed_key = letters.key(miss.rest)
   likeliest_first = miss.next.sorted_by(next => -likeness(next, typed_key))
   for next in likeliest_first.first_items(@matcher.limit) { lines.push("    {label(next)}") }
   if miss.next.size > @matcher.limit {
     lines.push("    (and {miss.next.size - @matcher.limit} more, which a higher --limit shows)")
   }
+
+  if miss.has_heading { lines.push("  a heading needs a line of its own") }
 
   lines
 }

@@ -5,7 +5,8 @@ import ./typed { Paragraph }
 pub type Next = words(Text) | space | no_space | new_line
 
 // The sentence that begins at `start` matched as far as `at`, which is never inside a word.
-pub data Stop { start: Int, at: Int, next: Set<Next> = Set() }
+// `heading_end` is the furthest that a whole heading got, if it ended a line that it didn't begin.
+pub data Stop { start: Int, at: Int, next: Set<Next> = Set(), heading_end: Int = 0 }
 
 // Notes that a pattern wanted `rest` at `at`, after a space if `wants_space`, and that something
 // else was typed. If `rest` is empty, the pattern was finished, but a sentence can't end here.
@@ -39,8 +40,9 @@ pub fn Stop.note(edit self, paragraph: Paragraph, at: Int, wants_space: Bool, re
 
 // Keeps the stop that got further. If they got equally far, either one's offers can come next.
 pub fn Stop.merge(edit self, take other: Stop) {
+  @heading_end = max(@heading_end, other.heading_end)
   if other.at > @at {
-    self = other
+    self = Stop { ..other, heading_end: @heading_end }
   } else if other.at == @at {
     @start = min(@start, other.start)
     @next.add_all(other.next)
@@ -48,6 +50,6 @@ pub fn Stop.merge(edit self, take other: Stop) {
 }
 
 fn Stop.add(edit self, at: Int, take next: Next) {
-  if at > @at { self = Stop { start: @start, at } }
+  if at > @at { self = Stop { start: @start, at, heading_end: @heading_end } }
   if at == @at { _ = @next.add(next) }
 }

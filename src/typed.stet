@@ -63,20 +63,26 @@ pub fn Paragraph.is_line_break(self, at: Int) -> Bool {
   @is_break(at) and @lines[at] != @lines[at - 1]
 }
 
+pub fn Paragraph.begins_line(self, start: Int) -> Bool {
+  start == 0 or @is_line_break(if @is_space(start - 1) { start - 1 } else { start })
+}
+
 // Returns true after a sentence's final punctuation, and any quotes or brackets.
 pub fn Paragraph.follows_full_stop(self, at: Int) -> Bool { at > 0 and @is_final[at - 1] }
 
 // Extends `is_final` to all of `chars`.
 fn mark_final(chars: [Char], edit is_final: List<Bool>) {
   for at in is_final.size..chars.size {
-    c = chars[at]
-    has_french_space = c is '»' | '›' and chars.get(at - 1) == ' '
-    before = if has_french_space { at - 2 } else { at - 1 }
-    is_final.push(
-      c is '.' | '!' | '?' | ':' | '…'
-        or (is_quote_or_bracket(c) and before >= 0 and is_final[before])
-    )
+    is_after_space = chars.get(at - 1) == ' '
+    before = if is_after_space { at - 2 } else { at - 1 }
+    is_final.push(is_final_char(chars[at], is_after_space, before >= 0 and is_final[before]))
   }
+}
+
+// `follows_final` is the answer for the visible character before `c`.
+pub fn is_final_char(c: Char, is_after_space: Bool, follows_final: Bool) -> Bool {
+  c is '.' | '!' | '?' | ':' | '…'
+    or (follows_final and is_quote_or_bracket(c) and (not is_after_space or c is ')' | '»' | '›'))
 }
 
 fn is_quote_or_bracket(c: Char) -> Bool {

@@ -38,3 +38,12 @@ code=0
 test $code = 1
 test ! -s out
 tail -n 1 err | grep -q ' 2000 unmatched, 0 ambiguous$'
+
+# The same on one line, with full stops that come from an option, so that any sentence could be a
+# heading. That's the most work for a report.
+sed 's/}\.$/}{end}/' catalog > open
+printf 'choice end\n- en: .\nde: .\n- en: {}\nde: {}\n' >> open
+head -n 200 en | tr '\n' ' ' | "$PROGRAM" open --to de > out
+head -n 200 de | paste -s -d ' ' | cmp - out
+head -n 50 faulty | tr '\n' ' ' | timeout 60 "$PROGRAM" open 2>&1 | tail -n 1 > last
+grep -q ' 50 unmatched, 0 ambiguous$' last

@@ -32,6 +32,9 @@ check() {
   # With a fault in the last word, each option's last part is offered.
   sed 's/w[0-9]*$/x/' en | timeout 10 "$PROGRAM" catalog --limit "$2" 2>&1 | grep -c '^    w' > count
   test "$(cat count)" = "$2"
+
+  # After a full stop, every way to go on is followed to its end, and found to be a heading.
+  sed 's/^/x. /; s/ [^ ]*/ x/2' en | timeout 10 "$PROGRAM" catalog 2>&1 | grep -q 'nothing on this line'
 }
 
 for place in sentence option; do
