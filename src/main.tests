@@ -336,3 +336,35 @@ test "if the catalog has only headings, nothing can follow a full stop on its li
     expect result.stderr.contains("next:\n    (nothing on this line)\n  a heading needs a line")
   })
 }
+
+test "a catalog with a remark after a wording is refused, even in an unused option" with scenarios {
+  with_tool(() => {
+    (rest, line) = each(
+      (" # ask the translator\n", 4),
+      ("\nchoice spare\n  - en: north#check\n    de: Nord\n", 6),
+    )
+    remarked = "languages: en de\nsentence s\n  en: Avoid gullies.\n  de: Rinnen meiden.{rest}"
+    expect to_german(remarked, "Avoid gullies.\n") == refused(
+      "catalog:{line}: a comment needs its own line; in a wording, # has to be followed by a digit or \{"
+    )
+  })
+}
+
+test "a # may come before a digit or a slot, or label a slot" with scenarios {
+  with_tool(() => {
+    numbered = """
+      languages: en de
+      # A whole line is still a comment.
+      sentence s
+        en: Avoid gully #3, #\{n#first} and #\{n#second}.
+        de: Rinne #3, #\{n#first} und #\{n#second} meiden.
+      choice n
+        - en: 4
+          de: 4
+        - en: 5
+          de: 5
+      """
+    expect to_german(numbered, "Avoid gully #3, #5 and #4.\n")
+      == CommandResult { stdout: "Rinne #3, #5 und #4 meiden.\n" }
+  })
+}
