@@ -61,3 +61,33 @@ test "an invisible letter isn't a word" {
   expect mistake_in("sentence s; en: a.; de: \u{3164}.")
     == "2: in de, this sentence can come out with no words"
 }
+
+table Fragment | text: Str {
+  hash         | "#"
+  digit        | "0"
+  last_digit   | "9"
+  other_digit  | "٣"
+  letter       | "a"
+  space        | " "
+  invisible    | "\u{200b}"
+  nothing      | "\{}"
+  labelled     | "\{n#a}"
+  split        | "|b"
+}
+
+test "a catalog is refused for a remark just where a # isn't before a digit or a brace" (
+  fragments: List<Fragment>,
+) {
+  drawn = fragments.first_items(6)
+  wording = "b" + drawn.map(fragment => fragment.text).join("")
+  has_remark = any at in 0..drawn.size {
+    drawn[at] is :hash
+      and drawn.get(at + 1) is not some(:digit | :last_digit | :nothing | :labelled)
+  }
+
+  var lines: List<Text> = ["sentence s", "en: b", "de: b", "choice unused", "- en: b", "de: b"]
+  index = each(1, 2, 4, 5)
+  lines[index] = lines[index].replace("b", wording)
+  mistake = mistake_in(lines.join(";") + ";choice n;- en: 1;de: 1")
+  expect mistake.starts_with("{index + 2}: a comment needs its own line") == has_remark
+}

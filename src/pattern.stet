@@ -79,12 +79,29 @@ pub spec fn says(pieces: [Piece], slot_names: [Text], marks: [Mark]) -> Bool {
   }) and pieces.flat_map(piece => marks_of_piece(piece, slot_names)) == marks
 }
 
-// Each part has the words and the slots of that part of `text`, in order, and nothing else.
+// Outside a slot's braces, each # is followed directly by a digit or by a brace.
+pub spec fn has_no_remark(text: [u8]) -> Bool {
+  decreases text.size
+
+  (words, opened) = text.cut('{')
+  (every at in 0..words.size {
+    if text[at] == '#' { text.get(at + 1) is some('0'..='9' | '{') }
+  })
+    and (if opened is some(slot) and slot.cut('}').1 is some(rest) {
+      has_no_remark(rest)
+    } else {
+      true
+    })
+}
+
+// Each part has the words and the slots of that part of `text`, in order, and nothing else. None of
+// those words is a remark.
 pub spec fn Pattern.is_read_from(self, text: [u8], slot_names: [Text]) -> Bool {
   @parts.size == text.parts('|').size
     and (every at, pieces in @parts {
       says(pieces, slot_names, marks_of_text(text.parts('|')[at].trim()))
     })
+    and (every part in text.parts('|') { has_no_remark(part.trim()) })
 }
 
 // The languages of one sentence or option share `slot_names`, so that they number their slots
@@ -115,6 +132,8 @@ fn parse_part(text: Str, edit slot_names: List<Text>) -> List<Piece> {
   claim if succeeds {
     says(result, slot_names, marks_of_text(text)) and (old slot_names).is_prefix_of(slot_names)
   }
+
+  claim if succeeds { has_no_remark(text) }
 
   if text.char_list().all(c => c.is_space() or letters.is_invisible(c)) { fail Mistake.blank }
 
