@@ -4,8 +4,6 @@
 - Should an empty option take its space with it inside brackets or quotes? Here `({steep} north)` gives
   `( north)`, and has to be typed that way, unless the catalog puts the space in the option. A rule
   could do it for brackets, but a quote that opens in one language closes in another.
-- May a comment follow a wording? Here `de: Nord # ask Anna` is published whole. Refusing it would rule
-  out wordings such as `gully #3`.
 
 ## Rules that must always hold
 1. Every word of an edition was approved in the catalog, for that language.
@@ -19,6 +17,8 @@
    stopped, and what's offered next really can come next.
 6. No translation leaves out a place, a slope or a condition because the catalog forgot it.
 7. Text that shares a line with another sentence is never published as a heading.
+8. A catalog never gives an edition if any of its wordings, used or not, has a `#` outside a slot's
+   braces that isn't followed directly by a digit from 0 to 9 or by `{`.
 
 ## Other rules that a user would notice
 - Matching ignores case, the style of apostrophes, invisible characters, how accents are encoded, the

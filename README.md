@@ -83,6 +83,9 @@ spells a heading can't be told from one, so it's published as that heading.
 - `{}` means no words. `{region#first}` and `{region#second}` make the same choice twice.
 - `{}` also keeps a space at a wording's edge. Beside a bracket or a quote, write `({steep}north)` with
   the options `{}` and `steep {}`, so that the empty one leaves no space.
+- A comment needs its own line. In a wording, outside a slot's braces, `#` has to be followed directly by
+  a digit from 0 to 9 or by `{`, as in `gully #3` or `gully #{number}`. Any other `#` refuses the
+  catalog. A remark that begins like `#3` is taken for wording, and published.
 - A sentence's first letter is capitalized letter for letter, alike in every language. So a word such as
   Turkish `İleri` or Dutch `IJs` needs its capital written in the catalog.
 - Every sentence and option needs every language, and each language has to place every slot, or every

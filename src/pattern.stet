@@ -28,6 +28,7 @@ pub table Mistake | message: Str {
   blank           | "a wording is blank; write \{} if it's meant to have no words"
   unbalanced      | "the braces don't pair up"
   bad_slot        | "a slot is written as \{name}, \{name.2} or \{name#label}"
+  remark          | "a comment needs its own line; in a wording, # has to be followed by a digit or \{"
 }
 
 const name_bytes = ascii_set_where(c => c is 'a'..='z' | 'A'..='Z' | '0'..='9' | '_' | '-')
@@ -141,8 +142,10 @@ fn parse_part(text: Str, edit slot_names: List<Text>) -> List<Piece> {
   spec var marks: [Mark] = []
   loop {
     invariant says(pieces, slot_names, marks) and marks + marks_of_text(rest) == marks_of_text(text)
+    invariant has_no_remark(rest) == has_no_remark(text)
 
     (before, after_brace) = rest.cut('{')
+    if any at in 0..before.size { begins_remark(rest, at) } { fail Mistake.remark }
     if before.has('}') { fail Mistake.unbalanced }
     words = parse_words(before)
     proof only_words(words, slot_names)
@@ -161,6 +164,11 @@ fn parse_part(text: Str, edit slot_names: List<Text>) -> List<Piece> {
 
     rest = after
   }
+}
+
+// A # is only part of a wording if it marks a number, as in "gully #3" or "gully #{number}".
+fn begins_remark(text: Str, at: Int) -> Bool {
+  text[at] == '#' and not (text.get(at + 1) is some(next) and (next.is_digit() or next == '{'))
 }
 
 // Returns the pieces for the text between two slots.
