@@ -368,3 +368,63 @@ test "a # may come before a digit or a slot, or label a slot" with scenarios {
       == CommandResult { stdout: "Rinne #3, #5 und #4 meiden.\n" }
   })
 }
+
+test "an empty option leaves no space inside a bracket, and none has to be typed" with scenarios {
+  with_tool(() => {
+    bracketed = """
+      languages: en de
+      sentence s
+        en: Avoid gullies (\{steep} \{aspect}).
+        de: Rinnen meiden (\{steep} \{aspect}).
+      choice steep
+        - en: \{}
+          de: \{}
+        - en: steep
+          de: steil
+      choice aspect
+        - en: north
+          de: Nord
+      """
+    input = "Avoid gullies (north). Avoid gullies ( north).\nAvoid gullies (\nsteep north ).\n"
+    expect to_german(bracketed, input) == CommandResult {
+      stdout: "Rinnen meiden (Nord). Rinnen meiden (Nord).\nRinnen meiden (steil Nord).\n",
+    }
+  })
+}
+
+test "a space after a bracket only stays if the translator wrote it there" with scenarios {
+  with_tool(() => {
+    write_file(
+      "catalog",
+      """
+        languages: en de fr
+        sentence s
+          en: Avoid gullies \{open} \{steep} north).
+          de: Rinnen meiden \{open} \{steep} Nord).
+          fr: Évitez les couloirs ( \{open} \{steep} nord ).
+        choice open
+          - en: ( only
+            de: (
+            fr: \{}
+        choice steep
+          - en: \{}
+            de: \{}
+            fr: \{}
+          - en: steep
+            de: steil
+            fr: raides
+        """,
+    )
+    input = "Avoid gullies (only north). Avoid gullies (only steep north).\n"
+    expect run_command("catalog", input: input) == CommandResult {
+      stdout: """
+        [de]
+        Rinnen meiden (Nord). Rinnen meiden (steil Nord).
+
+        [fr]
+        Évitez les couloirs ( nord ). Évitez les couloirs ( raides nord ).
+
+        """,
+    }
+  })
+}
