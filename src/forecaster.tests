@@ -13,6 +13,7 @@ pub fn bulletin(edit rng: random.Rng, possible: [Text]) -> Text {
     if rng.below(5) == 0 { sentence = with_typo(edit rng, sentence) }
     if sentence.is_empty() { sentence = "e" }
     for c in sentence.chars {
+      if text.ends_with("(") and rng.below(5) == 0 { text.push('\n') }
       text.push_char(if c == ' ' and rng.below(5) == 0 { '\n' } else { c })
     }
   }
@@ -24,7 +25,7 @@ pub fn bulletin(edit rng: random.Rng, possible: [Text]) -> Text {
 pub fn with_typo(edit rng: random.Rng, text: Str) -> Text {
   chars = text.char_list()
   at = rng.below(chars.size + 1)
-  added = one_of(edit rng, ["", "", " ", "a", "e", "é", "'", ",", "."])
+  added = one_of(edit rng, ["", "", " ", "a", "e", "é", "'", ",", ".", "(", ")"])
   rest = chars[min(at + rng.below(2), chars.size)..]
   model.key(Text.from_chars(chars[..at]) + added + Text.from_chars(rest))
 }
@@ -38,7 +39,8 @@ pub fn disguised(edit rng: random.Rng, text: Str) -> Text {
       '\'' => ["'", "’", "‘", "ʼ"]
       ' ' => [" ", " ", "  ", "\t", "\u{a0}", "\u{202f}"]
       '\n' => ["\n", "\r\n", " \n\t"]
-      ',' | '.' | ':' | '!' => ["{c}", "{c}", " {c}", "\u{a0}{c}"]
+      ',' | '.' | ':' | '!' | ')' => ["{c}", "{c}", " {c}", "\u{a0}{c}"]
+      '(' => ["(", "(", "( ", "(\u{a0}"]
       else => ["{c}", "{c.upper_ascii()}"]
     }
 

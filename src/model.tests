@@ -30,6 +30,10 @@ pub const realistic = Style {
     "St.",
     "1,5",
     "-",
+    "(",
+    "(",
+    ")",
+    "_)",
     ",",
     "_:",
     "\u{a0}!",
@@ -37,6 +41,13 @@ pub const realistic = Style {
   ],
   max_parts: 3,
   endings: [".", ".", "\u{a0}!", "", ""],
+}
+
+// Brackets and the spaces around them meet slots and empty options in every way.
+pub const bracketed = Style {
+  words: ["a", "(", "(", "(", ")", "_)", "_:", "\u{a0}!"],
+  max_parts: 2,
+  endings: [".", ""],
 }
 
 pub fn made_up(edit rng: random.Rng, style: Style) -> Model {
@@ -98,13 +109,14 @@ fn add_phrase(
 
     var parts = List.filled(part_counts[language], Text("\{}"))
     for item in items {
-      space = if item is "," | "\u{a0}!" or rng.below(5) == 0 { "" } else { " " }
+      space = if item is "," | ")" | "\u{a0}!" or rng.below(5) == 0 { "" } else { " " }
       parts[rng.below(parts.size)].add("{space}{item}")
     }
 
     if is_sentence { parts[0].add(one_of(edit rng, style.endings)) }
     text.add("{name}: {parts.join(" | ").replace("_", " ")}\n")
-    patterns.push(parts.map(part => part.replace("\{}", "")))
+    marked = parts.map(part => part.replace("( ", "(~ ").replace("(_", "(~_"))
+    patterns.push(marked.map(part => part.replace("\{}", "")))
   }
 
   var expansions: List<Wordings> = [patterns]
@@ -128,28 +140,34 @@ fn filled(take outer: Wordings, slot: Str, inner: Wordings) -> Wordings {
   outer
 }
 
+// A "~" after a bracket says that the translator wrote a space right there, in the same wording.
 pub fn tidied(text: Str) -> Text {
   var tidy = text.words().list().join(" ")
-  for attached in [",", ".", "_", "\u{a0}"] { tidy = tidy.replace(" {attached}", attached) }
-  tidy.replace("_", " ")
+  for attached in [",", ".", ")", "_", "\u{a0}"] { tidy = tidy.replace(" {attached}", attached) }
+  tidy.replace("_", " ").replace("( ", "(").replace("~", "")
 }
 
 // Returns the one spelling that stands for all those that match `text`.
 pub fn key(text: Str) -> Text {
   var simple = text.lower_ascii().replace("É", "é").replace("\u{a0}", " ")
   for apostrophe in ["’", "‘", "ʼ"] { simple = simple.replace(apostrophe, "'") }
-  without_space_before_marks(simple.words().list().join(" "))
+  without_space_before_marks(simple.words().list().join(" ")).replace("( ", "(")
 }
 
 pub fn without_space_before_marks(text: Str) -> Text {
-  text.replace(" ,", ",").replace(" .", ".").replace(" :", ":").replace(" !", "!")
+  text
+    .replace(" ,", ",")
+    .replace(" .", ".")
+    .replace(" :", ":")
+    .replace(" !", "!")
+    .replace(" )", ")")
 }
 
 pub fn is_in_word(c: Char) -> Bool { c is 'a'..='z' | 'A'..='Z' | '0'..='9' | 'é' | 'É' }
 
 pub fn ends_with_full_stop(text: Str) -> Bool {
-  var bare = text.replace("\n", " ").replace(" »", "")
-  for quote in ["'", "«", "»"] { bare = bare.replace(quote, "") }
+  var bare = text.replace("\n", " ").replace(" »", "").replace(" )", "")
+  for quote in ["'", "«", "»", ")"] { bare = bare.replace(quote, "") }
   bare.bytes.last() is some('.' | '!' | ':')
 }
 
@@ -204,7 +222,8 @@ fn separator_between(sentence: Str, rest: Str) -> Text? {
   if sentence.bytes.last() is some(' ' | '\n') { return none }
   if rest.starts_with("\n\n") { return "\n\n" }
   if rest.starts_with("\n") { return "\n" }
-  if rest.bytes.first() is some(' ' | ',' | '.' | ':' | '!') and ends_with_full_stop(sentence) {
+  if rest.bytes.first() is some(' ' | ',' | '.' | ':' | '!' | ')')
+      and ends_with_full_stop(sentence) {
     " "
   } else {
     none
