@@ -1,9 +1,7 @@
 # Notes
 
 ## Open questions
-- Should an empty option take its space with it inside brackets or quotes? Here `({steep} north)` gives
-  `( north)`, and has to be typed that way, unless the catalog puts the space in the option. A rule
-  could do it for brackets, but a quote that opens in one language closes in another.
+None.
 
 ## Rules that must always hold
 1. Every word of an edition was approved in the catalog, for that language.
@@ -22,8 +20,8 @@
 
 ## Other rules that a user would notice
 - Matching ignores case, the style of apostrophes, invisible characters, how accents are encoded, the
-  amount of space, and any space before `. , ; : ! ? )`. Accents and all other punctuation count.
-  A combining accent has to follow its letter directly, and in a catalog, in the same wording.
+  amount of space, and any space before `. , ; : ! ? )` or after `(`. Accents and all other punctuation
+  count. A combining accent has to follow its letter directly, and in a catalog, in the same wording.
 - Case is handled letter for letter, alike in every language. So `SS` doesn't match `ß`, nor `I` the
   dotless `ı`, and a sentence that begins with `i` gets a plain `I`.
 - A sentence may be wrapped over lines, but not over a blank line. It ends at the end of a line, or at
@@ -48,6 +46,9 @@
 - The space beside a slot is dropped before closing punctuation that comes from an option, or that
   follows an empty one. It's also dropped beside a no-break space, which editions keep, unless it ends a
   line of the catalog.
+- The space beside a slot is dropped after a `(` that comes from an option, or where only empty options
+  or `{}` stand between the `(` and that space. A space that's written right after `(`, in the same
+  wording, stays. Quotes and other brackets drop no space.
 - What could come next is listed with the most like the typed text first, and then in catalog order.
 - Where an unmatched sentence ends is a guess: at its next full stop that isn't one of the catalog's
   abbreviations, or where a sentence matches again. So two in a row may be reported as one.

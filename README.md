@@ -81,8 +81,9 @@ spells a heading can't be told from one, so it's published as that heading.
 - `|` splits an option across positions, which are then `{name.1}` and `{name.2}`. In one language,
   all of a choice's options have the same number of parts.
 - `{}` means no words. `{region#first}` and `{region#second}` make the same choice twice.
-- `{}` also keeps a space at a wording's edge. Beside a bracket or a quote, write `({steep}north)` with
-  the options `{}` and `steep {}`, so that the empty one leaves no space.
+- `{}` also keeps a space at a wording's edge. An empty option leaves no space in `({steep} north)`.
+  Beside a quote or any other bracket, write `[{steep}north]` with the options `{}` and `steep {}`, so
+  that the empty one leaves no space.
 - A comment needs its own line. In a wording, outside a slot's braces, `#` has to be followed directly by
   a digit from 0 to 9 or by `{`, as in `gully #3` or `gully #{number}`. Any other `#` refuses the
   catalog. A remark that begins like `#3` is taken for wording, and published.

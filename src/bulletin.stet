@@ -222,9 +222,12 @@ fn looks_final(paragraph: Paragraph, at: Int, abbreviations: Set<Text>) -> Bool 
   if not paragraph.is_space(at) or not paragraph.follows_full_stop(at) { return false }
 
   word_start = paragraph.chars[..at].find_last_where(c => c == ' ') else 0
-  word = letters.key(paragraph.text(word_start, at))
+  word = word_key(paragraph.text(word_start, at))
   not word.ends_with(":") and not abbreviations.has(word)
 }
+
+// An opening bracket isn't part of the word, since there may have been a space after it.
+fn word_key(word: Str) -> Text { letters.key(word.cut_last('(').1 else word) }
 
 // Returns the keys of the words that end with a dot but don't end their pattern, such as "St.".
 fn abbreviations_in(matcher: Matcher) -> Set<Text> {
@@ -235,7 +238,7 @@ fn abbreviations_in(matcher: Matcher) -> Set<Text> {
         :words(text) = piece else continue
         var words = text.words().list()
         if index == pieces.size - 1 { _ = words.pop() }
-        found.extend(words.filter(word => word.ends_with(".")).map(word => letters.key(word)))
+        found.extend(words.filter(word => word.ends_with(".")).map(word => word_key(word)))
       }
     }
   }

@@ -413,3 +413,14 @@ test "after another sentence, an option isn't offered if its later part makes a 
   expect misses(phrases, "a x b. y") == ["|y > a"]
   expect misses(phrases, "a x b. c y") == ["|c y > a"]
 }
+
+test "a line can wrap, or a heading end, after an opening bracket" {
+  phrases = catalog_of([("a ( b).", "A."), ("c (", "C"), ("d", "D")])
+  expect outcomes(phrases, "a (\nb). a (b).\nc (\nd") == ["1 A.", "2 A.", "3 C", "4 D"]
+  expect outcomes(phrases, "c ( d") == ["1 c (|d"]
+}
+
+test "an abbreviation after an opening bracket doesn't end an unmatched sentence" {
+  phrases = catalog_of([(each("a ( St. b).", "a (St. b)."), "A.")])
+  expect outcomes(phrases, each("x ( St. b).", "x (St. b).")) == ["1 |x (St. b)."]
+}

@@ -1,5 +1,5 @@
 // Which differences between two spellings matter. Case, the style of an apostrophe, invisible
-// characters, the amount of space and any space before closing punctuation don't.
+// characters, the amount of space, and any space before closing punctuation or after "(" don't.
 import unicode
 
 // Returns the character that stands for all those that match `c`.
@@ -23,6 +23,9 @@ pub fn is_in_word(c: Char) -> Bool {
 
 // Closing punctuation attaches to the word before it.
 pub fn is_closing(c: Char) -> Bool { c is '.' | ',' | ';' | ':' | '!' | '?' | ')' }
+
+// An opening bracket attaches to the word after it.
+pub fn is_opening(c: Char) -> Bool { c == '(' }
 
 pub spec fn without_spaces(bytes: [u8]) -> [u8] {
   bytes.filter(b => b is not (' ' | '\t' | '\n' | '\r' | 12))
@@ -75,7 +78,13 @@ pub fn append_tidied(edit chars: List<Char>, text: Str) {
       continue
     }
 
-    if is_after_space and not chars.is_empty() and not is_closing(c) { chars.push(' ') }
+    if is_after_space
+        and chars.last() is some(last)
+        and not is_opening(last)
+        and not is_closing(c) {
+      chars.push(' ')
+    }
+
     chars.push(c)
     is_after_space = false
   }
@@ -118,10 +127,11 @@ expect key("in accessible") != key("inaccessible")
 expect key("1, 5 m") != key("1,5 m")
 expect key("où") != key("ou")
 
-test "a space is only ignored before closing punctuation" {
+test "a space is only ignored before closing punctuation, and after an opening bracket" {
   mark = each(".", ",", ";", ":", "!", "?", ")")
   expect key("a {mark}") == key("a{mark}") and key("{mark} a") != key("{mark}a")
   expect key("a {each("(", "-", "%")}").contains(" ")
+  expect key("( a") == "(a" and key("{each("[", "«", "\"")} a").contains(" ")
 }
 
 // The editions' capitals have to be recognized when they're read back.

@@ -319,7 +319,7 @@ fn Search.match_part(edit self, take begun: Candidate, part: Int) -> List<Candid
     var advanced = List<Candidate>()
     for candidate in take candidates {
       match piece {
-        :gap => {
+        :gap | :bracket_gap => {
           advanced.push(Candidate {
             ..candidate,
             cursor: Cursor { ..candidate.cursor, has_gap: true },
@@ -415,7 +415,10 @@ fn Search.match_words(edit self, words: Str, cursor: Cursor) -> Cursor? {
       continue
     }
 
-    if has_gap and at > @start and not letters.is_closing(c) {
+    if has_gap
+        and at > @start
+        and not letters.is_closing(c)
+        and not @paragraph.follows_opening(at) {
       if not @paragraph.is_space(at) {
         @stop.note(@paragraph, at, wants_space: true, rest: words[offset..])
         return none

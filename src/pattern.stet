@@ -7,6 +7,7 @@ import ./letters
 pub type Piece =
   | words(Text)
   | gap  // a space, which is dropped if the choices around it leave it nothing to separate
+  | bracket_gap  // a gap that the translator wrote right after "(", which that doesn't drop
   | slot(slot: Int, part: Int)  // both count from 0
 
 spec fn bytes_of(piece: Piece) -> [u8] {
@@ -65,7 +66,7 @@ pub spec fn marks_of_text(text: [u8]) -> [Mark] {
 pub spec fn marks_of_piece(piece: Piece, slot_names: [Text]) -> [Mark] {
   match piece {
     :words(words) => marks_of_words(words.bytes)
-    :gap => []
+    :gap | :bracket_gap => []
     :slot(slot, part) => if slot_names.get(slot) is some(name) {
       [Mark.slot(name.bytes, part + 1)]
     } else {
@@ -190,8 +191,15 @@ fn parse_words(text: Str) -> List<Piece> {
   }
 
   prove words_in(pieces) == letters.without_spaces(text)
-  if text.trim_end().size < text.size { pieces.push(:gap) }
+  if text.trim_end().size < text.size {
+    pieces.push(if ends_with_opening(words) { :bracket_gap } else { :gap })
+  }
+
   pieces
+}
+
+pub fn ends_with_opening(text: Str) -> Bool {
+  text.last_bytes(4).chars.last() is some(last) and letters.is_opening(last)
 }
 
 fn parse_slot(text: Str, edit slot_names: List<Text>) -> Piece {

@@ -106,24 +106,31 @@ pub fn Reading.expand(self, catalog: Catalog, language: Language, part: Int) -> 
 }
 
 // Gaps become one space, except at either end, before closing punctuation, and beside a space that
-// the wording has itself, such as a no-break one.
+// the wording has itself, such as a no-break one. After "(", there's only a space if the translator
+// wrote it right there.
 pub fn join(pieces: [Piece]) -> Text {
   // Apart from spaces, nothing is added, lost or moved.
   claim without_spaces(result.bytes) == words_in(pieces)
   claim letters.visible(result) == pattern.visible_in(pieces)
 
-  var text = "", has_gap = false
+  var text = "", has_gap = false, follows_opening = false
   for at, piece in pieces {
     invariant letters.visible(text) == pattern.visible_in(pieces[..at])
 
     match piece {
-      :gap => has_gap = true
-      :words(words) => {
+      :gap => has_gap = not follows_opening
+      :bracket_gap => {
+        has_gap = true
+        follows_opening = false
+      }
+      :words(written) => {
+        words = if follows_opening { written.trim_prefix(" ") } else { written[..] }
         if has_gap and can_take_space(text) and not is_attached(words) { text.push(' ') }
         prove letters.visible(text) == pattern.visible_in(pieces[..at])
         proof utf8_chars_join(text, words)
         text.add(words)
         has_gap = false
+        follows_opening = pattern.ends_with_opening(words)
       }
       :slot(_, _) => panic("a reading is finished before it's written")
     }

@@ -30,3 +30,28 @@ test "a split option's halves go to their own positions, with the choices inside
   expect sentence.translate(catalog, 0) == "The danger rises quickly today."
   expect sentence.translate(catalog, 1) == "Die Gefahr steigt heute rasch an."
 }
+
+// Returns the sentence `wording` with `option` in its slot.
+fn written_with(wording: Str, option: Str) -> Text {
+  catalog = catalog.parse(
+    "languages: en de\nsentence s\nen: a \{c}\nde: {wording}\nchoice c\n- en: b\nde: {option}"
+  )
+  filler = Reading { phrase: catalog.choices[0].options[0], fillers: [] }
+  Reading { phrase: catalog.sentences[0], fillers: [Frozen.of(filler)] }.translate(catalog, 1)
+}
+
+test "a space beside a slot is dropped after an opening bracket, and after no other" {
+  expect written_with(each(`A ({c} b)`, `A ({c}b)`), each(`{}`, `{} {}`)) == "A (b)"
+  expect written_with(`A {c} b)`, "(") == "A (b)"
+  expect written_with(`A ({c})`, `{} b`) == "A (b)"
+  expect written_with(`A ({c} )`, `{}`) == "A ()"
+  expect written_with(`A [{c} b]`, `{}`) == "A [ b]"
+}
+
+test "a space that's written right after an opening bracket is like any other" {
+  expect written_with(`A ( {c} b)`, `{}`) == "A ( b)"
+  expect written_with(`A {c}b)`, `( {}`) == "A ( b)"
+  expect written_with(`A ( {c} )`, `{}`) == "A ( )"
+  expect written_with(`A ( {c})`, `{}`) == "A ()"
+  expect written_with(`A ( {c}`, `{}`) == "A ("
+}

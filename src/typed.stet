@@ -53,10 +53,16 @@ pub fn Paragraph.is_in_word(self, at: Int) -> Bool {
   @chars.get(at) is some(c) and letters.is_in_word(c)
 }
 
-// Returns true where a space was typed, or may have been: those before closing punctuation are
-// gone.
+pub fn Paragraph.follows_opening(self, at: Int) -> Bool {
+  @chars.get(at - 1) is some(c) and letters.is_opening(c)
+}
+
+// Returns true where a space was typed, or may have been: those before closing punctuation, and
+// after an opening bracket, are gone.
 fn Paragraph.is_break(self, at: Int) -> Bool {
-  at > 0 and @chars.get(at) is some(c) and (c == ' ' or letters.is_closing(c))
+  at > 0
+    and @chars.get(at) is some(c)
+    and (c == ' ' or letters.is_closing(c) or @follows_opening(at))
 }
 
 pub fn Paragraph.is_line_break(self, at: Int) -> Bool {
