@@ -51,7 +51,8 @@ None.
   wording, stays. Quotes and other brackets drop no space.
 - What could come next is listed with the most like the typed text first, and then in catalog order.
 - Where an unmatched sentence ends is a guess: at its next full stop that isn't one of the catalog's
-  abbreviations, or where a sentence matches again. So two in a row may be reported as one.
+  abbreviations, where a sentence matches again, or at either end of a heading that shares its line.
+  So two in a row may be reported as one.
 - A pick that settles nothing is refused. So are two picks for one sentence. If a list of readings
   is cut short, a pick needs the same `--limit` as the report that showed it.
 - An empty bulletin is refused. So is a catalog in which a sentence can come out with no words.

@@ -205,8 +205,10 @@ fn end_of_unmatched(
   stop: Stop,
   abbreviations: Set<Text>,
 ) -> Int {
+  if stop.at < stop.heading_end { return stop.heading_end }
+
   earliest = if paragraph.is_space(stop.at - 1) { stop.at - 1 } else { stop.at }
-  for at in max(max(stop.start, earliest), stop.heading_end)..paragraph.chars.size {
+  for at in max(stop.start, earliest)..paragraph.chars.size {
     if not paragraph.can_end_sentence(at) { continue }
 
     if at >= stop.at and looks_final(paragraph, at, abbreviations) { return at }

@@ -388,6 +388,7 @@ test "a heading that ends a line that it didn't begin is pointed out, whatever i
   expect misses(phrases, "a. b\nc e.") == ["b c|e. > d. (heading)"]
   expect misses(phrases, "a. b\nc x.") == ["b c|x. > d."]
   expect misses(phrases, "a. f.\ng") == ["|f. g > a. / b c d. / c e. (heading)"]
+  expect misses(phrases, "a. f. g\nx.").size == 2
   expect misses(phrases, "a., h") == ["|, h > a. / b c d. / c e. (heading)"]
   expect misses(phrases, "x: b").last() == "b| > c d. (heading)"
 }
