@@ -113,6 +113,9 @@ Proved, from the text that's read to the bytes that are printed:
   every slot. Each slot is filled from its own choice, by one option for all its parts (4), and each
   option that was chosen comes out whole, however deep it's nested. Which choice a slot's name finds,
   and which choice an option is filed under, are only tested.
+- **No remarks (8).** Editions are only printed if none of the catalog's wordings, used or not, has a `#`
+  that the rule forbids. That no line of the file is passed over, and the refusal's message and line, are
+  only tested.
 
 Proved a step at a time, with the steps' order only tested:
 - **No guessing (3).** Merging finished readings, and joining sentences into a passage, lose no
@@ -120,6 +123,9 @@ Proved a step at a time, with the steps' order only tested:
   translation is left and the search reports no others. An ambiguous one is settled just when the code of
   exactly one of its readings was given, and then as that reading. Finding the readings, merging
   unfinished ones and making the codes are only tested.
+- **Headings (7).** Each sentence that the search finds either ends with a final mark, or has its first
+  and last lines to itself. Which marks are final, which line a character is on, and that the search is
+  only started where a sentence can begin, are only tested.
 
 Checked on every run: the catalog's rules above, and that each reading spells what was typed (4). It's
 proved that, apart from spaces, the readings behind a printed sentence have passed that check for all of
@@ -128,12 +134,15 @@ its text. Which characters count as alike, or as invisible, is only tested.
 Only tested: that every sentence is recognized, where matching stops and what's offered next (5), and
 that ambiguous sentences are flagged and no others. A model writes out every sentence of small random
 catalogs, and tries every way of dividing a bulletin. The catalogs have headings, capitals, accents,
-apostrophes, abbreviations, no-break spaces and options in up to three parts. The bulletins have wrapped
-lines, typos and other spellings, and go through the whole command. The catalog's error messages and the
-reports' layout are tested by examples.
+apostrophes, abbreviations, brackets, no-break spaces and options in up to three parts. The bulletins have
+wrapped lines, typos and other spellings, and go through the whole command. The catalog's error messages
+and the reports' layout are tested by examples.
 
 With 200 sentences and 20,000 options, the catalog loads in about 50 ms and a sentence takes about 2 ms.
 Matching slows down if many split choices in a row could each take the same repeated word: 16 of them
 take half a second, and each one more doubles that.
+A report on a sentence that doesn't begin its line takes longer if its full stop comes from an option:
+about 40 ms on that catalog. It doubles in the same way for each open split choice whose early parts only
+sometimes end with a full stop, and 16 of those take a second.
 Choices that are nested tens of thousands deep overflow the stack, which exits with 101 and no edition.
 An unmatched sentence holds all that could come next until the report, at 1 MB for 10,000 phrases.
