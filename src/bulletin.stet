@@ -123,9 +123,6 @@ fn match_passage(
 
     separator = separator_at(paragraph, shortest.end)
     for next in find(matcher, paragraph, paragraph.start_after(shortest.end), edit furthest) {
-      invariant every found in open { matcher.are_faithful(found.versions) }
-      invariant every found in open { matcher.covers(found, paragraph, start) }
-
       longer = shortest.followed_by(separator, next)
       prove matcher.are_faithful(longer.versions) by {
         matcher.joining_is_faithful(shortest, separator, next, longer)

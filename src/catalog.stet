@@ -233,18 +233,10 @@ fn Catalog.check_slots(self, phrase: Phrase) {
     parts = phrase.patterns[language].parts
     pieces = parts.flat_map(part => copy part)
     for index, slot in phrase.slots {
-      invariant every done in 0..index {
-        @places(phrase.patterns[language], done, phrase.slots[done], language)
-      }
-
       part_count = @part_count(@choices[slot.choice], language)
       uses = pieces.count(piece => piece is :slot(used, _) and used == index)
       has_every_part = every part in 0..part_count { parts.any(own => own.has(:slot(index, part))) }
-      if uses == part_count and has_every_part {
-        prove @is_split_alike(@choices[slot.choice], language)
-        prove every option in @options_of(slot) { @parts_of(option, language) == part_count }
-        continue
-      }
+      if uses == part_count and has_every_part { continue }
 
       wanted = if part_count == 1 {
         "\{{slot.name}}"

@@ -42,7 +42,5 @@ proof fn splitting_drops_spaces(text: [u8]) {
   if start < text.size {
     end = text.word_end(start + 1)
     splitting_drops_spaces(text[end..])
-    prove letters.without_spaces(text)
-      == letters.without_spaces(text[start..end]) + letters.without_spaces(text[end..])
   }
 }

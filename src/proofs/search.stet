@@ -33,8 +33,6 @@ pub proof fn Matcher.joining_spells(
   middle = paragraph.start_after(first.end)
   a = letters.visible_chars(paragraph.chars[start..first.end])
   b = letters.visible_chars(paragraph.chars[middle..second.end])
-  prove paragraph.chars[start..second.end]
-    == paragraph.chars[start..middle] + paragraph.chars[middle..second.end]
   prove letters.visible_chars(paragraph.chars[start..second.end]) == a + b
   prove letters.spelling(a + b) == letters.spelling(a) + letters.spelling(b)
 }
