@@ -12,11 +12,14 @@ None.
 4. A sentence is only translated by choices that spell what I typed. Both halves of a split choice
    come from the same option.
 5. Any sentence that the catalog can produce is recognized. For any other, I see where matching
-   stopped, and what's offered next really can come next.
+   stopped, and what's offered next really can come next. That goes for every value of an offered number.
 6. No translation leaves out a place, a slope or a condition because the catalog forgot it.
 7. Text that shares a line with another sentence is never published as a heading.
 8. A catalog never gives an edition if any of its wordings, used or not, has a `#` outside a slot's
    braces that isn't followed directly by a digit from 0 to 9 or by `{`.
+9. A number in an edition has exactly the value that I typed, is one that the catalog allows, and is in
+   that language's approved form.
+10. No edition has a pair that breaks its `where`.
 
 ## Other rules that a user would notice
 - Matching ignores case, the style of apostrophes, invisible characters, how accents are encoded, the
@@ -39,7 +42,21 @@ None.
   differently.
 - Readings are compared in all the other languages, even if `--to` names just one. Those that
   translate alike count as one. Those whose translations differ only by a line break are ambiguous.
-- Numbers and place names come from the catalog like any other word. Nothing typed is passed through.
+- Place names come from the catalog like any other word, and a number's value is written afresh in each
+  language. Nothing typed is passed through.
+- A form's no-break space is U+00A0 or the narrow U+202F. Where a form groups by a space, any space or a
+  wrapped line can be typed for it, and where it groups by an apostrophe, any apostrophe.
+- A slot can take just part of a run of digits, if the wording goes on with the rest, as in `{n}00` or
+  `{a},{b}`. If the run can be divided in two ways that translate differently, it's ambiguous.
+- Where a number could begin, matching never stops inside a typed one. That's an optional `-`, and digits
+  with any single `.`, `,` or apostrophe between them. If the form groups by a space, a space counts too,
+  after one to three digits and before exactly three.
+- A number that's joined to the word before it is offered with that word, as in
+  `A(a number from 1 to 9 in steps of 1)`. An offered number counts as like any number that's typed.
+- `--explain` shows a value in the form of the bulletin's language, however it was typed.
+- A missing form is reported at its `number`, and a `where` that comes before a wording at the `where`.
+  The spaces around `<` are optional. A sentence may have a number's name, and a language may still be
+  called `number` or `where`.
 - Editions keep paragraphs and the line breaks between sentences, but not those inside one.
 - A sentence's first letter is capitalized, unless a number or an apostrophe comes before it, as in
   `½ m` or `'s nachts`. A single quote counts as an apostrophe.
