@@ -1,14 +1,16 @@
-// The approved sentences and choices. A Catalog only comes from `parse`, which checks that every
-// phrase is worded in every language, and that no wording leaves out or repeats a slot.
+// The approved sentences, choices and numbers. A Catalog only comes from `parse`, which checks that
+// every phrase is worded in every language, and that no wording leaves out or repeats a slot.
 import graph
 import ./catalog_file { CatalogError, DraftPhrase, Entry }
 import ./letters
+import ./number { Form, Values }
 import ./pattern { Pattern, Piece }
 
 pub type Catalog {
   pub readonly languages: List<Text>,
   pub readonly phrases: List<Phrase>,
   pub readonly choices: List<Choice>,
+  pub readonly numbers: List<Number>,
   pub readonly sentences: List<PhraseId>,
 }
 
@@ -16,11 +18,13 @@ pub type Catalog {
 pub type Language = Int
 pub type PhraseId = index of Catalog.phrases
 pub type ChoiceId = index of Catalog.choices
+pub type NumberId = index of Catalog.numbers
 
 // A sentence, or one option of a choice. It has that sentence's or that choice's name.
 pub data Phrase { name: Text, line: Int, slots: List<Slot>, patterns: List<Pattern> }
 pub data Slot { name: Text, choice: ChoiceId }
 pub data Choice { name: Text, line: Int, options: List<PhraseId> }
+pub data Number { line: Int, values: Values, forms: List<Form> }
 
 pub fn Catalog.find_language(self, name: Str) -> Language? {
   @languages.find_where(known => known == name)
@@ -98,18 +102,32 @@ pub fn parse(text: Str) -> Catalog {
   claim if succeeds { result.is_from(catalog_file.lines_of(text)) }
 
   outline = catalog_file.parse(text)
-  var catalog = Catalog { languages: outline.languages, phrases: [], choices: [], sentences: [] }
+  var catalog = Catalog {
+    languages: outline.languages,
+    phrases: [],
+    choices: [],
+    numbers: [],
+    sentences: [],
+  }
 
   // A slot may name a choice that comes later, so those are all added first.
-  var choice_ids = Map<Text, ChoiceId>(), names = Set<(Text, Text)>()
+  var choice_ids = Map<Text, ChoiceId>(), names = Set<(Bool, Text)>()
   for entry in outline.entries {
-    if not names.add((entry.kind.name, entry.name)) {
+    // Choices and numbers share their names, since a slot can be either.
+    if not names.add((entry.kind is :sentence, entry.name)) {
       fail CatalogError { line: entry.line, message: "{entry.name} is defined twice" }
     }
 
-    if entry.kind is :choice {
-      catalog.choices.push(Choice { name: entry.name, line: entry.line, options: [] })
-      choice_ids[entry.name] = ChoiceId.at(catalog.choices, catalog.choices.size - 1)
+    match entry.kind {
+      :sentence => {}
+      :choice => {
+        catalog.choices.push(Choice { name: entry.name, line: entry.line, options: [] })
+        choice_ids[entry.name] = ChoiceId.at(catalog.choices, catalog.choices.size - 1)
+      }
+      :number(values, given) => {
+        forms = forms_in_order(given, catalog.languages, entry.line)
+        catalog.numbers.push(Number { line: entry.line, values, forms })
+      }
     }
   }
 
@@ -126,6 +144,13 @@ pub fn parse(text: Str) -> Catalog {
   catalog
 }
 
+fn forms_in_order(forms: Map<Text, Form>, languages: [Text], line: Int) -> List<Form> {
+  languages.map(language => {
+    forms.get(language)
+      else fail CatalogError { line, message: "the form in {language} is missing" }
+  })
+}
+
 fn Catalog.add_phrases(
   edit self,
   entry: Entry,
@@ -135,7 +160,7 @@ fn Catalog.add_phrases(
   proved require @is_from(lines), entry.is_from(lines)
   claim if succeeds { @is_from(lines) }
 
-  if entry.phrases.is_empty() {
+  if entry.kind is :choice and entry.phrases.is_empty() {
     fail CatalogError { line: entry.line, message: "{entry.name} has no options" }
   }
 
@@ -145,6 +170,7 @@ fn Catalog.add_phrases(
     match entry.kind {
       :sentence => @sentences.push(id)
       :choice => @choices[choice_ids.get(entry.name) else panic("it was added")].options.push(id)
+      :number(_, _) => panic("a number has no phrases")
     }
   }
 }
@@ -204,8 +230,8 @@ fn Catalog.check_splits(self) {
       }
     }
 
-    for number, choice in @choices {
-      invariant every done in @choices[..number] { @is_split_alike(done, language) }
+    for at, choice in @choices {
+      invariant every done in @choices[..at] { @is_split_alike(done, language) }
 
       expected = @part_count(choice, language)
       for id in choice.options {

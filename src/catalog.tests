@@ -62,6 +62,50 @@ test "an invisible letter isn't a word" {
     == "2: in de, this sentence can come out with no words"
 }
 
+const forms = "; en: 1,234.5; de: 1.234,5"
+const plain = "; sentence s; en: a; de: b"
+
+test "a number has its values, and a form for each language" {
+  (header, step) = each(("number n from -1 to 2", 100), ("number  n from -1 to 2 by 0.25", 25))
+  text = "languages: en de; {header}; de: 1.234,5; en: 1234.5{plain}"
+  [only] = parse(text.replace(";", "\n")).numbers else panic("there's one")
+  expect (only.line, only.values.from, only.values.to, only.values.step) == (2, -100, 200, step)
+  expect only.forms.map(form => form.write(123_450)) == ["1234.5", "1.234,5"]
+}
+
+test "a number with bad values is refused, even if it's unused" {
+  (header, mistake) = each(
+    (each("number", "number n", "number n from 1", "number n from 1 to 2 by"), `expected "number`),
+    ("number n.1 from 1 to 2", "a name may only"),
+    ("number n from {each("1,000 to 2000", "1 to 1000000", "1 to 2 by 0.001")}", "a value has"),
+    ("number n from 2 to 1", `"to" is below "from"`),
+    ("number n from 1 to 2 by 0", "the step has to be above zero"),
+    ("number n from 0 to {each("1 by 0.3", "1.5")}", "the step has to land"),
+  )
+  expect mistake_in(header + forms + plain).starts_with("2: {mistake}")
+}
+
+test "a number needs one good form for each language" {
+  top = "number n from 1 to 2; en: 1,234.5"
+  expect mistake_in(top + plain) == "2: the form in de is missing"
+  expect mistake_in("{top}; de:{each("", " 1.234.5", " 1.234,5 # ok")}").starts_with("4: a form")
+  expect mistake_in("{top}; en: 1234.5") == "4: en is given twice"
+  expect mistake_in("{top}; - de: 1234,5") == "4: only a choice has options"
+}
+
+test "a number can share its name with a sentence, but not with a choice or a number" {
+  numbered = "number trend from 1 to 2" + forms
+  expect mistake_in(numbered + each(trend, ";{numbered}")) == "5: trend is defined twice"
+  expect mistake_in("{trend};{numbered}") == "6: trend is defined twice"
+  expect mistake_in(numbered + "; sentence trend; en: a; de: b") == "none"
+}
+
+test "a language may be called number or where" {
+  text = "languages: number where\nsentence s\nnumber : from 1 to 2\nwhere : a < b"
+  expect parse(text).phrases[0].patterns.map(wording => wording.parts)
+    == [[[:words("from 1 to 2")]], [[:words("a < b")]]]
+}
+
 table Fragment | text: Str {
   hash         | "#"
   digit        | "0"

@@ -2,6 +2,7 @@
 part proofs/lines
 
 import unicode
+import ./number { Form, Values }
 import ./pattern { Pattern }
 
 // `line` is none if the mistake concerns the whole file.
@@ -9,9 +10,12 @@ pub data CatalogError { line: Int?, message: Text }
 
 pub data Outline { languages: List<Text>, entries: List<Entry> }
 
-pub type EntryKind = sentence | choice
+pub type EntryKind =
+  | sentence
+  | choice
+  | number(values: Values, forms: Map<Text, Form>)  // by language
 
-// A sentence has one phrase, and a choice has one for each of its options.
+// A sentence has one phrase, a choice has one for each of its options, and a number has none.
 pub data Entry { kind: EntryKind, name: Text, line: Int, phrases: List<DraftPhrase> = [] }
 
 pub data DraftPhrase {
@@ -28,10 +32,11 @@ pub fn lines_of(text: Str) -> List<Text> {
   unicode.nfc(text).lines().map(line => Text(unicode.trim(line)))
 }
 
-// A line such as "sentence NAME" or "choice NAME", or an option's first.
+// A line such as "sentence NAME", "choice NAME" or "number NAME …", or an option's first.
 pub spec fn is_boundary(line: [u8]) -> Bool {
   line.starts_with("-")
     or (line.word_list() is [keyword, _] and (keyword == "sentence" or keyword == "choice"))
+    or (line.word_list() is [first, ..] and first == "number" and not line.has(':'))
 }
 
 // The line is "LANGUAGE: wording", perhaps after a "-".
@@ -114,7 +119,7 @@ fn Outline.add_line(edit self, lines: [Text], line: Int) {
   claim if succeeds { @has_read(lines, line) and @languages == old @languages }
 
   content = lines[line - 1]
-  if content.words().list() is [keyword, name] and EntryKind.from_name(keyword) is some(kind) {
+  if parse_header(content, line) is some((kind, name)) {
     if not pattern.is_name(name) {
       fail CatalogError { line, message: "a name may only have A to Z, a to z, digits, _ and -" }
     }
@@ -138,11 +143,23 @@ fn Outline.add_line(edit self, lines: [Text], line: Int) {
     else fail CatalogError { line, message: `expected "sentence NAME" or "choice NAME" first` }
 
   if content.starts_with("-") {
-    if entry.kind is :sentence {
+    if entry.kind is not :choice {
       fail CatalogError { line, message: "only a choice has options" }
     }
 
     entry.phrases.push(DraftPhrase { line })
+  }
+
+  if edit entry.kind is :number(_, forms) {
+    if forms.has(language) {
+      fail CatalogError { line, message: "{language} is given twice" }
+    }
+
+    forms[language] = number.parse_form(wording.trim()) catch mistake {
+      fail CatalogError { line, message: mistake.message }
+    }
+
+    return
   }
 
   edit phrase = entry.phrases.last()
@@ -151,6 +168,28 @@ fn Outline.add_line(edit self, lines: [Text], line: Int) {
   spec before = phrase
   phrase.add_wording(language, wording, line)
   proof wording_added(lines, line, before, phrase, language, wording)
+}
+
+// Returns the kind and the name of the entry that this line begins, if it begins one.
+fn parse_header(content: Str, line: Int) -> (EntryKind, Text)? {
+  (name, from, to, step) = match content.words().list() {
+    ["sentence", name] => return (:sentence, name)
+    ["choice", name] => return (:choice, name)
+    _ if content.has(':') => return none  // A language may be called "number".
+    ["number", name, "from", from, "to", to] => (name, from, to, "1")
+    ["number", name, "from", from, "to", to, "by", step] => (name, from, to, step)
+    ["number", ..] => fail CatalogError {
+      line,
+      message: `expected "number NAME from VALUE to VALUE", and perhaps "by STEP"`,
+    }
+    else => return none
+  }
+
+  values = number.parse_values(from, to, step) catch mistake {
+    fail CatalogError { line, message: mistake.message }
+  }
+
+  (:number(values, Map()), name)
 }
 
 fn DraftPhrase.add_wording(edit self, language: Str, wording: Str, line: Int) {

@@ -18,8 +18,8 @@ test "sentences and options are read with their lines" {
         en: falling
     """)
   expect outline.languages == ["en", "de"]
-  expect outline.entries.map(entry => "{entry.kind.name} {entry.name} {entry.line}")
-    == ["sentence outlook 4", "choice trend 7"]
+  expect outline.entries.map(entry => (entry.kind, entry.name, entry.line))
+    == [(:sentence, "outlook", 4), (:choice, "trend", 7)]
   expect outline.entries[0].phrases[0].slot_names == ["trend"]
   expect outline.entries[1].phrases.map(phrase => phrase.line) == [8, 10]
   expect outline.entries[1].phrases[1].patterns.get("en")
