@@ -22,7 +22,8 @@ pub type NumberId = index of Catalog.numbers
 
 // A sentence, or one option of a choice. It has that sentence's or that choice's name.
 pub data Phrase { name: Text, line: Int, slots: List<Slot>, patterns: List<Pattern> }
-pub data Slot { name: Text, choice: ChoiceId }
+pub data Slot { name: Text, kind: SlotKind }
+pub type SlotKind = choice(ChoiceId) | number(NumberId)
 pub data Choice { name: Text, line: Int, options: List<PhraseId> }
 pub data Number { line: Int, values: Values, forms: List<Form> }
 
@@ -45,11 +46,12 @@ pub spec fn Catalog.parts_of(self, id: PhraseId, language: Language) -> Int {
 }
 
 pub spec fn Catalog.options_of(self, slot: Slot) -> [PhraseId] {
-  choice = @choices.get(Int(slot.choice)) else return []
+  :choice(id) = slot.kind else return []
+  choice = @choices.get(Int(id)) else return []
   choice.options
 }
 
-// Whichever option fills one of the phrase's slots, its wording has a place for each part of it.
+// Whatever fills one of the phrase's slots, its wording has a place for each part of it.
 pub spec fn Catalog.places_slots(self, phrase: Phrase, language: Language) -> Bool {
   0 <= language < phrase.patterns.size
     and (every index, slot in phrase.slots {
@@ -64,6 +66,10 @@ pub spec fn Catalog.places(
   slot: Slot,
   language: Language,
 ) -> Bool {
+  if slot.kind is :number(_) {
+    return any pieces in wording.parts { pieces.has(:slot(index, 0)) }
+  }
+
   every option in @options_of(slot) {
     every part in 0..@parts_of(option, language) {
       any pieces in wording.parts { pieces.has(:slot(index, part)) }
@@ -110,8 +116,8 @@ pub fn parse(text: Str) -> Catalog {
     sentences: [],
   }
 
-  // A slot may name a choice that comes later, so those are all added first.
-  var choice_ids = Map<Text, ChoiceId>(), names = Set<(Bool, Text)>()
+  // A slot may name a choice or a number that comes later, so those are all added first.
+  var kinds = Map<Text, SlotKind>(), names = Set<(Bool, Text)>()
   for entry in outline.entries {
     // Choices and numbers share their names, since a slot can be either.
     if not names.add((entry.kind is :sentence, entry.name)) {
@@ -122,17 +128,18 @@ pub fn parse(text: Str) -> Catalog {
       :sentence => {}
       :choice => {
         catalog.choices.push(Choice { name: entry.name, line: entry.line, options: [] })
-        choice_ids[entry.name] = ChoiceId.at(catalog.choices, catalog.choices.size - 1)
+        kinds[entry.name] = :choice(ChoiceId.at(catalog.choices, catalog.choices.size - 1))
       }
       :number(values, given) => {
         forms = forms_in_order(given, catalog.languages, entry.line)
         catalog.numbers.push(Number { line: entry.line, values, forms })
+        kinds[entry.name] = :number(NumberId.at(catalog.numbers, catalog.numbers.size - 1))
       }
     }
   }
 
   spec lines = catalog_file.lines_of(text)
-  for entry in outline.entries { catalog.add_phrases(entry, choice_ids, proof_only(lines)) }
+  for entry in outline.entries { catalog.add_phrases(entry, kinds, proof_only(lines)) }
 
   if catalog.sentences.is_empty() {
     fail CatalogError { line: none, message: "it has no sentences" }
@@ -154,7 +161,7 @@ fn forms_in_order(forms: Map<Text, Form>, languages: [Text], line: Int) -> List<
 fn Catalog.add_phrases(
   edit self,
   entry: Entry,
-  choice_ids: Map<Text, ChoiceId>,
+  kinds: Map<Text, SlotKind>,
   lines: ProofOnly<List<Text>>,
 ) {
   proved require @is_from(lines), entry.is_from(lines)
@@ -165,17 +172,18 @@ fn Catalog.add_phrases(
   }
 
   for draft in entry.phrases {
-    @phrases.push(resolve(entry.name, draft, @languages, choice_ids))
+    @phrases.push(resolve(entry.name, draft, @languages, kinds))
     id = PhraseId.at(@phrases, @phrases.size - 1)
-    match entry.kind {
-      :sentence => @sentences.push(id)
-      :choice => @choices[choice_ids.get(entry.name) else panic("it was added")].options.push(id)
-      :number(_, _) => panic("a number has no phrases")
+    if entry.kind is :sentence {
+      @sentences.push(id)
+    } else {
+      some(:choice(choice)) = kinds.get(entry.name) else panic("it was added")
+      @choices[choice].options.push(id)
     }
   }
 }
 
-fn resolve(name: Str, draft: DraftPhrase, languages: [Text], ids: Map<Text, ChoiceId>) -> Phrase {
+fn resolve(name: Str, draft: DraftPhrase, languages: [Text], kinds: Map<Text, SlotKind>) -> Phrase {
   claim if succeeds {
     result.line == draft.line
       and result.slots.map(slot => slot.name) == draft.slot_names
@@ -194,10 +202,10 @@ fn resolve(name: Str, draft: DraftPhrase, languages: [Text], ids: Map<Text, Choi
 
   for slot_name in draft.slot_names {
     choice_name = pattern.choice_name(slot_name)
-    choice = ids.get(choice_name)
+    kind = kinds.get(choice_name)
       else fail CatalogError { line, message: "there's no choice named {choice_name}" }
 
-    phrase.slots.push(Slot { name: slot_name, choice })
+    phrase.slots.push(Slot { name: slot_name, kind })
   }
 
   phrase
@@ -259,7 +267,11 @@ fn Catalog.check_slots(self, phrase: Phrase) {
     parts = phrase.patterns[language].parts
     pieces = parts.flat_map(part => copy part)
     for index, slot in phrase.slots {
-      part_count = @part_count(@choices[slot.choice], language)
+      part_count = match slot.kind {
+        :choice(id) => @part_count(@choices[id], language)
+        :number(_) => 1
+      }
+
       uses = pieces.count(piece => piece is :slot(used, _) and used == index)
       has_every_part = every part in 0..part_count { parts.any(own => own.has(:slot(index, part))) }
       if uses == part_count and has_every_part { continue }
@@ -279,7 +291,9 @@ fn Catalog.check_slots(self, phrase: Phrase) {
 // Orders the choices so that each comes after those that it contains.
 fn Catalog.innermost_first(self) -> List<ChoiceId> {
   inner = @choices.map(choice => {
-    choice.options.flat_map(id => @phrases[id].slots.map(slot => Int(slot.choice)))
+    choice.options.flat_map(id => @phrases[id].slots.filter_map(slot => {
+      if slot.kind is :choice(nested) { Int(nested) } else { none }
+    }))
   })
 
   order = graph.Graph.of_lists(inner).reverse_toposort() catch cycle {
@@ -313,7 +327,7 @@ fn Catalog.check_sentences_have_words(self, innermost_first: [ChoiceId]) {
 }
 
 fn Phrase.can_be_wordless(self, language: Language, wordless: Set<ChoiceId>) -> Bool {
-  @slots.all(slot => wordless.has(slot.choice))
+  @slots.all(slot => slot.kind is :choice(id) and wordless.has(id))
     and not @patterns[language].parts.any(part => part.any(has_word))
 }
 

@@ -15,7 +15,7 @@ test "a slot finds its choice, even one that's defined later" {
       + trend.replace(";", "\n")
   )
   sentence = catalog.phrases[catalog.sentences[0]]
-  expect catalog.choices[sentence.slots[0].choice].name == "trend"
+  expect sentence.slots[0].kind is :choice(id) and catalog.choices[id].name == "trend"
   expect catalog.find_language("en") == 0 and catalog.find_language("fr") is none
   expect sentence.patterns[0].parts == [[:words("It"), :gap, :slot(0, 0)]]
 }
@@ -98,6 +98,13 @@ test "a number can share its name with a sentence, but not with a choice or a nu
   expect mistake_in(numbered + each(trend, ";{numbered}")) == "5: trend is defined twice"
   expect mistake_in("{trend};{numbered}") == "6: trend is defined twice"
   expect mistake_in(numbered + "; sentence trend; en: a; de: b") == "none"
+}
+
+test "each language places a number once and whole, and it counts as a word" {
+  top = "number n from 1 to 2{forms}; sentence s; en: \{n}; de: "
+  expect mistake_in(top + each(`{n}`, `{n.1}`)) == "none"
+  expect mistake_in(top + each("a", `{n} {n}`, `{n.2}`, `{n.1} {n.2}`))
+    == `5: the wording in de has to have {n} exactly once`
 }
 
 test "a language may be called number or where" {

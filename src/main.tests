@@ -428,3 +428,99 @@ test "a space after a bracket only stays if the translator wrote it there" with 
     }
   })
 }
+
+const three_forms = "  en: 1,234.5\n  de: 1.234,5\n  fr: 1\u{a0}234,5"
+const two_forms = "  en: 1,234.5\n  de: 1'234,5"
+
+const measured = """
+  languages: en de fr
+  number height from 400 to 4800 by 100
+  {three_forms}
+  number depth from 5 to 200 by 5
+  {three_forms}
+  number degrees from -30 to 10 by 0.1
+  {three_forms}
+  sentence avoid
+    en: Avoid slopes above \{height} m.
+    de: Hänge über \{height} m meiden.
+    fr: Évitez les pentes au-dessus de \{height} m.
+  sentence snow
+    en: Expect \{depth#low} to \{depth#high} cm.
+    de: Es fallen \{depth#low} bis \{depth#high} cm.
+    fr: \{depth#low} à \{depth#high} cm sont attendus.
+  sentence cold
+    en: It is \{degrees}°C.
+    de: Es hat \{degrees} Grad.
+    fr: Il fait \{degrees} °C.
+  """
+
+test "each edition writes a value in its own form" with scenarios {
+  with_tool(() => {
+    write_file("catalog", measured)
+    input = """
+      Avoid slopes above 2400 m. Avoid slopes above 4,800 m.
+      Expect 95 to 100 cm. It is -0.3°C. It is 0°C.
+      """
+    expect run_command("catalog", input: input) == CommandResult {
+      stdout: """
+        [de]
+        Hänge über 2.400 m meiden. Hänge über 4.800 m meiden.
+        Es fallen 95 bis 100 cm. Es hat -0,3 Grad. Es hat 0 Grad.
+
+        [fr]
+        Évitez les pentes au-dessus de 2\u{a0}400 m. Évitez les pentes au-dessus de 4\u{a0}800 m.
+        95 à 100 cm sont attendus. Il fait -0,3 °C. Il fait 0 °C.
+
+        """,
+    }
+  })
+}
+
+test "a value is typed in the form of the bulletin's language" with scenarios {
+  with_tool(() => {
+    write_file("catalog", measured)
+    space = each(" ", "\u{a0}", "\n", "")
+    input = """
+      Évitez les pentes au-dessus de 1{space}000 m. 5 à 200 cm sont attendus.
+      Évitez les pentes au-dessus de 400 m. Il fait -12,5 °C.
+      """
+    expect run_command("catalog --from fr --to en", input: input) == CommandResult {
+      stdout: """
+        Avoid slopes above 1,000 m. Expect 5 to 200 cm.
+        Avoid slopes above 400 m. It is -12.5°C.
+
+        """,
+    }
+  })
+}
+
+test "a value that an option spells too is ambiguous, until one is picked" with scenarios {
+  with_tool(() => {
+    rivals = """
+      languages: en de
+      number depth from 1 to 300
+      {two_forms}
+      sentence snow
+        en: Expect \{amount}.
+        de: Erwartet: \{amount}.
+      choice amount
+        - en: \{depth} cm
+          de: \{depth} cm
+        - en: 100 cm
+          de: ein Meter
+      """
+    input = "Expect 99 cm. Expect 100 cm.\n"
+    result = to_german(rivals, input)
+    expect result.exit_code == 1 and result.stdout == "" and result.stderr.contains("Meter")
+    expect codes_in(result).map(pick => run_command("catalog --to de {pick}", input: input).stdout)
+      == ["Erwartet: 99 cm. Erwartet: 100 cm.\n", "Erwartet: 99 cm. Erwartet: ein Meter.\n"]
+  })
+}
+
+test "--explain shows a value and the line of its number" with scenarios {
+  with_tool(() => {
+    write_file("catalog", measured)
+    expect run_command("catalog --explain", input: "Avoid slopes above 2400 m.").stderr
+      .ends_with("  sentence avoid (catalog line 14)\n    height: 2,400 (line 2)\n\n")
+  })
+}

@@ -7,11 +7,12 @@
 // Each slot can double the number of readings, so the search merges candidates that translate
 // alike, and keeps only a few of those that differ. It never loses a match that way, and it looks
 // again with more room if what it left out could hide an ambiguity.
-part mid_line, proofs/search
+part mid_line, number_slots, proofs/search
 
 import unicode
-import ./catalog { Catalog, ChoiceId, Language, PhraseId }
+import ./catalog { Catalog, ChoiceId, Language, NumberId, PhraseId }
 import ./letters { without_spaces }
+import ./number { Form, Numeral, Values }
 import ./reading { Reading }
 import ./stop { Stop }
 import ./typed { Paragraph }
@@ -220,7 +221,7 @@ fn Matcher.match_of(self, end: Int, candidates: [Candidate]) -> Match {
 fn Matcher.check_spelling(self, found: Reading, typed_text: Str) {
   claim found.spelling(@catalog, @source) == letters.spelling(letters.visible(typed_text))
 
-  spelled = reading.join(found.expand(@catalog, @source, 0))
+  spelled = reading.join(found.expand(@catalog, @source, 0, :typed))
   if letters.key(spelled) != letters.key(typed_text) { panic("a reading spells what was typed") }
 }
 
@@ -347,7 +348,11 @@ fn Search.fill_slot(edit self, outer: Candidate, slot: Int, part: Int) -> List<C
   claim @is_sound() and identical(@matcher, old @matcher)
   claim @matcher.all_fit(result, [outer.reading.phrase])
 
-  choice = @matcher.catalog.phrases[outer.reading.phrase].slots[slot].choice
+  choice = match @matcher.catalog.phrases[outer.reading.phrase].slots[slot].kind {
+    :choice(id) => id
+    :number(id) => return @fill_number(outer, slot, id)
+  }
+
   fillers = @match_choice(choice, outer.spans.filter(span => span.slot == slot), part, outer.cursor)
   if fillers.any(filler => filler.parts_left > 0) {
     ends = Set.of(fillers.map(filler => filler.cursor))
@@ -362,7 +367,7 @@ fn Search.fill_slot(edit self, outer: Candidate, slot: Int, part: Int) -> List<C
     filled.spans.retain(span => span.slot != slot)
     if filler.has_rivals { filled.has_rivals = true }
     if filler.fault is not none { filled.fault = filler.fault }
-    filled.reading.fillers[slot] = Frozen.of(filler.reading)
+    filled.reading.fillers[slot] = :option(Frozen.of(filler.reading))
     filled
   })
 }
@@ -415,10 +420,7 @@ fn Search.match_words(edit self, words: Str, cursor: Cursor) -> Cursor? {
       continue
     }
 
-    if has_gap
-        and at > @start
-        and not letters.is_closing(c)
-        and not @paragraph.follows_opening(at) {
+    if has_gap and not letters.is_closing(c) and @can_have_space(at) {
       if not @paragraph.is_space(at) {
         @stop.note(@paragraph, at, wants_space: true, rest: words[offset..])
         return none
@@ -437,4 +439,8 @@ fn Search.match_words(edit self, words: Str, cursor: Cursor) -> Cursor? {
   }
 
   Cursor { at, has_gap }
+}
+
+fn Search.can_have_space(self, at: Int) -> Bool {
+  at > @start and not @paragraph.follows_opening(at)
 }

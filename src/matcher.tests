@@ -177,3 +177,14 @@ test "options aren't merged if a slot that's still to be matched tells them apar
   choices = `choice c; - en: x; de: a | {}; - en: x; de: {} | a; choice last; - en: y; de: b`
   expect versions_of(sentence + choices, "x y") == ["O a b o", "O b a o"]
 }
+
+const any_number = "number n from -9999 to 9999 by 0.5; en: 1,234.5; de: 1.234,5;"
+
+test "a number can be joined to a word, to digits or to another number" {
+  expect versions_of(any_number + `sentence s; en: a{n}00m; de: {n}er`, "A2400M") == ["24er"]
+
+  pair = `sentence s; de: {n#a}/{n#b}; en: `
+  expect versions_of(any_number + pair + `{n#a}{n#b}`, "123") == ["1/23", "12/3"]
+  expect versions_of(any_number + pair + `{n#a},{n#b}`, "1,200,300") == ["1.200/300"]
+  expect versions_of(any_number + pair + `{n#a}-{n#b}`, "-2--1.5") == ["-2/-1,5"]
+}

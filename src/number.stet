@@ -81,6 +81,8 @@ pub data Numeral { value: Value, is_grouped: Bool }
 
 // Returns the value that all of `typed` spells in this form. Its spaces are already tidied.
 pub fn Form.read(self, typed: [Char]) -> Numeral? {
+  if typed.last() is not some('0'..='9') { return none }
+
   var plain = ""
   for c in typed {
     if c is '0'..='9' | '-' { plain.push_char(c) }

@@ -1,14 +1,19 @@
-// A reading is a sentence with an option chosen for each of its slots. It's the same in every
+// A reading is a sentence with an option or a value for each of its slots. It's the same in every
 // language, so translating is only a matter of spelling it in another.
 part proofs/left_out
 
 import unicode
-import ./catalog { Catalog, Language, PhraseId }
+import ./catalog { Catalog, Language, NumberId, PhraseId }
 import ./letters { without_spaces }
+import ./number { Numeral }
 import ./pattern { Piece, words_in }
 
 // While it's being matched, a slot has no filler until its last part is reached.
-pub data Reading { phrase: PhraseId, fillers: List<Frozen<Reading>?> }
+pub data Reading { phrase: PhraseId, fillers: List<Filler?> }
+pub type Filler = option(Frozen<Reading>) | number(NumberId, Numeral)
+
+// Whether values have the group marks that their forms call for, or just those that were typed.
+pub type Grouping = approved | typed
 
 // Returns a finished reading of a sentence as it's printed in `language`.
 pub fn Reading.translate(self, catalog: Catalog, language: Language) -> Text {
@@ -36,67 +41,113 @@ pub fn Reading.sketch(self, catalog: Catalog, language: Language) -> List<Text> 
 }
 
 spec fn is_approved(catalog: Catalog, language: Language, piece: Piece) -> Bool {
-  any phrase in catalog.phrases {
+  (any phrase in catalog.phrases {
     0 <= language < phrase.patterns.size
       and (any pieces in phrase.patterns[language].parts { pieces.has(piece) })
-  }
+  })
+    or (any id: NumberId, numeral: Numeral, grouping: Grouping {
+      digits(catalog, language, id, numeral, grouping).has(piece)
+    })
+}
+
+// A value in its number's form for `language`. It only lacks the group mark `grouping`.
+pub spec fn digits(
+  catalog: Catalog,
+  language: Language,
+  id: NumberId,
+  numeral: Numeral,
+  grouping: Grouping,
+) -> [Piece] {
+  approved = catalog.numbers.get(Int(id)) else return []
+  form = approved.forms.get(language) else return []
+  [:words(form.write(numeral.value, grouping is :approved or numeral.is_grouped))]
 }
 
 // This is only here to show that the recursions below end.
 pub spec fn Reading.phrase_count(self) -> Int {
   claim result > 0
   claim every filler in @fillers {
-    if filler is some(inner) { inner.phrase_count() < result }
+    if filler is some(:option(inner)) { inner.phrase_count() < result }
   }
 
-  1 + @fillers.sum(filler => if filler is some(inner) { inner.phrase_count() } else { 0 })
+  1 + @fillers.sum(filler => if filler is some(:option(inner)) { inner.phrase_count() } else { 0 })
 }
 
-// The pattern of the phrase that was chosen, with each filled slot replaced by the option that was
-// chosen for it, and so on down.
+// The pattern of the phrase that was chosen, with each filled slot replaced by the option or the
+// value that was chosen for it, and so on down.
 pub spec fn Reading.chosen(self, catalog: Catalog, language: Language, part: Int) -> [Piece] {
-  @filled(catalog, language, catalog.pieces(@phrase, language, part))
+  @filled(catalog, language, catalog.pieces(@phrase, language, part), :approved)
 }
 
-pub spec fn Reading.filled(self, catalog: Catalog, language: Language, pieces: [Piece]) -> [Piece] {
+pub spec fn Reading.filled(
+  self,
+  catalog: Catalog,
+  language: Language,
+  pieces: [Piece],
+  grouping: Grouping,
+) -> [Piece] {
   decreases (@phrase_count(), pieces.size)
 
   last = pieces.last() else return []
-  before = @filled(catalog, language, pieces[..pieces.size - 1])
+  before = @filled(catalog, language, pieces[..pieces.size - 1], grouping)
   if last is :slot(slot, part) and 0 <= slot < @fillers.size and @fillers[slot] is some(filler) {
-    before + filler.filled(catalog, language, catalog.pieces(filler.phrase, language, part))
+    match filler {
+      :option(inner) => before
+        + inner.filled(catalog, language, catalog.pieces(inner.phrase, language, part), grouping)
+      :number(id, numeral) => before + digits(catalog, language, id, numeral, grouping)
+    }
   } else {
     before + [last]
   }
 }
 
-// Each filled slot has one of its own choice's options, and so on down.
+// Each filled slot has one of its own choice's options or its own number's values, and so on down.
 pub spec fn Reading.fits(self, catalog: Catalog) -> Bool {
   decreases @phrase_count()
 
   phrase = catalog.phrases.get(Int(@phrase)) else return false
   @fillers.size == phrase.slots.size
     and (every index, filler in @fillers {
-      if filler is some(inner) {
-        catalog.options_of(phrase.slots[index]).has(inner.phrase) and inner.fits(catalog)
+      match filler {
+        none => true
+        some(:option(inner)) =>
+          catalog.options_of(phrase.slots[index]).has(inner.phrase) and inner.fits(catalog)
+        some(:number(id, numeral)) => phrase.slots[index].kind == :number(id)
+          and catalog.numbers.get(Int(id)) is some(own)
+          and own.values.has(numeral.value)
       }
     })
 }
 
 // What has to be typed for this sentence, apart from spaces.
 pub spec fn Reading.spelling(self, catalog: Catalog, language: Language) -> [Int] {
-  letters.spelling(pattern.visible_in(@chosen(catalog, language, 0)))
+  pieces = @filled(catalog, language, catalog.pieces(@phrase, language, 0), :typed)
+  letters.spelling(pattern.visible_in(pieces))
 }
 
 // Returns one part of the phrase's pattern, with each slot that has a filler replaced by it.
-pub fn Reading.expand(self, catalog: Catalog, language: Language, part: Int) -> List<Piece> {
+pub fn Reading.expand(
+  self,
+  catalog: Catalog,
+  language: Language,
+  part: Int,
+  grouping: Grouping = :approved,
+) -> List<Piece> {
   claim every piece in result { is_approved(catalog, language, piece) }
-  claim result == @chosen(catalog, language, part)
+  claim result == @filled(catalog, language, catalog.pieces(@phrase, language, part), grouping)
 
   var pieces = List<Piece>()
   for piece in catalog.phrases[@phrase].patterns[language].parts[part] {
     if piece is :slot(slot, inner_part) and @fillers[slot] is some(filler) {
-      pieces.append(filler.expand(catalog, language, inner_part))
+      match filler {
+        :option(inner) => pieces.append(inner.expand(catalog, language, inner_part, grouping))
+        :number(id, numeral) => {
+          form = catalog.numbers[id].forms[language]
+          pieces.push(
+            :words(form.write(numeral.value, grouping is :approved or numeral.is_grouped))
+          )
+        }
+      }
     } else {
       pieces.push(piece)
     }

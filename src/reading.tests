@@ -25,8 +25,8 @@ test "a split option's halves go to their own positions, with the choices inside
         de: rasch
     """)
   pace = Reading { phrase: catalog.choices[1].options[0], fillers: [] }
-  trend = Reading { phrase: catalog.choices[0].options[0], fillers: [Frozen.of(pace)] }
-  sentence = Reading { phrase: catalog.sentences[0], fillers: [Frozen.of(trend)] }
+  trend = Reading { phrase: catalog.choices[0].options[0], fillers: [:option(Frozen.of(pace))] }
+  sentence = Reading { phrase: catalog.sentences[0], fillers: [:option(Frozen.of(trend))] }
   expect sentence.translate(catalog, 0) == "The danger rises quickly today."
   expect sentence.translate(catalog, 1) == "Die Gefahr steigt heute rasch an."
 }
@@ -37,7 +37,10 @@ fn written_with(wording: Str, option: Str) -> Text {
     "languages: en de\nsentence s\nen: a \{c}\nde: {wording}\nchoice c\n- en: b\nde: {option}"
   )
   filler = Reading { phrase: catalog.choices[0].options[0], fillers: [] }
-  Reading { phrase: catalog.sentences[0], fillers: [Frozen.of(filler)] }.translate(catalog, 1)
+  Reading { phrase: catalog.sentences[0], fillers: [:option(Frozen.of(filler))] }.translate(
+    catalog,
+    1,
+  )
 }
 
 test "a space beside a slot is dropped after an opening bracket, and after no other" {

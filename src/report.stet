@@ -113,13 +113,21 @@ fn Reporter.add_fillers(self, edit lines: List<Text>, outer: Reading, indent: St
   catalog = @matcher.catalog
   for index, slot in catalog.phrases[outer.phrase].slots {
     filler = outer.fillers[index] else panic("a matched sentence has every slot filled")
-    option = catalog.phrases[filler.phrase]
-    parts = List.filled_by(option.patterns[@matcher.source].parts.size, part => {
-      words = reading.join(filler.expand(catalog, @matcher.source, part))
-      if words.is_empty() { "\{}" } else { words }
-    })
+    match filler {
+      :option(inner) => {
+        option = catalog.phrases[inner.phrase]
+        parts = List.filled_by(option.patterns[@matcher.source].parts.size, part => {
+          words = reading.join(inner.expand(catalog, @matcher.source, part))
+          if words.is_empty() { "\{}" } else { words }
+        })
 
-    lines.push("{indent}{slot.name}: {parts.join(" | ")} (line {option.line})")
-    @add_fillers(edit lines, filler.value, "{indent}  ")
+        lines.push("{indent}{slot.name}: {parts.join(" | ")} (line {option.line})")
+        @add_fillers(edit lines, inner.value, "{indent}  ")
+      }
+      :number(id, numeral) => {
+        value = catalog.numbers[id].forms[@matcher.source].write(numeral.value)
+        lines.push("{indent}{slot.name}: {value} (line {catalog.numbers[id].line})")
+      }
+    }
   }
 }

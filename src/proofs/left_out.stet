@@ -6,7 +6,7 @@ pub spec fn Reading.nested(self, path: [Int]) -> Reading? {
   decreases path.size
 
   slot = path.first() else return self
-  if 0 <= slot < @fillers.size and @fillers[slot] is some(filler) {
+  if 0 <= slot < @fillers.size and @fillers[slot] is some(:option(filler)) {
     filler.nested(path[1..])
   } else {
     none
@@ -35,7 +35,7 @@ pub proof fn nothing_is_left_out(
   }
 
   run = option.chosen(catalog, language, part)
-  if path.first() is some(slot) and outer.fillers[slot] is some(filler) {
+  if path.first() is some(slot) and outer.fillers[slot] is some(:option(filler)) {
     nothing_is_left_out(catalog, language, filler.value, path[1..], option, part)
     prove every inner_part in 0..catalog.parts_of(filler.phrase, language) {
       if is_inside(run, filler.chosen(catalog, language, inner_part)) {
@@ -61,6 +61,13 @@ pub proof fn nothing_is_left_out(
   }
 }
 
+spec fn Filler.chosen(self, catalog: Catalog, language: Language, part: Int) -> [Piece] {
+  match self {
+    :option(inner) => inner.chosen(catalog, language, part)
+    :number(id, numeral) => digits(catalog, language, id, numeral, :approved)
+  }
+}
+
 proof fn slot_keeps_run(
   catalog: Catalog,
   language: Language,
@@ -75,7 +82,7 @@ proof fn slot_keeps_run(
   require outer.fillers[slot] is some(filler)
     and is_inside(run, filler.chosen(catalog, language, part))
   decreases pieces.size
-  claim is_inside(run, outer.filled(catalog, language, pieces))
+  claim is_inside(run, outer.filled(catalog, language, pieces, :approved))
 
   before = pieces[..pieces.size - 1]
   last = pieces[pieces.size - 1]
@@ -84,7 +91,11 @@ proof fn slot_keeps_run(
   }
 
   if last is :slot(s, p) and 0 <= s < outer.fillers.size and outer.fillers[s] is some(filler) {
-    inside_either(run, outer.filled(catalog, language, before), filler.chosen(catalog, language, p))
+    inside_either(
+      run,
+      outer.filled(catalog, language, before, :approved),
+      filler.chosen(catalog, language, p),
+    )
   }
 }
 

@@ -1,0 +1,38 @@
+// A number matches as a choice with an option for each value would. But the value is read from the
+// typed text, so it doesn't matter how many there are.
+part of matcher
+
+fn Search.fill_number(self, outer: Candidate, slot: Int, id: NumberId) -> List<Candidate> {
+  own = @matcher.catalog.numbers[id]
+  @match_number(own.values, own.forms[@matcher.source], outer.cursor).map(((numeral, cursor)) => {
+    var filled = Candidate { ..outer, cursor }
+    filled.reading.fillers[slot] = :number(id, numeral)
+    filled
+  })
+}
+
+// Returns each value that the text at `cursor` begins with, and the cursor after it. There can be
+// several, since a pattern may go on with a digit or a mark.
+fn Search.match_number(
+  self,
+  values: Values,
+  form: Form,
+  cursor: Cursor,
+) -> List<(Numeral, Cursor)> {
+  if cursor.past_fault is not none { return [] }
+
+  var at = cursor.at
+  if cursor.has_gap and @can_have_space(at) {
+    if not @paragraph.is_space(at) { return [] }
+    at += 1
+  }
+
+  var found = List<(Numeral, Cursor)>()
+  for end in at + 1..=min(at + number.max_chars, @paragraph.chars.size) {
+    if form.read(@paragraph.chars[at..end]) is some(numeral) and values.has(numeral.value) {
+      found.push((numeral, Cursor { at: end }))
+    }
+  }
+
+  found
+}
