@@ -1,7 +1,7 @@
 // The approved sentences, choices and numbers. A Catalog only comes from `parse`, which checks that
 // every phrase is worded in every language, and that no wording leaves out or repeats a slot.
 import graph
-import ./catalog_file { CatalogError, DraftPhrase, Entry }
+import ./catalog_file { CatalogError, DraftPair, DraftPhrase, Entry }
 import ./letters
 import ./number { Form, Values }
 import ./pattern { Pattern, Piece }
@@ -21,14 +21,31 @@ pub type ChoiceId = index of Catalog.choices
 pub type NumberId = index of Catalog.numbers
 
 // A sentence, or one option of a choice. It has that sentence's or that choice's name.
-pub data Phrase { name: Text, line: Int, slots: List<Slot>, patterns: List<Pattern> }
+pub data Phrase {
+  name: Text,
+  line: Int,
+  slots: List<Slot>,
+  patterns: List<Pattern>,
+  pair: Pair? = none,
+}
+
 pub data Slot { name: Text, kind: SlotKind }
 pub type SlotKind = choice(ChoiceId) | number(NumberId)
 pub data Choice { name: Text, line: Int, options: List<PhraseId> }
 pub data Number { line: Int, values: Values, forms: List<Form> }
 
+// The two number slots of a phrase's "where". The value in `low` has to be less than that in
+// `high`.
+pub data Pair { low: Int, high: Int } where low != high
+
 pub fn Catalog.find_language(self, name: Str) -> Language? {
   @languages.find_where(known => known == name)
+}
+
+// Returns none if the slot is for a choice.
+pub fn Catalog.values_of(self, slot: Slot) -> Values? {
+  :number(id) = slot.kind else return none
+  @numbers.get(Int(id))?.values
 }
 
 // One part of a phrase's wording, or nothing if there's no such part.
@@ -172,7 +189,9 @@ fn Catalog.add_phrases(
   }
 
   for draft in entry.phrases {
-    @phrases.push(resolve(entry.name, draft, @languages, kinds))
+    var phrase = resolve(entry.name, draft, @languages, kinds)
+    if draft.pair is some(pair) { phrase.pair = @resolve_pair(pair, phrase.slots) }
+    @phrases.push(phrase)
     id = PhraseId.at(@phrases, @phrases.size - 1)
     if entry.kind is :sentence {
       @sentences.push(id)
@@ -209,6 +228,30 @@ fn resolve(name: Str, draft: DraftPhrase, languages: [Text], kinds: Map<Text, Sl
   }
 
   phrase
+}
+
+fn Catalog.resolve_pair(self, draft: DraftPair, slots: [Slot]) -> Pair {
+  line = draft.line
+  (low, low_values) = @number_slot(slots, draft.low, line)
+  (high, high_values) = @number_slot(slots, draft.high, line)
+  if low == high {
+    fail CatalogError { line, message: `"where" needs two different slots` }
+  }
+
+  if low_values.from >= high_values.to {
+    fail CatalogError { line, message: "{draft.low} can never be less than {draft.high}" }
+  }
+
+  Pair { low, high }
+}
+
+fn Catalog.number_slot(self, slots: [Slot], name: Str, line: Int) -> (Int, Values) {
+  if slots.find_where(slot => slot.name == name) is some(index)
+      and @values_of(slots[index]) is some(values) {
+    return (index, values)
+  }
+
+  fail CatalogError { line, message: "{name} isn't a number slot of this sentence or option" }
 }
 
 fn Catalog.part_count(self, choice: Choice, language: Language) -> Int {

@@ -107,6 +107,36 @@ test "each language places a number once and whole, and it counts as a word" {
     == `5: the wording in de has to have {n} exactly once`
 }
 
+// The sentence's wordings are on lines 12 and 13.
+const paired = "number n from 1 to 2{forms}; number m from 2 to 3{forms}{trend}; sentence s"
+  + `; en: {n#a} {n#b} {m} {trend}; de: {trend.1} {m} {n#b} {n#a} {trend.2}`
+
+test "a where compares two of its own number slots, which some pair of values can meet" {
+  (comparison, mistake) = each(
+    (each("n#a < n#b", "n#b<n#a", "n#a < m"), "none"),
+    ("m < n#a", "14: m can never be less than n#a"),
+    ("n#a < n#a", `14: "where" needs two different slots`),
+    ("n < m", "14: n isn't a number slot of this sentence or option"),
+    ("m < trend", "14: trend isn't a number slot of this sentence or option"),
+    ("n#a < m; where n#b < m", `15: "where" is given twice`),
+    (
+      each("", "n#a <", "m > n#a", "n#a <= m", "n#a < n#b < m", "n#a < m # ok"),
+      `14: expected two slots, as in "where n#low < n#high"`,
+    ),
+  )
+  expect mistake_in("{paired}; where {comparison}") == mistake
+}
+
+test "a where only goes after the wordings of a sentence or an option" {
+  (before, after) = each(
+    (each(";;", "number n from 1 to 2{forms}", ";;choice c"), ""),
+    (";;sentence s", "en: a; de: b"),
+    (";sentence s; en: a", "de: b"),
+  )
+  expect mistake_in("{before}; where n#a < n#b; {after}")
+    == `5: "where" goes after all the wordings of a sentence or an option`
+}
+
 test "a language may be called number or where" {
   text = "languages: number where\nsentence s\nnumber : from 1 to 2\nwhere : a < b"
   expect parse(text).phrases[0].patterns.map(wording => wording.parts)

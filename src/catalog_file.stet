@@ -22,7 +22,11 @@ pub data DraftPhrase {
   line: Int,
   slot_names: List<Text> = [],
   patterns: Map<Text, Pattern> = Map(),  // by language
+  pair: DraftPair? = none,
 }
+
+// The line "where low < high".
+pub data DraftPair { line: Int, low: Text, high: Text }
 
 pub fn lines_of(text: Str) -> List<Text> {
   spec raw_lines = unicode.nfc(text).lines()
@@ -129,6 +133,11 @@ fn Outline.add_line(edit self, lines: [Text], line: Int) {
     return
   }
 
+  if content.words().first() == "where" and not content.has(':') {
+    @add_pair(content.trim_prefix("where"), line)
+    return
+  }
+
   (before_colon, some(wording)) = content.cut(':') else fail CatalogError {
     line,
     message: `expected "sentence NAME", "choice NAME" or "LANGUAGE: …"`,
@@ -192,11 +201,30 @@ fn parse_header(content: Str, line: Int) -> (EntryKind, Text)? {
   (:number(values, Map()), name)
 }
 
+const misplaced_pair = `"where" goes after all the wordings of a sentence or an option`
+
+fn Outline.add_pair(edit self, comparison: Str, line: Int) {
+  edit entry = @entries.last() else fail CatalogError { line, message: misplaced_pair }
+  edit phrase = entry.phrases.last() else fail CatalogError { line, message: misplaced_pair }
+  if phrase.pair is not none {
+    fail CatalogError { line, message: `"where" is given twice` }
+  }
+
+  [[low], [high]] = comparison.split('<').map(side => side.words().list())
+    else fail CatalogError { line, message: `expected two slots, as in "where n#low < n#high"` }
+
+  phrase.pair = DraftPair { line, low, high }
+}
+
 fn DraftPhrase.add_wording(edit self, language: Str, wording: Str, line: Int) {
   claim if succeeds { @extends(old self, language, wording) }
 
   if @patterns.has(language) {
     fail CatalogError { line, message: "{language} is given twice" }
+  }
+
+  if @pair is some(early) {
+    fail CatalogError { line: early.line, message: misplaced_pair }
   }
 
   parsed = pattern.parse(wording, edit @slot_names) catch mistake {

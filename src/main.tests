@@ -448,6 +448,7 @@ const measured = """
     en: Expect \{depth#low} to \{depth#high} cm.
     de: Es fallen \{depth#low} bis \{depth#high} cm.
     fr: \{depth#low} à \{depth#high} cm sont attendus.
+    where depth#low < depth#high
   sentence cold
     en: It is \{degrees}°C.
     de: Es hat \{degrees} Grad.
@@ -522,5 +523,66 @@ test "--explain shows a value and the line of its number" with scenarios {
     write_file("catalog", measured)
     expect run_command("catalog --explain", input: "Avoid slopes above 2400 m.").stderr
       .ends_with("  sentence avoid (catalog line 14)\n    height: 2,400 (line 2)\n\n")
+  })
+}
+
+test "a pair that breaks its where is no reading, so it's no rival either" with scenarios {
+  with_tool(() => {
+    moving = """
+      languages: en de
+      number height from 400 to 4800 by 100
+      {two_forms}
+      sentence line
+        en: The snow line moves \{move} today.
+        de: Die Schneegrenze \{move.1} heute \{move.2}.
+      choice move
+        - en: from \{height#old} to \{height#new} m
+          de: steigt auf \{height#new} m, | noch \{height#old} m
+          where height#old < height#new
+        - en: from \{height#old} to \{height#new} m
+          de: sinkt auf \{height#new} m, | noch \{height#old} m
+          where height#new < height#old
+      """
+    input = """
+      The snow line moves from 900 to 1800 m today.
+      The snow line moves from 2,200 to 1500 m today.
+
+      """
+    german = """
+      Die Schneegrenze steigt auf 1'800 m, heute noch 900 m.
+      Die Schneegrenze sinkt auf 1'500 m, heute noch 2'200 m.
+
+      """
+    expect to_german(moving, input) == CommandResult { stdout: german }
+    expect to_german(moving, input.replace("1800", "900")).exit_code == 1
+    expect run_command("catalog --from de --to en", input: german).stdout
+      == input.replace("to 1", "to 1,")
+    expect run_command("catalog --from de", input: german.replace("sinkt", "steigt")).exit_code == 1
+  })
+}
+
+test "a pair can have the widest range in the finest steps" with scenarios {
+  with_tool(() => {
+    widest = """
+      languages: en de
+      number n from -999999.99 to 999999.99 by 0.01
+      {two_forms}
+      sentence s
+        en: From \{n#a} to \{n#b}.
+        de: Von \{n#a} bis \{n#b}.
+        where n#a < n#b
+      """
+    input = "From -999,999.99 to 999999.99. From -1.1 to -1.09. From 999.99 to 1000.\n"
+    expect to_german(widest, input) == CommandResult {
+      stdout: "Von -999'999,99 bis 999'999,99. Von -1,1 bis -1,09. Von 999,99 bis 1'000.\n",
+    }
+  })
+}
+
+test "a catalog with a bad number is refused, even if it's unused" with scenarios {
+  with_tool(() => {
+    top = "languages: en de\nsentence s\n  en: Avoid gullies.\n  de: Rinnen meiden.\n"
+    expect to_german("{top}number spare from 0 to 1 by 0.3\n{two_forms}", "Avoid gullies.\n")
+      == refused(`catalog:5: the step has to land exactly on "to"`)
   })
 }

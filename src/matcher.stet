@@ -12,7 +12,7 @@ part mid_line, number_slots, proofs/search
 import unicode
 import ./catalog { Catalog, ChoiceId, Language, NumberId, PhraseId }
 import ./letters { without_spaces }
-import ./number { Form, Numeral, Values }
+import ./number { Form, Numeral, Value, Values }
 import ./reading { Reading }
 import ./stop { Stop }
 import ./typed { Paragraph }
@@ -373,8 +373,9 @@ fn Search.fill_slot(edit self, outer: Candidate, slot: Int, part: Int) -> List<C
 }
 
 // Candidates with the same prospects will match the same text from here on, with the same options.
-fn Candidate.prospects(self) -> (Cursor, PhraseId?, List<Span>, Int?) {
-  (@cursor, if @parts_left > 0 { @reading.phrase } else { none }, @spans, @fault)
+fn Candidate.prospects(self, catalog: Catalog) -> (Cursor, PhraseId?, List<Span>, Int?, Value?) {
+  unfinished: PhraseId? = if @parts_left > 0 { @reading.phrase } else { none }
+  (@cursor, unfinished, @spans, @fault, @reading.unpaired_value(catalog))
 }
 
 // Among candidates with the same prospects, any one can stand in for the rest.
@@ -386,7 +387,7 @@ fn Search.thinned(self, take candidates: List<Candidate>) -> List<Candidate> {
   if candidates.size < 2 { return candidates }
 
   var kept = List<Candidate>()
-  for _, group in candidates.group_by(each_one => each_one.prospects()) {
+  for _, group in candidates.group_by(each_one => each_one.prospects(@matcher.catalog)) {
     if @is_scout {  // It has no use for translations.
       kept.push(group[0])
       continue

@@ -188,3 +188,8 @@ test "a number can be joined to a word, to digits or to another number" {
   expect versions_of(any_number + pair + `{n#a},{n#b}`, "1,200,300") == ["1.200/300"]
   expect versions_of(any_number + pair + `{n#a}-{n#b}`, "-2--1.5") == ["-2/-1,5"]
 }
+
+test "readings aren't merged while their values leave different room for the rest of a pair" {
+  sentence = `sentence s; en: {n#a}{n#x} {n#b}; de: {n#a}/{n#x}/{n#b}; where n#b < n#a`
+  expect versions_of(any_number + sentence, "12345 1000") == ["1.234/5/1.000"]
+}

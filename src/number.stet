@@ -44,6 +44,22 @@ pub fn Values.has(self, value: Value) -> Bool {
   @from <= value <= @to and (value - @from) % @step == 0
 }
 
+// Returns the values that are less than `limit`, if there are any.
+pub fn Values.below(self, limit: Value) -> Values? {
+  if limit <= @from { return none }
+  if limit > @to { return self }
+
+  Values { ..self, to: @from + (limit - 1 - @from) / @step * @step }
+}
+
+// Returns the values that are greater than `limit`, if there are any.
+pub fn Values.above(self, limit: Value) -> Values? {
+  if limit >= @to { return none }
+  if limit < @from { return self }
+
+  Values { ..self, from: @to - (@to - limit - 1) / @step * @step }
+}
+
 pub data Form { group_mark: Char?, decimal_mark: Char }
 
 // Reads the way that a language writes 1234.5.

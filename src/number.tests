@@ -24,6 +24,15 @@ test "the steps are counted from the first value" {
   expect List.filled_by(21, n => n - 10).filter(value => values.has(value)) == [-4, -1, 2, 5]
 }
 
+test "just the values on one side of a limit are kept, even if it's between two steps" {
+  values = Values { from: -4, to: 5, step: 3 }
+  limit: Value = each(-6..8)
+  for value in -10..10 {
+    expect (values.below(limit)?.has(value) else false) == (values.has(value) and value < limit)
+    expect (values.above(limit)?.has(value) else false) == (values.has(value) and value > limit)
+  }
+}
+
 fn any_form() -> Text {
   each("1,234.5", "1.234,5", "1{each("", "'", "’", " ", "\u{a0}", "\u{202f}")}234{each(".", ",")}5")
 }

@@ -3,8 +3,11 @@
 part of matcher
 
 fn Search.fill_number(self, outer: Candidate, slot: Int, id: NumberId) -> List<Candidate> {
-  own = @matcher.catalog.numbers[id]
-  @match_number(own.values, own.forms[@matcher.source], outer.cursor).map(((numeral, cursor)) => {
+  form = @matcher.catalog.numbers[id].forms[@matcher.source]
+  values = outer.reading.values_for(@matcher.catalog, slot)
+    else panic("a pair can be met, and its first value leaves room for the second")
+
+  @match_number(values, form, outer.cursor).map(((numeral, cursor)) => {
     var filled = Candidate { ..outer, cursor }
     filled.reading.fillers[slot] = :number(id, numeral)
     filled

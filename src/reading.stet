@@ -3,9 +3,9 @@
 part proofs/left_out
 
 import unicode
-import ./catalog { Catalog, Language, NumberId, PhraseId }
+import ./catalog { Catalog, Language, NumberId, Pair, PhraseId }
 import ./letters { without_spaces }
-import ./number { Numeral }
+import ./number { Numeral, Value, Values }
 import ./pattern { Piece, words_in }
 
 // While it's being matched, a slot has no filler until its last part is reached.
@@ -26,6 +26,37 @@ pub fn Reading.translate(self, catalog: Catalog, language: Language) -> Text {
   claim every piece in @chosen(catalog, language, 0) { piece is not :slot(_, _) }
 
   capitalized(join(@expand(catalog, language, 0)))
+}
+
+pub fn Reading.value_in(self, slot: Int) -> Value? {
+  if 0 <= slot < @fillers.size and @fillers[slot] is some(:number(_, numeral)) {
+    numeral.value
+  } else {
+    none
+  }
+}
+
+// Returns the values that can still work in a number slot, given the other half of any pair.
+pub fn Reading.values_for(self, catalog: Catalog, slot: Int) -> Values? {
+  phrase = catalog.phrases[@phrase]
+  own = try catalog.values_of(phrase.slots[slot])
+  pair = phrase.pair else return own
+  if slot == pair.low {
+    own.below(@value_in(pair.high) else (try catalog.values_of(phrase.slots[pair.high])).to)
+  } else if slot == pair.high {
+    own.above(@value_in(pair.low) else (try catalog.values_of(phrase.slots[pair.low])).from)
+  } else {
+    own
+  }
+}
+
+// Returns the value in one half of the phrase's pair, while the other half is still empty.
+pub fn Reading.unpaired_value(self, catalog: Catalog) -> Value? {
+  pair = try catalog.phrases[@phrase].pair
+  match (@value_in(pair.low), @value_in(pair.high)) {
+    (some(value), none) | (none, some(value)) => value
+    else => none
+  }
 }
 
 // Returns each part as far as it's known. Readings with the same sketch will translate alike, if
@@ -101,12 +132,18 @@ pub spec fn Reading.filled(
   }
 }
 
-// Each filled slot has one of its own choice's options or its own number's values, and so on down.
+spec fn Reading.breaks(self, pair: Pair) -> Bool {
+  @value_in(pair.low) is some(low) and @value_in(pair.high) is some(high) and low >= high
+}
+
+// Each filled slot has one of its own choice's options or its own number's values, and no pair
+// breaks its "where", and so on down.
 pub spec fn Reading.fits(self, catalog: Catalog) -> Bool {
   decreases @phrase_count()
 
   phrase = catalog.phrases.get(Int(@phrase)) else return false
   @fillers.size == phrase.slots.size
+    and not (phrase.pair is some(pair) and @breaks(pair))
     and (every index, filler in @fillers {
       match filler {
         none => true
