@@ -225,6 +225,7 @@ fn check_offers_differ(miss: Miss) {
 fn begins(ending: Str, next: Next, matched: Str) -> Bool {
   match next {
     :words(words) => ending.trim().starts_with(model.key(words))
+    :number(_) => panic("these catalogs have no numbers")
     :space => ending.starts_with(" ") or (ending.is_empty() and model.ends_with_full_stop(matched))
     :no_space => ending.bytes.first() is some(b) and b is not (' ' | ',' | '.' | ':' | '!' | ')')
     :new_line => ending.is_empty()

@@ -586,3 +586,28 @@ test "a catalog with a bad number is refused, even if it's unused" with scenario
       == refused(`catalog:5: the step has to land exactly on "to"`)
   })
 }
+
+test "a value that isn't allowed is reported with those that are" with scenarios {
+  with_tool(() => {
+    expect to_german(measured, "Avoid slopes above 2450 m.\nExpect 40 to 20 cm.\n")
+      == CommandResult {
+        exit_code: 1,
+        stderr: """
+          standard input:1: unmatched sentence
+            matched:    Avoid slopes above
+            stopped at: 2450 m.
+            could come next:
+              (a number from 400 to 4,800 in steps of 100)
+
+          standard input:2: unmatched sentence
+            matched:    Expect 40 to
+            stopped at: 20 cm.
+            could come next:
+              (a number from 45 to 200 in steps of 5)
+
+          bulletin: no edition was written: 2 unmatched, 0 ambiguous
+
+          """,
+      }
+  })
+}

@@ -329,7 +329,7 @@ fn Search.match_part(edit self, take begun: Candidate, part: Int) -> List<Candid
         :words(words) => if @match_words(words, candidate.cursor) is some(after) {
           advanced.push(Candidate { ..candidate, cursor: after })
         } else if @is_scout {
-          advanced.push(@pass_fault(candidate, words))
+          advanced.push(@pass_fault(candidate, :words(words)))
         }
         :slot(slot, inner_part) => advanced.append(@fill_slot(candidate, slot, inner_part))
       }

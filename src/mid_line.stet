@@ -6,8 +6,9 @@ part of matcher
 
 type Ending = full_stop | no_full_stop
 
-// A pattern's words that weren't typed at `cursor`.
-data Fault { cursor: Cursor, words: Text }
+// What a pattern wanted, and wasn't typed at `cursor`.
+data Fault { cursor: Cursor, wanted: Wanted }
+type Wanted = words(Text) | number(Values, Form)
 
 // Returns the stop of an attempt, without the patterns and options that only lead to a heading
 // where there can't be one.
@@ -38,7 +39,10 @@ pub fn Matcher.without_headings(self, paragraph: Paragraph, take stop: Stop) -> 
       if candidate.fault is some(index) {
         fault = scout.faults[index]
         if candidate.cursor.past_fault == :full_stop {
-          _ = search.match_words(fault.words, fault.cursor)
+          match fault.wanted {
+            :words(words) => _ = search.match_words(words, fault.cursor)
+            :number(values, form) => _ = search.match_number(values, form, fault.cursor)
+          }
         }
       } else {
         _ = search.match_end(candidate.cursor.at)
@@ -67,21 +71,26 @@ fn Matcher.has_own_full_stop(self, sentence: PhraseId) -> Bool {
     and cursor_after(words, false, false).past_fault == :full_stop
 }
 
-// Goes on as if `words` had been typed.
-fn Search.pass_fault(edit self, take candidate: Candidate, words: Str) -> Candidate {
+// Goes on as if what was wanted had been typed.
+fn Search.pass_fault(edit self, take candidate: Candidate, take wanted: Wanted) -> Candidate {
   cursor = candidate.cursor
-  if cursor.past_fault is none {
-    candidate.fault = @faults.size
-    @faults.push(Fault { cursor, words })
-  }
-
   follows_final = if cursor.past_fault is some(ending) {
     ending == :full_stop
   } else {
     @paragraph.follows_full_stop(cursor.at)
   }
 
-  candidate.cursor = cursor_after(words, cursor.has_gap, follows_final)
+  candidate.cursor = match wanted {
+    :words(words) => cursor_after(words, cursor.has_gap, follows_final)
+    // Every value ends with a digit, so one can stand for them all.
+    :number(values, form) => cursor_after(form.write(values.from), cursor.has_gap, follows_final)
+  }
+
+  if cursor.past_fault is none {
+    candidate.fault = @faults.size
+    @faults.push(Fault { cursor, wanted })
+  }
+
   candidate
 }
 

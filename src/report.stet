@@ -51,10 +51,18 @@ fn Reporter.describe_miss(self, miss: Miss) -> List<Text> {
   lines
 }
 
-// Returns how many bytes of what was typed this agrees with.
+const number_bytes = ascii_set("0123456789-.,' ")
+
+// Returns how many bytes of what was typed this agrees with. A number agrees with any other.
 fn likeness(next: Next, typed_key: Str) -> Int {
   match next {
     :words(words) => letters.key(words).common_prefix(typed_key).size
+    :number(offer) => {
+      before = letters.key(offer.before)
+      rest = typed_key.strip_prefix(before) else return before.common_prefix(typed_key).size
+      begins_number = rest.trim_prefix("-").get(0) is some('0'..='9')
+      before.size + (if begins_number { rest.skip(0, number_bytes) } else { 0 })
+    }
     :space | :no_space => typed_key.size
     :new_line => 0
   }
@@ -63,6 +71,8 @@ fn likeness(next: Next, typed_key: Str) -> Int {
 fn label(next: Next) -> Text {
   match next {
     :words(words) => words
+    :number(offer) =>
+      "{offer.before}(a number from {offer.from} to {offer.to} in steps of {offer.step})"
     :space => "(a space)"
     :no_space => "(no space here)"
     :new_line => "(a new line)"

@@ -1,8 +1,13 @@
 // Where matching stopped, and what could come next there.
 import ./letters
+import ./number { Form, Values }
 import ./typed { Paragraph }
 
-pub type Next = words(Text) | space | no_space | new_line
+pub type Next = words(Text) | number(NumberOffer) | space | no_space | new_line
+
+// Two or more values, as the bulletin's language writes them. If they're joined to a word, `before`
+// is the part of it that comes first.
+pub data NumberOffer { before: Text, from: Text, to: Text, step: Text }
 
 // The sentence that begins at `start` matched as far as `at`, which is never inside a word.
 // `heading_end` is the furthest that a whole heading got, if it ended a line that it didn't begin.
@@ -14,10 +19,42 @@ pub fn Stop.note(edit self, paragraph: Paragraph, at: Int, wants_space: Bool, re
   // Only the attempts that got furthest are kept.
   claim @at >= old @at
 
+  @note_wanted(paragraph, at, wants_space, rest.chars.first(), before => :words("{before}{rest}"))
+}
+
+// Notes that any of `values` could come at `at`, after a space if `wants_space`.
+pub fn Stop.note_number(
+  edit self,
+  paragraph: Paragraph,
+  at: Int,
+  wants_space: Bool,
+  values: Values,
+  form: Form,
+) {
+  claim @at >= old @at
+
+  // Unless its sign was typed, a number wants a digit, and it doesn't matter which.
+  has_sign = values.from < 0 and paragraph.chars.get(paragraph.start_after(at)) == '-'
+  @note_wanted(paragraph, at, wants_space, if has_sign { '-' } else { '0' }, before => {
+    from = form.write(values.from)
+    if values.from == values.to { return :words("{before}{from}") }
+
+    :number(NumberOffer { before, from, to: form.write(values.to), step: form.write(values.step) })
+  })
+}
+
+// `wanted` is the first character of what `offer` makes, which is given any text to put before it.
+fn Stop.note_wanted(
+  edit self,
+  paragraph: Paragraph,
+  at: Int,
+  wants_space: Bool,
+  wanted: Char?,
+  offer: fn(Str) -> Next,
+) {
   here = paragraph.start_after(at)
   if here < @at { return }
 
-  wanted = rest.chars.first()
   wants_word = not wants_space and wanted is some(c) and letters.is_in_word(c)
   wants_what_follows = wanted.map(letters.folded) == paragraph.chars.get(here).map(letters.folded)
   follows_word = at > @start and paragraph.is_in_word(at - 1)
@@ -25,16 +62,16 @@ pub fn Stop.note(edit self, paragraph: Paragraph, at: Int, wants_space: Bool, re
     var word_start = at
     while word_start > @start and paragraph.is_in_word(word_start - 1) { word_start -= 1 }
 
-    space = if wants_space and not rest.is_empty() { " " } else { "" }
-    @add(word_start, :words("{paragraph.text(word_start, at)}{space}{rest}"))
-  } else if rest.is_empty() {
+    space = if wants_space and wanted is not none { " " } else { "" }
+    @add(word_start, offer("{paragraph.text(word_start, at)}{space}"))
+  } else if wanted is none {
     @add(here, if paragraph.follows_full_stop(at) { :space } else { :new_line })
   } else if wants_space and (paragraph.is_in_word(at) or wants_what_follows) {
     @add(here, :space)
   } else if paragraph.is_space(at) and (wants_word or wants_what_follows) {
     @add(here, :no_space)
   } else {
-    @add(here, :words(rest))
+    @add(here, offer(""))
   }
 }
 
