@@ -12,7 +12,7 @@ part mid_line, number_slots, proofs/search
 import unicode
 import ./catalog { Catalog, ChoiceId, Language, NumberId, PhraseId }
 import ./letters { without_spaces }
-import ./number { Form, Numeral, Value, Values }
+import ./number { Form, Numeral, Spacing, Value, Values }
 import ./reading { Reading }
 import ./stop { Stop }
 import ./typed { Paragraph }
@@ -80,8 +80,14 @@ pub fn Match.followed_by(self, separator: Str, next: Match) -> Match {
 pub data Attempt { matches: List<Match>, stop: Stop }
 
 // `has_gap` says that the pattern wants a space before its next word. Past a fault, a scout's
-// cursor has no position, and just says how the pattern's words so far end.
-data Cursor { at: Int, has_gap: Bool = false, past_fault: Ending? = none }
+// cursor has no position, and just says how the pattern's words so far end. `cut_number` is set
+// while it's inside a typed number of which a slot took only the start.
+data Cursor {
+  at: Int,
+  has_gap: Bool = false,
+  past_fault: Ending? = none,
+  cut_number: Spacing? = none,
+}
 
 // The text that one part of a split choice took.
 data Span { slot: Int, part: Int, from: Cursor, to: Cursor }
@@ -182,11 +188,16 @@ pub fn Matcher.find(self, paragraph: Paragraph, start: Int) -> Attempt {
     }
 
     if matches.all(each_one => each_one.versions.size > 1 or not each_one.may_have_more) {
-      return Attempt { matches, stop: search.stop }
+      return Attempt { matches, stop: @outside_numbers(paragraph, search.stop) }
     }
 
     room *= 2
   }
+}
+
+// Begins another search of the sentence that got as far as `stop`.
+fn Matcher.search_again(self, paragraph: Paragraph, stop: Stop) -> Search {
+  Search { matcher: self, paragraph, start: stop.start, stop: stop.restarted(), room: @limit }
 }
 
 fn Matcher.match_of(self, end: Int, candidates: [Candidate]) -> Match {
@@ -235,20 +246,21 @@ fn Search.match_sentences(edit self) -> List<Candidate> {
 
   var ended = List<Candidate>()
   for candidate in @match_phrases(@matcher.catalog.sentences, 0, Cursor { at: @start }) {
-    if @match_end(candidate.cursor.at) { ended.push(candidate) }
+    if @match_end(candidate.cursor) { ended.push(candidate) }
   }
 
   ended
 }
 
-// Returns true if the sentence can end at `at`, and otherwise notes why not.
-fn Search.match_end(edit self, at: Int) -> Bool {
+// Returns true if the sentence can end at `cursor`, and otherwise notes why not.
+fn Search.match_end(edit self, cursor: Cursor) -> Bool {
+  at = cursor.at
   is_misplaced_heading = not @paragraph.follows_full_stop(at) and not @paragraph.begins_line(@start)
   if @paragraph.can_end_sentence(at) {
     if not is_misplaced_heading { return true }
     @stop.heading_end = max(@stop.heading_end, at)
   } else if not is_misplaced_heading {
-    @stop.note(@paragraph, at, wants_space: true, rest: "")
+    @note(cursor, at, wants_space: true, rest: "")
   }
 
   false
@@ -423,7 +435,7 @@ fn Search.match_words(edit self, words: Str, cursor: Cursor) -> Cursor? {
 
     if has_gap and not letters.is_closing(c) and @can_have_space(at) {
       if not @paragraph.is_space(at) {
-        @stop.note(@paragraph, at, wants_space: true, rest: words[offset..])
+        @note(cursor, at, wants_space: true, rest: words[offset..])
         return none
       }
 
@@ -431,7 +443,7 @@ fn Search.match_words(edit self, words: Str, cursor: Cursor) -> Cursor? {
     }
 
     if @paragraph.chars.get(at).map(letters.folded) != letters.folded(c) {
-      @stop.note(@paragraph, at, wants_space: false, rest: words[offset..])
+      @note(cursor, at, wants_space: false, rest: words[offset..])
       return none
     }
 
@@ -439,7 +451,16 @@ fn Search.match_words(edit self, words: Str, cursor: Cursor) -> Cursor? {
     has_gap = false
   }
 
-  Cursor { at, has_gap }
+  Cursor {
+    at,
+    has_gap,
+    cut_number: if @cuts_number(cursor, at) { cursor.cut_number } else { none },
+  }
+}
+
+// Notes a fault at `at`, in a pattern that went on from `cursor`.
+fn Search.note(edit self, cursor: Cursor, at: Int, wants_space: Bool, rest: Str) {
+  if not @cuts_number(cursor, at) { @stop.note(@paragraph, at, wants_space, rest) }
 }
 
 fn Search.can_have_space(self, at: Int) -> Bool {

@@ -16,14 +16,7 @@ pub fn Matcher.without_headings(self, paragraph: Paragraph, take stop: Stop) -> 
   start = stop.start
   if paragraph.begins_line(start) { return stop }
 
-  var search = Search {
-    matcher: self,
-    paragraph,
-    start,
-    stop: Stop { start, at: start },
-    room: @limit,
-  }
-
+  var search = @search_again(paragraph, stop)
   if not (copy search).could_offer_heading(stop.at) { return stop }
 
   var scout = Search { ..search, is_scout: true }
@@ -45,7 +38,7 @@ pub fn Matcher.without_headings(self, paragraph: Paragraph, take stop: Stop) -> 
           }
         }
       } else {
-        _ = search.match_end(candidate.cursor.at)
+        _ = search.match_end(candidate.cursor)
       }
     }
   }
@@ -59,7 +52,7 @@ fn Search.could_offer_heading(take self, at: Int) -> Bool {
 
   unsure = @matcher.catalog.sentences.filter(id => not @matcher.has_own_full_stop(id))
   for candidate in @match_phrases(unsure, 0, Cursor { at: @start }) {
-    _ = @match_end(candidate.cursor.at)
+    _ = @match_end(candidate.cursor)
   }
 
   @stop.at >= at and not @stop.next.is_empty()

@@ -77,6 +77,13 @@ pub fn parse_form(text: Str) -> Form {
   form
 }
 
+// Whether a space can be part of a typed number.
+pub type Spacing = spaced | unspaced
+
+pub fn Form.spacing(self) -> Spacing {
+  if @group_mark is some(mark) and mark.is_space() { :spaced } else { :unspaced }
+}
+
 pub fn Form.write(self, value: Value, is_grouped: Bool = true) -> Text {
   whole = value.abs() / 100
   hundredths = value.abs() % 100

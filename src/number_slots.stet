@@ -28,24 +28,38 @@ fn Search.match_number(
 ) -> List<(Numeral, Cursor)> {
   if cursor.past_fault is not none { return [] }
 
-  var at = cursor.at
-  if cursor.has_gap and @can_have_space(at) {
-    if not @paragraph.is_space(at) {
-      @stop.note_number(@paragraph, at, wants_space: true, values: values, form: form)
-      return []
-    }
-
-    at += 1
-  }
-
-  @stop.note_number(@paragraph, at, wants_space: false, values: values, form: form)
+  wants_space = cursor.has_gap and @can_have_space(cursor.at)
+  lacks_space = wants_space and not @paragraph.is_space(cursor.at)
+  at = if wants_space { @paragraph.start_after(cursor.at) } else { cursor.at }
+  if not @cuts_number(cursor, at) { @stop.note_number(@paragraph, at, lacks_space, values, form) }
+  if lacks_space { return [] }
 
   var found = List<(Numeral, Cursor)>()
   for end in at + 1..=min(at + number.max_chars, @paragraph.chars.size) {
-    if form.read(@paragraph.chars[at..end]) is some(numeral) and values.has(numeral.value) {
-      found.push((numeral, Cursor { at: end }))
-    }
+    numeral = form.read(@paragraph.chars[at..end]) else continue
+    if not values.has(numeral.value) { continue }
+
+    is_cut = @paragraph.is_inside_number(end, end, form.spacing())
+    found.push(
+      (numeral, Cursor { at: end, cut_number: if is_cut { form.spacing() } else { none } })
+    )
   }
 
   found
+}
+
+// Returns true if `at` is still inside the typed number that was cut at `cursor`. A fault there is
+// that whole number's, and its slot has already been offered.
+fn Search.cuts_number(self, cursor: Cursor, at: Int) -> Bool {
+  cursor.cut_number is some(spacing) and @paragraph.is_inside_number(cursor.at, at, spacing)
+}
+
+// A wording's own digits may stop inside a typed number, before the search finds that a slot could
+// begin there too. Then it takes a second search to see what can come in that number's place.
+fn Matcher.outside_numbers(self, paragraph: Paragraph, take stop: Stop) -> Stop {
+  if not stop.is_inside_number(paragraph, stop.at) { return stop }
+
+  var search = @search_again(paragraph, stop)
+  _ = search.match_sentences()
+  search.stop
 }

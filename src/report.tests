@@ -78,3 +78,41 @@ test "after another sentence, a number isn't offered if it only leads to a headi
   expect offers(sentences, "o. a x") == "a|x > {any_n}"
   expect offers(sentences, "o. a 7") == "a|7 > {any_n} / a heading needs a line of its own"
 }
+
+test "matching stops before all of a number that can't work" {
+  typed = each("5.5", "200", "5,5", "5,000", "5'000", "50.0", "05", "-5", "5.5.5", "5000000000000")
+  expect offers([range], "Expect {typed} to 300 cm.")
+    == "Expect|{typed} to 300 cm. > (a number from 5 to 195 in steps of 5)"
+}
+
+test "a number's own mark isn't taken for the punctuation after its slot" {
+  typed = each("5.5.", "5,10.")
+  expect offers([`a {n}.`, `a {n#1}, {n#2}.`], each("a {typed}", "a 5. a {typed}"))
+    == "a|{typed} > {any_n}"
+}
+
+test "a space is only part of a typed number where it could be a group mark" {
+  typed = each("5 000", "5 0000")
+  expect offers([`a {n} m.`], "a {typed} m.", 1) == "a|{typed} m. > {any_n}"
+  expect offers([`a {n} m.`], "a {typed} m.") == "a 5|{typed[2..]} m. > m."
+  expect offers([`a {n#1} {n#2}.`], "a 5 17.", 1) == "a 5|17. > {any_n}"
+  expect offers([`a {wide} {n}.`], "a 2000 999.", 1) == "a 2000|999. > {any_n}"
+}
+
+test "a number that runs into a word is offered back whole" {
+  typed = each("-5", "2.5", "2,400")
+  expect offers([`a {wide} m.`], "a {typed}m.") == "a|{typed}m. > {any_wide} / {typed} m."
+}
+
+test "a wording's own digits don't stop inside a number, if a slot could begin there too" {
+  sentences: List<Str> = each(["a 7 m.", `a {n} m.`], [`a {n} m.`, "a 7 m."])
+  (typed, source) = each(("7.5", 0), ("7 500", 1))
+  text = each("a {typed} m.", "a 7 m. a {typed} m.")
+  expect offers(sentences + [`a {twin}`], text, source) == "a|{typed} m. > {any_n} / 7 m."
+  expect offers(["a 7 m."], "a 7.5 m.") == "a 7|.5 m. > m."
+}
+
+test "a long run of digits and marks is reported like a short one" {
+  typed = "5" + each("5", ".5", " 555").repeat(2000)
+  expect offers([`a {n} m.`], "a {typed} m.", 1) == "a|{typed} m. > {any_n}"
+}

@@ -1,6 +1,6 @@
 // Where matching stopped, and what could come next there.
 import ./letters
-import ./number { Form, Values }
+import ./number { Form, Spacing, Values }
 import ./typed { Paragraph }
 
 pub type Next = words(Text) | number(NumberOffer) | space | no_space | new_line
@@ -11,7 +11,26 @@ pub data NumberOffer { before: Text, from: Text, to: Text, step: Text }
 
 // The sentence that begins at `start` matched as far as `at`, which is never inside a word.
 // `heading_end` is the furthest that a whole heading got, if it ended a line that it didn't begin.
-pub data Stop { start: Int, at: Int, next: Set<Next> = Set(), heading_end: Int = 0 }
+// A typed number counts as one word if it begins at one of `number_starts`, where a slot wanted
+// one.
+pub data Stop {
+  start: Int,
+  at: Int,
+  next: Set<Next> = Set(),
+  heading_end: Int = 0,
+  number_starts: List<(Int, Spacing)> = [],
+}
+
+// Returns a stop for another search of the same sentence, which knows its numbers in advance.
+pub fn Stop.restarted(self) -> Stop {
+  Stop { start: @start, at: @start, number_starts: @number_starts }
+}
+
+pub fn Stop.is_inside_number(self, paragraph: Paragraph, at: Int) -> Bool {
+  @number_starts.any(
+    ((from, spacing)) => from < at and paragraph.is_inside_number(from + 1, at, spacing)
+  )
+}
 
 // Notes that a pattern wanted `rest` at `at`, after a space if `wants_space`, and that something
 // else was typed. If `rest` is empty, the pattern was finished, but a sentence can't end here.
@@ -32,6 +51,8 @@ pub fn Stop.note_number(
   form: Form,
 ) {
   claim @at >= old @at
+
+  if not wants_space { @number_starts.push_unique((at, form.spacing())) }
 
   // Unless its sign was typed, a number wants a digit, and it doesn't matter which.
   has_sign = values.from < 0 and paragraph.chars.get(paragraph.start_after(at)) == '-'
@@ -58,11 +79,16 @@ fn Stop.note_wanted(
   wants_word = not wants_space and wanted is some(c) and letters.is_in_word(c)
   wants_what_follows = wanted.map(letters.folded) == paragraph.chars.get(here).map(letters.folded)
   follows_word = at > @start and paragraph.is_in_word(at - 1)
-  if follows_word and (wants_word or paragraph.is_in_word(at)) {
+  if (follows_word and (wants_word or paragraph.is_in_word(at)))
+      or @is_inside_number(paragraph, at) {
     var word_start = at
-    while word_start > @start and paragraph.is_in_word(word_start - 1) { word_start -= 1 }
+    while word_start > @start
+        and (paragraph.is_in_word(word_start - 1) or @is_inside_number(paragraph, word_start)) {
+      word_start -= 1
+    }
 
-    space = if wants_space and wanted is not none { " " } else { "" }
+    has_space = (wants_space and wanted is not none) or paragraph.is_space(at - 1)
+    space = if has_space { " " } else { "" }
     @add(word_start, offer("{paragraph.text(word_start, at)}{space}"))
   } else if wanted is none {
     @add(here, if paragraph.follows_full_stop(at) { :space } else { :new_line })
@@ -87,6 +113,10 @@ pub fn Stop.merge(edit self, take other: Stop) {
 }
 
 fn Stop.add(edit self, at: Int, take next: Next) {
-  if at > @at { self = Stop { start: @start, at, heading_end: @heading_end } }
+  if at > @at {
+    @at = at
+    @next = Set()
+  }
+
   if at == @at { _ = @next.add(next) }
 }

@@ -2,6 +2,7 @@
 // or a heading from a wrapped line, so this just says where a sentence might end.
 import unicode
 import ./letters { visible, visible_chars }
+import ./number { Spacing }
 
 pub type Paragraph {
   pub readonly chars: List<Char> = [],
@@ -51,6 +52,29 @@ pub fn Paragraph.is_space(self, at: Int) -> Bool { @chars.get(at) == ' ' }
 
 pub fn Paragraph.is_in_word(self, at: Int) -> Bool {
   @chars.get(at) is some(c) and letters.is_in_word(c)
+}
+
+// Returns true if one typed number begins before `from` and goes on after `to`. It needn't be well
+// formed, so "24,00" is one.
+pub fn Paragraph.is_inside_number(self, from: Int, to: Int, spacing: Spacing) -> Bool {
+  every at in from..=to {
+    @is_in_number(at, spacing) and (@is_in_number(at - 1, spacing) or @chars.get(at - 1) == '-')
+  }
+}
+
+// Returns true for a digit, or for a mark that joins two.
+fn Paragraph.is_in_number(self, at: Int, spacing: Spacing) -> Bool {
+  match @chars.get(at).map(letters.folded) {
+    some('0'..='9') => true
+    some('.' | ',' | '\'') => @has_digits(at - 1, at) and @has_digits(at + 1, at + 2)
+    some(' ') if spacing is :spaced =>
+      @has_digits(at - 1, at) and not @has_digits(at - 4, at) and @has_digits(at + 1, at + 4)
+    else => false
+  }
+}
+
+fn Paragraph.has_digits(self, from: Int, to: Int) -> Bool {
+  every at in from..to { @chars.get(at) is some('0'..='9') }
 }
 
 pub fn Paragraph.follows_opening(self, at: Int) -> Bool {
