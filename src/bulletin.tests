@@ -201,6 +201,84 @@ test "after another sentence on its line, nothing is offered that only leads to 
   }
 }
 
+test "every value that's offered can come next, and every one that can is offered" (seed: Int) {
+  var rng = random.new(seed)
+  made_up = model.made_up(edit rng, model.numeric)
+  phrases = catalog.parse(made_up.catalog_text + "sentence first\nx: o.\ny: o.\nz: o.")
+  for source in 0..3 {
+    matcher = Matcher { catalog: phrases, source, limit: 2 }
+    scales = made_up.scales.map(own => own[source])
+    all_sentences = made_up.translations(source).keys() + ["o."]
+    for position, before in ["", "o. "] {
+      possible = all_sentences.filter(other => position == 0 or model.ends_with_full_stop(other))
+      for _ in 0..5 {
+        text = forecaster.with_typo(edit rng, model.one_of(edit rng, all_sentences))
+        found = read_sentences(matcher, forecaster.disguised(edit rng, before + text))
+        :unmatched(miss) = found.get(position)?.outcome else continue
+        expect not possible.has(text)
+        check_value_offers(miss, scales, possible)
+        check_number_stop(miss, text, possible)
+      }
+    }
+  }
+}
+
+fn spelled_out(next: Next, scales: [model.Scale]) -> List<Next> {
+  :number(offer) = next else return [next]
+  for scale in scales {
+    if scale.step == offer.step
+        and scale.values.find(offer.from) is some(first)
+        and scale.values.find(offer.to) is some(last)
+        and first < last {
+      return scale.values[first..=last].map(value => :words(offer.before + value))
+    }
+  }
+
+  panic("an offer is two or more of one number's values")
+}
+
+fn check_value_offers(miss: Miss, scales: [model.Scale], possible: [Text]) {
+  matched = model.key(miss.matched)
+  endings = possible.filter_map(other => other.strip_prefix(matched))
+  offered = miss.next.flat_map(next => spelled_out(next, scales))
+  expect offered.all(next => endings.any(ending => begins(ending, next, matched)))
+
+  // A value is only offered with its group mark.
+  unmarked =
+    offered.filter_map(next => if next is :words(words) { without_marks(words) } else { none })
+  for ending in endings {
+    // A number that's joined to a word is part of it, even if it has a sign.
+    unsigned = if ending.bytes is ['-', '0'..='9', ..] { ending[1..] } else { ending }
+    expect goes_on(matched, unsigned)
+      or offered.any(next => begins(ending, next, matched))
+      or unmarked.any(words => words.size >= 4 and without_marks(ending).starts_with(words))
+  }
+}
+
+fn without_marks(text: Str) -> Text {
+  Text.from_chars(model.key(text).char_list().filter(c => c is not ('.' | ',' | '\'' | ' ')))
+}
+
+// Returns true if `rest` could go on with the word or the number that `text` ends with.
+fn goes_on(text: Str, rest: Str) -> Bool {
+  last = text.chars.last() else return false
+  (model.is_in_word(last) and begins_word(rest))
+    or (last.is_digit() and rest.bytes is ['.' | ',' | '\'' | ' ', '0'..='9', ..])
+    or (text.bytes is [.., '-'] | [.., '0'..='9', '.' | ',' | '\'' | ' ']
+      and rest.bytes is ['0'..='9', ..])
+}
+
+// No sentence agrees with the text beyond the word or the number where matching stopped, except
+// for a mark or a sign with which a longer number would have gone on.
+fn check_number_stop(miss: Miss, text: Str, possible: [Text]) {
+  var rest =
+    (text.strip_prefix(model.key(miss.matched)) else panic("what matched was typed")).trim()
+  _ = rest.next_char()
+  while goes_on(text[..text.size - rest.size], rest) { _ = rest.next_char() }
+  if rest.bytes is ['.' | ',' | '\'' | ' ' | '-', ..] { _ = rest.next_char() }
+  expect possible.all(other => other.common_prefix(text).size <= text.size - rest.size)
+}
+
 // All that's offered can come next, and all that can come next is offered.
 fn check_offers(miss: Miss, possible: [Text]) {
   matched = model.key(miss.matched)
@@ -225,7 +303,7 @@ fn check_offers_differ(miss: Miss) {
 fn begins(ending: Str, next: Next, matched: Str) -> Bool {
   match next {
     :words(words) => ending.trim().starts_with(model.key(words))
-    :number(_) => panic("these catalogs have no numbers")
+    :number(_) => panic("a number's values are spelled out first")
     :space => ending.starts_with(" ") or (ending.is_empty() and model.ends_with_full_stop(matched))
     :no_space => ending.bytes.first() is some(b) and b is not (' ' | ',' | '.' | ':' | '!' | ')')
     :new_line => ending.is_empty()

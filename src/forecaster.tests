@@ -25,7 +25,7 @@ pub fn bulletin(edit rng: random.Rng, possible: [Text]) -> Text {
 pub fn with_typo(edit rng: random.Rng, text: Str) -> Text {
   chars = text.char_list()
   at = rng.below(chars.size + 1)
-  added = one_of(edit rng, ["", "", " ", "a", "e", "é", "'", ",", ".", "(", ")"])
+  added = one_of(edit rng, ["", "", " ", "a", "e", "é", "'", ",", ".", "(", ")", "0", "5", "-"])
   rest = chars[min(at + rng.below(2), chars.size)..]
   model.key(Text.from_chars(chars[..at]) + added + Text.from_chars(rest))
 }

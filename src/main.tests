@@ -223,7 +223,7 @@ test "editions that can't be printed aren't reported as written" with scenarios 
 
 test "a bulletin on a realistic catalog comes out as the model says" (seed: Int) with scenarios {
   var rng = random.new(seed)
-  made_up = model.made_up(edit rng, each(model.realistic, model.bracketed))
+  made_up = model.made_up(edit rng, each(model.realistic, model.bracketed, model.numeric))
   with_tool(() => {
     write_file("drawn", made_up.catalog_text)
     for source, from in model.languages {

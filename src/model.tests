@@ -7,13 +7,17 @@ pub const languages: List<Text> = ["x", "y", "z"]
 // Some text for each part, in each language.
 type Wordings = List<List<Text>>
 
-data Choice { part_counts: List<Int>, expansions: List<Wordings> }
+// A number is a choice that has a value for each of its expansions.
+data Choice { part_counts: List<Int>, expansions: List<Wordings>, values: List<Int> = [] }
 
-// Each row is one reading, in each language.
-pub data Model { catalog_text: Text, rows: List<List<Text>> }
+// A number's step and all of its values, as one language writes them.
+pub data Scale { step: Text, values: List<Text> }
+
+// Each row is one reading, in each language. Each number has a scale for each language.
+pub data Model { catalog_text: Text, rows: List<List<Text>>, scales: List<List<Scale>> }
 
 // In `words`, "_" stands for a space that the translator put before closing punctuation.
-pub data Style { words: List<Text>, max_parts: Int, endings: List<Text> }
+pub data Style { words: List<Text>, max_parts: Int, endings: List<Text>, numbers: Int = 0 }
 
 pub const plain = Style { words: ["a", "a", "b", ","], max_parts: 2, endings: ["."] }
 
@@ -50,9 +54,20 @@ pub const bracketed = Style {
   endings: [".", ""],
 }
 
+// Numbers run into each other, and into digits and marks that could be their own.
+pub const numeric = Style {
+  words: ["a", "a", "0", "5", "000", "-", ",", ".", "1,5", "("],
+  max_parts: 2,
+  endings: [".", ".", ""],
+  numbers: 2,
+}
+
 pub fn made_up(edit rng: random.Rng, style: Style) -> Model {
   var text = "languages: {languages.join(" ")}\n", choices = List<Choice>()
-  for number in 0..4 {
+  var scales = List<List<Scale>>()
+  for _ in 0..style.numbers { scales.push(add_number(edit text, edit rng, edit choices)) }
+
+  for number in style.numbers..4 {
     text.add("choice c{number}\n")
     var choice = Choice {
       part_counts: List.filled_by(3, _ => 1 + rng.below(style.max_parts)),
@@ -77,8 +92,55 @@ pub fn made_up(edit rng: random.Rng, style: Style) -> Model {
     }
   }
 
-  Model { catalog_text: text, rows }
+  Model { catalog_text: text, rows, scales }
 }
+
+const group_marks: List<Text> = ["", ",", ".", "'", "’", " ", "\u{a0}"]
+
+// Adds a number to the catalog's text, and a choice with an option for each of its values.
+fn add_number(edit text: Text, edit rng: random.Rng, edit choices: List<Choice>) -> List<Scale> {
+  from = [-100_000, -100, 0, 0, 100, 500, 99_950, 100_000][rng.below(8)]
+  step = [5, 50, 100, 500, 1000, 50_000, 100_000][rng.below(7)]
+  values = List.filled_by(1 + rng.below(4), steps => from + steps * step)
+  bounds = [from, values[values.size - 1], step].map(value => written(value, "", "."))
+  text.add("number c{choices.size} from {bounds[0]} to {bounds[1]} by {bounds[2]}\n")
+
+  var forms = List<(Text, Text)>()
+  for name in languages {
+    point = one_of(edit rng, [".", ","])
+    group = one_of(edit rng, group_marks.filter(mark => mark != point))
+    text.add("{name}: 1{group}234{point}5\n")
+    forms.push((group, point))
+  }
+
+  var choice = Choice { part_counts: [1, 1, 1], expansions: [] }
+  for value in values {
+    for is_typed in [true, false] {
+      if not is_typed and value.abs() < 100_000 { continue }
+
+      choice.values.push(value)
+      choice.expansions.push(forms.map(((group, point)) => {
+        [written(value, if is_typed { group } else { "<{group}>" }, point)]
+      }))
+    }
+  }
+
+  choices.push(choice)
+  forms.map(((group, point)) => Scale {
+    step: written(step, group, point),
+    values: values.map(value => written(value, group, point)),
+  })
+}
+
+pub fn written(hundredths: Int, group: Str, point: Str) -> Text {
+  whole = (hundredths.abs() / 100).with_commas().replace(",", group)
+  fraction = (hundredths.abs() % 100).zero_pad(2).trim_suffix("0").trim_suffix("0")
+  "{if hundredths < 0 { "-" } else { "" }}{whole}{point}{fraction}".trim_suffix(point)
+}
+
+// A group mark between < and > is in the editions, but isn't typed.
+fn as_typed(text: Str) -> Text { text.split('>').map(piece => piece.cut('<').0).join("") }
+fn as_printed(text: Str) -> Text { text.replace("<", "").replace(">", "") }
 
 // Adds a phrase to the catalog's text, and returns all that it can expand to.
 fn add_phrase(
@@ -109,7 +171,7 @@ fn add_phrase(
 
     var parts = List.filled(part_counts[language], Text("\{}"))
     for item in items {
-      space = if item is "," | ")" | "\u{a0}!" or rng.below(5) == 0 { "" } else { " " }
+      space = if item is "," | "." | ")" | "\u{a0}!" or rng.below(5) == 0 { "" } else { " " }
       parts[rng.below(parts.size)].add("{space}{item}")
     }
 
@@ -119,13 +181,30 @@ fn add_phrase(
     patterns.push(marked.map(part => part.replace("\{}", "")))
   }
 
-  var expansions: List<Wordings> = [patterns]
+  // Each expansion comes with the value in each of its slots.
+  var expansions: List<(Wordings, List<Int?>)> = [(patterns, [])]
   for (slot, choice) in slots {
-    expansions =
-      expansions.flat_map(outer => choice.expansions.map(inner => filled(outer, slot, inner)))
+    expansions = expansions.flat_map(((outer, values)) => {
+      List.filled_by(choice.expansions.size, at => {
+        (filled(outer, slot, choice.expansions[at]), values + [choice.values.get(at)])
+      })
+    })
   }
 
-  expansions
+  var numbered = List.filled_by(slots.size, at => at).filter(at => slots[at].1.values.size > 0)
+  rng.shuffle(edit numbered)
+  if numbered is [low, high, ..] {
+    ordered = expansions.filter(((_, values)) => {
+      values[low] is some(a) and values[high] is some(b) and a < b
+    })
+
+    if not ordered.is_empty() {
+      text.add("where {slots[low].0} < {slots[high].0}\n")
+      expansions = ordered
+    }
+  }
+
+  expansions.map(((wordings, _)) => wordings)
 }
 
 pub fn one_of(edit rng: random.Rng, texts: [Text]) -> Text { texts[rng.below(texts.size)] }
@@ -183,8 +262,8 @@ fn capitalized(text: Str) -> Text {
 pub fn Model.translations(self, source: Int) -> Map<Text, Set<List<Text>>> {
   var found = Map<Text, Set<List<Text>>>()
   for row in @rows {
-    others = (row[..source] + row[source + 1..]).map(words => capitalized(words))
-    _ = found.get_or_insert(key(row[source]), Set()).add(others)
+    others = (row[..source] + row[source + 1..]).map(words => capitalized(as_printed(words)))
+    _ = found.get_or_insert(key(as_typed(row[source])), Set()).add(others)
   }
 
   found

@@ -1,3 +1,5 @@
+import ./model
+
 test parse_value {
   "0"          => 0
   "-0"         => 0
@@ -56,6 +58,11 @@ test "a value is written with no plus sign and no padding" {
   form = parse_form("1.234,5")
   expect values.map(value => form.write(value)).join(" ")
     == "0 -0,5 0,05 2 999,99 1.000 2.400 1.005,1 -999.999,99"
+}
+
+test "any value is written as the model writes it" (value: Value) {
+  expect parse_form("1’234,5").write(value) == model.written(value, "’", ",")
+  expect parse_form("1234.5").write(value) == model.written(value, "", ".")
 }
 
 fn value_in(form: Str, typed: Str) -> Value? { parse_form(form).read(typed.char_list())?.value }

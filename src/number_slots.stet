@@ -34,12 +34,13 @@ fn Search.match_number(
   if not @cuts_number(cursor, at) { @stop.note_number(@paragraph, at, lacks_space, values, form) }
   if lacks_space { return [] }
 
+  @stop.note_slot_start(@paragraph, at, form.spacing())
   var found = List<(Numeral, Cursor)>()
   for end in at + 1..=min(at + number.max_chars, @paragraph.chars.size) {
     numeral = form.read(@paragraph.chars[at..end]) else continue
     if not values.has(numeral.value) { continue }
 
-    is_cut = @paragraph.is_inside_number(end, end, form.spacing())
+    is_cut = @paragraph.is_inside_number(at + 1, end, form.spacing())
     found.push(
       (numeral, Cursor { at: end, cut_number: if is_cut { form.spacing() } else { none } })
     )

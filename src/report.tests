@@ -112,6 +112,23 @@ test "a wording's own digits don't stop inside a number, if a slot could begin t
   expect offers(["a 7 m."], "a 7.5 m.") == "a 7|.5 m. > m."
 }
 
+test "a typed number begins at its sign, even right after a word" {
+  expect offers(["a-b.", "a.", `a{n}.`], "a-5.") == "a|-5. > -b. / ."
+}
+
+test "a typed number doesn't begin at a mark, even if a slot does" {
+  expect offers(["a 5.", `a 5{n}.`, `a 5 {n}.`], "a 5 999.", 1) == "a 5|999. > {any_n} / ."
+}
+
+test "a typed number goes on as far as any slot that begins inside it could" {
+  sentences: List<Str> = ["a 55 m.", `a {twin}{n}.`]
+  expect offers(sentences, "a 55 000.", 1) == "a|55 000. > {any_n} / 55 m. / 55{any_n}"
+}
+
+test "a value that spans two typed numbers hides no fault after it" {
+  expect offers([`a 555{wide} m.`], "a 5551 010 000.", 1) == "a 5551 010|000. > m."
+}
+
 test "a long run of digits and marks is reported like a short one" {
   typed = "5" + each("5", ".5", " 555").repeat(2000)
   expect offers([`a {n} m.`], "a {typed} m.", 1) == "a|{typed} m. > {any_n}"

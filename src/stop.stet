@@ -26,6 +26,11 @@ pub fn Stop.restarted(self) -> Stop {
   Stop { start: @start, at: @start, number_starts: @number_starts }
 }
 
+// Notes that a number slot begins at `at`, in case a typed number does too.
+pub fn Stop.note_slot_start(edit self, paragraph: Paragraph, at: Int, spacing: Spacing) {
+  if paragraph.chars.get(at) is some('0'..='9' | '-') { @number_starts.push_unique((at, spacing)) }
+}
+
 pub fn Stop.is_inside_number(self, paragraph: Paragraph, at: Int) -> Bool {
   @number_starts.any(
     ((from, spacing)) => from < at and paragraph.is_inside_number(from + 1, at, spacing)
@@ -51,8 +56,6 @@ pub fn Stop.note_number(
   form: Form,
 ) {
   claim @at >= old @at
-
-  if not wants_space { @number_starts.push_unique((at, form.spacing())) }
 
   // Unless its sign was typed, a number wants a digit, and it doesn't matter which.
   has_sign = values.from < 0 and paragraph.chars.get(paragraph.start_after(at)) == '-'
@@ -81,12 +84,7 @@ fn Stop.note_wanted(
   follows_word = at > @start and paragraph.is_in_word(at - 1)
   if (follows_word and (wants_word or paragraph.is_in_word(at)))
       or @is_inside_number(paragraph, at) {
-    var word_start = at
-    while word_start > @start
-        and (paragraph.is_in_word(word_start - 1) or @is_inside_number(paragraph, word_start)) {
-      word_start -= 1
-    }
-
+    word_start = @start_of_word(paragraph, at - 1)
     has_space = (wants_space and wanted is not none) or paragraph.is_space(at - 1)
     space = if has_space { " " } else { "" }
     @add(word_start, offer("{paragraph.text(word_start, at)}{space}"))
@@ -99,6 +97,18 @@ fn Stop.note_wanted(
   } else {
     @add(here, offer(""))
   }
+}
+
+// Returns where the word or the typed number begins that has the character at `within`.
+fn Stop.start_of_word(self, paragraph: Paragraph, within: Int) -> Int {
+  var at = within
+  while at > @start {
+    is_inside_word = paragraph.is_in_word(at - 1) and paragraph.is_in_word(at)
+    if not is_inside_word and not @is_inside_number(paragraph, at) { break }
+    at -= 1
+  }
+
+  at
 }
 
 // Keeps the stop that got further. If they got equally far, either one's offers can come next.
