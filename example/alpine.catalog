@@ -25,6 +25,13 @@ sentence possible
   fr: {avalanches} sont {likelihood} {terrain} {elevation}.
   it: {terrain} {elevation} sono {likelihood} {avalanches}.
 
+sentence new_snow
+  en: Expect {depth#low} to {depth#high} cm of new snow.
+  de: Es fallen {depth#low} bis {depth#high} cm Neuschnee.
+  fr: {depth#low} à {depth#high} cm de neige fraîche sont attendus.
+  it: Sono previsti da {depth#low} a {depth#high} cm di neve fresca.
+  where depth#low < depth#high
+
 sentence trend
   en: The danger will {trend} {when}.
   de: Die Gefahr {trend.1} {when} {trend.2}.
@@ -164,19 +171,18 @@ choice elevation
     fr: en dessous de {height} m
     it: al di sotto dei {height} m
 
-choice height
-  - en: 1800
-    de: 1800
-    fr: 1800
-    it: 1800
-  - en: 2200
-    de: 2200
-    fr: 2200
-    it: 2200
-  - en: 2600
-    de: 2600
-    fr: 2600
-    it: 2600
+# Each language shows how it writes 1234.5. The French space is a no-break one.
+number height from 400 to 4800 by 100
+  en: 1,234.5
+  de: 1.234,5
+  fr: 1 234,5
+  it: 1.234,5
+
+number depth from 5 to 200 by 5
+  en: 1,234.5
+  de: 1.234,5
+  fr: 1 234,5
+  it: 1.234,5
 
 # German splits these verbs around the time.
 choice trend

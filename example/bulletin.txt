@@ -1,7 +1,7 @@
 Avalanche danger
 In Valais and around St. Moritz the avalanche danger is considerable.
 Slab avalanches are possible on very steep north-facing slopes
-above 2200 m.
+above 2,400 m.
 
 Outlook
-The danger will increase quickly overnight.
+Expect 20 to 40 cm of new snow. The danger will increase quickly overnight.
