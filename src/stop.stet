@@ -11,8 +11,7 @@ pub data NumberOffer { before: Text, from: Text, to: Text, step: Text }
 
 // The sentence that begins at `start` matched as far as `at`, which is never inside a word.
 // `heading_end` is the furthest that a whole heading got, if it ended a line that it didn't begin.
-// A typed number counts as one word if it begins at one of `number_starts`, where a slot wanted
-// one.
+// A typed number counts as one word if a slot could begin there too. Those are the `number_starts`.
 pub data Stop {
   start: Int,
   at: Int,
@@ -43,7 +42,7 @@ pub fn Stop.note(edit self, paragraph: Paragraph, at: Int, wants_space: Bool, re
   // Only the attempts that got furthest are kept.
   claim @at >= old @at
 
-  @note_wanted(paragraph, at, wants_space, rest.chars.first(), before => :words("{before}{rest}"))
+  @note_wanted(paragraph, at, wants_space, rest, before => :words(before + rest))
 }
 
 // Notes that any of `values` could come at `at`, after a space if `wants_space`.
@@ -59,7 +58,7 @@ pub fn Stop.note_number(
 
   // Unless its sign was typed, a number wants a digit, and it doesn't matter which.
   has_sign = values.from < 0 and paragraph.chars.get(paragraph.start_after(at)) == '-'
-  @note_wanted(paragraph, at, wants_space, if has_sign { '-' } else { '0' }, before => {
+  @note_wanted(paragraph, at, wants_space, if has_sign { "-" } else { "0" }, before => {
     from = form.write(values.from)
     if values.from == values.to { return :words("{before}{from}") }
 
@@ -67,27 +66,30 @@ pub fn Stop.note_number(
   })
 }
 
-// `wanted` is the first character of what `offer` makes, which is given any text to put before it.
+// `offer` makes what was wanted, which begins as `rest` does. It's given any text to put before it.
 fn Stop.note_wanted(
   edit self,
   paragraph: Paragraph,
   at: Int,
   wants_space: Bool,
-  wanted: Char?,
+  rest: Str,
   offer: fn(Str) -> Next,
 ) {
   here = paragraph.start_after(at)
   if here < @at { return }
 
+  wanted = rest.chars.first()
   wants_word = not wants_space and wanted is some(c) and letters.is_in_word(c)
   wants_what_follows = wanted.map(letters.folded) == paragraph.chars.get(here).map(letters.folded)
   follows_word = at > @start and paragraph.is_in_word(at - 1)
   if (follows_word and (wants_word or paragraph.is_in_word(at)))
       or @is_inside_number(paragraph, at) {
     word_start = @start_of_word(paragraph, at - 1)
-    has_space = (wants_space and wanted is not none) or paragraph.is_space(at - 1)
-    space = if has_space { " " } else { "" }
-    @add(word_start, offer("{paragraph.text(word_start, at)}{space}"))
+    if word_start < @at { return }
+
+    var before = paragraph.text(word_start, at)
+    if (wants_space and wanted is not none) or paragraph.is_space(at - 1) { before.push(' ') }
+    @add(word_start, offer(before))
   } else if wanted is none {
     @add(here, if paragraph.follows_full_stop(at) { :space } else { :new_line })
   } else if wants_space and (paragraph.is_in_word(at) or wants_what_follows) {
