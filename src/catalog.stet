@@ -3,7 +3,7 @@
 import graph
 import ./catalog_file { CatalogError, DraftPair, DraftPhrase, Entry }
 import ./letters
-import ./number { Form, Values }
+import ./number { Form, Value, Values }
 import ./pattern { Pattern, Piece }
 
 pub type Catalog {
@@ -48,6 +48,13 @@ pub fn Catalog.values_of(self, slot: Slot) -> Values? {
   @numbers.get(Int(id))?.values
 }
 
+pub spec fn Catalog.allows(self, id: PhraseId, slot: Int, value: Value) -> Bool {
+  @phrases.get(Int(id)) is some(phrase)
+    and phrase.slots.get(slot) is some(own)
+    and @values_of(own) is some(values)
+    and values.has(value)
+}
+
 // One part of a phrase's wording, or nothing if there's no such part.
 pub spec fn Catalog.pieces(self, id: PhraseId, language: Language, part: Int) -> [Piece] {
   phrase = @phrases.get(Int(id)) else return []
@@ -83,14 +90,14 @@ pub spec fn Catalog.places(
   slot: Slot,
   language: Language,
 ) -> Bool {
-  if slot.kind is :number(_) {
-    return any pieces in wording.parts { pieces.has(:slot(index, 0)) }
-  }
+  if slot.kind is :number(_) { return has_places(wording, index, 1) }
 
-  every option in @options_of(slot) {
-    every part in 0..@parts_of(option, language) {
-      any pieces in wording.parts { pieces.has(:slot(index, part)) }
-    }
+  every option in @options_of(slot) { has_places(wording, index, @parts_of(option, language)) }
+}
+
+pub spec fn has_places(wording: Pattern, slot: Int, part_count: Int) -> Bool {
+  every part in 0..part_count {
+    any pieces in wording.parts { pieces.has(:slot(slot, part)) }
   }
 }
 
@@ -258,6 +265,13 @@ fn Catalog.part_count(self, choice: Choice, language: Language) -> Int {
   @phrases[choice.options[0]].patterns[language].parts.size
 }
 
+fn Catalog.slot_part_count(self, slot: Slot, language: Language) -> Int {
+  match slot.kind {
+    :choice(id) => @part_count(@choices[id], language)
+    :number(_) => 1
+  }
+}
+
 spec fn Catalog.is_split_alike(self, choice: Choice, language: Language) -> Bool {
   every id in choice.options {
     @parts_of(id, language) == @parts_of(choice.options[0], language)
@@ -310,11 +324,11 @@ fn Catalog.check_slots(self, phrase: Phrase) {
     parts = phrase.patterns[language].parts
     pieces = parts.flat_map(part => copy part)
     for index, slot in phrase.slots {
-      part_count = match slot.kind {
-        :choice(id) => @part_count(@choices[id], language)
-        :number(_) => 1
+      invariant every done in 0..index {
+        @places(phrase.patterns[language], done, phrase.slots[done], language)
       }
 
+      part_count = @slot_part_count(slot, language)
       uses = pieces.count(piece => piece is :slot(used, _) and used == index)
       has_every_part = every part in 0..part_count { parts.any(own => own.has(:slot(index, part))) }
       if uses == part_count and has_every_part { continue }

@@ -1,4 +1,6 @@
 // The values that a number can have, and how each language writes them.
+part proofs/digits
+
 import ./letters
 
 // A value counts hundredths, so arithmetic is exact. It has up to six digits before the point.
@@ -46,6 +48,10 @@ pub fn Values.has(self, value: Value) -> Bool {
 
 // Returns the values that are less than `limit`, if there are any.
 pub fn Values.below(self, limit: Value) -> Values? {
+  claim every value: Value {
+    (result is some(kept) and kept.has(value)) == (@has(value) and value < limit)
+  }
+
   if limit <= @from { return none }
   if limit > @to { return self }
 
@@ -54,27 +60,37 @@ pub fn Values.below(self, limit: Value) -> Values? {
 
 // Returns the values that are greater than `limit`, if there are any.
 pub fn Values.above(self, limit: Value) -> Values? {
+  claim every value: Value {
+    (result is some(kept) and kept.has(value)) == (@has(value) and value > limit)
+  }
+
   if limit >= @to { return none }
   if limit < @from { return self }
 
   Values { ..self, from: @to - (@to - limit - 1) / @step * @step }
 }
 
-pub data Form { group_mark: Char?, decimal_mark: Char }
+pub type Form { group_mark: Char?, decimal_mark: Char }
+  claim are_marks(@group_mark, @decimal_mark)
+
+fn are_marks(group_mark: Char?, decimal_mark: Char) -> Bool {
+  decimal_mark is '.' | ','
+    and group_mark is none | some(',' | '.' | '\'' | '’' | ' ' | '\u{a0}' | '\u{202f}')
+    and group_mark != decimal_mark
+}
 
 // Reads the way that a language writes 1234.5.
 pub fn parse_form(text: Str) -> Form {
-  form = match text.char_list() {
-    ['1', '2', '3', '4', decimal_mark, '5'] => Form { group_mark: none, decimal_mark }
-    ['1', group_mark, '2', '3', '4', decimal_mark, '5'] => Form { group_mark, decimal_mark }
+  marks: (Char?, Char) = match text.char_list() {
+    ['1', group, '2', '3', '4', point, '5'] => (group, point)
+    ['1', '2', '3', '4', point, '5'] => (none, point)
     else => fail Mistake.bad_form
   }
 
-  has_known_marks = form.decimal_mark is '.' | ','
-    and form.group_mark is none | some(',' | '.' | '\'' | '’' | ' ' | '\u{a0}' | '\u{202f}')
-  if not has_known_marks or form.group_mark == form.decimal_mark { fail Mistake.bad_form }
+  (group_mark, decimal_mark) = marks
+  if not are_marks(group_mark, decimal_mark) { fail Mistake.bad_form }
 
-  form
+  Form { group_mark, decimal_mark }
 }
 
 // Whether a space can be part of a typed number.
@@ -84,7 +100,37 @@ pub fn Form.spacing(self) -> Spacing {
   if @group_mark is some(mark) and mark.is_space() { :spaced } else { :unspaced }
 }
 
+spec fn Form.whole_part(self, amount: Int, is_grouped: Bool) -> [u8] {
+  require amount >= 0
+
+  if amount >= 100_000 and is_grouped and @group_mark is some(mark) {
+    decimal(amount / 100_000) + utf8_of(Int(mark)) + zero_padded(amount % 100_000 / 100, 3)
+  } else {
+    decimal(amount / 100)
+  }
+}
+
+// The digits after the decimal mark, up to the last that isn't 0.
+spec fn decimals_of(amount: Int) -> [u8] {
+  require amount >= 0
+
+  if amount % 100 == 0 { return [] }
+  decimal(amount / 10 % 10) + (if amount % 10 == 0 { [] } else { decimal(amount % 10) })
+}
+
+// `text` has this form's marks, and no plus sign or padding.
+pub spec fn Form.shows(self, text: [u8], value: Int, is_grouped: Bool) -> Bool {
+  amount = if value < 0 { -value } else { value }
+  decimals = decimals_of(amount)
+  text
+    == (if value < 0 { "-".bytes } else { [] })
+      + @whole_part(amount, is_grouped)
+      + (if decimals.size == 0 { [] } else { utf8_of(Int(@decimal_mark)) + decimals })
+}
+
 pub fn Form.write(self, value: Value, is_grouped: Bool = true) -> Text {
+  claim @shows(result.bytes, value, is_grouped)
+
   whole = value.abs() / 100
   hundredths = value.abs() % 100
   var text = if value < 0 { "-" } else { "" }

@@ -3,6 +3,11 @@
 part of matcher
 
 fn Search.fill_number(edit self, outer: Candidate, slot: Int, id: NumberId) -> List<Candidate> {
+  proved require outer.reading.fits(@matcher.catalog)
+  proved require @matcher.catalog.phrases[outer.reading.phrase].slots.get(slot)?.kind == :number(id)
+  claim identical(self, Search { ..old self, stop: @stop, faults: @faults })
+  claim @matcher.all_fit(result, [outer.reading.phrase])
+
   form = @matcher.catalog.numbers[id].forms[@matcher.source]
   values = outer.reading.values_for(@matcher.catalog, slot)
     else panic("a pair can be met, and its first value leaves room for the second")
