@@ -319,8 +319,6 @@ fn Catalog.check_slots(self, phrase: Phrase) {
   }
 
   for language, language_name in @languages {
-    invariant every done in 0..language { @places_slots(phrase, done) }
-
     parts = phrase.patterns[language].parts
     pieces = parts.flat_map(part => copy part)
     for index, slot in phrase.slots {

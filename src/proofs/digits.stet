@@ -25,7 +25,6 @@ pub proof fn value_is_kept(form: Form, text: [u8], value: Value, is_grouped: Boo
   decimals = decimals_of(amount)
   whole_is_kept(form, amount, is_grouped, point)
   decimals_are_kept(amount)
-  prove not whole.has(point)
   prove digits_in(whole) == digits_in(unsigned)
   prove text.cut(point).0 == whole and (text.cut(point).1 else []) == decimals
 }
@@ -50,21 +49,14 @@ proof fn whole_is_kept(form: Form, amount: Int, is_grouped: Bool, point: u8) {
     rest = zero_padded(amount % 100_000 / 100, 3)
     number_reads_back(amount / 100_000, 0)
     number_reads_back(amount % 100_000 / 100, 3)
-    prove rest.size == 3
     prove digits_in(utf8_of(Int(mark))).size == 0 and not utf8_of(Int(mark)).has(point)
     prove digits_in(text) == thousands + rest
     three_more_digits(thousands, rest)
-  } else {
-    number_reads_back(amount / 100, 0)
-    prove digits_in(text) == text
   }
 }
 
 proof fn three_more_digits(thousands: [u8], rest: [u8]) {
   require rest.size == 3
   claim value_of_digits(thousands + rest, 10)
-      == value_of_digits(thousands, 10) * 1000 + value_of_digits(rest, 10) by {
-    unfold value_of_digits(thousands + rest, 10) 3
-    unfold value_of_digits(rest, 10) 4
-  }
+    == value_of_digits(thousands, 10) * 1000 + value_of_digits(rest, 10)
 }

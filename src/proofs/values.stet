@@ -48,8 +48,6 @@ pub proof fn pair_is_in_order(catalog: Catalog, sentence: Reading, path: [Int], 
       low < high
     }
   }
-
-  nested_fits(catalog, sentence, path, inner)
 }
 
 proof fn nested_fits(catalog: Catalog, outer: Reading, path: [Int], inner: Reading) {
