@@ -50,9 +50,9 @@ None.
   `{a},{b}`. If the run can be divided in two ways that translate differently, it's ambiguous.
 - Where a number could begin, matching never stops inside a typed one. That's an optional `-`, and digits
   with any single `.`, `,` or apostrophe between them. If the form groups by a space, a space counts too,
-  after one to three digits and before three or more.
+  after one to three digits and before three or more. Elsewhere, digits are matched like any other word.
 - A number that's joined to the word before it is offered with that word, as in
-  `A(a number from 1 to 9 in steps of 1)`. An offered number counts as like any number that's typed.
+  `A(a number from 1 to 9 in steps of 1)`. In the order of offers, a number is like any that was typed.
 - `--explain` shows a value in the form of the bulletin's language, however it was typed.
 - A missing form is reported at its `number`, and a `where` that comes before a wording at the `where`.
   The spaces around `<` are optional. A sentence may have a number's name, and a language may still be

@@ -12,7 +12,7 @@ catalog's other languages. If any sentence is unmatched or ambiguous, it prints 
 | `--from LANGUAGE` | The bulletin's language, if it isn't the catalog's first |
 | `--to LANGUAGE` | Print only this edition, without its `[de]` heading |
 | `--pick CODE` | Settle an ambiguous sentence. Repeat it for each one |
-| `--explain` | Show the choices behind each sentence, with their lines in the catalog |
+| `--explain` | Show the choices and values behind each sentence, with their lines in the catalog |
 | `--limit N` | List up to N readings or next phrases for a sentence (12 by default) |
 
 Editions go to standard output, and all else to standard error. It exits with 0 if the editions are
@@ -92,6 +92,37 @@ spells a heading can't be told from one, so it's published as that heading.
 - Every sentence and option needs every language, and each language has to place every slot, or every
   part of it, exactly once. A catalog that breaks a rule is refused, with the line.
 
+### Numbers and ranges
+
+    number depth from 5 to 200 by 5
+      en: 1,234.5
+      de: 1.234,5
+
+    sentence snow
+      en: Expect {depth#low} to {depth#high} cm.
+      de: Es fallen {depth#low} bis {depth#high} cm.
+      where depth#low < depth#high
+
+- A number acts as an unsplit choice with an option for each value, however many there are. It can't
+  have a choice's name.
+- `from` and `to` are both included. The step is 1 without `by`, and has to land exactly on `to`. Each
+  has an optional `-`, up to six digits, and up to two more after a point.
+- Each language shows how it writes 1234.5. The decimal mark is `.` or `,`. The group mark is the other
+  one, `'`, `’`, a plain or no-break space, or nothing.
+- Type a value as your language writes it, with or without the group mark. With the English above, that's
+  `2400` or `2,400`, but not `2.400`, `02400` or `2400.0`. Nothing is rounded.
+- A sentence or an option may have one `where` after its wordings, on two of its own number slots. A pair
+  that breaks it is no reading.
+
+A report offers a number as one line, with the values that can still work:
+
+    $ echo 'Expect 40 to 20 cm of new snow.' | tmp/main example/alpine.catalog
+    standard input:1: unmatched sentence
+      matched:    Expect 40 to
+      stopped at: 20 cm of new snow.
+      could come next:
+        (a number from 45 to 200 in steps of 5)
+
 The example catalog shows all of these. No translator has approved its wordings.
 
 ## What's proved, and what isn't
@@ -101,21 +132,25 @@ proofs, so it's the tests that show that good ones get through.
 
 Proved, from the text that's read to the bytes that are printed:
 - **Only approved words (1).** Apart from spaces and a capital at its start, a printed sentence is the
-  wordings of the options that were chosen, in order. Each wording has the words and slots of a line in
-  the catalog's file, which names that language and belongs to that sentence or option. Where the spaces
-  go, and that the capital is made, are only tested.
+  wordings of the options and the values that were chosen, in order. Each wording has the words and slots
+  of a line in the catalog's file, which names that language and belongs to that sentence or option. Where
+  the spaces go, and that the capital is made, are only tested.
 - **Complete editions (2).** Editions are only printed if every sentence is translated, and nothing else
   but the help goes to standard output. The sentences hold every visible character of the bulletin, in
   order. Each edition is their translations, under its own language's heading, or alone for `--to`.
   They're printed once, and a bulletin is never refused after that. Where the sentences, lines and
   paragraphs divide, and the exit codes, are only tested.
 - **Nothing left out (6).** A catalog is only accepted if each language has a place for every part of
-  every slot. Each slot is filled from its own choice, by one option for all its parts (4), and each
-  option that was chosen comes out whole, however deep it's nested. Which choice a slot's name finds,
-  and which choice an option is filed under, are only tested.
+  every slot. Each slot is filled from its own choice or number, by one option or value for all its
+  parts (4), and each of those comes out whole, however deep it's nested. Which choice or number a slot's
+  name finds, and which choice an option is filed under, are only tested.
 - **No remarks (8).** Editions are only printed if none of the catalog's wordings, used or not, has a `#`
   that the rule forbids. That no line of the file is passed over, and the refusal's message and line, are
   only tested.
+- **Numbers and ranges (9, 10).** Each value in an edition is one that its number allows, and no pair
+  breaks its `where`. It's written with that language's marks and no padding, and reads back as exactly
+  that value. That it's the value that was typed is checked on every run, as below. Reading the values,
+  forms and `where` lines from the catalog's file, and refusing bad ones, are only tested.
 
 Proved a step at a time, with the steps' order only tested:
 - **No guessing (3).** Merging finished readings, and joining sentences into a passage, lose no
@@ -126,19 +161,22 @@ Proved a step at a time, with the steps' order only tested:
 - **Headings (7).** Each sentence that the search finds either ends with a final mark, or has its first
   and last lines to itself. Which marks are final, which line a character is on, and that the search is
   only started where a sentence can begin, are only tested.
+- **Offered numbers (5).** A slot is narrowed to just the values that its number allows and that leave
+  its `where` a way to be met. Recognizing them in the text, and the line that offers them, are only tested.
 
-Checked on every run: the catalog's rules above, and that each reading spells what was typed (4). It's
-proved that, apart from spaces, the readings behind a printed sentence have passed that check for all of
-its text. Which characters count as alike, or as invisible, is only tested.
+Checked on every run: the catalog's rules above, and that each reading, with its values, spells what was
+typed (4, 9). It's proved that, apart from spaces, the readings behind a printed sentence have passed that
+check for all of its text. Which characters count as alike, or as invisible, is only tested.
 
 Only tested: that every sentence is recognized, where matching stops and what's offered next (5), and
 that ambiguous sentences are flagged and no others. A model writes out every sentence of small random
 catalogs, and tries every way of dividing a bulletin. The catalogs have headings, capitals, accents,
-apostrophes, abbreviations, brackets, no-break spaces and options in up to three parts. The bulletins have
-wrapped lines, typos and other spellings, and go through the whole command. The catalog's error messages
-and the reports' layout are tested by examples.
+apostrophes, abbreviations, brackets, no-break spaces, numbers, ranges and options in up to three parts.
+The bulletins have wrapped lines, typos and other spellings, and go through the whole command. The
+catalog's error messages, the reports' layout and stopping before a whole number are tested by examples.
 
 With 200 sentences and 20,000 options, the catalog loads in about 50 ms and a sentence takes about 2 ms.
+A number's count of values doesn't matter: 20,000 ranges over 200 million values take about 0.1 s.
 Matching slows down if many split choices in a row could each take the same repeated word: 16 of them
 take half a second, and each one more doubles that.
 A report on a sentence that doesn't begin its line takes longer if its full stop comes from an option:
