@@ -150,7 +150,8 @@ Proved, from the text that's read to the bytes that are printed:
 - **Numbers and ranges (9, 10).** Each value in an edition is one that its number allows, and no pair
   breaks its `where`. It's written with that language's marks and no padding, and reads back as exactly
   that value. That it's the value that was typed is checked on every run, as below. Reading the values,
-  forms and `where` lines from the catalog's file, and refusing bad ones, are only tested.
+  forms and `where` lines from the catalog's file, refusing bad ones, and which values the steps land on,
+  are only tested.
 
 Proved a step at a time, with the steps' order only tested:
 - **No guessing (3).** Merging finished readings, and joining sentences into a passage, lose no
