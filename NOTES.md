@@ -1,7 +1,13 @@
 # Notes
 
 ## Open questions
-None.
+- Should a line that begins like `#3` be a note even if the catalog has a wording such as `gully #3`? It
+  is one, since a note needs no space, can say anything and may spell an approved sentence. So a sentence
+  that begins with `#` has to follow another on its line, a heading that does can't be typed, and a
+  sentence can't be wrapped just before its `#`. Such a line is left out of the editions with no warning.
+- Should a pick survive a line break that's added to the bulletin's last line? It doesn't, since codes
+  have to stay as they were, and those differ. So if the last line has no line break, starting a new line
+  for a note below it changes the codes, and an old one is refused. The note itself changes nothing.
 
 ## Rules that must always hold
 1. Every word of an edition was approved in the catalog, for that language.
@@ -11,8 +17,9 @@ None.
    chooses for me.
 4. A sentence is only translated by choices that spell what I typed. Both halves of a split choice
    come from the same option.
-5. Any sentence that the catalog can produce is recognized. For any other, I see where matching
-   stopped, and what's offered next really can come next. That goes for every value of an offered number.
+5. Outside a note, any sentence that the catalog can produce is recognized. For any other, I see where
+   matching stopped, and what's offered next really can come next. That goes for every value of an offered
+   number.
 6. No translation leaves out a place, a slope or a condition because the catalog forgot it.
 7. Text that shares a line with another sentence is never published as a heading.
 8. A catalog never gives an edition if any of its wordings, used or not, has a `#` outside a slot's
@@ -20,6 +27,8 @@ None.
 9. A number in an edition has exactly the value that I typed, is one that the catalog allows, and is in
    that language's approved form.
 10. No edition has a pair that breaks its `where`.
+11. No word of a note is ever published.
+12. Adding, rewording or removing a note changes no edition and no pick code.
 
 ## Other rules that a user would notice
 - Matching ignores case, the style of apostrophes, invisible characters, how accents are encoded, the
@@ -30,6 +39,10 @@ None.
 - A sentence may be wrapped over lines, but not over a blank line. It ends at the end of a line, or at
   a space after `. ! ? : …` and any quotes or brackets, wherever the catalog lets it. If the next one
   begins with closing punctuation, that space is optional.
+- A bulletin's line is a note if its first visible character is `#`, so any spaces or invisible characters
+  may come before that. It runs to the next LF, over any other line break.
+- For a pick code, a note's line is taken out with its own line ending. The ending of the line before it
+  stays, and so does a byte order mark at the start of the file.
 - Any sentence that, as typed, doesn't end with those marks is a heading, even if it ends with another
   such as `。`. It has to begin its line as well as end it, but may be indented or wrapped.
 - After another sentence on the same line, nothing is offered that only leads to a heading. A new line
@@ -72,7 +85,8 @@ None.
   So two in a row may be reported as one.
 - A pick that settles nothing is refused. So are two picks for one sentence. If a list of readings
   is cut short, a pick needs the same `--limit` as the report that showed it.
-- An empty bulletin is refused. So is a catalog in which a sentence can come out with no words.
+- A bulletin with nothing but notes and blank lines is refused as empty. A catalog is refused if a
+  sentence can come out with no words.
 - A choice can't contain itself, so a catalog spells out lists of one, two or three places, and so on.
   Otherwise nesting has no limit.
 - Both files are UTF-8, and their lines end with LF or CR LF. Any other line break is a space in a
