@@ -8,6 +8,7 @@ import ./catalog_file
 import ./edition
 import ./letters
 import ./matcher { Limit, Matcher }
+import ./notes
 import ./picks { Picks }
 import ./report { Reporter }
 
@@ -148,13 +149,13 @@ fn run(options: Options) {
   matcher = Matcher { catalog: phrases, source, limit: options.limit }
   only = options.to.map(name => target_named(matcher, name))
 
-  text = read_text(options.bulletin)
-  found = bulletin.read_sentences(matcher, text)
+  stripped = notes.strip(read_text(options.bulletin))
+  found = bulletin.read_sentences(matcher, stripped.text)
   if found.is_empty() {
     fail Failure { message: "{name_of(options.bulletin)}: it's empty" }
   }
 
-  given = Picks(text, options.pick)
+  given = Picks(stripped.text, options.pick)
   sentences = given.apply(found)
   prove bulletin.typed_in(sentences) == bulletin.typed_in(found) by {
     bulletin.same_texts(sentences, found)
@@ -163,6 +164,7 @@ fn run(options: Options) {
   reporter = Reporter {
     matcher,
     picks: given,
+    stripped,
     file_name: name_of(options.bulletin),
     explains: options.explain,
   }

@@ -611,3 +611,126 @@ test "a value that isn't allowed is reported with those that are" with scenarios
       }
   })
 }
+
+const drafting = """
+  languages: en de fr
+  number depth from 5 to 200 by 5
+    en: 1,234.5
+    de: 1.234,5
+    fr: 1234,5
+  sentence outlook
+    en: Outlook
+    de: Tendenz
+    fr: Tendance
+  sentence avoid
+    en: Avoid steep slopes.
+    de: Steile Hänge meiden.
+    fr: Évitez les pentes raides.
+  sentence snow
+    en: Expect \{depth#low} to \{depth#high} cm.
+    de: Es fallen \{depth#low} bis \{depth#high} cm.
+    fr: \{depth#low} à \{depth#high} cm sont attendus.
+    where depth#low < depth#high
+  sentence large
+    en: \{they} are large.
+    de: \{they} sind gross.
+    fr: \{they.1} sont \{they.2}.
+  choice they
+    - en: they
+      de: sie
+      fr: elles | grandes
+    - en: they
+      de: sie
+      fr: ils | grands
+  """
+
+fn run_draft(arguments: Str, input: Str) -> CommandResult {
+  write_file("catalog", drafting)
+  run_command("catalog {arguments}", input: input)
+}
+
+test "a note isn't translated, even if it spells an approved sentence" with scenarios {
+  with_tool(() => {
+    input = """
+      # draft of 7 January
+      Outlook
+        #check the wind at noon
+      Expect 20 to 40 cm.
+      # Avoid steep slopes.
+
+      """
+    expect run_draft("", input) == CommandResult {
+      stdout: "[de]\nTendenz\nEs fallen 20 bis 40 cm.\n\n[fr]\nTendance\n20 à 40 cm sont attendus.\n",
+    }
+  })
+}
+
+test "a note can go between the lines of a wrapped sentence" with scenarios {
+  with_tool(() => {
+    input = "Expect 20 to\n# was 30. Ask again at 15:00!\n40 cm. Avoid steep slopes.\n"
+    expect run_draft("--to de", input)
+      == CommandResult { stdout: "Es fallen 20 bis 40 cm. Steile Hänge meiden.\n" }
+  })
+}
+
+test "a note neither divides a paragraph nor joins two" with scenarios {
+  with_tool(() => {
+    input = "Steile Hänge meiden.\r\n#\r\n\r\n# für morgen\r\n\r\nTendenz\r\n\t## prüfen\r\nEs fallen 5 bis 10 cm.\r\n# Ende"
+    expect run_draft("--from de --to en", input)
+      == CommandResult { stdout: "Avoid steep slopes.\n\nOutlook\nExpect 5 to 10 cm.\n" }
+  })
+}
+
+test "a report counts the notes' lines, but doesn't show them" with scenarios {
+  with_tool(() => {
+    write_file(
+      "bulletin",
+      "# first note\nOutlook\n# second note\n# third note\nAvoid steap slopes.\n",
+    )
+    result = run_draft("bulletin", "")
+    expect result.exit_code == 1 and result.stdout == ""
+    expect result.stderr.starts_with("bulletin:5: unmatched") and not result.stderr.contains("note")
+  })
+}
+
+test "--explain, ambiguous sentences and wrapped ones count the notes' lines too" with scenarios {
+  with_tool(() => {
+    input = "#\nOutlook\n#\n\nThey are\n#\nlarge. Expect 20 to\n#\n10 cm."
+    places = run_draft("--explain", input).stderr
+      .lines()
+      .filter_map(line => line.strip_prefix("standard input:").map(rest => Text(rest)))
+    expect places == ["2: Outlook", "5: ambiguous sentence", "9: unmatched sentence"]
+  })
+}
+
+test "a pick code is the one that the bulletin has without its notes" with scenarios {
+  with_tool(() => {
+    note = each("", "# \"they\" are the snowdrifts, so reading 2\n")
+    expect run_draft("--to fr --pick e5ec2424", "Avoid steep slopes.\n{note}They are large.\n")
+      == CommandResult { stdout: "Évitez les pentes raides.\nIls sont grands.\n" }
+  })
+}
+
+test "a bulletin with only notes and blank lines is empty" with scenarios {
+  with_tool(() => {
+    input = each("# nothing yet\n\n  # Avoid steep slopes.\n", "#", "\u{feff}# nothing yet")
+    expect run_draft("", input) == refused("standard input: it's empty")
+  })
+}
+
+test "a # after other text on a line doesn't begin a note" with scenarios {
+  with_tool(() => {
+    result = run_draft("", "Avoid steep slopes. # check at noon\n")
+    expect result.exit_code == 1 and result.stdout == ""
+    expect result.stderr.contains("unmatched sentence")
+      and result.stderr.contains("# check at noon")
+  })
+}
+
+test "a line that begins with # is a note, even if a wording has that #" with scenarios {
+  with_tool(() => {
+    gullies = "languages: en de\nsentence s\nen: #3 is icy.\nde: #3 ist eisig.\nsentence t\nen: Go.\nde: Los."
+    expect to_german(gullies, "#3 is icy.\nGo. #3 is icy.\n")
+      == CommandResult { stdout: "Los. #3 ist eisig.\n" }
+  })
+}

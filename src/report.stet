@@ -3,20 +3,27 @@
 import ./bulletin { Miss, Sentence }
 import ./letters
 import ./matcher { Matcher }
+import ./notes { Stripped }
 import ./picks { Picks }
 import ./reading { Reading }
 import ./stop { Next }
 import ./version { Version }
 
-// `file_name` is the bulletin's.
-pub data Reporter { matcher: read Matcher, picks: read Picks, file_name: Text, explains: Bool }
+// `stripped` and `file_name` are the bulletin's.
+pub data Reporter {
+  matcher: read Matcher,
+  picks: read Picks,
+  stripped: read Stripped,
+  file_name: Text,
+  explains: Bool,
+}
 
 // Returns the lines about one sentence, if there's anything to say.
 pub fn Reporter.describe(self, position: Int, sentence: Sentence) -> List<Text> {
   match sentence.outcome {
     :translated(_) if not @explains => []
     :translated(version) =>
-      ["{@file_name}:{sentence.line}: {sentence.text}"] + @describe_choices(version, "  ")
+      ["{@place(sentence.line)}: {sentence.text}"] + @describe_choices(version, "  ")
     :ambiguous(versions, may_have_more) =>
       @describe_versions(position, sentence, versions, may_have_more)
     :unmatched(miss) => @describe_miss(miss)
@@ -29,9 +36,12 @@ pub fn summary(sentences: [Sentence]) -> Text {
   "no edition was written: {unmatched} unmatched, {ambiguous} ambiguous"
 }
 
+// A sentence's `line` doesn't count the notes before it, but the forecaster's editor does.
+fn Reporter.place(self, line: Int) -> Text { "{@file_name}:{@stripped.typed_line(line)}" }
+
 fn Reporter.describe_miss(self, miss: Miss) -> List<Text> {
   var lines: List<Text> = [
-    "{@file_name}:{miss.line}: unmatched sentence",
+    "{@place(miss.line)}: unmatched sentence",
     "  matched:    {if miss.matched.is_empty() { "(nothing)" } else { miss.matched }}",
     "  stopped at: {if miss.rest.is_empty() { "(the end)" } else { miss.rest }}",
     "  could come next:",
@@ -86,7 +96,7 @@ fn Reporter.describe_versions(
   versions: [Version],
   may_have_more: Bool,
 ) -> List<Text> {
-  var lines: List<Text> = ["{@file_name}:{sentence.line}: ambiguous sentence", "  {sentence.text}"]
+  var lines: List<Text> = ["{@place(sentence.line)}: ambiguous sentence", "  {sentence.text}"]
   for index, version in versions {
     lines.push("  reading {index + 1}, chosen by --pick {@picks.code(position, version)}")
     for target, language in @matcher.targets() {

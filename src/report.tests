@@ -1,4 +1,5 @@
 import ./catalog
+import ./notes
 
 const numbers = """
   languages: en de
@@ -24,7 +25,9 @@ fn offers(sentences: [Str], text: Str, source: Int = 0) -> Text {
   found = bulletin.read_sentences(matcher, text)
   :unmatched(miss) = found.last()?.outcome else return "matched"
   given = Picks(text, [])
-  lines = Reporter { matcher, picks: given, file_name: "", explains: false }.describe_miss(miss)
+  stripped = notes.strip(text)
+  reporter = Reporter { matcher, picks: given, stripped, file_name: "", explains: false }
+  lines = reporter.describe_miss(miss)
   "{miss.matched}|{miss.rest} > {lines[4..].map(line => line.trim()).join(" / ")}"
 }
 
