@@ -1,6 +1,7 @@
 Avalanche danger
 In Valais and around St. Moritz the avalanche danger is considerable.
 Slab avalanches are possible on very steep north-facing slopes
+# This is a note, and isn't published. Check the height with the observer at noon.
 above 2,400 m.
 
 Outlook

@@ -50,3 +50,29 @@ pub fn disguised(edit rng: random.Rng, text: Str) -> Text {
 
   typed
 }
+
+// Puts notes before, between and after the `lines`, which have their endings. Some notes spell one
+// of the `possible` sentences. Also returns the number that each of the lines then has.
+pub fn with_notes(edit rng: random.Rng, lines: [Str], possible: [Text]) -> (Text, List<Int>) {
+  var text = "", numbers = List<Int>()
+  for line in lines {
+    while rng.below(2) == 0 {
+      text.add(note(edit rng, possible) + one_of(edit rng, ["\n", "\r\n"]))
+    }
+
+    numbers.push(text.count("\n") + 1)
+    text.add(line)
+  }
+
+  if text.ends_with("\n") {
+    text.add(note(edit rng, possible) + one_of(edit rng, ["", "\n"]))
+  }
+
+  (text, numbers)
+}
+
+fn note(edit rng: random.Rng, possible: [Text]) -> Text {
+  indent = one_of(edit rng, ["", "", "  ", "\t", "\u{a0}", "\u{200b}"])
+  start = one_of(edit rng, ["#", "# ", "##", "#3", "#\u{301}", "#\r", "#\u{2028}"])
+  indent + start + (if rng.below(4) == 0 { "" } else { one_of(edit rng, possible) })
+}

@@ -734,3 +734,36 @@ test "a line that begins with # is a note, even if a wording has that #" with sc
       == CommandResult { stdout: "Los. #3 ist eisig.\n" }
   })
 }
+
+test "notes change nothing that's printed, except for line numbers" (seed: Int) with scenarios {
+  var rng = random.new(seed)
+  made_up = model.made_up(edit rng, each(model.realistic, model.numeric))
+  with_tool(() => {
+    write_file("drawn", made_up.catalog_text)
+    for source, from in model.languages {
+      possible = made_up.translations(source).keys()
+      text = forecaster.disguised(edit rng, forecaster.bulletin(edit rng, possible))
+        + model.one_of(edit rng, ["", "\n"])
+      (noted, numbers) = forecaster.with_notes(edit rng, text.split_inclusive('\n'), possible)
+      mark = model.one_of(edit rng, ["", "\u{feff}"])
+
+      command = "drawn --from {from} --explain"
+      picks = codes_in(run_command(command, input: mark + text)).first() else ""
+      for arguments in [command, "{command} {picks}"] {
+        plain = run_command(arguments, input: mark + text)
+        expect run_command(arguments, input: mark + noted)
+          == CommandResult { ..plain, stderr: renumbered(plain.stderr, numbers) }
+      }
+    }
+  })
+}
+
+fn renumbered(messages: Str, numbers: [Int]) -> Text {
+  messages.split_inclusive('\n')
+    .map(line => {
+      after_name = line.strip_prefix("standard input:") else return Text(line)
+      (digits, some(rest)) = after_name.cut(':') else panic("a place ends with a colon")
+      "standard input:{numbers[(digits.to_int() else panic("it's a line number")) - 1]}:{rest}"
+    })
+    .join("")
+}

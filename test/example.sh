@@ -7,6 +7,6 @@ for language in de fr it; do
   "$PROGRAM" "$example/alpine.catalog" "$example/bulletin.txt" --to $language > edition
   "$PROGRAM" "$example/alpine.catalog" edition --from $language --to en > back
 
-  # Editions don't wrap their lines.
-  test "$(tr '\n' ' ' < back)" = "$(tr '\n' ' ' < "$example/bulletin.txt")"
+  # Editions don't wrap their lines, and have no notes.
+  test "$(tr '\n' ' ' < back)" = "$(grep -v '^#' "$example/bulletin.txt" | tr '\n' ' ')"
 done
