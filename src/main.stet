@@ -129,11 +129,23 @@ fn run(options: Options) {
     }
   }
 
-  // The sentences that are printed cover all of the bulletin that was named.
+  // The sentences and the pick codes are made from the bulletin without its notes.
+  claim before bulletin.read_sentences(_, given) {
+    any read_text(file) returned text {
+      identical(file, options.bulletin) and given.bytes == notes.without_notes(text)
+    }
+  }
+
+  claim before Picks.new(given, _) {
+    any bulletin.read_sentences(_, text) returned _ { given == text }
+  }
+
+  // The sentences that are printed cover all of the bulletin that was named, except for its notes.
   claim before print_editions(_, sentences, _) {
     any read_text(file) returned text {
       identical(file, options.bulletin)
-        and bulletin.typed_in(sentences) == letters.visible(unicode.nfc_spec(text))
+        and bulletin.typed_in(sentences)
+          == letters.visible(unicode.nfc_spec(notes.without_notes(text)))
     }
   }
 

@@ -8,21 +8,85 @@ const byte_order_mark = "\u{feff}"
 // number that an editor shows.
 pub data Stripped { text: Text, typed_lines: List<Int> }
 
+spec fn begins_note(line: [u8]) -> Bool { letters.visible(line).first() == '#' }
+
+// The lines that aren't notes, byte for byte and with their endings.
+spec fn other_lines(text: [u8]) -> [u8] {
+  decreases text.size
+
+  if text.is_empty() { return [] }
+
+  end = min(text.find_or_end('\n') + 1, text.size)
+  (if begins_note(text[..end]) { [] } else { text[..end] }) + other_lines(text[end..])
+}
+
+pub spec fn without_notes(text: [u8]) -> [u8] {
+  start = if text.starts_with("\u{feff}") { 3 } else { 0 }
+  text[..start] + other_lines(text[start..])
+}
+
+// Putting a note's line in, or taking it out, changes nothing. Rewording is one and then the other.
+pub proof fn note_is_ignored(before: [u8], note: [u8], after: [u8]) {
+  require begins_note(note), not note[..note.size - 1].has('\n')
+  require note.last() == '\n' or after.is_empty()
+
+  // It goes at the start of a line, and after any byte order mark.
+  require before.last() == '\n'
+    or before == "\u{feff}"
+    or (before.is_empty()
+      and not note.starts_with("\u{feff}")
+      and not after.starts_with("\u{feff}"))
+
+  claim without_notes(before + note + after) == without_notes(before + after)
+
+  start = if before.starts_with("\u{feff}") { 3 } else { 0 }
+  prove (before + note + after).starts_with("\u{feff}") == before.starts_with("\u{feff}")
+  prove (before + after).starts_with("\u{feff}") == before.starts_with("\u{feff}")
+  prove (before + note + after)[start..] == before[start..] + (note + after)
+  prove (before + after)[start..] == before[start..] + after
+  lines_join(before[start..], note + after)
+  lines_join(before[start..], after)
+  lines_join(note, after)
+  prove other_lines(note) == []
+}
+
+proof fn lines_join(a: [u8], b: [u8]) {
+  require a.is_empty() or a.last() == '\n' or b.is_empty()
+  decreases a.size
+  claim other_lines(a + b) == other_lines(a) + other_lines(b)
+
+  if not a.is_empty() and not b.is_empty() {
+    end = a.find_or_end('\n') + 1
+    prove (a + b).find_or_end('\n') + 1 == end
+    prove (a + b)[..end] == a[..end] and (a + b)[end..] == a[end..] + b
+    lines_join(a[end..], b)
+  }
+}
+
 pub fn strip(typed: Str) -> Stripped {
+  claim result.text.bytes == without_notes(typed)
+
   // A byte order mark belongs to the file, so it stays even if the first line goes.
-  body = typed.trim_prefix(byte_order_mark)
-  var text = Text(typed[..typed.size - body.size]), typed_lines = List<Int>()
-  for index, line in body.split_inclusive('\n') {
+  var rest = typed.trim_prefix(byte_order_mark)
+  var text = Text(typed[..typed.size - rest.size]), typed_lines = List<Int>(), line_number = 0
+  while not rest.is_empty() {
+    invariant text.bytes + other_lines(rest) == without_notes(typed)
+
+    line = rest[..min(rest.bytes.find_or_end('\n') + 1, rest.size)]
+    rest = rest[line.size..]
+    line_number += 1
     if is_note(line) { continue }
 
     text.add(line)
-    typed_lines.push(index + 1)
+    typed_lines.push(line_number)
   }
 
   Stripped { text, typed_lines }
 }
 
 fn is_note(line: Str) -> Bool {
+  claim result == begins_note(line)
+
   for c in line.chars {
     if not c.is_space() and not letters.is_invisible(c) { return c == '#' }
   }
