@@ -41,9 +41,6 @@ pub proof fn note_is_ignored(before: [u8], note: [u8], after: [u8]) {
 
   start = if before.starts_with("\u{feff}") { 3 } else { 0 }
   prove (before + note + after).starts_with("\u{feff}") == before.starts_with("\u{feff}")
-  prove (before + after).starts_with("\u{feff}") == before.starts_with("\u{feff}")
-  prove (before + note + after)[start..] == before[start..] + (note + after)
-  prove (before + after)[start..] == before[start..] + after
   lines_join(before[start..], note + after)
   lines_join(before[start..], after)
   lines_join(note, after)
@@ -57,8 +54,6 @@ proof fn lines_join(a: [u8], b: [u8]) {
 
   if not a.is_empty() and not b.is_empty() {
     end = a.find_or_end('\n') + 1
-    prove (a + b).find_or_end('\n') + 1 == end
-    prove (a + b)[..end] == a[..end] and (a + b)[end..] == a[end..] + b
     lines_join(a[end..], b)
   }
 }
