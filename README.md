@@ -19,6 +19,21 @@ Editions go to standard output, and all else to standard error. It exits with 0 
 complete, 1 if a sentence holds them back, 2 for a bad catalog, file, option or pick, and 3 if the
 output couldn't be written.
 
+## Notes in a bulletin
+
+    # Check the wind at noon.
+    Expect 20 to
+      #was 30
+    40 cm of new snow.
+
+A line that begins with `#` is a note, even if it's indented. It can say anything and go anywhere, and is
+never translated, printed or reported. The bulletin reads as if that line weren't there, so a note neither
+divides a paragraph nor joins two, and it changes no pick code. Reports and `--explain` still count its
+line. A bulletin with only notes and blank lines is refused as empty.
+
+A `#` after other text on a line doesn't begin a note. So if a wording has one, as in `gully #3`, keep it
+away from the start of a line, where the whole line would be left out as a note.
+
 ## When a sentence holds back the editions
 
     $ echo 'Wet avalanches are possible on steep suny slopes.' | tmp/main example/alpine.catalog
@@ -49,7 +64,8 @@ output couldn't be written.
     $ echo 'They can be triggered by a single skier.' | tmp/main example/alpine.catalog --to fr --pick 1e167b51
     Elles peuvent être déclenchées par un seul skieur.
 
-A code only holds for that exact bulletin, so mend the unmatched sentences before you pick.
+A code only holds for that exact bulletin, apart from its notes, so mend the unmatched sentences before
+you pick.
 
 A heading is any sentence that doesn't end with one of `. ! ? : …` and any quotes or brackets. It needs
 a line of its own, though it may be indented or wrapped. A cut-off sentence that's alone on its line and
@@ -136,9 +152,9 @@ Proved, from the text that's read to the bytes that are printed:
   of a line in the catalog's file, which names that language and belongs to that sentence or option. Where
   the spaces go, and that the capital is made, are only tested.
 - **Complete editions (2).** Editions are only printed if every sentence is translated, and nothing else
-  but the help goes to standard output. The sentences hold every visible character of the bulletin, in
-  order. Each edition is their translations, under its own language's heading, or alone for `--to`.
-  They're printed once, and a bulletin is never refused after that. Where the sentences, lines and
+  but the help goes to standard output. The sentences hold every visible character of the bulletin outside
+  its notes, in order. Each edition is their translations, under its own language's heading, or alone for
+  `--to`. They're printed once, and a bulletin is never refused after that. Where the sentences, lines and
   paragraphs divide, and the exit codes, are only tested.
 - **Nothing left out (6).** A catalog is only accepted if each language has a place for every part of
   every slot. Each slot is filled from its own choice or number, by one option or value for all its
@@ -151,6 +167,10 @@ Proved, from the text that's read to the bytes that are printed:
   breaks its `where`. It's written with that language's marks and no padding, and reads back as exactly
   that value. That it's the value that was typed is checked on every run, as below. Reading the values,
   forms and `where` lines from the catalog's file, refusing bad ones, and which values the steps land on,
+  are only tested.
+- **Notes (11, 12).** The text that's matched, and that pick codes are made from, is the bulletin without
+  the lines whose first visible character is `#`, and is otherwise the same byte for byte. Adding, rewording
+  or removing a note's line leaves that text as it was. That reports show no note, and their line numbers,
   are only tested.
 
 Proved a step at a time, with the steps' order only tested:
@@ -173,8 +193,9 @@ Only tested: that every sentence is recognized, where matching stops and what's 
 that ambiguous sentences are flagged and no others. A model writes out every sentence of small random
 catalogs, and tries every way of dividing a bulletin. The catalogs have headings, capitals, accents,
 apostrophes, abbreviations, brackets, no-break spaces, numbers, ranges and options in up to three parts.
-The bulletins have wrapped lines, typos and other spellings, and go through the whole command. The
-catalog's error messages, the reports' layout and stopping before a whole number are tested by examples.
+The bulletins have wrapped lines, typos and other spellings, and go through the whole command, with and
+without notes. The catalog's error messages, the reports' layout and stopping before a whole number are
+tested by examples.
 
 With 200 sentences and 20,000 options, the catalog loads in about 50 ms and a sentence takes about 2 ms.
 A number's count of values doesn't matter: 20,000 ranges over 200 million values take about 0.1 s.
