@@ -34,6 +34,9 @@ line. A bulletin with only notes and blank lines is refused as empty.
 A `#` after other text on a line doesn't begin a note. So if a wording has one, as in `gully #3`, keep it
 away from the start of a line, where the whole line would be left out as a note.
 
+If the bulletin's last line has no line break, adding one changes the pick codes, even if it's only to put
+a note below. So end that line before you pick.
+
 ## When a sentence holds back the editions
 
     $ echo 'Wet avalanches are possible on steep suny slopes.' | tmp/main example/alpine.catalog
@@ -143,51 +146,51 @@ The example catalog shows all of these. No translator has approved its wordings.
 
 ## What's proved, and what isn't
 
-The numbers are those of the rules in NOTES.md. A program that refused every bulletin would meet these
-proofs, so it's the tests that show that good ones get through.
+The figures in brackets refer to the rules in NOTES.md. A program that refused every bulletin would meet
+these proofs, so it's the tests that show that good ones get through.
 
 Proved, from the text that's read to the bytes that are printed:
-- **Only approved words (1).** Apart from spaces and a capital at its start, a printed sentence is the
-  wordings of the options and the values that were chosen, in order. Each wording has the words and slots
-  of a line in the catalog's file, which names that language and belongs to that sentence or option. Where
-  the spaces go, and that the capital is made, are only tested.
-- **Complete editions (2).** Editions are only printed if every sentence is translated, and nothing else
-  but the help goes to standard output. The sentences hold every visible character of the bulletin outside
-  its notes, in order. Each edition is their translations, under its own language's heading, or alone for
-  `--to`. They're printed once, and a bulletin is never refused after that. Where the sentences, lines and
-  paragraphs divide, and the exit codes, are only tested.
-- **Nothing left out (6).** A catalog is only accepted if each language has a place for every part of
-  every slot. Each slot is filled from its own choice or number, by one option or value for all its
-  parts (4), and each of those comes out whole, however deep it's nested. Which choice or number a slot's
-  name finds, and which choice an option is filed under, are only tested.
-- **No remarks (8).** Editions are only printed if none of the catalog's wordings, used or not, has a `#`
-  that the rule forbids. That no line of the file is passed over, and the refusal's message and line, are
-  only tested.
+- **Only approved words (1).** Apart from spaces and a capital at its start, a printed sentence is just the
+  wordings and values that were chosen, in order. Each wording comes from a line in the catalog's file that
+  names that language and belongs to that sentence or option. Where the spaces go, and that the capital is
+  made, are only tested.
+- **Complete editions (2).** Editions are only printed if every sentence is translated, and the sentences
+  hold every visible character outside the notes, in order. Each edition is their translations, under its
+  own language's name, or alone for `--to`. They're printed once, a bulletin is never refused after that,
+  and nothing else but the help goes to standard output. Where the sentences, lines and paragraphs divide,
+  and the exit codes, are only tested.
+- **Nothing left out (4, 6).** A catalog is only accepted if each language has a place for every part of
+  every slot. One option or value, of the slot's own choice or number, fills all its parts, and comes out
+  whole, however deep it's nested.
+- **No stray `#` (8).** Editions are only printed if every `#` in the catalog's wordings, used or not, is in
+  a slot's braces or comes right before a digit or `{`. So a remark that begins like `#3` still gets through.
 - **Numbers and ranges (9, 10).** Each value in an edition is one that its number allows, and no pair
   breaks its `where`. It's written with that language's marks and no padding, and reads back as exactly
-  that value. That it's the value that was typed is checked on every run, as below. Reading the values,
-  forms and `where` lines from the catalog's file, refusing bad ones, and which values the steps land on,
-  are only tested.
-- **Notes (11, 12).** The text that's matched, and that pick codes are made from, is the bulletin without
-  the lines whose first visible character is `#`, and is otherwise the same byte for byte. Adding, rewording
-  or removing a note's line leaves that text as it was. That reports show no note, and their line numbers,
-  are only tested.
+  that value. Which values the steps land on is only tested.
+- **Notes (11, 12).** Matching and pick codes get the bulletin without the lines whose first visible
+  character is `#`, and otherwise unchanged. Adding, rewording or removing such a line changes nothing that
+  they get, as long as the line before it already ends with a line break. That reports show no note, and
+  their line numbers, are only tested.
 
-Proved a step at a time, with the steps' order only tested:
-- **No guessing (3).** Merging finished readings, and joining sentences into a passage, lose no
-  translation. Cutting the list to `--limit` leaves it ambiguous. A sentence is only translated if one
-  translation is left and the search reports no others. An ambiguous one is settled just when the code of
-  exactly one of its readings was given, and then as that reading. Finding the readings, merging
-  unfinished ones and making the codes are only tested.
+These rely on the catalog being read rightly, and some of that is only tested: that no line is passed
+over, which choice or number a slot's name finds, which choice an option belongs to, and the reading of
+values, forms and `where` lines. So is which characters count as alike, or as invisible.
+
+Proved only in part, so that each rule as a whole rests on tests:
+- **No guessing (3).** If the search ends with two different translations, comparing them, joining them to
+  the next sentence or cutting the list to `--limit` never leaves just one. An ambiguous sentence is settled
+  just when the code of exactly one of its readings was given, and then as that reading. That the search
+  misses no translation, and making the codes, are only tested.
 - **Headings (7).** Each sentence that the search finds either ends with a final mark, or has its first
   and last lines to itself. Which marks are final, which line a character is on, and that the search is
   only started where a sentence can begin, are only tested.
-- **Offered numbers (5).** A slot is narrowed to just the values that its number allows and that leave
-  its `where` a way to be met. Recognizing them in the text, and the line that offers them, are only tested.
+- **Offered numbers (5).** The values that are worked out for a slot are exactly those that its number
+  allows and that can still meet its `where`. Recognizing them in the text, and the line that offers them,
+  are only tested.
 
-Checked on every run: the catalog's rules above, and that each reading, with its values, spells what was
-typed (4, 9). It's proved that, apart from spaces, the readings behind a printed sentence have passed that
-check for all of its text. Which characters count as alike, or as invisible, is only tested.
+Checked on every run: that the options and values which were chosen spell what was typed, so that a number
+has the value that was typed (4, 9). If they didn't, the program would stop with no edition. It's proved
+that no printed sentence escapes this check, though the proof leaves out its spaces.
 
 Only tested: that every sentence is recognized, where matching stops and what's offered next (5), and
 that ambiguous sentences are flagged and no others. A model writes out every sentence of small random
