@@ -727,11 +727,45 @@ test "a # after other text on a line doesn't begin a note" with scenarios {
   })
 }
 
-test "a line that begins with # is a note, even if a wording has that #" with scenarios {
+const gullies = """
+  languages: en de
+  number g from 1 to 9
+    en: 1,234.5
+    de: 1.234,5
+  sentence closed
+    en: Gully #\{g} is closed.
+    de: Rinne #\{g} ist gesperrt.
+  sentence closed2
+    en: #\{g} is closed.
+    de: #\{g} ist gesperrt.
+  sentence avoid
+    en: Avoid gullies #1 \{more} above 2400 m.
+    de: Meiden Sie die Rinnen #1 \{more} über 2400 m.
+  choice more
+    - en: \{}
+      de: \{}
+    - en: #2
+      de: #2
+  sentence wind
+    en: The wind is strong.
+    de: Der Wind ist stark.
+  """
+
+test "a line that begins with # and a digit isn't a note" with scenarios {
   with_tool(() => {
-    gullies = "languages: en de\nsentence s\nen: #3 is icy.\nde: #3 ist eisig.\nsentence t\nen: Go.\nde: Los."
-    expect to_german(gullies, "#3 is icy.\nGo. #3 is icy.\n")
-      == CommandResult { stdout: "Los. #3 ist eisig.\n" }
+    input =
+      "The wind is strong.\n#3 is closed.\n# #4 is closed.\n#check at noon\r\r\n# 5 is closed.\n"
+    expect to_german(gullies, input)
+      == CommandResult { stdout: "Der Wind ist stark.\n#3 ist gesperrt.\n" }
+  })
+}
+
+test "a sentence can be wrapped just before its #" with scenarios {
+  with_tool(() => {
+    input = "Avoid gullies #1\n  #2\n# was 2200\nabove 2400 m. Gully\n#\u{200b}5 is closed.\n"
+    expect to_german(gullies, input) == CommandResult {
+      stdout: "Meiden Sie die Rinnen #1 #2 über 2400 m. Rinne #5 ist gesperrt.\n",
+    }
   })
 }
 
