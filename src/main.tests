@@ -223,7 +223,8 @@ test "editions that can't be printed aren't reported as written" with scenarios 
 
 test "a bulletin on a realistic catalog comes out as the model says" (seed: Int) with scenarios {
   var rng = random.new(seed)
-  made_up = model.made_up(edit rng, each(model.realistic, model.bracketed, model.numeric))
+  made_up =
+    model.made_up(edit rng, each(model.realistic, model.bracketed, model.numeric, model.hashed))
   with_tool(() => {
     write_file("drawn", made_up.catalog_text)
     for source, from in model.languages {
@@ -771,7 +772,7 @@ test "a sentence can be wrapped just before its #" with scenarios {
 
 test "notes change nothing that's printed, except for line numbers" (seed: Int) with scenarios {
   var rng = random.new(seed)
-  made_up = model.made_up(edit rng, each(model.realistic, model.numeric))
+  made_up = model.made_up(edit rng, each(model.realistic, model.numeric, model.hashed))
   with_tool(() => {
     write_file("drawn", made_up.catalog_text)
     for source, from in model.languages {

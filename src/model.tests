@@ -62,6 +62,9 @@ pub const numeric = Style {
   numbers: 2,
 }
 
+// A # can begin a sentence, or a line where one is wrapped.
+pub const hashed = Style { words: ["a", "5", "#0", "#9", "("], max_parts: 2, endings: [".", ""] }
+
 pub fn made_up(edit rng: random.Rng, style: Style) -> Model {
   var text = "languages: {languages.join(" ")}\n", choices = List<Choice>()
   var scales = List<List<Scale>>()
