@@ -1,10 +1,6 @@
 # Notes
 
 ## Open questions
-- Should a line that begins like `#3` be a note even if the catalog has a wording such as `gully #3`? It
-  is one, since a note needs no space, can say anything and may spell an approved sentence. So a sentence
-  that begins with `#` has to follow another on its line, a heading that does can't be typed, and a
-  sentence can't be wrapped just before its `#`. Such a line is left out of the editions with no warning.
 - Should a pick survive a line break that's added to the bulletin's last line? It doesn't, since codes
   have to stay as they were, and those differ. So if the last line has no line break, starting a new line
   for a note below it changes the codes, and an old one is refused. The note itself changes nothing.
@@ -17,7 +13,7 @@
    chooses for me.
 4. A sentence is only translated by choices that spell what I typed. Both halves of a split choice
    come from the same option.
-5. Outside a note, any sentence that the catalog can produce is recognized. For any other, I see where
+5. Any sentence that the catalog can produce is recognized, wherever I wrap it. For any other, I see where
    matching stopped, and what's offered next really can come next. That goes for every value of an offered
    number.
 6. No translation leaves out a place, a slope or a condition because the catalog forgot it.
@@ -40,7 +36,8 @@
   a space after `. ! ? : …` and any quotes or brackets, wherever the catalog lets it. If the next one
   begins with closing punctuation, that space is optional.
 - A bulletin's line is a note if its first visible character is `#`, so any spaces or invisible characters
-  may come before that. It runs to the next LF, over any other line break.
+  may come before that. It isn't one if a digit from 0 to 9 follows that `#`, with nothing but invisible
+  characters between them. It runs to the next LF, over any other line break.
 - For a pick code, a note's line is taken out with its own line ending. The ending of the line before it
   stays, and so does a byte order mark at the start of the file.
 - Any sentence that, as typed, doesn't end with those marks is a heading, even if it ends with another

@@ -31,8 +31,8 @@ never translated, printed or reported. The bulletin reads as if that line weren'
 divides a paragraph nor joins two, and it changes no pick code. Reports and `--explain` still count its
 line. A bulletin with only notes and blank lines is refused as empty.
 
-A `#` after other text on a line doesn't begin a note. So if a wording has one, as in `gully #3`, keep it
-away from the start of a line, where the whole line would be left out as a note.
+A `#` after other text on a line doesn't begin a note. Nor does one that's followed directly by a digit, so
+`#3 is closed.` is read like any other text, whatever the catalog. To make it a note, write `# 3`.
 
 If the bulletin's last line has no line break, adding one changes the pick codes, even if it's only to put
 a note below. So end that line before you pick.

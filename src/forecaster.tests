@@ -73,6 +73,7 @@ pub fn with_notes(edit rng: random.Rng, lines: [Str], possible: [Text]) -> (Text
 
 fn note(edit rng: random.Rng, possible: [Text]) -> Text {
   indent = one_of(edit rng, ["", "", "  ", "\t", "\u{a0}", "\u{200b}"])
-  start = one_of(edit rng, ["#", "# ", "##", "#3", "#\u{301}", "#\r", "#\u{2028}"])
-  indent + start + (if rng.below(4) == 0 { "" } else { one_of(edit rng, possible) })
+  words = if rng.below(4) == 0 { "" } else { one_of(edit rng, possible) }
+  bare = if words.get(0) is some('0'..='9') { "# " } else { "#" }
+  indent + one_of(edit rng, [bare, "# ", "##", "# 3", "#\u{301}", "#\r", "#\u{2028}"]) + words
 }

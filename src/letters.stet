@@ -10,6 +10,18 @@ pub fn folded(c: Char) -> Char {
 // Soft hyphens and the like come along when text is pasted.
 pub fn is_invisible(c: Char) -> Bool { unicode.is_default_ignorable(c) }
 
+// Returns the first character that isn't invisible, which may be a space.
+pub fn first_char(text: Str) -> Char? {
+  claim (result is none) == without_invisible(text).is_empty()
+  claim if result is some(c) { without_invisible(text).first() == Int(c) }
+
+  for c in text.chars {
+    if not is_invisible(c) { return c }
+  }
+
+  none
+}
+
 pub fn is_letter_or_number(c: Char) -> Bool {
   if c == 'ʼ' { return false }  // Unicode calls this apostrophe a letter.
 
@@ -43,6 +55,13 @@ pub spec fn shows(point: Int) -> Bool {
 
 // All but the spaces, line breaks and invisible characters.
 pub spec fn visible(text: [u8]) -> [Int] { utf8_chars(text).filter(point => shows(point)) }
+
+// All but the invisible characters.
+pub spec fn without_invisible(text: [u8]) -> [Int] {
+  utf8_chars(text).filter(point => {
+    u32.of(point) is some(number) and Char.of(number) is some(c) and not is_invisible(c)
+  })
+}
 
 pub spec fn visible_chars(chars: [Char]) -> [Int] { points(chars).filter(point => shows(point)) }
 

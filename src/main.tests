@@ -233,7 +233,13 @@ test "a bulletin on a realistic catalog comes out as the model says" (seed: Int)
       for _ in 0..4 {
         text = forecaster.bulletin(edit rng, translations.keys())
         write_file("today", forecaster.disguised(edit rng, text))
-        check_run("drawn today --from {from}", targets, model.editions(translations, text).keys())
+        command = "drawn today --from {from}"
+        kept = model.without_notes(text)  // A typo after a # can make one.
+        if kept.is_empty() {
+          expect run_command(command) == refused("today: it's empty")
+        } else {
+          check_run(command, targets, model.editions(translations, kept).keys())
+        }
       }
     }
   })

@@ -272,6 +272,17 @@ pub fn Model.translations(self, source: Int) -> Map<Text, Set<List<Text>>> {
   found
 }
 
+// Also leaves out the blank lines that then divide nothing.
+pub fn without_notes(text: Str) -> Text {
+  paragraphs = text.split_text("\n\n").map(paragraph => {
+    paragraph.lines()
+      .filter(line => not line.starts_with("#") or line.get(1) is some('0'..='9'))
+      .join("\n")
+  })
+
+  paragraphs.filter(paragraph => not paragraph.is_empty()).join("\n\n")
+}
+
 // Tries every way of dividing `text` into sentences, and returns each different set of editions.
 // `text` is spelled as a key is, except for its line breaks.
 pub fn editions(

@@ -1,5 +1,5 @@
-// A note is a line of the bulletin that begins with #. Notes are taken out before anything else
-// looks at the text, so that they can't change an edition or a pick code.
+// A note is a line of the bulletin that begins with #, but not as "#3" does. Notes are taken out
+// before anything else looks at the text, so that they can't change an edition or a pick code.
 import ./letters
 
 const byte_order_mark = "\u{feff}"
@@ -8,7 +8,11 @@ const byte_order_mark = "\u{feff}"
 // number that an editor shows.
 pub data Stripped { text: Text, typed_lines: List<Int> }
 
-spec fn begins_note(line: [u8]) -> Bool { letters.visible(line).first() == '#' }
+spec fn begins_note(line: [u8]) -> Bool {
+  letters.visible(line).first() == '#'
+    and line.cut('#').1 is some(after)
+    and letters.without_invisible(after).first() is not some('0'..='9')
+}
 
 // The lines that aren't notes, byte for byte and with their endings.
 spec fn other_lines(text: [u8]) -> [u8] {
@@ -82,6 +86,14 @@ pub fn strip(typed: Str) -> Stripped {
 fn is_note(line: Str) -> Bool {
   claim result == begins_note(line)
 
+  begins_with_hash(line)
+    and line.cut('#').1 is some(after)
+    and letters.first_char(after) is not some('0'..='9')
+}
+
+fn begins_with_hash(line: Str) -> Bool {
+  claim result == (letters.visible(line).first() == '#')
+
   for c in line.chars {
     if not c.is_space() and not letters.is_invisible(c) { return c == '#' }
   }
@@ -100,6 +112,13 @@ test "a note's line goes with its ending, and the other lines keep their numbers
 test "a note may be indented by anything that doesn't show" {
   indent = each("  ", "\t", "\u{a0}", "\u{3000}", "\u{200b}", "\u{feff}", " \u{ad} ", "\u{c}")
   expect strip("a\n{indent}# b\nc").text == "a\nc"
+}
+
+test "only a digit from 0 to 9, right after the #, keeps a line from being a note" {
+  start = each("#", " \u{200b}#", "#\u{200b}\u{ad}")
+  text = start + each("0", "9 a")
+  expect strip(text).text == text
+  expect strip(start + each("", " 3", "\u{a0}3", "#3", "-3", "a3", "٣", "²")).text == ""
 }
 
 test "only LF ends a note, or lets one begin" {
