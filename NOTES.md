@@ -38,6 +38,8 @@
 - A bulletin's line is a note if its first visible character is `#`, so any spaces or invisible characters
   may come before that. It isn't one if a digit from 0 to 9 follows that `#`, with nothing but invisible
   characters between them. It runs to the next LF, over any other line break.
+- A report says that a note needs a space before the digit if any of the unmatched sentence is on a line
+  that begins like `#3`.
 - For a pick code, a note's line is taken out with its own line ending. The ending of the line before it
   stays, and so does a byte order mark at the start of the file.
 - Any sentence that, as typed, doesn't end with those marks is a heading, even if it ends with another

@@ -776,6 +776,41 @@ test "a sentence can be wrapped just before its #" with scenarios {
   })
 }
 
+test "an unmatched line that begins with # and a digit is told how to be a note" with scenarios {
+  with_tool(() => {
+    write_file("catalog", gullies)
+    write_file("bulletin", "The wind is strong.\n# a note\n#3 is clsed.\n")
+    expect run_command("catalog bulletin") == CommandResult {
+      exit_code: 1,
+      stderr: """
+        bulletin:3: unmatched sentence
+          matched:    #3 is
+          stopped at: clsed.
+          could come next:
+            closed.
+          a note needs a space before the digit
+
+        bulletin: no edition was written: 1 unmatched, 0 ambiguous
+
+        """,
+    }
+  })
+}
+
+test "notes are only mentioned if the unmatched text is on such a line" with scenarios {
+  with_tool(() => {
+    (phrases, input, is_mentioned) = each(
+      (drafting, each("#3 ask Anna", "Outlook\n \u{200b}#\u{200b}3\nOutlook"), true),
+      (drafting, "{each("Expect", "Expct")} 20 to\n#30 before\n40 cm.", true),
+      (gullies, "The wind is strong.\n#3 is closed. Ask Anna.", true),
+      (gullies, each("Gully #3 is clsed.", "The wind is strong. #3 is clsed."), false),
+      (gullies, "The wnd.\n#3 is closed.\nThe wnd.", false),
+    )
+    result = to_german(phrases, input)
+    expect result.exit_code == 1 and result.stderr.contains("a note needs") == is_mentioned
+  })
+}
+
 test "notes change nothing that's printed, except for line numbers" (seed: Int) with scenarios {
   var rng = random.new(seed)
   made_up = model.made_up(edit rng, each(model.realistic, model.numeric, model.hashed))

@@ -97,6 +97,12 @@ pub fn Paragraph.begins_line(self, start: Int) -> Bool {
   start == 0 or @is_line_break(if @is_space(start - 1) { start - 1 } else { start })
 }
 
+// Returns true if any of the text from `from` to `to` is on a line that begins with #.
+pub fn Paragraph.has_hash_line(self, from: Int, to: Int) -> Bool {
+  line_start = @start_after(@lines.partition_point(line => line < @lines[from]))
+  @chars[line_start] == '#' or (any at in from..to { @chars[at] == '#' and @begins_line(at) })
+}
+
 // Returns true after a sentence's final punctuation, and any quotes or brackets.
 pub fn Paragraph.follows_full_stop(self, at: Int) -> Bool { at > 0 and @is_final[at - 1] }
 
