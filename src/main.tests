@@ -811,6 +811,27 @@ test "notes are only mentioned if the unmatched text is on such a line" with sce
   })
 }
 
+test "a catalog is refused if a slot could make its text look like a note" with scenarios {
+  with_tool(() => {
+    (body, line) = each(
+      (
+        `sentence wind; en: The wind is strong.; de: Der Wind ist stark.;`
+          + `sentence closed; en: Gully #{name} is closed.; de: Rinne {name} ist gesperrt.;`
+          + `choice name; - en: 1; de: 1; - en: A; de: A`,
+        6,
+      ),
+      (
+        `sentence closed; en: Gully {name} is closed.; de: Rinne #{name} ist gesperrt.;`
+          + `choice name; - en: one; de: 1; - en: {other}; de: {other};`
+          + `choice other; - en: two; de: 2; - en: {}; de: {}`,
+        4,
+      ),
+    )
+    expect to_german("languages: en de\n" + body.replace(";", "\n"), "The wind is strong.\n#A\n")
+      == refused("catalog:{line}: \{name} follows #, so it always has to begin with a digit")
+  })
+}
+
 test "notes change nothing that's printed, except for line numbers" (seed: Int) with scenarios {
   var rng = random.new(seed)
   made_up = model.made_up(edit rng, each(model.realistic, model.numeric, model.hashed))
