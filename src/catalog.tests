@@ -1,3 +1,6 @@
+import random
+import ./model
+
 // Each ";" in `body` starts a new line, and its first line is line 2.
 fn mistake_in(body: Str) -> Text {
   _ = parse("languages: en de\n" + body.replace(";", "\n")) catch e {
@@ -171,4 +174,16 @@ test "a catalog is refused for a remark just where a # isn't before a digit or a
   lines[index] = lines[index].replace("b", wording)
   mistake = mistake_in(lines.join(";") + ";choice n;- en: 1;de: 1")
   expect mistake.starts_with("{index + 2}: a comment needs its own line") == has_remark
+}
+
+test "a catalog is refused just if a slot after a # can come out without a digit first" (
+  seed: Int,
+) {
+  var rng = random.new(seed)
+  for _ in 0..10 {
+    made_up = model.made_up(edit rng, model.hashed_slots)
+    var refused_at: Int? = none
+    _ = parse(made_up.catalog_text) catch e { refused_at = e.line }
+    expect refused_at == made_up.stray_hashes.first()
+  }
 }

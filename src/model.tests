@@ -14,10 +14,22 @@ data Choice { part_counts: List<Int>, expansions: List<Wordings>, values: List<I
 pub data Scale { step: Text, values: List<Text> }
 
 // Each row is one reading, in each language. Each number has a scale for each language.
-pub data Model { catalog_text: Text, rows: List<List<Text>>, scales: List<List<Scale>> }
+// On each of the `stray_hashes` lines, a slot after a # can be empty or begin with no digit.
+pub data Model {
+  catalog_text: Text,
+  rows: List<List<Text>>,
+  scales: List<List<Scale>>,
+  stray_hashes: List<Int>,
+}
 
 // In `words`, "_" stands for a space that the translator put before closing punctuation.
-pub data Style { words: List<Text>, max_parts: Int, endings: List<Text>, numbers: Int = 0 }
+pub data Style {
+  words: List<Text>,
+  max_parts: Int,
+  endings: List<Text>,
+  numbers: Int = 0,
+  has_hashed_slots: Bool = false,
+}
 
 pub const plain = Style { words: ["a", "a", "b", ","], max_parts: 2, endings: ["."] }
 
@@ -65,9 +77,18 @@ pub const numeric = Style {
 // A # can begin a sentence, or a line where one is wrapped.
 pub const hashed = Style { words: ["a", "5", "#0", "#9", "("], max_parts: 2, endings: [".", ""] }
 
+// Some slots follow a #, whatever can fill them. So many of these catalogs have to be refused.
+pub const hashed_slots = Style {
+  words: ["0", "5", "5", "9", "9", "a"],
+  max_parts: 2,
+  endings: ["."],
+  numbers: 1,
+  has_hashed_slots: true,
+}
+
 pub fn made_up(edit rng: random.Rng, style: Style) -> Model {
   var text = "languages: {languages.join(" ")}\n", choices = List<Choice>()
-  var scales = List<List<Scale>>()
+  var scales = List<List<Scale>>(), stray_hashes = List<Int>()
   for _ in 0..style.numbers { scales.push(add_number(edit text, edit rng, edit choices)) }
 
   for number in style.numbers..4 {
@@ -80,7 +101,15 @@ pub fn made_up(edit rng: random.Rng, style: Style) -> Model {
     for _ in 0..=rng.below(3) {
       text.add("- ")
       choice.expansions.append(
-        add_phrase(edit text, edit rng, style, choices, choice.part_counts, false)
+        add_phrase(
+          edit text,
+          edit stray_hashes,
+          edit rng,
+          style,
+          choices,
+          choice.part_counts,
+          false,
+        )
       )
     }
 
@@ -90,12 +119,20 @@ pub fn made_up(edit rng: random.Rng, style: Style) -> Model {
   var rows = List<List<Text>>()
   for number in 0..2 {
     text.add("sentence s{number}\n")
-    for wordings in add_phrase(edit text, edit rng, style, choices, [1, 1, 1], true) {
+    for wordings in add_phrase(
+      edit text,
+      edit stray_hashes,
+      edit rng,
+      style,
+      choices,
+      [1, 1, 1],
+      true,
+    ) {
       rows.push(wordings.map(parts => tidied(parts[0])))
     }
   }
 
-  Model { catalog_text: text, rows, scales }
+  Model { catalog_text: text, rows, scales, stray_hashes }
 }
 
 const group_marks: List<Text> = ["", ",", ".", "'", "’", " ", "\u{a0}"]
@@ -148,6 +185,7 @@ fn as_printed(text: Str) -> Text { text.replace("<", "").replace(">", "") }
 // Adds a phrase to the catalog's text, and returns all that it can expand to.
 fn add_phrase(
   edit text: Text,
+  edit stray_hashes: List<Int>,
   edit rng: random.Rng,
   style: Style,
   choices: [Choice],
@@ -162,11 +200,17 @@ fn add_phrase(
     slots.push(("c{number}#{label}", choices[number]))
   }
 
+  first_line = text.count("\n") + 1
   var patterns = Wordings()
   for language, name in languages {
     var items = slots.flat_map(((slot, choice)) => {
       List.filled_by(choice.part_counts[language], part => "\{{slot}.{part + 1}}")
     })
+
+    // Until the slots are filled, a "^" marks the end of each one that follows a #.
+    for edit item in items {
+      if style.has_hashed_slots and rng.below(8) == 0 { item = "#{item}^" }
+    }
 
     for _ in 0..rng.below(3) { items.push(one_of(edit rng, style.words)) }
     if is_sentence { items.push("a") }
@@ -175,11 +219,12 @@ fn add_phrase(
     var parts = List.filled(part_counts[language], Text("\{}"))
     for item in items {
       space = if item is "," | "." | ")" | "\u{a0}!" or rng.below(5) == 0 { "" } else { " " }
-      parts[rng.below(parts.size)].add("{space}{item}")
+      edit part = parts[rng.below(parts.size)]
+      part.add(if style.has_hashed_slots and part == "\{}" { item } else { "{space}{item}" })
     }
 
     if is_sentence { parts[0].add(one_of(edit rng, style.endings)) }
-    text.add("{name}: {parts.join(" | ").replace("_", " ")}\n")
+    text.add("{name}: {parts.join(" | ").replace("_", " ").replace("^", "")}\n")
     marked = parts.map(part => part.replace("( ", "(~ ").replace("(_", "(~_"))
     patterns.push(marked.map(part => part.replace("\{}", "")))
   }
@@ -207,7 +252,17 @@ fn add_phrase(
     }
   }
 
-  expansions.map(((wordings, _)) => wordings)
+  for language in 0..languages.size {
+    if expansions.any(((wordings, _)) => wordings[language].any(part => has_stray_hash(part))) {
+      stray_hashes.push(first_line + language)
+    }
+  }
+
+  expansions.map(((wordings, _)) => wordings.map(parts => parts.map(part => part.replace("^", ""))))
+}
+
+fn has_stray_hash(text: Str) -> Bool {
+  any at in 0..text.size { text[at] == '#' and text.get(at + 1) is not some('0'..='9') }
 }
 
 pub fn one_of(edit rng: random.Rng, texts: [Text]) -> Text { texts[rng.below(texts.size)] }
