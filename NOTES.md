@@ -19,7 +19,7 @@
 6. No translation leaves out a place, a slope or a condition because the catalog forgot it.
 7. Text that shares a line with another sentence is never published as a heading.
 8. A catalog never gives an edition if any of its wordings, used or not, has a `#` outside a slot's
-   braces that isn't followed directly by a digit from 0 to 9 or by `{`.
+   braces that could be followed directly by anything but a digit from 0 to 9.
 9. A number in an edition has exactly the value that I typed, is one that the catalog allows, and is in
    that language's approved form.
 10. No edition has a pair that breaks its `where`.
@@ -90,5 +90,8 @@
   Otherwise nesting has no limit.
 - Both files are UTF-8, and their lines end with LF or CR LF. Any other line break is a space in a
   bulletin, and is refused inside a catalog's line.
+- A slot after a wording's `#` can't be empty, even if a digit comes next. Its options may have invisible
+  characters before their digit, but the `#` can't have one right after it in its own wording. A number with
+  negative values is allowed there if its `where` rules them all out.
 - A wording can't contain `{`, `}` or `|`, or be only spaces and invisible characters. Only a catalog's
   first mistake is reported.

@@ -103,9 +103,10 @@ spells a heading can't be told from one, so it's published as that heading.
 - `{}` also keeps a space at a wording's edge. An empty option leaves no space in `({steep} north)`.
   Beside a quote or any other bracket, write `[{steep}north]` with the options `{}` and `steep {}`, so
   that the empty one leaves no space.
-- A comment needs its own line. In a wording, outside a slot's braces, `#` has to be followed directly by
-  a digit from 0 to 9 or by `{`, as in `gully #3` or `gully #{number}`. Any other `#` refuses the
-  catalog. A remark that begins like `#3` is taken for wording, and published.
+- A comment needs its own line. In a wording, outside a slot's braces, only a digit from 0 to 9 may directly
+  follow `#`, as in `gully #3` or `gully #{number}`, so that approved text never looks like a note. Any other
+  `#` refuses the catalog, and so does a slot after it that can be empty or begin with anything else, such as
+  a letter or a minus. A remark that begins like `#3` is taken for wording, and published.
 - A sentence's first letter is capitalized letter for letter, alike in every language. So a word such as
   Turkish `İleri` or Dutch `IJs` needs its capital written in the catalog.
 - Every sentence and option needs every language, and each language has to place every slot, or every

@@ -1,5 +1,7 @@
 // The approved sentences, choices and numbers. A Catalog only comes from `parse`, which checks that
 // every phrase is worded in every language, and that no wording leaves out or repeats a slot.
+part hashes
+
 import graph
 import ./catalog_file { CatalogError, DraftPair, DraftPhrase, Entry }
 import ./letters
@@ -26,6 +28,7 @@ pub data Phrase {
   line: Int,
   slots: List<Slot>,
   patterns: List<Pattern>,
+  wording_lines: List<Int>,  // of each pattern
   pair: Pair? = none,
 }
 
@@ -171,7 +174,9 @@ pub fn parse(text: Str) -> Catalog {
 
   catalog.check_splits()
   for phrase in catalog.phrases { catalog.check_slots(phrase) }
-  catalog.check_sentences_have_words(catalog.innermost_first())
+  innermost_first = catalog.innermost_first()
+  catalog.check_sentences_have_words(innermost_first)
+  catalog.check_hashes(innermost_first)
   catalog
 }
 
@@ -218,12 +223,13 @@ fn resolve(name: Str, draft: DraftPhrase, languages: [Text], kinds: Map<Text, Sl
   }
 
   line = draft.line
-  var phrase = Phrase { name, line, slots: [], patterns: [] }
+  var phrase = Phrase { name, line, slots: [], patterns: [], wording_lines: [] }
   for language in languages {
     wording = draft.patterns.get(language)
       else fail CatalogError { line, message: "the wording in {language} is missing" }
 
     phrase.patterns.push(wording)
+    phrase.wording_lines.push(draft.wording_lines.get(language) else panic("a wording has a line"))
   }
 
   for slot_name in draft.slot_names {

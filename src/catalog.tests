@@ -187,3 +187,36 @@ test "a catalog is refused just if a slot after a # can come out without a digit
     expect refused_at == made_up.stray_hashes.first()
   }
 }
+
+// The wording is on line 4, and `option` is the one option of its choice c.
+fn mistake_with(wording: Str, option: Str) -> Text {
+  mistake_in("sentence s; de: a \{c}; en: a {wording}; choice c; - de: b; en: {option}")
+}
+
+test "a slot after a # can't be empty, even before a digit, or begin with anything else" {
+  option = each(`{}`, "\u{200b}\{}", `{} 3`, "\u{a0}3", "A", "-3", ".5", "#3", "٣")
+  expect mistake_with(each(`#{c}`, `#{c}5`, `#{}{c}`), option)
+    == `4: {c} follows #, so it always has to begin with a digit`
+}
+
+test "only the part that follows a # has to begin with a digit, after any invisible characters" {
+  expect mistake_with(`{c.1} #{c.2}`, each("b | 3b", `b | {}3`, "b | \u{200e}3")) == "none"
+}
+
+test "empty braces after a # don't stand in for a digit" {
+  expect mistake_with(`{c} #{}` + each("", " 3", "b"), "b")
+    == `4: #{} has to be followed by a digit`
+  expect mistake_with(`{c} #{}3`, "b") == "none"
+}
+
+test "a number can only follow a # if it's never negative there" {
+  (from, wording, is_refused) = each(
+    (0, `#{n#a} #{n#b}`, false),
+    (-1, `#{n#a} {n#b}`, true),
+    (-1, `{n#a} #{n#b}`, false),
+    (-2, `{n#a} #{n#b}`, true),
+  )
+  sentence = "sentence s; en: {wording}; " + `de: {n#a} {n#b}; where n#a < n#b`
+  expect mistake_in("{sentence}; number n from {from} to 9{forms}")
+    .starts_with(if is_refused { "3: " } else { "none" })
+}

@@ -21,7 +21,8 @@ pub data Entry { kind: EntryKind, name: Text, line: Int, phrases: List<DraftPhra
 pub data DraftPhrase {
   line: Int,
   slot_names: List<Text> = [],
-  patterns: Map<Text, Pattern> = Map(),  // by language
+  patterns: Map<Text, Pattern> = Map(),   // by language
+  wording_lines: Map<Text, Int> = Map(),  // by language
   pair: DraftPair? = none,
 }
 
@@ -232,4 +233,5 @@ fn DraftPhrase.add_wording(edit self, language: Str, wording: Str, line: Int) {
   }
 
   @patterns[language] = parsed
+  @wording_lines[language] = line
 }
