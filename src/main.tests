@@ -832,6 +832,16 @@ test "a catalog is refused if a slot could make its text look like a note" with 
   })
 }
 
+test "a bulletin is refused if a note goes on after another kind of line break" with scenarios {
+  with_tool(() => {
+    line_break = each("\r", "\u{b}", "\u{c}", "\u{85}", "\u{2028}", "\u{2029}")
+    write_file("catalog", gullies)
+    write_file("bulletin", "The wind is strong.\n# x{line_break}Gully #3 is closed.\n")
+    expect run_command("catalog bulletin")
+      == refused("bulletin:2: this note goes on after a line break; end its line with LF or CR LF")
+  })
+}
+
 test "notes change nothing that's printed, except for line numbers" (seed: Int) with scenarios {
   var rng = random.new(seed)
   made_up = model.made_up(edit rng, each(model.realistic, model.numeric, model.hashed))
