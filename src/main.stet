@@ -149,6 +149,13 @@ fn run(options: Options) {
     }
   }
 
+  // Nothing that an editor may show below a note is left out with it.
+  claim before print_editions(_, _, _) {
+    any read_text(file) returned text {
+      identical(file, options.bulletin) and not notes.hides_text(text)
+    }
+  }
+
   // It only reports success once the editions are out.
   claim if succeeds { print_editions returned _ }
 

@@ -24,10 +24,36 @@ spec fn other_lines(text: [u8]) -> [u8] {
   (if begins_note(text[..end]) { [] } else { text[..end] }) + other_lines(text[end..])
 }
 
+spec fn first_line_start(text: [u8]) -> Int {
+  if text.starts_with("\u{feff}") { 3 } else { 0 }
+}
+
 pub spec fn without_notes(text: [u8]) -> [u8] {
-  start = if text.starts_with("\u{feff}") { 3 } else { 0 }
+  start = first_line_start(text)
   text[..start] + other_lines(text[start..])
 }
+
+// An editor may show some of this text on a later line than its start.
+spec fn spans_lines(text: [u8]) -> Bool {
+  points = utf8_chars(text)
+  any at in 0..points.size {
+    letters.shows(points[at])
+      and (any before in 0..at { points[before] is 0xb | 0xc | 0xd | 0x85 | 0x2028 | 0x2029 })
+  }
+}
+
+spec fn any_note_spans_lines(text: [u8]) -> Bool {
+  decreases text.size
+
+  if text.is_empty() { return false }
+
+  end = min(text.find_or_end('\n') + 1, text.size)
+  (begins_note(text[..end]) and text[..end].cut('#').1 is some(note) and spans_lines(note))
+    or any_note_spans_lines(text[end..])
+}
+
+// Taking the notes out would also take out something that an editor may show below one.
+pub spec fn hides_text(text: [u8]) -> Bool { any_note_spans_lines(text[first_line_start(text)..]) }
 
 // Putting a note's line in, or taking it out, changes nothing. Rewording is one and then the other.
 pub proof fn note_is_ignored(before: [u8], note: [u8], after: [u8]) {
