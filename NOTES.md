@@ -24,7 +24,8 @@
    that language's approved form.
 10. No edition has a pair that breaks its `where`.
 11. No word of a note is ever published.
-12. Adding, rewording or removing a note changes no edition and no pick code.
+12. Adding, rewording or removing a note changes no edition and no pick code. The one way that a note can hold
+    back an edition is by having anything visible after a line break that isn't LF.
 
 ## Other rules that a user would notice
 - Matching ignores case, the style of apostrophes, invisible characters, how accents are encoded, the
@@ -37,7 +38,7 @@
   begins with closing punctuation, that space is optional.
 - A bulletin's line is a note if its first visible character is `#`, so any spaces or invisible characters
   may come before that. It isn't one if a digit from 0 to 9 follows that `#`, with nothing but invisible
-  characters between them. It runs to the next LF, over any other line break.
+  characters between them. It runs to the next LF.
 - A report says that a note needs a space before the digit if any of the unmatched sentence is on a line
   that begins like `#3`.
 - For a pick code, a note's line is taken out with its own line ending. The ending of the line before it
@@ -89,7 +90,7 @@
 - A choice can't contain itself, so a catalog spells out lists of one, two or three places, and so on.
   Otherwise nesting has no limit.
 - Both files are UTF-8, and their lines end with LF or CR LF. Any other line break is a space in a
-  bulletin, and is refused inside a catalog's line.
+  bulletin, outside its notes, and is refused inside a catalog's line.
 - A slot after a wording's `#` can't be empty, even if a digit comes next. Its options may have invisible
   characters before their digit, but the `#` can't have one right after it in its own wording. A number with
   negative values is allowed there if its `where` rules them all out.

@@ -34,6 +34,10 @@ line. A bulletin with only notes and blank lines is refused as empty.
 A `#` after other text on a line doesn't begin a note. Nor does one that's followed directly by a digit, so
 `#3 is closed.` is read like any other text, whatever the catalog. To make it a note, write `# 3`.
 
+A note runs to the next LF. Pasted text can have a lone CR, a vertical tab, a form feed, U+0085, U+2028 or
+U+2029, which an editor may show as a new line. If anything visible follows one of those in a note, the
+bulletin is refused, with exit 2 and the note's line.
+
 If the bulletin's last line has no line break, adding one changes the pick codes, even if it's only to put
 a note below. So end that line before you pick.
 

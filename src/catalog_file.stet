@@ -4,6 +4,7 @@ part proofs/lines
 import unicode
 import ./number { Form, Values }
 import ./pattern { Pattern }
+import ./letters
 
 // `line` is none if the mistake concerns the whole file.
 pub data CatalogError { line: Int?, message: Text }
@@ -91,7 +92,7 @@ pub fn parse(text: Str) -> Outline {
     invariant outline.entries.is_empty() or not outline.languages.is_empty()
 
     // An editor may show these as the end of the line, so what follows isn't part of a wording.
-    if content.chars.any(c => c is '\r' | '\u{b}' | '\u{c}' | '\u{85}' | '\u{2028}' | '\u{2029}') {
+    if content.chars.any(letters.is_other_line_break) {
       fail CatalogError { line: index + 1, message: "a line has to end with LF or CR LF" }
     }
 

@@ -75,5 +75,6 @@ fn note(edit rng: random.Rng, possible: [Text]) -> Text {
   indent = one_of(edit rng, ["", "", "  ", "\t", "\u{a0}", "\u{200b}"])
   words = if rng.below(4) == 0 { "" } else { one_of(edit rng, possible) }
   bare = if words.get(0) is some('0'..='9') { "# " } else { "#" }
-  indent + one_of(edit rng, [bare, "# ", "##", "# 3", "#\u{301}", "#\r", "#\u{2028}"]) + words
+  start = one_of(edit rng, [bare, "# ", "##", "# 3", "#\u{301}"])
+  indent + start + words + one_of(edit rng, ["", "", "\r", "\u{2028} \u{200b}"])
 }

@@ -10,6 +10,11 @@ pub fn folded(c: Char) -> Char {
 // Soft hyphens and the like come along when text is pasted.
 pub fn is_invisible(c: Char) -> Bool { unicode.is_default_ignorable(c) }
 
+// An editor may show these as the end of a line, though only LF is taken for one.
+pub fn is_other_line_break(c: Char) -> Bool {
+  c is '\r' | '\u{b}' | '\u{c}' | '\u{85}' | '\u{2028}' | '\u{2029}'
+}
+
 // Returns the first character that isn't invisible, which may be a space.
 pub fn first_char(text: Str) -> Char? {
   claim (result is none) == without_invisible(text).is_empty()

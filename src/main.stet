@@ -8,7 +8,7 @@ import ./catalog_file
 import ./edition
 import ./letters
 import ./matcher { Limit, Matcher }
-import ./notes
+import ./notes { Stripped }
 import ./picks { Picks }
 import ./report { Reporter }
 
@@ -67,6 +67,16 @@ fn read_catalog(file: cli.File) -> Catalog {
   catalog.parse(text) catch e {
     place = if e.line is some(line) { "{file.text()}:{line}" } else { "{file.text()}" }
     fail Failure { message: "{place}: {e.message}" }
+  }
+}
+
+fn read_bulletin(file: cli.File?) -> Stripped {
+  text = read_text(file)
+  notes.strip(text) catch e {
+    place = "{name_of(file)}:{e.line}"
+    fail Failure {
+      message: "{place}: this note goes on after a line break; end its line with LF or CR LF",
+    }
   }
 }
 
@@ -168,7 +178,7 @@ fn run(options: Options) {
   matcher = Matcher { catalog: phrases, source, limit: options.limit }
   only = options.to.map(name => target_named(matcher, name))
 
-  stripped = notes.strip(read_text(options.bulletin))
+  stripped = read_bulletin(options.bulletin)
   found = bulletin.read_sentences(matcher, stripped.text)
   if found.is_empty() {
     fail Failure { message: "{name_of(options.bulletin)}: it's empty" }

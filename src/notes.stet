@@ -8,6 +8,9 @@ const byte_order_mark = "\u{feff}"
 // number that an editor shows.
 pub data Stripped { text: Text, typed_lines: List<Int> }
 
+// The note on this line goes on after a line break that isn't LF.
+pub data HiddenText { line: Int }
+
 spec fn begins_note(line: [u8]) -> Bool {
   letters.visible(line).first() == '#'
     and line.cut('#').1 is some(after)
@@ -36,10 +39,8 @@ pub spec fn without_notes(text: [u8]) -> [u8] {
 // An editor may show some of this text on a later line than its start.
 spec fn spans_lines(text: [u8]) -> Bool {
   points = utf8_chars(text)
-  any at in 0..points.size {
-    letters.shows(points[at])
-      and (any before in 0..at { points[before] is 0xb | 0xc | 0xd | 0x85 | 0x2028 | 0x2029 })
-  }
+  points.find_where(point => point is 0xb | 0xc | 0xd | 0x85 | 0x2028 | 0x2029) is some(at)
+    and points[at..].any(point => letters.shows(point))
 }
 
 spec fn any_note_spans_lines(text: [u8]) -> Bool {
@@ -89,18 +90,23 @@ proof fn lines_join(a: [u8], b: [u8]) {
 }
 
 pub fn strip(typed: Str) -> Stripped {
-  claim result.text.bytes == without_notes(typed)
+  claim fails == hides_text(typed)
+  claim if succeeds { result.text.bytes == without_notes(typed) }
 
   // A byte order mark belongs to the file, so it stays even if the first line goes.
   var rest = typed.trim_prefix(byte_order_mark)
   var text = Text(typed[..typed.size - rest.size]), typed_lines = List<Int>(), line_number = 0
   while not rest.is_empty() {
     invariant text.bytes + other_lines(rest) == without_notes(typed)
+    invariant any_note_spans_lines(rest) == hides_text(typed)
 
     line = rest[..min(rest.bytes.find_or_end('\n') + 1, rest.size)]
     rest = rest[line.size..]
     line_number += 1
-    if is_note(line) { continue }
+    if note_in(line) is some(note) {
+      if goes_on_after_break(note) { fail HiddenText { line: line_number } }
+      continue
+    }
 
     text.add(line)
     typed_lines.push(line_number)
@@ -109,12 +115,15 @@ pub fn strip(typed: Str) -> Stripped {
   Stripped { text, typed_lines }
 }
 
-fn is_note(line: Str) -> Bool {
-  claim result == begins_note(line)
+// Returns what follows the #, if the line is a note.
+fn note_in(line: Str) -> Str? {
+  claim (result is not none) == begins_note(line)
+  claim if result is some(note) { line.bytes.cut('#').1 == note.bytes }
 
-  begins_with_hash(line)
-    and line.cut('#').1 is some(after)
-    and letters.first_char(after) is not some('0'..='9')
+  if not begins_with_hash(line) { return none }
+
+  after = try line.cut('#').1
+  if letters.first_char(after) is some('0'..='9') { none } else { after }
 }
 
 fn begins_with_hash(line: Str) -> Bool {
@@ -122,6 +131,25 @@ fn begins_with_hash(line: Str) -> Bool {
 
   for c in line.chars {
     if not c.is_space() and not letters.is_invisible(c) { return c == '#' }
+  }
+
+  false
+}
+
+fn goes_on_after_break(note: Str) -> Bool {
+  claim result == spans_lines(note)
+
+  var is_after_break = false
+  for c in note.chars {
+    invariant spans_lines(note)
+      == if is_after_break {
+        utf8_chars(_rest).any(point => letters.shows(point))
+      } else {
+        spans_lines(_rest)
+      }
+
+    if is_after_break and not c.is_space() and not letters.is_invisible(c) { return true }
+    if letters.is_other_line_break(c) { is_after_break = true }
   }
 
   false
@@ -147,9 +175,12 @@ test "only a digit from 0 to 9, right after the #, keeps a line from being a not
   expect strip(start + each("", " 3", "\u{a0}3", "#3", "-3", "a3", "٣", "²")).text == ""
 }
 
-test "only LF ends a note, or lets one begin" {
-  other = each(" ", "\r", "\u{b}", "\u{c}", "\u{85}", "\u{2028}", "\u{2029}")
-  expect strip("# a{other}b\nc{other}# d").text == "c{other}# d"
+test "another line break can't have anything visible after it in a note, or let one begin" {
+  other = each("\r", "\u{b}", "\u{c}", "\u{85}", "\u{2028}", "\u{2029}")
+  expect strip(
+    "#\na\n#{each("", " a")}{other}{each("b", " \u{200b}b\n", "# b", "3")}"
+  ) fails HiddenText { line: 3 }
+  expect strip("{other}# a b{other} \u{200b}\r\nc{other}# d\ne # f").text == "c{other}# d\ne # f"
 }
 
 expect strip("\u{feff}# a\nb") == Stripped { text: "\u{feff}b", typed_lines: [2] }
