@@ -619,6 +619,42 @@ test "a value that isn't allowed is reported with those that are" with scenarios
   })
 }
 
+test "the space stays before a point or a comma that begins a number" with scenarios {
+  with_tool(() => {
+    write_file(
+      "catalog",
+      """
+        languages: en de
+        number n from 1 to 9
+          en: 1,234.5
+          de: 1.234,5
+        sentence zone
+          en: In zone \{n} \{p} m fell \{end}
+          de: In Zone \{n} fielen \{p} m \{end}
+        sentence expect
+          en: Expect \{p} m.
+          de: Es fallen \{p} m.
+        choice p
+          - en: .5
+            de: 0,5
+        choice end
+          - en: .
+            de: .
+          - en: , 2 days ago.
+            de: , vor 2 Tagen.
+        """,
+    )
+    german = "In Zone 3 fielen 0,5 m. Es fallen 0,5 m.\nIn Zone 4 fielen 0,5 m, vor 2 Tagen.\n"
+    english = "In zone 3 .5 m fell. Expect .5 m.\nIn zone 4 .5 m fell, 2 days ago.\n"
+    expect run_command("catalog --from de --to en", input: german)
+      == CommandResult { stdout: english }
+
+    // Matching ignores that space.
+    expect run_command("catalog --to de", input: each(english, english.replace(" .5", ".5")))
+      == CommandResult { stdout: german }
+  })
+}
+
 const drafting = """
   languages: en de fr
   number depth from 5 to 200 by 5
