@@ -223,8 +223,10 @@ test "editions that can't be printed aren't reported as written" with scenarios 
 
 test "a bulletin on a realistic catalog comes out as the model says" (seed: Int) with scenarios {
   var rng = random.new(seed)
-  made_up =
-    model.made_up(edit rng, each(model.realistic, model.bracketed, model.numeric, model.hashed))
+  made_up = model.made_up(
+    edit rng,
+    each(model.realistic, model.bracketed, model.numeric, model.fractional, model.hashed),
+  )
   with_tool(() => {
     write_file("drawn", made_up.catalog_text)
     for source, from in model.languages {

@@ -74,6 +74,13 @@ pub const numeric = Style {
   numbers: 2,
 }
 
+// Marks meet digits, in their own wording or in another, with and without spaces between them.
+pub const fractional = Style {
+  words: ["5", "5", ".", ",", ".5", ",5", "_.", "("],
+  max_parts: 2,
+  endings: [".", ""],
+}
+
 // A # can begin a sentence, or a line where one is wrapped.
 pub const hashed = Style { words: ["a", "5", "#0", "#9", "("], max_parts: 2, endings: [".", ""] }
 
@@ -279,9 +286,19 @@ fn filled(take outer: Wordings, slot: Str, inner: Wordings) -> Wordings {
 
 // A "~" after a bracket says that the translator wrote a space right there, in the same wording.
 pub fn tidied(text: Str) -> Text {
-  var tidy = text.words().list().join(" ")
+  // A "=" goes before each mark that belongs to a number, so that it's spaced like any word.
+  var marked = ""
+  for c in text.chars {
+    if c.is_digit() and marked.bytes.last() is some('.' | ',') {
+      marked.insert(marked.size - 1, "=")
+    }
+
+    marked.push_char(c)
+  }
+
+  var tidy = marked.replace("_=", " =").words().list().join(" ")
   for attached in [",", ".", ")", "_", "\u{a0}"] { tidy = tidy.replace(" {attached}", attached) }
-  tidy.replace("_", " ").replace("( ", "(").replace("~", "")
+  tidy.replace("_", " ").replace("( ", "(").replace("~", "").replace("=", "")
 }
 
 // Returns the one spelling that stands for all those that match `text`.
