@@ -76,6 +76,9 @@
 - The space beside a slot is dropped before closing punctuation that comes from an option, or that
   follows an empty one. It's also dropped beside a no-break space, which editions keep, unless it ends a
   line of the catalog.
+- In an edition, a `.` or `,` that's followed directly by a digit isn't closing punctuation, and is spaced
+  like any word. The digit may come from another option or a number, or follow invisible characters.
+  Matching still ignores the space before that mark.
 - The space beside a slot is dropped after a `(` that comes from an option, or where only empty options
   or `{}` stand between the `(` and that space. A space that's written right after `(`, in the same
   wording, stays. Quotes and other brackets drop no space.

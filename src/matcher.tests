@@ -161,6 +161,11 @@ test "options that differ only by a space at their end translate differently" {
   expect versions_of(`sentence s; en: {c}; de: {c}in;` + options, "x") == ["Ain", "A in"]
 }
 
+test "options that differ only by a space before a point translate differently before a digit" {
+  options = `choice c; - en: x; de: {} {}.; - en: x; de: .`
+  expect versions_of(`sentence s; en: {c}; de: 3{c}5;` + options, "x") == ["3 .5", "3.5"]
+}
+
 test "readings that put a word on different sides of a later slot translate differently" {
   sentence = `sentence s; en: {c#1} {c#2} {last}; de: o {c#1} {last} {c#2} o;`
   choices = `choice c; - en: x; de: a; - en: {}; de: {}; choice last; - en: y; de: b`

@@ -85,13 +85,19 @@ pub fn Reading.unpaired_value(self, catalog: Catalog) -> Value? {
 // Returns each part as far as it's known. Readings with the same sketch will translate alike, if
 // their empty slots are filled alike, whatever surrounds them.
 pub fn Reading.sketch(self, catalog: Catalog, language: Language) -> List<Text> {
-  // No wording has a brace. At the ends, this keeps the gaps that `join` would drop.
-  unknown = Piece.words("\{}")
-  List.filled_by(catalog.phrases[@phrase].patterns[language].parts.size, part => {
+  var sketches = List<Text>()
+  for part in 0..catalog.phrases[@phrase].patterns[language].parts.size {
     pieces = @expand(catalog, language, part)
-      .map(piece => if piece is :slot(_, _) { unknown } else { piece })
-    join([unknown] + pieces + [unknown])
-  })
+
+    // No wording has a brace. At the ends, these keep the gaps that `join` would drop. It takes
+    // both, since the space before a "." or a "," depends on whether a digit follows.
+    for unknown in [Piece.words("\{}"), Piece.words("0\{}")] {
+      known = pieces.map(piece => if piece is :slot(_, _) { unknown } else { piece })
+      sketches.push(join([unknown] + known + [unknown]))
+    }
+  }
+
+  sketches
 }
 
 spec fn is_approved(catalog: Catalog, language: Language, piece: Piece) -> Bool {
@@ -218,7 +224,7 @@ pub fn Reading.expand(
 
 // Gaps become one space, except at either end, before closing punctuation, and beside a space that
 // the wording has itself, such as a no-break one. After "(", there's only a space if the translator
-// wrote it right there.
+// wrote it right there. A number such as ".5" is spaced like any word.
 pub fn join(pieces: [Piece]) -> Text {
   // Apart from spaces, nothing is added, lost or moved.
   claim without_spaces(result.bytes) == words_in(pieces)
@@ -235,8 +241,14 @@ pub fn join(pieces: [Piece]) -> Text {
         follows_opening = false
       }
       :words(written) => {
-        words = if follows_opening { written.trim_prefix(" ") } else { written[..] }
-        if has_gap and can_take_space(text) and not is_attached(words) { text.push(' ') }
+        is_fraction = begins_fraction(written.trim_prefix(" "), pieces[at + 1..])
+        if is_fraction and written.starts_with(" ") { has_gap = not follows_opening }
+
+        words = if follows_opening or is_fraction { written.trim_prefix(" ") } else { written[..] }
+        if has_gap and can_take_space(text) and (is_fraction or not is_attached(words)) {
+          text.push(' ')
+        }
+
         prove letters.visible(text) == pattern.visible_in(pieces[..at])
         proof utf8_chars_join(text, words)
         text.add(words)
@@ -257,6 +269,20 @@ fn can_take_space(text: Str) -> Bool {
 fn is_attached(words: Str) -> Bool {
   var rest = words
   rest.next_char() is some(first) and (first.is_space() or letters.is_closing(first))
+}
+
+// Returns true if `words` begin with a "." or a "," and then a digit, which may be in a later
+// piece.
+fn begins_fraction(words: Str, later: [Piece]) -> Bool {
+  if words.get(0) is not some('.' | ',') { return false }
+  if letters.first_char(words[1..]) is some(next) { return next.is_digit() }
+
+  for piece in later {
+    :words(more) = piece else break
+    if letters.first_char(more) is some(next) { return next.is_digit() }
+  }
+
+  false
 }
 
 // This doesn't call the letters module, so that a slip there can't change the claim too.

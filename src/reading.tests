@@ -58,3 +58,17 @@ test "a space that's written right after an opening bracket is like any other" {
   expect written_with(`A ( {c})`, `{}`) == "A ()"
   expect written_with(`A ( {c}`, `{}`) == "A ("
 }
+
+test "a mark keeps its space just if a digit follows directly, wherever that digit comes from" {
+  mark = each(".", ",") + each("", "\u{200b}")
+  expect written_with(`3 {c}`, "{mark}5") == "3 {mark}5"
+  expect written_with(each(`3 {c}5`, `3 {c}{}5`), mark) == "3 {mark}5"
+  expect written_with(`3 {c} 5`, mark) == "3{mark} 5"
+  expect written_with(`3 {c}٥`, mark) == "3{mark}٥"
+  expect written_with(`3 {c}`, ":5") == "3:5"
+}
+
+test "a fraction after an empty option is spaced like any word" {
+  (before, printed) = each(("", ""), ("3", "3 "), ("3 ", "3 "), ("(", "("), ("3\u{a0}", "3\u{a0}"))
+  expect written_with("{before}\{c} .5", `{}`) == "{printed}.5"
+}
