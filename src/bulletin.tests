@@ -472,6 +472,13 @@ test "a heading that ends a line that it didn't begin is pointed out, whatever i
   expect misses(phrases, "x: b").last() == "b| > c d. (heading)"
 }
 
+test "a sentence that breaks off before a heading isn't reported again with it" {
+  (begun, rest) = each(("Around St.", "Moritz."), ("Danger:", "high."))
+  whole = "{begun} {rest}"
+  expect misses(catalog_of([(whole, "A."), ("Outlook", "B")]), "{begun} Outlook")
+    == ["{begun}| > {rest}", "|Outlook > {whole} (heading)"]
+}
+
 test "a heading isn't a rival reading for the end of a sentence" {
   phrases = catalog_of([("a.", "A."), ("b", "B"), ("a. b", "C")])
   expect outcomes(phrases, "a. b") == ["1 C"]
