@@ -340,6 +340,46 @@ test "a fault later in a paragraph is offered all that any way to divide it allo
   }
 }
 
+test "no words are in two reports, and each one's offers can follow its own matched words" (
+  seed: Int,
+) {
+  var rng = random.new(seed)
+  wordings = List.filled_by(4, _ => {
+    List.filled_by(1 + rng.below(3), _ => model.one_of(edit rng, ["a", "b", "c.", "d:"])).join(" ")
+  })
+
+  phrases = catalog_of(wordings.map(wording => (wording[..], wording[..])))
+  for _ in 0..20 {
+    // Any of the sentences may be cut short.
+    var text = ""
+    for _ in 0..=rng.below(5) {
+      sentence = model.one_of(edit rng, wordings + ["x", "x."])
+      for word in sentence.words().list().first_items(1 + rng.below(3)) {
+        text.add(word + model.one_of(edit rng, [" ", " ", "\n"]))
+      }
+    }
+
+    var unreported = ""
+    for sentence in read_sentences(Matcher { catalog: phrases, source: 0, limit: 2 }, text) {
+      unreported.add(" {sentence.text}")
+      :unmatched(miss) = sentence.outcome else continue
+      expect unreported.ends_with("{miss.matched} {miss.rest}".trim())
+      unreported.clear()
+      for next in miss.next {
+        offered = if next is :words(words) { words } else { "" }
+        expect is_made_of(wordings, "{miss.matched} {offered}".trim())
+      }
+    }
+  }
+}
+
+fn is_made_of(wordings: [Text], text: Str) -> Bool {
+  wordings.any(wording => {
+    text == wording
+      or (text.strip_prefix("{wording} ") is some(rest) and is_made_of(wordings, rest))
+  })
+}
+
 // Tries each sentence wherever one can begin, and returns what those that got furthest want next.
 // Each of the `spaced` words ends with a space or a line break.
 fn furthest_offers(sentences: [List<Text>], spaced: [Text]) -> Set<Next> {
