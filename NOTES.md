@@ -85,7 +85,9 @@
 - What could come next is listed with the most like the typed text first, and then in catalog order.
 - Where an unmatched sentence ends is a guess: at its next full stop that isn't one of the catalog's
   abbreviations, where a sentence matches again, or at either end of a heading that shares its line.
-  So two in a row may be reported as one.
+  So two in a row may be reported as one, or one as two, but no words are shown as matched twice.
+- A report only offers what can follow its own matched words. If its offers come from two ways to divide the
+  text into sentences, those words go back to where the two ways part.
 - A pick that settles nothing is refused. So are two picks for one sentence. If a list of readings
   is cut short, a pick needs the same `--limit` as the report that showed it.
 - A bulletin with nothing but notes and blank lines is refused as empty. A catalog is refused if a

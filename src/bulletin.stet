@@ -2,7 +2,7 @@
 import unicode
 import ./letters { visible, visible_chars }
 import ./matcher { Match, Matcher }
-import ./stop { Next, Stop }
+import ./stop { Furthest, Next, Stop }
 import ./typed { Paragraph }
 import ./version { Version }
 
@@ -65,16 +65,16 @@ pub fn read_sentences(matcher: Matcher, text: Str) -> List<Sentence> {
     var start = 0, separator = if sentences.is_empty() { "" } else { "\n\n" }
 
     // This is kept from one sentence to the next, since a faulty sentence may begin with a whole
-    // shorter one, such as a heading.
-    var furthest = Stop { start, at: start }
+    // shorter one, such as a heading. Once it's been reported, it starts afresh.
+    var furthest = Furthest(start)
     while start < paragraph.chars.size {
       invariant typed_in(sentences) == earlier + visible_chars(paragraph.chars[..start])
 
       (end, outcome) = if match_passage(matcher, paragraph, start, edit furthest) is some(found) {
         (found.end, outcome_of(found))
       } else {
-        resume = end_of_unmatched(matcher, paragraph, furthest, abbreviations)
-        (resume, Outcome.unmatched(miss_at(matcher, paragraph, furthest, start, resume)))
+        resume = end_of_unmatched(matcher, paragraph, furthest.stop, abbreviations)
+        (resume, Outcome.unmatched(miss_at(matcher, paragraph, furthest.stop, start, resume)))
       }
 
       line = paragraph.line_at(start)
@@ -82,6 +82,7 @@ pub fn read_sentences(matcher: Matcher, text: Str) -> List<Sentence> {
       separator = separator_at(paragraph, end)
       proof paragraph.skips_nothing(0, start, end)
       start = paragraph.start_after(end)
+      if outcome is :unmatched(_) { furthest = Furthest(start) }
     }
   }
 
@@ -116,12 +117,12 @@ fn match_passage(
   matcher: Matcher,
   paragraph: Paragraph,
   start: Int,
-  edit furthest: Stop,
+  edit furthest: Furthest,
 ) -> Match? {
   claim if result is some(found) { matcher.are_faithful(found.versions) }
   claim if result is some(found) { matcher.covers(found, paragraph, start) }
 
-  var open = find(matcher, paragraph, start, edit furthest)
+  var open = find(matcher, paragraph, start, start, edit furthest)
   loop {
     invariant every found in open { matcher.are_faithful(found.versions) }
     invariant every found in open { matcher.covers(found, paragraph, start) }
@@ -130,7 +131,13 @@ fn match_passage(
     if open.is_empty() { return shortest }
 
     separator = separator_at(paragraph, shortest.end)
-    for next in find(matcher, paragraph, paragraph.start_after(shortest.end), edit furthest) {
+    for next in find(
+      matcher,
+      paragraph,
+      start,
+      paragraph.start_after(shortest.end),
+      edit furthest,
+    ) {
       longer = shortest.followed_by(separator, next)
       prove matcher.are_faithful(longer.versions) by {
         matcher.joining_is_faithful(shortest, separator, next, longer)
@@ -174,12 +181,18 @@ fn add_match(edit open: List<Match>, take added: Match) {
   }
 }
 
-fn find(matcher: Matcher, paragraph: Paragraph, start: Int, edit furthest: Stop) -> List<Match> {
+fn find(
+  matcher: Matcher,
+  paragraph: Paragraph,
+  passage_start: Int,
+  start: Int,
+  edit furthest: Furthest,
+) -> List<Match> {
   attempt = matcher.find(paragraph, start)
 
   // A stop inside a sentence that matched is never reported, so it isn't worth working out.
   if attempt.matches.all(found => found.end <= max(attempt.stop.at, attempt.stop.heading_end)) {
-    furthest.merge(matcher.without_headings(paragraph, attempt.stop))
+    furthest.merge(matcher.without_headings(paragraph, attempt.stop), passage_start)
   }
 
   attempt.matches

@@ -519,6 +519,11 @@ test "a sentence that breaks off before a heading isn't reported again with it" 
     == ["{begun}| > {rest}", "|Outlook > {whole} (heading)"]
 }
 
+test "offers from two ways to divide the text follow the words from where those part" {
+  phrases = catalog_of([("a.", "A."), ("a. b.", "B."), ("b. c d.", "D."), ("c e.", "E.")])
+  expect misses(phrases, "c e. a. b. c x.") == ["a. b. c|x. > d. / e."]
+}
+
 test "a heading isn't a rival reading for the end of a sentence" {
   phrases = catalog_of([("a.", "A."), ("b", "B"), ("a. b", "C")])
   expect outcomes(phrases, "a. b") == ["1 C"]

@@ -113,17 +113,6 @@ fn Stop.start_of_word(self, paragraph: Paragraph, within: Int) -> Int {
   at
 }
 
-// Keeps the stop that got further. If they got equally far, either one's offers can come next.
-pub fn Stop.merge(edit self, take other: Stop) {
-  @heading_end = max(@heading_end, other.heading_end)
-  if other.at > @at {
-    self = Stop { ..other, heading_end: @heading_end }
-  } else if other.at == @at {
-    @start = min(@start, other.start)
-    @next.add_all(other.next)
-  }
-}
-
 fn Stop.add(edit self, at: Int, take next: Next) {
   if at > @at {
     @at = at
@@ -131,4 +120,25 @@ fn Stop.add(edit self, at: Int, take next: Next) {
   }
 
   if at == @at { _ = @next.add(next) }
+}
+
+// The stop that got furthest, over all the ways to divide some text into sentences. `passage_start`
+// is the last place, up to the stop's start, where they all begin a sentence.
+pub type Furthest { pub readonly stop: Stop, passage_start: Int }
+
+pub fn Furthest.new(start: Int) -> Furthest {
+  Furthest { stop: Stop { start, at: start }, passage_start: start }
+}
+
+// Keeps the stop that got further. If they got equally far, either one's offers can come next.
+pub fn Furthest.merge(edit self, take other: Stop, passage_start: Int) {
+  @stop.heading_end = max(@stop.heading_end, other.heading_end)
+  if other.at > @stop.at {
+    @stop = Stop { ..other, heading_end: @stop.heading_end }
+    @passage_start = passage_start
+  } else if other.at == @stop.at {
+    // One may begin in the middle of a sentence that the other follows.
+    if other.start != @stop.start { @stop.start = @passage_start }
+    @stop.next.add_all(other.next)
+  }
 }
