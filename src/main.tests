@@ -438,6 +438,16 @@ test "a space after a bracket only stays if the translator wrote it there" with 
   })
 }
 
+test "an offer has no direction marks, though an edition keeps them" with scenarios {
+  with_tool(() => {
+    marked = "languages: en de\nsentence avoid\nen: Avoid Val Ferret\u{200e}.\nde: Val Ferret\u{200e} meiden.\n"
+    result = to_german(marked, "Avoid\n")
+    expect result.exit_code == 1 and result.stdout == ""
+    expect result.stderr.contains("next:\n    Val Ferret.\n\n")
+    expect to_german(marked, "Avoid Val Ferret.\n").stdout == "Val Ferret\u{200e} meiden.\n"
+  })
+}
+
 const three_forms = "  en: 1,234.5\n  de: 1.234,5\n  fr: 1\u{a0}234,5"
 const two_forms = "  en: 1,234.5\n  de: 1'234,5"
 
