@@ -1,5 +1,6 @@
 // These tests run the real main on a simulated machine.
 import random
+import unicode
 import server/scenarios { CommandResult, run_command, start_command, write_file }
 import ./forecaster
 import ./model
@@ -445,6 +446,27 @@ test "an offer has no direction marks, though an edition keeps them" with scenar
     expect result.exit_code == 1 and result.stdout == ""
     expect result.stderr.contains("next:\n    Val Ferret.\n\n")
     expect to_german(marked, "Avoid Val Ferret.\n").stdout == "Val Ferret\u{200e} meiden.\n"
+  })
+}
+
+fn invisible_chars() -> List<Char> {
+  List
+    .filled_by(0xe_1000, number => u32(number))
+    .filter_map(number => Char.of(number))
+    .filter(unicode.is_default_ignorable)
+}
+
+test "no invisible character is spelled out in an offer or a reading" with scenarios {
+  with_tool(() => {
+    hidden = Text.from_chars(invisible_chars())
+    phrases = "languages: en de\nsentence s\nen: a b{hidden}c.\nde: d{hidden}e.\n"
+    offers = to_german(phrases, "a").stderr
+      .lines()
+      .filter_map(line => line.strip_prefix("    ").map(offer => Text(offer)))
+    expect offers is [pasted] and to_german(phrases, "a {pasted}").stdout == "D{hidden}e.\n"
+
+    result = to_german("{phrases}sentence t\nen: a bc.\nde: f.", "a bc.")
+    expect result.stderr.contains("de: D") and not result.stderr.has('\\')
   })
 }
 
