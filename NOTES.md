@@ -83,6 +83,9 @@
   or `{}` stand between the `(` and that space. A space that's written right after `(`, in the same
   wording, stays. Quotes and other brackets drop no space.
 - What could come next is listed with the most like the typed text first, and then in catalog order.
+- Direction marks are left out of offers, and of the readings' translations in a report. Offers that are
+  then alike are listed once, but such readings are still ambiguous, since editions keep the marks. Other
+  control characters are spelled out, and so are direction marks in the options that `--explain` shows.
 - Where an unmatched sentence ends is a guess: at its next full stop that isn't one of the catalog's
   abbreviations, where a sentence matches again, or at either end of a heading that shares its line.
   So two in a row may be reported as one, or one as two, but no words are shown as matched twice.

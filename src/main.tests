@@ -449,6 +449,16 @@ test "an offer has no direction marks, though an edition keeps them" with scenar
   })
 }
 
+test "a report keeps other invisible characters, and spells out control characters" with scenarios {
+  with_tool(() => {
+    word = "b\u{200c}c\u{7}"
+    phrases =
+      "languages: en de\nsentence s\nen: a {word}\nde: A {word}\nsentence t\nen: a {word}\nde: d"
+    expect to_german(phrases, "a").stderr.contains("next:\n    b\u{200c}c\\x07\n")
+    expect to_german(phrases, "a {word}").stderr.contains("de: A b\u{200c}c\\x07\n")
+  })
+}
+
 fn invisible_chars() -> List<Char> {
   List
     .filled_by(0xe_1000, number => u32(number))

@@ -50,16 +50,30 @@ fn Reporter.describe_miss(self, miss: Miss) -> List<Text> {
   if miss.next.is_empty() { lines.push("    (nothing on this line)") }
 
   typed_key = letters.key(miss.rest)
-  likeliest_first = miss.next.sorted_by(next => -likeness(next, typed_key))
+  offers = Set.of(miss.next.map(as_offered)).keys()
+  likeliest_first = offers.sorted_by(next => -likeness(next, typed_key))
   for next in likeliest_first.first_items(@matcher.limit) { lines.push("    {label(next)}") }
-  if miss.next.size > @matcher.limit {
-    lines.push("    (and {miss.next.size - @matcher.limit} more, which a higher --limit shows)")
+  if offers.size > @matcher.limit {
+    lines.push("    (and {offers.size - @matcher.limit} more, which a higher --limit shows)")
   }
 
   if miss.has_heading { lines.push("  a heading needs a line of its own") }
   if miss.may_be_note { lines.push("  a note needs a space before the digit") }
 
   lines
+}
+
+fn as_offered(next: Next) -> Next {
+  if next is :words(words) { :words(without_direction_marks(words)) } else { next }
+}
+
+// Matching ignores these, but standard error would spell them out, as it does control characters.
+fn without_direction_marks(text: Str) -> Text {
+  Text.from_chars(text.chars.filter(c => not is_direction_mark(c)))
+}
+
+fn is_direction_mark(c: Char) -> Bool {
+  c is '\u{61c}' | '\u{200e}' | '\u{200f}' | '\u{202a}'..='\u{202e}' | '\u{2066}'..='\u{2069}'
 }
 
 const number_bytes = ascii_set("0123456789-.,' ")
@@ -104,9 +118,8 @@ fn Reporter.describe_versions(
       translation = version.translations[target]
       if versions.all(other => other.translations[target] == translation) { continue }
 
-      lines.push(
-        "    {@matcher.catalog.languages[language]}: {translation.replace("\n", "\n      ")}"
-      )
+      shown = without_direction_marks(translation).replace("\n", "\n      ")
+      lines.push("    {@matcher.catalog.languages[language]}: {shown}")
     }
 
     if @explains { lines.append(@describe_choices(version, "    ")) }

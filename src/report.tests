@@ -43,6 +43,10 @@ test "identical lines are listed once" {
     == "a|x. > {any_n} / {any_wide}"
 }
 
+test "offers that differ only by direction marks are listed once" {
+  expect offers(["a b\u{200e}.", "a b.", "a \u{2066}b\u{2069}."], "a x.") == "a|x. > b."
+}
+
 test "a where narrows an offer to the values that can still work" {
   expect offers([range], "Expect") == "Expect| > (a number from 5 to 195 in steps of 5)"
   expect offers([range], "Expect 40 to")
