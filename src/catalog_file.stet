@@ -142,7 +142,7 @@ fn Outline.add_line(edit self, lines: [Text], line: Int) {
 
   (before_colon, some(wording)) = content.cut(':') else fail CatalogError {
     line,
-    message: `expected "sentence NAME", "choice NAME" or "LANGUAGE: …"`,
+    message: `expected "sentence NAME", "choice NAME", "number NAME …", "where …" or "LANGUAGE: …"`,
   }
 
   language = before_colon.trim_prefix("-").trim()

@@ -35,7 +35,7 @@ test "a line that's out of place is refused" {
   top = "languages: en de\n"
   expect mistake_in(top + "en: a") == `2: expected "sentence NAME" or "choice NAME" first`
   expect mistake_in(top + "choise a")
-    == `2: expected "sentence NAME", "choice NAME" or "LANGUAGE: …"`
+    == `2: expected "sentence NAME", "choice NAME", "number NAME …", "where …" or "LANGUAGE: …"`
   expect mistake_in(top + "choice a.b") == "2: a name may only have A to Z, a to z, digits, _ and -"
   expect mistake_in(top + "choice a\nen: a") == `3: each option begins with "-"`
   expect mistake_in(top + "choice a\n- fr: a") == `3: "fr" isn't one of the catalog's languages`
