@@ -162,7 +162,7 @@ test "options that differ only by a space at their end translate differently" {
 }
 
 test "options that differ only by a space before a point translate differently before a digit" {
-  options = `choice c; - en: x; de: {} {}.; - en: x; de: .`
+  options = "choice c; - en: x; de: {each(`{} {}.`, `{} .`)}; - en: x; de: ."
   expect versions_of(`sentence s; en: {c}; de: 3{c}5;` + options, "x") == ["3 .5", "3.5"]
 }
 

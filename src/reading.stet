@@ -88,16 +88,32 @@ pub fn Reading.sketch(self, catalog: Catalog, language: Language) -> List<Text> 
   var sketches = List<Text>()
   for part in 0..catalog.phrases[@phrase].patterns[language].parts.size {
     pieces = @expand(catalog, language, part)
-
-    // No wording has a brace. At the ends, these keep the gaps that `join` would drop. It takes
-    // both, since the space before a "." or a "," depends on whether a digit follows.
-    for unknown in [Piece.words("\{}"), Piece.words("0\{}")] {
-      known = pieces.map(piece => if piece is :slot(_, _) { unknown } else { piece })
-      sketches.push(join([unknown] + known + [unknown]))
-    }
+    sketches.push(join_around(pieces, unknown_word))
+    if may_space_fraction(pieces) { sketches.push(join_around(pieces, unknown_digit)) }
   }
 
   sketches
+}
+
+// No wording has a brace.
+const unknown_word = Piece.words("\{}")
+const unknown_digit = Piece.words("0\{}")
+
+// Puts `unknown` in the empty slots, and at the ends, to keep the gaps that `join` would drop
+// there.
+fn join_around(pieces: [Piece], unknown: Piece) -> Text {
+  join(
+    [unknown] + pieces.map(piece => if piece is :slot(_, _) { unknown } else { piece }) + [unknown]
+  )
+}
+
+// Returns true if there's a space before a mark that would begin a fraction, given a digit next.
+fn may_space_fraction(pieces: [Piece]) -> Bool {
+  any at, piece in pieces {
+    piece is :words(words)
+      and (words.starts_with(" ") or pieces.get(at - 1) is some(:gap | :bracket_gap))
+      and begins_fraction(words.trim_prefix(" "), [unknown_digit])
+  }
 }
 
 spec fn is_approved(catalog: Catalog, language: Language, piece: Piece) -> Bool {
