@@ -16,3 +16,12 @@ echo 'Die Gefahr nimmt heute ab.' | diff - out
 
 echo 'Snow.' >> bulletin
 timeout 20 "$PROGRAM" "$catalog" < bulletin 2>&1 | grep -q '^standard input:1000004: unmatched'
+
+# A note of 10 MB is searched to its end for text after a line break.
+awk 'BEGIN { printf "#\r"; for (n = 0; n < 1000000; n++) printf "          "; print "x" }' > hiding
+timeout 20 "$PROGRAM" "$catalog" hiding 2>&1 | grep -q '^bulletin: hiding:1: this note goes on'
+
+# Each of 100,000 unmatched sentences on one line finds that the line begins like "#3".
+awk 'BEGIN { printf "#3"; for (n = 0; n < 100000; n++) printf " x." }' > numbered
+timeout 20 "$PROGRAM" "$catalog" numbered 2>&1 | grep -c 'a note needs a space' > count
+test "$(cat count)" = 100000
