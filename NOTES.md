@@ -1,9 +1,8 @@
 # Notes
 
 ## Open questions
-- Should a pick survive a line break that's added to the bulletin's last line? It doesn't, since codes
-  have to stay as they were, and those differ. So if the last line has no line break, starting a new line
-  for a note below it changes the codes, and an old one is refused. The note itself changes nothing.
+- Should `#{slot}5` be allowed if the slot is either empty or begins with a digit? Only a digit could follow
+  that `#`, but the catalog is refused, since the rule is also that `#{slot}` can't be empty.
 
 ## Rules that must always hold
 1. Every word of an edition was approved in the catalog, for that language.
@@ -42,7 +41,8 @@
 - A report says that a note needs a space before the digit if any of the unmatched sentence is on a line
   that begins like `#3`.
 - For a pick code, a note's line is taken out with its own line ending. The ending of the line before it
-  stays, and so does a byte order mark at the start of the file.
+  stays, and so does a byte order mark at the start of the file. A line break that's added to the last line
+  may change the codes, even if it's only there to put a note below.
 - Any sentence that, as typed, doesn't end with those marks is a heading, even if it ends with another
   such as `。`. It has to begin its line as well as end it, but may be indented or wrapped.
 - After another sentence on the same line, nothing is offered that only leads to a heading. A new line

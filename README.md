@@ -26,10 +26,10 @@ output couldn't be written.
       #was 30
     40 cm of new snow.
 
-A line that begins with `#` is a note, even if it's indented. It can say anything and go anywhere, and is
-never translated, printed or reported. The bulletin reads as if that line weren't there, so a note neither
-divides a paragraph nor joins two, and it changes no pick code. Reports and `--explain` still count its
-line. A bulletin with only notes and blank lines is refused as empty.
+A line that begins with `#` is a note, even if it's indented. It can go anywhere, and is never translated,
+printed or reported. The bulletin reads as if that line weren't there, so a note neither divides a paragraph
+nor joins two, and it changes no pick code. Reports and `--explain` still count its line. A bulletin with
+only notes and blank lines is refused as empty.
 
 A `#` after other text on a line doesn't begin a note. Nor does one that's followed directly by a digit, so
 `#3 is closed.` is read like any other text, whatever the catalog. To make it a note, write `# 3`.
@@ -113,6 +113,7 @@ spells a heading can't be told from one, so it's published as that heading.
   a letter or a minus. A remark that begins like `#3` is taken for wording, and published.
 - A sentence's first letter is capitalized letter for letter, alike in every language. So a word such as
   Turkish `İleri` or Dutch `IJs` needs its capital written in the catalog.
+- Only a pattern's first letter is capitalized, even if it holds two sentences.
 - Every sentence and option needs every language, and each language has to place every slot, or every
   part of it, exactly once. A catalog that breaks a rule is refused, with the line.
 
@@ -135,6 +136,8 @@ spells a heading can't be told from one, so it's published as that heading.
   one, `'`, `’`, a plain or no-break space, or nothing.
 - Type a value as your language writes it, with or without the group mark. With the English above, that's
   `2400` or `2,400`, but not `2.400`, `02400` or `2400.0`. Nothing is rounded.
+- A soft hyphen is never a minus or a dash, even if your editor shows it as one. Matching ignores it, so what
+  looks like `-5` is read as 5, and `10-20` as 1020.
 - A sentence or an option may have one `where` after its wordings, on two of its own number slots. A pair
   that breaks it is no reading.
 
@@ -169,13 +172,15 @@ Proved, from the text that's read to the bytes that are printed:
   whole, however deep it's nested.
 - **No stray `#` (8).** Editions are only printed if every `#` in the catalog's wordings, used or not, is in
   a slot's braces or comes right before a digit or `{`. So a remark that begins like `#3` still gets through.
+  That `#{` always leads to a digit is only tested.
 - **Numbers and ranges (9, 10).** Each value in an edition is one that its number allows, and no pair
   breaks its `where`. It's written with that language's marks and no padding, and reads back as exactly
   that value. Which values the steps land on is only tested.
-- **Notes (11, 12).** Matching and pick codes get the bulletin without the lines whose first visible
-  character is `#`, and otherwise unchanged. Adding, rewording or removing such a line changes nothing that
-  they get, as long as the line before it already ends with a line break. That reports show no note, and
-  their line numbers, are only tested.
+- **Notes (2, 11, 12).** Matching and pick codes get the bulletin without its notes, and otherwise unchanged.
+  Those are just the lines whose first visible character is a `#` with no digit directly after it. Adding,
+  rewording or removing one changes nothing that they get, as long as the line before it already ends with a
+  line break. The notes are refused just if one has anything visible after a line break that isn't LF, and
+  then no edition is printed. That reports show no note, and all line numbers, are only tested.
 
 These rely on the catalog being read rightly, and some of that is only tested: that no line is passed
 over, which choice or number a slot's name finds, which choice an option belongs to, and the reading of
@@ -200,10 +205,10 @@ that no printed sentence escapes this check, though the proof leaves out its spa
 Only tested: that every sentence is recognized, where matching stops and what's offered next (5), and
 that ambiguous sentences are flagged and no others. A model writes out every sentence of small random
 catalogs, and tries every way of dividing a bulletin. The catalogs have headings, capitals, accents,
-apostrophes, abbreviations, brackets, no-break spaces, numbers, ranges and options in up to three parts.
-The bulletins have wrapped lines, typos and other spellings, and go through the whole command, with and
-without notes. The catalog's error messages, the reports' layout and stopping before a whole number are
-tested by examples.
+apostrophes, abbreviations, brackets, no-break spaces, numbers, ranges, words such as `#3` and `.5`, and
+options in up to three parts. The bulletins have wrapped lines, typos and other spellings, and go through the
+whole command, with and without notes. The catalog's error messages, the reports' layout, leaving out
+direction marks and stopping before a whole number are tested by examples.
 
 With 200 sentences and 20,000 options, the catalog loads in about 50 ms and a sentence takes about 2 ms.
 A number's count of values doesn't matter: 20,000 ranges over 200 million values take about 0.1 s.
@@ -212,5 +217,7 @@ take half a second, and each one more doubles that.
 A report on a sentence that doesn't begin its line takes longer if its full stop comes from an option:
 about 40 ms on that catalog. It doubles in the same way for each open split choice whose early parts only
 sometimes end with a full stop, and 16 of those take a second.
+A mid-line typo can take a minute to report, if full stops come from an option and many sentences share a
+split choice of thousands.
 Choices that are nested tens of thousands deep overflow the stack, which exits with 101 and no edition.
 An unmatched sentence holds all that could come next until the report, at 1 MB for 10,000 phrases.
