@@ -248,6 +248,7 @@ pub fn join(pieces: [Piece]) -> Text {
 
   var text = "", has_gap = false, follows_opening = false
   for at, piece in pieces {
+    invariant without_spaces(text.bytes) == words_in(pieces[..at])
     invariant letters.visible(text) == pattern.visible_in(pieces[..at])
 
     match piece {
