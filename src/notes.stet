@@ -71,10 +71,8 @@ pub proof fn note_is_ignored(before: [u8], note: [u8], after: [u8]) {
   claim without_notes(before + note + after) == without_notes(before + after)
 
   start = if before.starts_with("\u{feff}") { 3 } else { 0 }
-  prove (before + note + after).starts_with("\u{feff}") == before.starts_with("\u{feff}")
   lines_join(before[start..], note + after)
   lines_join(before[start..], after)
-  lines_join(note, after)
   prove other_lines(note) == []
 }
 

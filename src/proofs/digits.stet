@@ -47,7 +47,6 @@ proof fn whole_is_kept(form: Form, amount: Int, is_grouped: Bool, point: u8) {
   if amount >= 100_000 and is_grouped and form.group_mark is some(mark) {
     thousands = decimal(amount / 100_000)
     rest = zero_padded(amount % 100_000 / 100, 3)
-    number_reads_back(amount / 100_000, 0)
     number_reads_back(amount % 100_000 / 100, 3)
     prove digits_in(utf8_of(Int(mark))).size == 0 and not utf8_of(Int(mark)).has(point)
     prove digits_in(text) == thousands + rest
