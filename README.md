@@ -19,20 +19,35 @@ Editions go to standard output, and all else to standard error. It exits with 0 
 complete, 1 if a sentence holds them back, 2 for a bad catalog, file, option or pick, and 3 if the
 output couldn't be written.
 
-## Notes in a bulletin
+## Typing a bulletin
+
+Matching ignores case, the style of apostrophes, invisible characters, how accents are encoded and the amount
+of space. It also ignores any space before `. , ; : ! ? )` or after `(`, so a typed `3 .5` is read as 3.5
+where a number allows that value. Accents and all other punctuation count.
+
+### Headings
+
+A sentence can share its line with others if it ends with a final mark, which is one of `. ! ? : …`. Any of
+the quotes and brackets `) ] " ' ’ ‘ ʼ ” “ » « › ‹` may follow that mark directly, and `)`, `»` and `›` may
+also follow it after a space. No others count.
+
+Any other sentence is a heading. So `Outlook` and `[ Stay home. ]` are headings, but `[Stay home.]` and
+`( Stay home. )` aren't. A heading needs a line of its own, though it may be indented or wrapped.
+
+### Notes
 
     # Check the wind at noon.
     Expect 20 to
-      #was 30
+      # was 30
     40 cm of new snow.
 
-A line that begins with `#` is a note, even if it's indented. It can go anywhere, and is never translated,
-printed or reported. The bulletin reads as if that line weren't there, so a note neither divides a paragraph
-nor joins two, and it changes no pick code. Reports and `--explain` still count its line. A bulletin with
-only notes and blank lines is refused as empty.
+A line that begins with `#` is a note, unless a digit comes directly after the `#`. So `#3 is closed.` is read
+like any other text, whatever the catalog, and `# 3 is closed.` is a note. A note may be indented, but a `#`
+after other text on a line doesn't begin one.
 
-A `#` after other text on a line doesn't begin a note. Nor does one that's followed directly by a digit, so
-`#3 is closed.` is read like any other text, whatever the catalog. To make it a note, write `# 3`.
+A note can go anywhere, and is never translated, printed or reported. The bulletin reads as if that line
+weren't there, so a note neither divides a paragraph nor joins two, and it changes no pick code. Reports and
+`--explain` still count its line. A bulletin with only notes and blank lines is refused as empty.
 
 A note runs to the next LF. Pasted text can have a lone CR, a vertical tab, a form feed, U+0085, U+2028 or
 U+2029, which an editor may show as a new line. If anything visible follows one of those in a note, the
@@ -74,9 +89,8 @@ a note below. So end that line before you pick.
 A code only holds for that exact bulletin, apart from its notes, so mend the unmatched sentences before
 you pick.
 
-A heading is any sentence that doesn't end with one of `. ! ? : …` and any quotes or brackets. It needs
-a line of its own, though it may be indented or wrapped. A cut-off sentence that's alone on its line and
-spells a heading can't be told from one, so it's published as that heading.
+A cut-off sentence that's alone on its line and spells a heading can't be told from one, so it's published
+as that heading.
 
 ## Writing a catalog
 
@@ -176,7 +190,7 @@ Proved, from the text that's read to the bytes that are printed:
 - **Numbers and ranges (9, 10).** Each value in an edition is one that its number allows, and no pair
   breaks its `where`. It's written with that language's marks and no padding, and reads back as exactly
   that value. Which values the steps land on is only tested.
-- **Notes (2, 11, 12).** Matching and pick codes get the bulletin without its notes, and otherwise unchanged.
+- **Notes (2, 11).** Matching and pick codes get the bulletin without its notes, and otherwise unchanged.
   Those are just the lines whose first visible character is a `#` with no digit directly after it. Adding,
   rewording or removing one changes nothing that they get, as long as the line before it already ends with a
   line break. The notes are refused just if one has anything visible after a line break that isn't LF, and
