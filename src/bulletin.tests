@@ -1,12 +1,13 @@
 import random
 import unicode
-import ./catalog { Catalog }
-import ./forecaster
-import ./model
-import ./samples
+import ./catalog
+import ./testing/catalogs { of_pairs, sample, small }
+import ./testing/forecaster
+import ./testing/model
 
 // Returns each sentence's line, and its last translation or where it stopped.
-fn outcomes(phrases: Catalog, text: Str) -> List<Text> {
+fn outcomes(catalog_text: Str, text: Str) -> List<Text> {
+  phrases = catalog.parse(catalog_text)
   read_sentences(Matcher { catalog: phrases, source: 0, limit: 3 }, text).map(sentence => {
     match sentence.outcome {
       :translated(only) => "{sentence.line} {only.translations[0]}"
@@ -21,13 +22,13 @@ fn outcomes(phrases: Catalog, text: Str) -> List<Text> {
 
 test "the catalog tells headings, wrapped lines and abbreviations from the ends of sentences" {
   text = "The danger\nThe danger\neases. Avoid north-facing slopes near St.\nMoritz."
-  expect outcomes(samples.sample(), text)
+  expect outcomes(sample(), text)
     == ["1 Die Gefahr", "2 Die Gefahr nimmt ab.", "3 Meide Nordhänge bei St. Moritz."]
 }
 
 test "each unmatched sentence is reported once, and those around it are still matched" {
   text = "Avoid west slopes near St. Moritz. Note: snow.\nOutlook\nThe danger\nThe danger eases\nThe danger grows."
-  expect outcomes(samples.sample(), text) == [
+  expect outcomes(sample(), text) == [
     "1 Avoid|west slopes near St. Moritz.",
     "1 |Note: snow.",
     "2 |Outlook",
@@ -38,36 +39,30 @@ test "each unmatched sentence is reported once, and those around it are still ma
 }
 
 test "an unmatched line with no full stop runs on into an unmatched line after it" {
-  expect outcomes(samples.sample(), "Outlook\nThe danger eases\nThe danger grows.")
+  expect outcomes(sample(), "Outlook\nThe danger eases\nThe danger grows.")
     == ["1 |Outlook The danger eases", "3 Die Gefahr nimmt zu."]
 }
 
 test "a faulty sentence that begins like a heading stops at its fault" {
-  expect outcomes(samples.sample(), "The danger\nrises\nslowly.").last()
-    == "3 The danger rises|slowly."
+  expect outcomes(sample(), "The danger\nrises\nslowly.").last() == "3 The danger rises|slowly."
 }
 
 test "a fault just after what could be a heading still offers the rest of the sentence" {
-  matcher = Matcher { catalog: samples.sample(), source: 0, limit: 2 }
+  phrases = catalog.parse(sample())
+  matcher = Matcher { catalog: phrases, source: 0, limit: 2 }
   expect read_sentences(matcher, "The danger\nrizes.").last()?.outcome is some(:unmatched(miss))
     and (miss.line, miss.matched, miss.rest) == (2, "The danger", "rizes.")
     and miss.next.has(:words("rises"))
     and miss.next.has(:words("Avoid"))
 }
 
-fn catalog_of(pairs: [(Str, Str)]) -> Catalog {
-  var text = "languages: en de\n"
-  for number, (en, de) in pairs { text.add("sentence s{number}\nen: {en}\nde: {de}\n") }
-  catalog.parse(text)
-}
-
 test "text that can be divided in two ways is ambiguous if they translate differently" {
-  phrases = catalog_of([("a.", "A."), ("b.", "B."), ("a. b.", "C."), ("b. a.", "B. A.")])
+  phrases = of_pairs([("a.", "A."), ("b.", "B."), ("a. b.", "C."), ("b. a.", "B. A.")])
   expect outcomes(phrases, "a. b.\n\nb. a.") == ["1 C. or A. B.", "3 B. A."]
 }
 
 test "a longer sentence gives way if nothing can follow it" {
-  phrases = catalog_of([("a.", "A."), ("a. b.", "C."), ("b. c.", "D.")])
+  phrases = of_pairs([("a.", "A."), ("a. b.", "C."), ("b. c.", "D.")])
   expect outcomes(phrases, "a. b. c.") == ["1 A. D."]
 }
 
@@ -79,27 +74,26 @@ test "a sentence that ends with a quote can be followed on the same line" {
     ("Di ‹no.›", "Di ‹no.›"),
     ("[None.]", "[None.]"),
   )
-  expect outcomes(catalog_of([(wording, "A.")]), "{typed_as} {typed_as}") == ["1 A.", "1 A."]
+  expect outcomes(of_pairs([(wording, "A.")]), "{typed_as} {typed_as}") == ["1 A.", "1 A."]
 }
 
 test "a sentence that begins with closing punctuation can follow another" {
-  phrases = catalog_of([("Danger", "G"), ("High.", "H."), ("... and rising.", "S.")])
+  phrases = of_pairs([("Danger", "G"), ("High.", "H."), ("... and rising.", "S.")])
   expect outcomes(phrases, "Danger\n... and rising.") == ["1 G", "2 S."]
   expect outcomes(phrases, "High. ... and rising.") == ["1 H.", "1 S."]
   expect outcomes(phrases, "Low... High.") == ["1 |Low...", "1 H."]
 }
 
 test "an unmatched sentence keeps the punctuation that matched, even if another could begin there" {
-  expect outcomes(catalog_of([("a..b", "A"), (".c", "C")]), "a..c") == ["1 a..|c"]
+  expect outcomes(of_pairs([("a..b", "A"), (".c", "C")]), "a..c") == ["1 a..|c"]
 }
 
 test "matching doesn't stop inside a word that has a vowel sign" {
-  expect outcomes(catalog_of([("हिमस्खलन का खतरा", "A")]), "हिमस्खलन की खतरा")
-    == ["1 हिमस्खलन|की खतरा"]
+  expect outcomes(of_pairs([("हिमस्खलन का खतरा", "A")]), "हिमस्खलन की खतरा") == ["1 हिमस्खलन|की खतरा"]
 }
 
 test "no more versions than the limit are listed" {
-  phrases = catalog_of([("a.", "A."), ("a.", "B."), ("a.", "C."), ("a.", "D.")])
+  phrases = of_pairs([("a.", "A."), ("a.", "B."), ("a.", "C."), ("a.", "D.")])
   expect outcomes(phrases, "a.") == ["1 A. or B. or C. or more"]
 }
 
@@ -327,7 +321,7 @@ test "a fault later in a paragraph is offered all that any way to divide it allo
   })
 
   wordings = sentences.map(words => words.join(" "))
-  phrases = catalog_of(wordings.map(wording => (wording[..], wording[..])))
+  phrases = catalog.parse(of_pairs(wordings.map(wording => (wording[..], wording[..]))))
   for _ in 0..20 {
     var words = List<Text>()
     for _ in 0..=rng.below(3) { words.extend(sentences[rng.below(4)]) }
@@ -348,7 +342,7 @@ test "no words are in two reports, and each one's offers can follow its own matc
     List.filled_by(1 + rng.below(3), _ => model.one_of(edit rng, ["a", "b", "c.", "d:"])).join(" ")
   })
 
-  phrases = catalog_of(wordings.map(wording => (wording[..], wording[..])))
+  phrases = catalog.parse(of_pairs(wordings.map(wording => (wording[..], wording[..]))))
   for _ in 0..20 {
     // Any of the sentences may be cut short.
     var text = ""
@@ -432,7 +426,8 @@ type Word = a | b | c
 
 test "a paragraph is translated only if all the ways to divide it agree" (words: List<Word>) {
   text = words.first_items(10).map(word => "{word.name}. ").join("")
-  matcher = Matcher { catalog: catalog_of(overlapping), source: 0, limit: 2 }
+  phrases = catalog.parse(of_pairs(overlapping))
+  matcher = Matcher { catalog: phrases, source: 0, limit: 2 }
   sentences = read_sentences(matcher, text)
   translations = sentences.filter_map(sentence => {
     if sentence.outcome is :translated(only) { "{only.translations[0]} " } else { none }
@@ -464,23 +459,26 @@ test "nothing that was typed is left out of the sentences" (
   noise: Text,
 ) {
   text = fragments.map(fragment => fragment.text).join("") + noise
-  sentences = read_sentences(Matcher { catalog: samples.sample(), source: 0, limit: 2 }, text)
+  phrases = catalog.parse(sample())
+  sentences = read_sentences(Matcher { catalog: phrases, source: 0, limit: 2 }, text)
   rejoined = sentences.map(sentence => "{sentence.separator}{sentence.text}").join("")
   expect letters.key(rejoined) == letters.key(unicode.nfc(text))
 }
 
 test "a damaged catalog is refused, or can be used without a panic" (position: u16, new_byte: u8?) {
-  var bytes = copy samples.sample_file
+  var bytes = copy sample().bytes
   index = Int(position) % bytes.size
   if new_byte is some(byte) { bytes[index] = byte } else { _ = bytes.remove(index) }
 
-  phrases = catalog.parse(bytes.utf8_lossy()) catch _ { return }
+  damaged = bytes.utf8_lossy()
+  _ = catalog.parse(damaged) catch _ { return }
   text = "The danger rises quickly today. Avoid north-facing slopes, please. They are large."
-  expect not outcomes(phrases, text).is_empty()
+  expect not outcomes(damaged, text).is_empty()
 }
 
 // Returns each unmatched sentence, what it's offered, and whether it's said to be a heading.
-fn misses(phrases: Catalog, text: Str) -> List<Text> {
+fn misses(catalog_text: Str, text: Str) -> List<Text> {
+  phrases = catalog.parse(catalog_text)
   read_sentences(Matcher { catalog: phrases, source: 0, limit: 2 }, text).filter_map(sentence => {
     :unmatched(miss) = sentence.outcome else return none
     next = miss.next.map(item => if item is :words(words) { words } else { "({item})" })
@@ -489,13 +487,13 @@ fn misses(phrases: Catalog, text: Str) -> List<Text> {
 }
 
 test "a new line is only offered after a heading that begins its line" {
-  phrases = catalog_of([("a.", "A."), ("b", "B")])
+  phrases = of_pairs([("a.", "A."), ("b", "B")])
   expect misses(phrases, "b a.") == ["b|a. > (new_line)"]
   expect misses(phrases, "a. b a.") == ["|b a. > a."]
 }
 
 test "a heading that ends a line that it didn't begin is pointed out, whatever is around it" {
-  phrases = catalog_of([
+  phrases = of_pairs([
     ("a.", "A."),
     ("b", "B"),
     ("b c d.", "C."),
@@ -515,44 +513,43 @@ test "a heading that ends a line that it didn't begin is pointed out, whatever i
 test "a sentence that breaks off before a heading isn't reported again with it" {
   (begun, rest) = each(("Around St.", "Moritz."), ("Danger:", "high."))
   whole = "{begun} {rest}"
-  expect misses(catalog_of([(whole, "A."), ("Outlook", "B")]), "{begun} Outlook")
+  expect misses(of_pairs([(whole, "A."), ("Outlook", "B")]), "{begun} Outlook")
     == ["{begun}| > {rest}", "|Outlook > {whole} (heading)"]
 }
 
 test "offers from two ways to divide the text follow the words from where those part" {
-  phrases = catalog_of([("a.", "A."), ("a. b.", "B."), ("b. c d.", "D."), ("c e.", "E.")])
+  phrases = of_pairs([("a.", "A."), ("a. b.", "B."), ("b. c d.", "D."), ("c e.", "E.")])
   expect misses(phrases, "c e. a. b. c x.") == ["a. b. c|x. > d. / e."]
 }
 
 test "a heading isn't a rival reading for the end of a sentence" {
-  phrases = catalog_of([("a.", "A."), ("b", "B"), ("a. b", "C")])
+  phrases = of_pairs([("a.", "A."), ("b", "B"), ("a. b", "C")])
   expect outcomes(phrases, "a. b") == ["1 C"]
 }
 
 test "after another sentence, an option isn't offered if its later part makes a heading" {
-  phrases = catalog.parse("""
-    languages: en de
+  phrases = small(`
     sentence s
-      en: \{c.1} x \{c.2}
-      de: s \{c}
+      en: {c.1} x {c.2}
+      de: s {c}
     choice c
       - en: a | b.
-        de: \{}
+        de: {}
       - en: c | d
-        de: \{}
-    """)
+        de: {}
+    `)
   expect misses(phrases, "y") == ["|y > a / c"]
   expect misses(phrases, "a x b. y") == ["|y > a"]
   expect misses(phrases, "a x b. c y") == ["|c y > a"]
 }
 
 test "a line can wrap, or a heading end, after an opening bracket" {
-  phrases = catalog_of([("a ( b).", "A."), ("c (", "C"), ("d", "D")])
+  phrases = of_pairs([("a ( b).", "A."), ("c (", "C"), ("d", "D")])
   expect outcomes(phrases, "a (\nb). a (b).\nc (\nd") == ["1 A.", "2 A.", "3 C", "4 D"]
   expect outcomes(phrases, "c ( d") == ["1 c (|d"]
 }
 
 test "an abbreviation after an opening bracket doesn't end an unmatched sentence" {
-  phrases = catalog_of([(each("a ( St. b).", "a (St. b)."), "A.")])
+  phrases = of_pairs([(each("a ( St. b).", "a (St. b)."), "A.")])
   expect outcomes(phrases, each("x ( St. b).", "x (St. b).")) == ["1 |x (St. b)."]
 }

@@ -1,22 +1,11 @@
 import random
-import ./model
-
-// Each ";" in `body` starts a new line, and its first line is line 2.
-fn mistake_in(body: Str) -> Text {
-  _ = parse("languages: en de\n" + body.replace(";", "\n")) catch e {
-    return "{e.line else 0}: {e.message}"
-  }
-
-  "none"
-}
+import ./testing/catalogs { mistake_in, small }
+import ./testing/model
 
 const trend = "; choice trend; - en: rises; de: steigt | an"
 
 test "a slot finds its choice, even one that's defined later" {
-  catalog = parse(
-    `languages: en de;sentence s;de: Sie {trend.1} {trend.2};en: It {trend}`.replace(";", "\n")
-      + trend.replace(";", "\n")
-  )
+  catalog = parse(small(`sentence s; de: Sie {trend.1} {trend.2}; en: It {trend}` + trend))
   sentence = catalog.phrases[catalog.sentences[0]]
   expect sentence.slots[0].kind is :choice(id) and catalog.choices[id].name == "trend"
   expect catalog.find_language("en") == 0 and catalog.find_language("fr") is none
@@ -70,8 +59,8 @@ const plain = "; sentence s; en: a; de: b"
 
 test "a number has its values, and a form for each language" {
   (header, step) = each(("number n from -1 to 2", 100), ("number  n from -1 to 2 by 0.25", 25))
-  text = "languages: en de; {header}; de: 1.234,5; en: 1234.5{plain}"
-  [only] = parse(text.replace(";", "\n")).numbers else panic("there's one")
+  text = small("{header}; de: 1.234,5; en: 1234.5{plain}")
+  [only] = parse(text).numbers else panic("there's one")
   expect (only.line, only.values.from, only.values.to, only.values.step) == (2, -100, 200, step)
   expect only.forms.map(form => form.write(123_450)) == ["1234.5", "1.234,5"]
 }
@@ -141,7 +130,7 @@ test "a where only goes after the wordings of a sentence or an option" {
 }
 
 test "a language may be called number or where" {
-  text = "languages: number where\nsentence s\nnumber : from 1 to 2\nwhere : a < b"
+  text = small("sentence s; number : from 1 to 2; where : a < b", "number where")
   expect parse(text).phrases[0].patterns.map(wording => wording.parts)
     == [[[:words("from 1 to 2")]], [[:words("a < b")]]]
 }

@@ -1,7 +1,4 @@
-fn mistake_in(text: Str) -> Text {
-  _ = parse(text) catch e { return "{e.line else 0}: {e.message}" }
-  "none"
-}
+import ./testing/catalogs { mistake_in }
 
 test "sentences and options are read with their lines" {
   outline = parse("""
@@ -27,27 +24,28 @@ test "sentences and options are read with their lines" {
 }
 
 test "the languages come first" {
-  expect mistake_in(each("sentence a", "languages: en", "languages: en en", "languages: en, de"))
-    == `1: expected two or more languages, as in "languages: en de"`
+  text = each("sentence a", "languages: en", "languages: en en", "languages: en, de")
+  expect parse(text) fails CatalogError {
+    line: 1,
+    message: `expected two or more languages, as in "languages: en de"`,
+  }
 }
 
 test "a line that's out of place is refused" {
-  top = "languages: en de\n"
-  expect mistake_in(top + "en: a") == `2: expected "sentence NAME" or "choice NAME" first`
-  expect mistake_in(top + "choise a")
+  expect mistake_in("en: a") == `2: expected "sentence NAME" or "choice NAME" first`
+  expect mistake_in("choise a")
     == `2: expected "sentence NAME", "choice NAME", "number NAME …", "where …" or "LANGUAGE: …"`
-  expect mistake_in(top + "choice a.b") == "2: a name may only have A to Z, a to z, digits, _ and -"
-  expect mistake_in(top + "choice a\nen: a") == `3: each option begins with "-"`
-  expect mistake_in(top + "choice a\n- fr: a") == `3: "fr" isn't one of the catalog's languages`
-  expect mistake_in(top + "choice a\n- en: a\nen: b") == "4: en is given twice"
-  expect mistake_in(top + "sentence a\n- en: a") == "3: only a choice has options"
-  expect mistake_in(top + "sentence a\nen:")
+  expect mistake_in("choice a.b") == "2: a name may only have A to Z, a to z, digits, _ and -"
+  expect mistake_in("choice a; en: a") == `3: each option begins with "-"`
+  expect mistake_in("choice a; - fr: a") == `3: "fr" isn't one of the catalog's languages`
+  expect mistake_in("choice a; - en: a; en: b") == "4: en is given twice"
+  expect mistake_in("sentence a; - en: a") == "3: only a choice has options"
+  expect mistake_in("sentence a; en:")
     == `3: a wording is blank; write {} if it's meant to have no words`
 }
 
 test "a comment can't get into a wording, or hide one, behind another kind of line break" {
   line_break = each("\r", "\u{b}", "\u{c}", "\u{85}", "\u{2028}", "\u{2029}")
   lines = each("de: b{line_break}# ask Anna", "# ask Anna{line_break}de: b")
-  expect mistake_in("languages: en de\nsentence s\nen: a\n{lines}")
-    == "4: a line has to end with LF or CR LF"
+  expect mistake_in("sentence s; en: a; {lines}") == "4: a line has to end with LF or CR LF"
 }

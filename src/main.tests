@@ -2,12 +2,12 @@
 import random
 import unicode
 import server/scenarios { CommandResult, run_command, start_command, write_file }
-import ./forecaster
-import ./model
-import ./samples
+import ./testing/catalogs { of_pairs, small }
+import ./testing/forecaster
+import ./testing/model
 
 fn with_tool(scene: fn()) {
-  scenarios.run(main, autostart: false, files: [("phrases", samples.sample_file)], scene)
+  scenarios.run(main, autostart: false, files: [("phrases", catalogs.sample().bytes)], scene)
 }
 
 fn refused(message: Str) -> CommandResult {
@@ -107,10 +107,10 @@ test "an ambiguous sentence shows the translations that differ" with scenarios {
 test "a report shows each language in which any reading differs, and says if there are more"
     with scenarios {
   with_tool(() => {
-    sentences = ["a\nfr: a", "a\nfr: b", "b\nfr: b", "c\nfr: c"].map(rest => "en: x\nde: {rest}\n")
+    options = ["a; fr: a", "a; fr: b", "b; fr: b", "c; fr: c"].map(rest => "; - en: x; de: {rest}")
     write_file(
       "four",
-      "languages: en de fr\nchoice c\n- {sentences.join("- ")}sentence s\nen: \{c}\nde: \{c}\nfr: \{c}",
+      small(`sentence s; en: {c}; de: {c}; fr: {c}; choice c` + options.join(""), "en de fr"),
     )
     report_lines = run_command("four --limit 3", input: "x").stderr
       .lines()
@@ -185,8 +185,7 @@ test "a pick is refused if it contradicts another, or the bulletin has changed" 
 
 test "a pick from a longer list needs its --limit, and the refusal says so" with scenarios {
   with_tool(() => {
-    sentences = ["a", "b", "c"].map(word => "sentence {word}\nen: x\nde: {word}\n")
-    write_file("three", "languages: en de\n{sentences.join("")}")
+    write_file("three", of_pairs([("x", "a"), ("x", "b"), ("x", "c")]))
     [_, _, third] = codes_in(run_command("three --limit 3", input: "x")) else panic("three")
     expect run_command("three --limit 3 {third}", input: "x")
       == CommandResult { stdout: "[de]\nC\n" }
@@ -198,7 +197,7 @@ test "a pick from a longer list needs its --limit, and the refusal says so" with
 
 test "input that can't be used is refused" with scenarios {
   with_tool(() => {
-    write_file("broken", "languages: en de\nsentence s\nen: a")
+    write_file("broken", small("sentence s; en: a"))
     write_file("blank", "")
     expect run_command("broken") == refused("broken:2: the wording in de is missing")
     expect run_command("blank") == refused("blank: it has no sentences")
@@ -279,14 +278,13 @@ fn check_run(command: Str, targets: [Text], expected: [List<Text>]) {
   expect picked[0].stdout != picked[1].stdout
 }
 
-const headed = """
-  languages: en de
+const headed = small(`
   sentence title
     en: The danger
     de: Die Gefahr
   sentence trend
-    en: The danger \{trend}.
-    de: Die Gefahr \{trend}.
+    en: The danger {trend}.
+    de: Die Gefahr {trend}.
   choice trend
     - en: eases
       de: sinkt
@@ -295,7 +293,7 @@ const headed = """
   sentence outlook
     en: Outlook
     de: Tendenz
-  """
+  `)
 
 fn to_german(catalog_text: Str, input: Str) -> CommandResult {
   write_file("catalog", catalog_text)
@@ -342,18 +340,16 @@ test "a heading may be indented or wrapped" with scenarios {
 
 test "if the catalog has only headings, nothing can follow a full stop on its line" with scenarios {
   with_tool(() => {
-    result = to_german("languages: en de\nsentence s\nen: Outlook\nde: Tendenz", "Snow. Outlook")
+    result = to_german(of_pairs([("Outlook", "Tendenz")]), "Snow. Outlook")
     expect result.stderr.contains("next:\n    (nothing on this line)\n  a heading needs a line")
   })
 }
 
 test "a catalog with a remark after a wording is refused, even in an unused option" with scenarios {
   with_tool(() => {
-    (rest, line) = each(
-      (" # ask the translator\n", 4),
-      ("\nchoice spare\n  - en: north#check\n    de: Nord\n", 6),
-    )
-    remarked = "languages: en de\nsentence s\n  en: Avoid gullies.\n  de: Rinnen meiden.{rest}"
+    (rest, line) =
+      each((" # ask the translator", 4), ("; choice spare; - en: north#check; de: Nord", 6))
+    remarked = small("sentence s; en: Avoid gullies.; de: Rinnen meiden.{rest}")
     expect to_german(remarked, "Avoid gullies.\n") == refused(
       "catalog:{line}: a comment needs its own line; in a wording, # has to be followed by a digit or \{"
     )
@@ -362,18 +358,17 @@ test "a catalog with a remark after a wording is refused, even in an unused opti
 
 test "a # may come before a digit or a slot, or label a slot" with scenarios {
   with_tool(() => {
-    numbered = """
-      languages: en de
+    numbered = small(`
       # A whole line is still a comment.
       sentence s
-        en: Avoid gully #3, #\{n#first} and #\{n#second}.
-        de: Rinne #3, #\{n#first} und #\{n#second} meiden.
+        en: Avoid gully #3, #{n#first} and #{n#second}.
+        de: Rinne #3, #{n#first} und #{n#second} meiden.
       choice n
         - en: 4
           de: 4
         - en: 5
           de: 5
-      """
+      `)
     expect to_german(numbered, "Avoid gully #3, #5 and #4.\n")
       == CommandResult { stdout: "Rinne #3, #5 und #4 meiden.\n" }
   })
@@ -381,20 +376,19 @@ test "a # may come before a digit or a slot, or label a slot" with scenarios {
 
 test "an empty option leaves no space inside a bracket, and none has to be typed" with scenarios {
   with_tool(() => {
-    bracketed = """
-      languages: en de
+    bracketed = small(`
       sentence s
-        en: Avoid gullies (\{steep} \{aspect}).
-        de: Rinnen meiden (\{steep} \{aspect}).
+        en: Avoid gullies ({steep} {aspect}).
+        de: Rinnen meiden ({steep} {aspect}).
       choice steep
-        - en: \{}
-          de: \{}
+        - en: {}
+          de: {}
         - en: steep
           de: steil
       choice aspect
         - en: north
           de: Nord
-      """
+      `)
     input = "Avoid gullies (north). Avoid gullies ( north).\nAvoid gullies (\nsteep north ).\n"
     expect to_german(bracketed, input) == CommandResult {
       stdout: "Rinnen meiden (Nord). Rinnen meiden (Nord).\nRinnen meiden (steil Nord).\n",
@@ -406,24 +400,26 @@ test "a space after a bracket only stays if the translator wrote it there" with 
   with_tool(() => {
     write_file(
       "catalog",
-      """
-        languages: en de fr
-        sentence s
-          en: Avoid gullies \{open} \{steep} north).
-          de: Rinnen meiden \{open} \{steep} Nord).
-          fr: Évitez les couloirs ( \{open} \{steep} nord ).
-        choice open
-          - en: ( only
-            de: (
-            fr: \{}
-        choice steep
-          - en: \{}
-            de: \{}
-            fr: \{}
-          - en: steep
-            de: steil
-            fr: raides
-        """,
+      small(
+        `
+          sentence s
+            en: Avoid gullies {open} {steep} north).
+            de: Rinnen meiden {open} {steep} Nord).
+            fr: Évitez les couloirs ( {open} {steep} nord ).
+          choice open
+            - en: ( only
+              de: (
+              fr: {}
+          choice steep
+            - en: {}
+              de: {}
+              fr: {}
+            - en: steep
+              de: steil
+              fr: raides
+          `,
+        "en de fr",
+      ),
     )
     input = "Avoid gullies (only north). Avoid gullies (only steep north).\n"
     expect run_command("catalog", input: input) == CommandResult {
@@ -441,7 +437,7 @@ test "a space after a bracket only stays if the translator wrote it there" with 
 
 test "an offer has no direction marks, though an edition keeps them" with scenarios {
   with_tool(() => {
-    marked = "languages: en de\nsentence avoid\nen: Avoid Val Ferret\u{200e}.\nde: Val Ferret\u{200e} meiden.\n"
+    marked = of_pairs([("Avoid Val Ferret\u{200e}.", "Val Ferret\u{200e} meiden.")])
     result = to_german(marked, "Avoid\n")
     expect result.exit_code == 1 and result.stdout == ""
     expect result.stderr.contains("next:\n    Val Ferret.\n\n")
@@ -452,8 +448,7 @@ test "an offer has no direction marks, though an edition keeps them" with scenar
 test "a report keeps other invisible characters, and spells out control characters" with scenarios {
   with_tool(() => {
     word = "b\u{200c}c\u{7}"
-    phrases =
-      "languages: en de\nsentence s\nen: a {word}\nde: A {word}\nsentence t\nen: a {word}\nde: d"
+    phrases = of_pairs([("a {word}", "A {word}"), ("a {word}", "d")])
     expect to_german(phrases, "a").stderr.contains("next:\n    b\u{200c}c\\x07\n")
     expect to_german(phrases, "a {word}").stderr.contains("de: A b\u{200c}c\\x07\n")
   })
@@ -469,13 +464,14 @@ fn invisible_chars() -> List<Char> {
 test "no invisible character is spelled out in an offer or a reading" with scenarios {
   with_tool(() => {
     hidden = Text.from_chars(invisible_chars())
-    phrases = "languages: en de\nsentence s\nen: a b{hidden}c.\nde: d{hidden}e.\n"
+    sentence = "sentence s; en: a b{hidden}c.; de: d{hidden}e."
+    phrases = small(sentence)
     offers = to_german(phrases, "a").stderr
       .lines()
       .filter_map(line => line.strip_prefix("    ").map(offer => Text(offer)))
     expect offers is [pasted] and to_german(phrases, "a {pasted}").stdout == "D{hidden}e.\n"
 
-    result = to_german("{phrases}sentence t\nen: a bc.\nde: f.", "a bc.")
+    result = to_german(small("{sentence}; sentence t; en: a bc.; de: f."), "a bc.")
     expect result.stderr.contains("de: D") and not result.stderr.has('\\')
   })
 }
@@ -483,28 +479,30 @@ test "no invisible character is spelled out in an offer or a reading" with scena
 const three_forms = "  en: 1,234.5\n  de: 1.234,5\n  fr: 1\u{a0}234,5"
 const two_forms = "  en: 1,234.5\n  de: 1'234,5"
 
-const measured = """
-  languages: en de fr
-  number height from 400 to 4800 by 100
-  {three_forms}
-  number depth from 5 to 200 by 5
-  {three_forms}
-  number degrees from -30 to 10 by 0.1
-  {three_forms}
-  sentence avoid
-    en: Avoid slopes above \{height} m.
-    de: Hänge über \{height} m meiden.
-    fr: Évitez les pentes au-dessus de \{height} m.
-  sentence snow
-    en: Expect \{depth#low} to \{depth#high} cm.
-    de: Es fallen \{depth#low} bis \{depth#high} cm.
-    fr: \{depth#low} à \{depth#high} cm sont attendus.
-    where depth#low < depth#high
-  sentence cold
-    en: It is \{degrees}°C.
-    de: Es hat \{degrees} Grad.
-    fr: Il fait \{degrees} °C.
+const measured = small(
   """
+    number height from 400 to 4800 by 100
+    {three_forms}
+    number depth from 5 to 200 by 5
+    {three_forms}
+    number degrees from -30 to 10 by 0.1
+    {three_forms}
+    sentence avoid
+      en: Avoid slopes above \{height} m.
+      de: Hänge über \{height} m meiden.
+      fr: Évitez les pentes au-dessus de \{height} m.
+    sentence snow
+      en: Expect \{depth#low} to \{depth#high} cm.
+      de: Es fallen \{depth#low} bis \{depth#high} cm.
+      fr: \{depth#low} à \{depth#high} cm sont attendus.
+      where depth#low < depth#high
+    sentence cold
+      en: It is \{degrees}°C.
+      de: Es hat \{degrees} Grad.
+      fr: Il fait \{degrees} °C.
+    """,
+  "en de fr",
+)
 
 test "each edition writes a value in its own form" with scenarios {
   with_tool(() => {
@@ -548,8 +546,7 @@ test "a value is typed in the form of the bulletin's language" with scenarios {
 
 test "a value that an option spells too is ambiguous, until one is picked" with scenarios {
   with_tool(() => {
-    rivals = """
-      languages: en de
+    rivals = small("""
       number depth from 1 to 300
       {two_forms}
       sentence snow
@@ -560,7 +557,7 @@ test "a value that an option spells too is ambiguous, until one is picked" with 
           de: \{depth} cm
         - en: 100 cm
           de: ein Meter
-      """
+      """)
     input = "Expect 99 cm. Expect 100 cm.\n"
     result = to_german(rivals, input)
     expect result.exit_code == 1 and result.stdout == "" and result.stderr.contains("Meter")
@@ -579,8 +576,7 @@ test "--explain shows a value and the line of its number" with scenarios {
 
 test "a pair that breaks its where is no reading, so it's no rival either" with scenarios {
   with_tool(() => {
-    moving = """
-      languages: en de
+    moving = small("""
       number height from 400 to 4800 by 100
       {two_forms}
       sentence line
@@ -593,7 +589,7 @@ test "a pair that breaks its where is no reading, so it's no rival either" with 
         - en: from \{height#old} to \{height#new} m
           de: sinkt auf \{height#new} m, | noch \{height#old} m
           where height#new < height#old
-      """
+      """)
     input = """
       The snow line moves from 900 to 1800 m today.
       The snow line moves from 2,200 to 1500 m today.
@@ -614,15 +610,14 @@ test "a pair that breaks its where is no reading, so it's no rival either" with 
 
 test "a pair can have the widest range in the finest steps" with scenarios {
   with_tool(() => {
-    widest = """
-      languages: en de
+    widest = small("""
       number n from -999999.99 to 999999.99 by 0.01
       {two_forms}
       sentence s
         en: From \{n#a} to \{n#b}.
         de: Von \{n#a} bis \{n#b}.
         where n#a < n#b
-      """
+      """)
     input = "From -999,999.99 to 999999.99. From -1.1 to -1.09. From 999.99 to 1000.\n"
     expect to_german(widest, input) == CommandResult {
       stdout: "Von -999'999,99 bis 999'999,99. Von -1,1 bis -1,09. Von 999,99 bis 1'000.\n",
@@ -632,9 +627,11 @@ test "a pair can have the widest range in the finest steps" with scenarios {
 
 test "a catalog with a bad number is refused, even if it's unused" with scenarios {
   with_tool(() => {
-    top = "languages: en de\nsentence s\n  en: Avoid gullies.\n  de: Rinnen meiden.\n"
-    expect to_german("{top}number spare from 0 to 1 by 0.3\n{two_forms}", "Avoid gullies.\n")
-      == refused(`catalog:5: the step has to land exactly on "to"`)
+    top = "sentence s; en: Avoid gullies.; de: Rinnen meiden."
+    expect to_german(
+      small("{top}; number spare from 0 to 1 by 0.3; {two_forms}"),
+      "Avoid gullies.\n",
+    ) == refused(`catalog:5: the step has to land exactly on "to"`)
   })
 }
 
@@ -665,29 +662,25 @@ test "a value that isn't allowed is reported with those that are" with scenarios
 
 test "the space stays before a point or a comma that begins a number" with scenarios {
   with_tool(() => {
-    write_file(
-      "catalog",
-      """
-        languages: en de
-        number n from 1 to 9
-          en: 1,234.5
-          de: 1.234,5
-        sentence zone
-          en: In zone \{n} \{p} m fell \{end}
-          de: In Zone \{n} fielen \{p} m \{end}
-        sentence expect
-          en: Expect \{p} m.
-          de: Es fallen \{p} m.
-        choice p
-          - en: .5
-            de: 0,5
-        choice end
-          - en: .
-            de: .
-          - en: , 2 days ago.
-            de: , vor 2 Tagen.
-        """,
-    )
+    write_file("catalog", small(`
+      number n from 1 to 9
+        en: 1,234.5
+        de: 1.234,5
+      sentence zone
+        en: In zone {n} {p} m fell {end}
+        de: In Zone {n} fielen {p} m {end}
+      sentence expect
+        en: Expect {p} m.
+        de: Es fallen {p} m.
+      choice p
+        - en: .5
+          de: 0,5
+      choice end
+        - en: .
+          de: .
+        - en: , 2 days ago.
+          de: , vor 2 Tagen.
+      `))
     german = "In Zone 3 fielen 0,5 m. Es fallen 0,5 m.\nIn Zone 4 fielen 0,5 m, vor 2 Tagen.\n"
     english = "In zone 3 .5 m fell. Expect .5 m.\nIn zone 4 .5 m fell, 2 days ago.\n"
     expect run_command("catalog --from de --to en", input: german)
@@ -699,37 +692,39 @@ test "the space stays before a point or a comma that begins a number" with scena
   })
 }
 
-const drafting = """
-  languages: en de fr
-  number depth from 5 to 200 by 5
-    en: 1,234.5
-    de: 1.234,5
-    fr: 1234,5
-  sentence outlook
-    en: Outlook
-    de: Tendenz
-    fr: Tendance
-  sentence avoid
-    en: Avoid steep slopes.
-    de: Steile Hänge meiden.
-    fr: Évitez les pentes raides.
-  sentence snow
-    en: Expect \{depth#low} to \{depth#high} cm.
-    de: Es fallen \{depth#low} bis \{depth#high} cm.
-    fr: \{depth#low} à \{depth#high} cm sont attendus.
-    where depth#low < depth#high
-  sentence large
-    en: \{they} are large.
-    de: \{they} sind gross.
-    fr: \{they.1} sont \{they.2}.
-  choice they
-    - en: they
-      de: sie
-      fr: elles | grandes
-    - en: they
-      de: sie
-      fr: ils | grands
-  """
+const drafting = small(
+  `
+    number depth from 5 to 200 by 5
+      en: 1,234.5
+      de: 1.234,5
+      fr: 1234,5
+    sentence outlook
+      en: Outlook
+      de: Tendenz
+      fr: Tendance
+    sentence avoid
+      en: Avoid steep slopes.
+      de: Steile Hänge meiden.
+      fr: Évitez les pentes raides.
+    sentence snow
+      en: Expect {depth#low} to {depth#high} cm.
+      de: Es fallen {depth#low} bis {depth#high} cm.
+      fr: {depth#low} à {depth#high} cm sont attendus.
+      where depth#low < depth#high
+    sentence large
+      en: {they} are large.
+      de: {they} sind gross.
+      fr: {they.1} sont {they.2}.
+    choice they
+      - en: they
+        de: sie
+        fr: elles | grandes
+      - en: they
+        de: sie
+        fr: ils | grands
+    `,
+  "en de fr",
+)
 
 fn run_draft(arguments: Str, input: Str) -> CommandResult {
   write_file("catalog", drafting)
@@ -814,29 +809,28 @@ test "a # after other text on a line doesn't begin a note" with scenarios {
   })
 }
 
-const gullies = """
-  languages: en de
+const gullies = small(`
   number g from 1 to 9
     en: 1,234.5
     de: 1.234,5
   sentence closed
-    en: Gully #\{g} is closed.
-    de: Rinne #\{g} ist gesperrt.
+    en: Gully #{g} is closed.
+    de: Rinne #{g} ist gesperrt.
   sentence closed2
-    en: #\{g} is closed.
-    de: #\{g} ist gesperrt.
+    en: #{g} is closed.
+    de: #{g} ist gesperrt.
   sentence avoid
-    en: Avoid gullies #1 \{more} above 2400 m.
-    de: Meiden Sie die Rinnen #1 \{more} über 2400 m.
+    en: Avoid gullies #1 {more} above 2400 m.
+    de: Meiden Sie die Rinnen #1 {more} über 2400 m.
   choice more
-    - en: \{}
-      de: \{}
+    - en: {}
+      de: {}
     - en: #2
       de: #2
   sentence wind
     en: The wind is strong.
     de: Der Wind ist stark.
-  """
+  `)
 
 test "a line that begins with # and a digit isn't a note" with scenarios {
   with_tool(() => {
@@ -907,7 +901,7 @@ test "a catalog is refused if a slot could make its text look like a note" with 
         4,
       ),
     )
-    expect to_german("languages: en de\n" + body.replace(";", "\n"), "The wind is strong.\n#A\n")
+    expect to_german(small(body), "The wind is strong.\n#A\n")
       == refused("catalog:{line}: \{name} follows #, so it always has to begin with a digit")
   })
 }

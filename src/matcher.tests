@@ -1,4 +1,4 @@
-import ./samples
+import ./testing/catalogs { of_pairs, small }
 
 const en = 0
 const de = 1
@@ -6,7 +6,7 @@ const fr = 2
 
 // Returns the translation of each reading that covers all of `text`.
 fn translations(text: Str, from: Language, to: Language) -> List<Text> {
-  sample = samples.sample()
+  sample = catalog.parse(catalogs.sample())
   paragraph = typed.paragraphs(text)[0]
   matches = Matcher { catalog: sample, source: from, limit: 2 }.find(paragraph, 0).matches
   whole = matches.first_where(found => found.end == paragraph.chars.size) else return []
@@ -44,14 +44,13 @@ test "every reading is found" {
 // Matches `count` words "x" against a sentence of 40 slots, each with these options.
 fn match_forty_slots(options: Str, count: Int) -> List<Match> {
   slots = List.filled_by(40, n => "\{c#{n}}").join(" ")
-  forty =
-    catalog.parse("languages: en de\nsentence s\nen: a {slots}\nde: b {slots}\nchoice c\n{options}")
+  forty = catalog.parse(small("sentence s; en: a {slots}; de: b {slots}; choice c; {options}"))
   paragraph = typed.paragraphs("a" + " x".repeat(count))[0]
   Matcher { catalog: forty, source: en, limit: 2 }.find(paragraph, 0).matches
 }
 
 test "a trillion readings that differ don't have to be listed" {
-  options = "- en: x\nde: y\n- en: x\nde: z"
+  options = "- en: x; de: y; - en: x; de: z"
   expect match_forty_slots(options, 40) is [found]
     and found.versions.size == 2
     and found.may_have_more
@@ -59,26 +58,25 @@ test "a trillion readings that differ don't have to be listed" {
 }
 
 test "billions of readings that translate alike count as one" {
-  options = "- en: x\nde: y\n- en: \{}\nde: \{}"
+  options = `- en: x; de: y; - en: {}; de: {}`
   expect match_forty_slots(options, 20) is [found] and found.versions.size == 1
 }
 
 test "a reading that differs isn't lost behind others that only seemed to" {
-  crowded = catalog.parse("""
-    languages: en de
+  crowded = catalog.parse(small(`
     sentence s
-      en: \{c}
-      de: \{c.1} \{c.2}
+      en: {c}
+      de: {c.1} {c.2}
     choice c
       - en: x
-        de: a b | \{}
+        de: a b | {}
       - en: x
         de: a | b
       - en: x
-        de: \{} | a b
+        de: {} | a b
       - en: x
         de: b | a
-    """)
+    `))
   matcher = Matcher { catalog: crowded, source: en, limit: 2 }
   matches = matcher.find(typed.paragraphs("x")[0], 0).matches
   expect matches[0].versions.map(found => found.translations) == [["A b"], ["B a"]]
@@ -86,7 +84,7 @@ test "a reading that differs isn't lost behind others that only seemed to" {
 
 // Returns the text with a bar where matching stopped, and then what could come next.
 fn stop_in(text: Str, source: Language) -> Text {
-  sample = samples.sample()
+  sample = catalog.parse(catalogs.sample())
   paragraph = typed.paragraphs(text)[0]
   found = Matcher { catalog: sample, source, limit: 2 }.find(paragraph, 0).stop
   next = found.next.map(item => if item is :words(words) { words } else { "({item})" })
@@ -120,7 +118,7 @@ test "a missing or an extra space is pointed out" {
 test "a missing or an extra space is pointed out before punctuation too" {
   expect stop_in("Avoid north -facing slopes.", en) == "Avoid north|-facing slopes. > (no_space)"
 
-  noted = catalog.parse("languages: en de\nsentence s\nen: High (4).\nde: x")
+  noted = catalog.parse(of_pairs([("High (4).", "x")]))
   paragraph = typed.paragraphs("High(4).")[0]
   found = Matcher { catalog: noted, source: en, limit: 2 }.find(paragraph, 0).stop
   expect found.at == 4 and found.next.keys() == [:space]
@@ -133,24 +131,19 @@ test "where matching stops doesn't depend on the style of an apostrophe" {
 }
 
 test "a space isn't offered after a heading, which needs a new line" {
-  headed = catalog.parse("languages: en de\nsentence s\nen: Danger (north)\nde: x")
+  headed = catalog.parse(of_pairs([("Danger (north)", "x")]))
   paragraph = typed.paragraphs("Danger (north)High.")[0]
   found = Matcher { catalog: headed, source: en, limit: 2 }.find(paragraph, 0).stop
   expect found.at == 14 and found.next.keys() == [:new_line]
 }
 
 test "options that differ only by a space at their edge translate differently" {
-  spaced = catalog.parse(
-    "languages: en de\nsentence s\nen: \{c}\nde: in\{c}\nchoice c\n- en: x\nde: a\n- en: x\nde: \{} a"
-  )
-  matches =
-    Matcher { catalog: spaced, source: en, limit: 2 }.find(typed.paragraphs("x")[0], 0).matches
-  expect matches[0].versions.map(found => found.translations) == [["Ina"], ["In a"]]
+  options = `choice c; - en: x; de: a; - en: x; de: {} a`
+  expect versions_of(`sentence s; en: {c}; de: in{c};` + options, "x") == ["Ina", "In a"]
 }
 
-// Each ";" in `body` starts a new line.
 fn versions_of(body: Str, text: Str) -> List<Text> {
-  phrases = catalog.parse("languages: en de\n" + body.replace(";", "\n"))
+  phrases = catalog.parse(small(body))
   matcher = Matcher { catalog: phrases, source: en, limit: 2 }
   matcher.find(typed.paragraphs(text)[0], 0).matches
     .flat_map(found => found.versions.map(each_one => each_one.translations[0]))

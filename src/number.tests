@@ -1,4 +1,4 @@
-import ./model
+import ./testing/model
 
 test parse_value {
   "0"          => 0

@@ -1,3 +1,5 @@
+import ./testing/catalogs { small }
+
 expect join([:gap, :words("a"), :gap, :gap, :words("b"), :words("c"), :gap]) == "a bc"
 expect join([:words("a"), :gap, :words(", b"), :gap, :words("!")]) == "a, b!"
 expect join([:words("a"), :gap, :words(" : b")]) == "a : b"
@@ -12,18 +14,17 @@ expect capitalized("⚠\u{fe0f} nasse Lawinen") == "⚠\u{fe0f} Nasse Lawinen"
 expect capitalized("'s nachts") == "'s nachts"
 
 test "a split option's halves go to their own positions, with the choices inside them" {
-  catalog = catalog.parse("""
-    languages: en de
+  catalog = catalog.parse(small(`
     sentence s
-      en: the danger \{trend} today.
-      de: die Gefahr \{trend.1} heute \{trend.2}.
+      en: the danger {trend} today.
+      de: die Gefahr {trend.1} heute {trend.2}.
     choice trend
-      - en: rises \{pace}
-        de: steigt | \{pace} an
+      - en: rises {pace}
+        de: steigt | {pace} an
     choice pace
       - en: quickly
         de: rasch
-    """)
+    `))
   pace = Reading { phrase: catalog.choices[1].options[0], fillers: [] }
   trend = Reading { phrase: catalog.choices[0].options[0], fillers: [:option(Frozen.of(pace))] }
   sentence = Reading { phrase: catalog.sentences[0], fillers: [:option(Frozen.of(trend))] }
@@ -33,9 +34,8 @@ test "a split option's halves go to their own positions, with the choices inside
 
 // Returns the sentence `wording` with `option` in its slot.
 fn written_with(wording: Str, option: Str) -> Text {
-  catalog = catalog.parse(
-    "languages: en de\nsentence s\nen: a \{c}\nde: {wording}\nchoice c\n- en: b\nde: {option}"
-  )
+  catalog =
+    catalog.parse(small("sentence s; en: a \{c}; de: {wording}; choice c; - en: b; de: {option}"))
   filler = Reading { phrase: catalog.choices[0].options[0], fillers: [] }
   Reading { phrase: catalog.sentences[0], fillers: [:option(Frozen.of(filler))] }.translate(
     catalog,

@@ -1,8 +1,8 @@
 import ./catalog
 import ./notes
+import ./testing/catalogs { small }
 
 const numbers = """
-  languages: en de
   number n from 5 to 200 by 5; en: 1,234.5; de: 1 234,5
   number wide from -3000 to 3000 by 0.5; en: 1,234.5; de: 1 234,5
   number twin from 5 to 200 by 5; en: 1234,5; de: 1234,5
@@ -12,15 +12,14 @@ const any_n = "(a number from 5 to 200 in steps of 5)"
 const any_wide = "(a number from -3,000 to 3,000 in steps of 0.5)"
 
 // Returns the last sentence of `text` with a bar where matching stopped, and then what's offered.
-// Each of the `sentences` is a wording for both languages, and then any more lines, each after a
-// ";".
+// Each of the `sentences` is a wording for both languages, and then any more lines.
 fn offers(sentences: [Str], text: Str, source: Int = 0) -> Text {
   var file = copy numbers
   for index, sentence in sentences {
     file.add("; sentence s{index}; en: {sentence.cut(';').0}; de: {sentence}")
   }
 
-  phrases = catalog.parse(file.replace(";", "\n"))
+  phrases = catalog.parse(small(file))
   matcher = Matcher { catalog: phrases, source, limit: 12 }
   found = bulletin.read_sentences(matcher, text)
   :unmatched(miss) = found.last()?.outcome else return "matched"
