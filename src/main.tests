@@ -2,12 +2,16 @@
 import random
 import unicode
 import server/scenarios { CommandResult, run_command, start_command, write_file }
-import ./testing/catalogs { of_pairs, small }
+import ./testing/catalogs { forecast, of_pairs, sample, small }
 import ./testing/forecaster
 import ./testing/model
 
-fn with_tool(scene: fn()) {
-  scenarios.run(main, autostart: false, files: [("phrases", catalogs.sample().bytes)], scene)
+fn with_tool(scene: fn()) { scenarios.run(main, autostart: false, scene) }
+
+// Saves the catalog as the file "catalog", and runs the command on it.
+fn run_tool(catalog_text: Str, arguments: Str, input: [u8] = []) -> CommandResult {
+  write_file("catalog", catalog_text)
+  run_command("catalog {arguments}", input: input)
 }
 
 fn refused(message: Str) -> CommandResult {
@@ -20,7 +24,7 @@ test "the other editions keep the bulletin's headings and paragraphs" with scena
       "today",
       "The danger\nThe danger eases. The danger\ngrows today.\n\n\nAvoid north-facing slopes.\n",
     )
-    expect run_command("phrases today") == CommandResult {
+    expect run_tool(sample(), "today") == CommandResult {
       stdout: """
         [de]
         Die Gefahr
@@ -41,7 +45,7 @@ test "the other editions keep the bulletin's headings and paragraphs" with scena
 
 test "any language can be the source, and one edition can be printed alone" with scenarios {
   with_tool(() => {
-    expect run_command("phrases --from de --to en", input: "Die Gefahr steigt heute rasch an.")
+    expect run_tool(sample(), "--from de --to en", "Die Gefahr steigt heute rasch an.")
       == CommandResult { stdout: "The danger rises quickly today.\n" }
   })
 }
@@ -50,7 +54,7 @@ test "one unmatched or ambiguous sentence holds back every edition" with scenari
   with_tool(() => {
     faulty = each("Snow.", "They are large.", "The danger eases")
     input = each("{faulty}\n\nThe danger eases.", "The danger eases. {faulty}")
-    result = run_command(each("phrases", "phrases --to de"), input: input)
+    result = run_tool(sample(), each("", "--to de"), input)
     expect result.exit_code == 1 and result.stdout == ""
   })
 }
@@ -59,7 +63,7 @@ test "an unmatched sentence shows where it stopped, and the likeliest next words
     with scenarios {
   with_tool(() => {
     write_file("today", "The danger eases. The danger\nrises todai.\n\nAvoid north-facing slopes")
-    expect run_command("phrases today --limit 2") == CommandResult {
+    expect run_tool(sample(), "today --limit 2") == CommandResult {
       exit_code: 1,
       stderr: """
         today:2: unmatched sentence
@@ -87,7 +91,7 @@ test "an unmatched sentence shows where it stopped, and the likeliest next words
 
 test "an ambiguous sentence shows the translations that differ" with scenarios {
   with_tool(() => {
-    expect run_command("phrases", input: "They are large.") == CommandResult {
+    expect run_tool(sample(), "", "They are large.") == CommandResult {
       exit_code: 1,
       stderr: """
         standard input:1: ambiguous sentence
@@ -108,11 +112,9 @@ test "a report shows each language in which any reading differs, and says if the
     with scenarios {
   with_tool(() => {
     options = ["a; fr: a", "a; fr: b", "b; fr: b", "c; fr: c"].map(rest => "; - en: x; de: {rest}")
-    write_file(
-      "four",
-      small(`sentence s; en: {c}; de: {c}; fr: {c}; choice c` + options.join(""), "en de fr"),
-    )
-    report_lines = run_command("four --limit 3", input: "x").stderr
+    phrases =
+      small(`sentence s; en: {c}; de: {c}; fr: {c}; choice c` + options.join(""), "en de fr")
+    report_lines = run_tool(phrases, "--limit 3", "x").stderr
       .lines()
       .filter(line => line.starts_with("    ") or line.starts_with("  ("))
     expect report_lines.map(line => line.trim()).join(", ")
@@ -127,13 +129,13 @@ test "a space or a line break that could come next is named" with scenarios {
       ("Le danger diminue !Le danger", "(a space)"),
       ("Aujourd' hui le danger diminue !", "(no space here)"),
     )
-    expect run_command("phrases --from fr", input: input).stderr.contains("\n    {offered}\n")
+    expect run_tool(sample(), "--from fr", input).stderr.contains("\n    {offered}\n")
   })
 }
 
 test "--explain shows the choices that produce each sentence and each reading" with scenarios {
   with_tool(() => {
-    expect run_command("phrases --from de --to en --explain", input: "Die Gefahr steigt rasch an.")
+    expect run_tool(sample(), "--from de --to en --explain", "Die Gefahr steigt rasch an.")
       == CommandResult {
         stdout: "The danger rises quickly.\n",
         stderr: """
@@ -147,7 +149,7 @@ test "--explain shows the choices that produce each sentence and each reading" w
           """,
       }
 
-    expect run_command("phrases --explain", input: "They are large.").stderr.contains(
+    expect run_tool(sample(), "--explain", "They are large.").stderr.contains(
       "Ils sont de grande taille.\n    sentence size (catalog line 14)\n      they: they are (line 74)"
     )
   })
@@ -160,24 +162,24 @@ fn codes_in(result: CommandResult) -> List<Text> {
 test "each ambiguous sentence needs a pick of its own" with scenarios {
   with_tool(() => {
     write_file("today", "They are large. They are large.")
-    [_, first_ils, second_elles, _] = codes_in(run_command("phrases today")) else panic("four")
+    [_, first_ils, second_elles, _] = codes_in(run_tool(sample(), "today")) else panic("four")
 
-    partly = run_command("phrases today {first_ils}")
+    partly = run_tool(sample(), "today {first_ils}")
     expect partly.exit_code == 1 and partly.stdout == "" and codes_in(partly).size == 2
-    expect run_command("phrases today --to fr {first_ils} {second_elles}")
+    expect run_tool(sample(), "today --to fr {first_ils} {second_elles}")
       == CommandResult { stdout: "Ils sont de grande taille. Elles sont de grande taille.\n" }
   })
 }
 
 test "a pick is refused if it contradicts another, or the bulletin has changed" with scenarios {
   with_tool(() => {
-    [elles, ils] = codes_in(run_command("phrases", input: "They are large.")) else panic("two")
+    [elles, ils] = codes_in(run_tool(sample(), "", "They are large.")) else panic("two")
     (arguments, input) = each(
-      ("phrases {elles} {ils}", "They are large."),
-      ("phrases {elles}", "They are large. The danger eases."),
-      ("phrases {elles}", "The danger eases."),
+      ("{elles} {ils}", "They are large."),
+      (elles, "They are large. The danger eases."),
+      (elles, "The danger eases."),
     )
-    result = run_command(arguments, input: input)
+    result = run_tool(sample(), arguments, input)
     expect result.exit_code == 2 and result.stdout == ""
     expect result.stderr.contains("bulletin: {elles} settles nothing")
   })
@@ -185,37 +187,37 @@ test "a pick is refused if it contradicts another, or the bulletin has changed" 
 
 test "a pick from a longer list needs its --limit, and the refusal says so" with scenarios {
   with_tool(() => {
-    write_file("three", of_pairs([("x", "a"), ("x", "b"), ("x", "c")]))
-    [_, _, third] = codes_in(run_command("three --limit 3", input: "x")) else panic("three")
-    expect run_command("three --limit 3 {third}", input: "x")
-      == CommandResult { stdout: "[de]\nC\n" }
+    phrases = of_pairs([("x", "a"), ("x", "b"), ("x", "c")])
+    [_, _, third] = codes_in(run_tool(phrases, "--limit 3", "x")) else panic("three")
+    expect run_tool(phrases, "--limit 3 {third}", "x") == CommandResult { stdout: "[de]\nC\n" }
 
-    result = run_command("three --limit 2 {third}", input: "x")
+    result = run_tool(phrases, "--limit 2 {third}", "x")
     expect result.exit_code == 2 and result.stderr.ends_with("with the same --limit\n")
   })
 }
 
 test "input that can't be used is refused" with scenarios {
   with_tool(() => {
-    write_file("broken", small("sentence s; en: a"))
     write_file("blank", "")
-    expect run_command("broken") == refused("broken:2: the wording in de is missing")
-    expect run_command("blank") == refused("blank: it has no sentences")
-    expect run_command("phrases x") == refused("x: no such file or folder")
-    expect run_command("phrases blank") == refused("blank: it's empty")
-    expect run_command("phrases", input: [0xe4]) == refused("standard input: it isn't UTF-8 text")
-    expect run_command("phrases --from it")
+    expect run_tool(small("sentence s; en: a"), "")
+      == refused("catalog:2: the wording in de is missing")
+    expect run_tool("", "") == refused("catalog: it has no sentences")
+    expect run_tool(sample(), "x") == refused("x: no such file or folder")
+    expect run_tool(sample(), "blank") == refused("blank: it's empty")
+    expect run_tool(sample(), "", [0xe4]) == refused("standard input: it isn't UTF-8 text")
+    expect run_tool(sample(), "--from it")
       == refused("the catalog has no language it, only en, de, fr")
-    expect run_command("phrases --to en")
+    expect run_tool(sample(), "--to en")
       == refused("the bulletin is already in en; --from names its language")
-    expect run_command("phrases --limit 1").exit_code == 2
+    expect run_tool(sample(), "--limit 1").exit_code == 2
   })
 }
 
 test "editions that can't be printed aren't reported as written" with scenarios {
   with_tool(() => {
     write_file("today", "The danger eases.")
-    process = start_command("phrases today")
+    write_file("catalog", sample())
+    process = start_command("catalog today")
     process.close_output()
     expect process.wait_for_exit(1m) == 3
   })
@@ -228,19 +230,19 @@ test "a bulletin on a realistic catalog comes out as the model says" (seed: Int)
     each(model.realistic, model.bracketed, model.numeric, model.fractional, model.hashed),
   )
   with_tool(() => {
-    write_file("drawn", made_up.catalog_text)
+    phrases = made_up.catalog_text
     for source, from in model.languages {
       translations = made_up.translations(source)
       targets = model.languages.filter(language => language != from)
       for _ in 0..4 {
         text = forecaster.bulletin(edit rng, translations.keys())
         write_file("today", forecaster.disguised(edit rng, text))
-        command = "drawn today --from {from}"
+        arguments = "today --from {from}"
         kept = model.without_notes(text)  // A typo after a # can make one.
         if kept.is_empty() {
-          expect run_command(command) == refused("today: it's empty")
+          expect run_tool(phrases, arguments) == refused("today: it's empty")
         } else {
-          check_run(command, targets, model.editions(translations, kept).keys())
+          check_run(phrases, arguments, targets, model.editions(translations, kept).keys())
         }
       }
     }
@@ -248,16 +250,17 @@ test "a bulletin on a realistic catalog comes out as the model says" (seed: Int)
 }
 
 // `expected` has an edition for each target, for each way to understand the bulletin.
-fn check_run(command: Str, targets: [Text], expected: [List<Text>]) {
+fn check_run(phrases: Str, arguments: Str, targets: [Text], expected: [List<Text>]) {
   outputs: List<Text> = expected.map(editions => {
     "[{targets[0]}]\n{editions[0]}\n\n[{targets[1]}]\n{editions[1]}\n"
   })
 
-  result = run_command(command)
+  result = run_tool(phrases, arguments)
   if expected is [editions] {
     expect result == CommandResult { stdout: outputs[0] }
     for at, target in targets {
-      expect run_command("{command} --to {target}") == CommandResult { stdout: "{editions[at]}\n" }
+      expect run_tool(phrases, "{arguments} --to {target}")
+        == CommandResult { stdout: "{editions[at]}\n" }
     }
 
     return
@@ -271,38 +274,16 @@ fn check_run(command: Str, targets: [Text], expected: [List<Text>]) {
   picked = [1, 2].map(number => {
     picks =
       result.stderr.lines().filter_map(line => line.strip_prefix("  reading {number}, chosen by "))
-    run_command("{command} {picks.join(" ")}")
+    run_tool(phrases, "{arguments} {picks.join(" ")}")
   })
 
   expect picked.all(each_one => each_one.exit_code == 0 and outputs.has(each_one.stdout))
   expect picked[0].stdout != picked[1].stdout
 }
 
-const headed = small(`
-  sentence title
-    en: The danger
-    de: Die Gefahr
-  sentence trend
-    en: The danger {trend}.
-    de: Die Gefahr {trend}.
-  choice trend
-    - en: eases
-      de: sinkt
-    - en: rises
-      de: steigt
-  sentence outlook
-    en: Outlook
-    de: Tendenz
-  `)
-
-fn to_german(catalog_text: Str, input: Str) -> CommandResult {
-  write_file("catalog", catalog_text)
-  run_command("catalog --to de", input: input)
-}
-
 test "a sentence that's cut off after another isn't published as a heading" with scenarios {
   with_tool(() => {
-    expect to_german(headed, "The danger eases. The danger\n") == CommandResult {
+    expect run_tool(forecast(), "--to de", "The danger eases. The danger\n") == CommandResult {
       exit_code: 1,
       stderr: """
         standard input:1: unmatched sentence
@@ -322,7 +303,7 @@ test "a sentence that's cut off after another isn't published as a heading" with
 
 test "a heading that ends a line that it didn't begin needs a line of its own" with scenarios {
   with_tool(() => {
-    result = to_german(headed, "The danger eases. Outlook\nThe danger rises.\n")
+    result = run_tool(forecast(), "--to de", "The danger eases. Outlook\nThe danger rises.\n")
     expect result.exit_code == 1 and result.stdout == ""
     expect result.stderr.contains("a line of its own") and not result.stderr.contains("new line")
     expect result.stderr.contains(" 1 unmatched")
@@ -332,7 +313,7 @@ test "a heading that ends a line that it didn't begin needs a line of its own" w
 test "a heading may be indented or wrapped" with scenarios {
   with_tool(() => {
     input = "The danger\nThe danger eases. The danger\nrises.\n  Outlook\n\nThe\ndanger\n"
-    expect to_german(headed, input) == CommandResult {
+    expect run_tool(forecast(), "--to de", input) == CommandResult {
       stdout: "Die Gefahr\nDie Gefahr sinkt. Die Gefahr steigt.\nTendenz\n\nDie Gefahr\n",
     }
   })
@@ -340,7 +321,7 @@ test "a heading may be indented or wrapped" with scenarios {
 
 test "if the catalog has only headings, nothing can follow a full stop on its line" with scenarios {
   with_tool(() => {
-    result = to_german(of_pairs([("Outlook", "Tendenz")]), "Snow. Outlook")
+    result = run_tool(of_pairs([("Outlook", "Tendenz")]), "--to de", "Snow. Outlook")
     expect result.stderr.contains("next:\n    (nothing on this line)\n  a heading needs a line")
   })
 }
@@ -350,7 +331,7 @@ test "a catalog with a remark after a wording is refused, even in an unused opti
     (rest, line) =
       each((" # ask the translator", 4), ("; choice spare; - en: north#check; de: Nord", 6))
     remarked = small("sentence s; en: Avoid gullies.; de: Rinnen meiden.{rest}")
-    expect to_german(remarked, "Avoid gullies.\n") == refused(
+    expect run_tool(remarked, "--to de", "Avoid gullies.\n") == refused(
       "catalog:{line}: a comment needs its own line; in a wording, # has to be followed by a digit or \{"
     )
   })
@@ -369,7 +350,7 @@ test "a # may come before a digit or a slot, or label a slot" with scenarios {
         - en: 5
           de: 5
       `)
-    expect to_german(numbered, "Avoid gully #3, #5 and #4.\n")
+    expect run_tool(numbered, "--to de", "Avoid gully #3, #5 and #4.\n")
       == CommandResult { stdout: "Rinne #3, #5 und #4 meiden.\n" }
   })
 }
@@ -390,7 +371,7 @@ test "an empty option leaves no space inside a bracket, and none has to be typed
           de: Nord
       `)
     input = "Avoid gullies (north). Avoid gullies ( north).\nAvoid gullies (\nsteep north ).\n"
-    expect to_german(bracketed, input) == CommandResult {
+    expect run_tool(bracketed, "--to de", input) == CommandResult {
       stdout: "Rinnen meiden (Nord). Rinnen meiden (Nord).\nRinnen meiden (steil Nord).\n",
     }
   })
@@ -398,31 +379,28 @@ test "an empty option leaves no space inside a bracket, and none has to be typed
 
 test "a space after a bracket only stays if the translator wrote it there" with scenarios {
   with_tool(() => {
-    write_file(
-      "catalog",
-      small(
-        `
-          sentence s
-            en: Avoid gullies {open} {steep} north).
-            de: Rinnen meiden {open} {steep} Nord).
-            fr: Évitez les couloirs ( {open} {steep} nord ).
-          choice open
-            - en: ( only
-              de: (
-              fr: {}
-          choice steep
-            - en: {}
-              de: {}
-              fr: {}
-            - en: steep
-              de: steil
-              fr: raides
-          `,
-        "en de fr",
-      ),
+    phrases = small(
+      `
+        sentence s
+          en: Avoid gullies {open} {steep} north).
+          de: Rinnen meiden {open} {steep} Nord).
+          fr: Évitez les couloirs ( {open} {steep} nord ).
+        choice open
+          - en: ( only
+            de: (
+            fr: {}
+        choice steep
+          - en: {}
+            de: {}
+            fr: {}
+          - en: steep
+            de: steil
+            fr: raides
+        `,
+      "en de fr",
     )
     input = "Avoid gullies (only north). Avoid gullies (only steep north).\n"
-    expect run_command("catalog", input: input) == CommandResult {
+    expect run_tool(phrases, "", input) == CommandResult {
       stdout: """
         [de]
         Rinnen meiden (Nord). Rinnen meiden (steil Nord).
@@ -438,10 +416,11 @@ test "a space after a bracket only stays if the translator wrote it there" with 
 test "an offer has no direction marks, though an edition keeps them" with scenarios {
   with_tool(() => {
     marked = of_pairs([("Avoid Val Ferret\u{200e}.", "Val Ferret\u{200e} meiden.")])
-    result = to_german(marked, "Avoid\n")
+    result = run_tool(marked, "--to de", "Avoid\n")
     expect result.exit_code == 1 and result.stdout == ""
     expect result.stderr.contains("next:\n    Val Ferret.\n\n")
-    expect to_german(marked, "Avoid Val Ferret.\n").stdout == "Val Ferret\u{200e} meiden.\n"
+    expect run_tool(marked, "--to de", "Avoid Val Ferret.\n").stdout
+      == "Val Ferret\u{200e} meiden.\n"
   })
 }
 
@@ -449,8 +428,8 @@ test "a report keeps other invisible characters, and spells out control characte
   with_tool(() => {
     word = "b\u{200c}c\u{7}"
     phrases = of_pairs([("a {word}", "A {word}"), ("a {word}", "d")])
-    expect to_german(phrases, "a").stderr.contains("next:\n    b\u{200c}c\\x07\n")
-    expect to_german(phrases, "a {word}").stderr.contains("de: A b\u{200c}c\\x07\n")
+    expect run_tool(phrases, "--to de", "a").stderr.contains("next:\n    b\u{200c}c\\x07\n")
+    expect run_tool(phrases, "--to de", "a {word}").stderr.contains("de: A b\u{200c}c\\x07\n")
   })
 }
 
@@ -466,52 +445,26 @@ test "no invisible character is spelled out in an offer or a reading" with scena
     hidden = Text.from_chars(invisible_chars())
     sentence = "sentence s; en: a b{hidden}c.; de: d{hidden}e."
     phrases = small(sentence)
-    offers = to_german(phrases, "a").stderr
+    offers = run_tool(phrases, "--to de", "a").stderr
       .lines()
       .filter_map(line => line.strip_prefix("    ").map(offer => Text(offer)))
-    expect offers is [pasted] and to_german(phrases, "a {pasted}").stdout == "D{hidden}e.\n"
+    expect offers is [pasted]
+      and run_tool(phrases, "--to de", "a {pasted}").stdout == "D{hidden}e.\n"
 
-    result = to_german(small("{sentence}; sentence t; en: a bc.; de: f."), "a bc.")
+    result = run_tool(small("{sentence}; sentence t; en: a bc.; de: f."), "--to de", "a bc.")
     expect result.stderr.contains("de: D") and not result.stderr.has('\\')
   })
 }
 
-const three_forms = "  en: 1,234.5\n  de: 1.234,5\n  fr: 1\u{a0}234,5"
-const two_forms = "  en: 1,234.5\n  de: 1'234,5"
-
-const measured = small(
-  """
-    number height from 400 to 4800 by 100
-    {three_forms}
-    number depth from 5 to 200 by 5
-    {three_forms}
-    number degrees from -30 to 10 by 0.1
-    {three_forms}
-    sentence avoid
-      en: Avoid slopes above \{height} m.
-      de: Hänge über \{height} m meiden.
-      fr: Évitez les pentes au-dessus de \{height} m.
-    sentence snow
-      en: Expect \{depth#low} to \{depth#high} cm.
-      de: Es fallen \{depth#low} bis \{depth#high} cm.
-      fr: \{depth#low} à \{depth#high} cm sont attendus.
-      where depth#low < depth#high
-    sentence cold
-      en: It is \{degrees}°C.
-      de: Es hat \{degrees} Grad.
-      fr: Il fait \{degrees} °C.
-    """,
-  "en de fr",
-)
+const two_forms = "en: 1,234.5; de: 1'234,5"
 
 test "each edition writes a value in its own form" with scenarios {
   with_tool(() => {
-    write_file("catalog", measured)
     input = """
       Avoid slopes above 2400 m. Avoid slopes above 4,800 m.
       Expect 95 to 100 cm. It is -0.3°C. It is 0°C.
       """
-    expect run_command("catalog", input: input) == CommandResult {
+    expect run_tool(forecast(), "", input) == CommandResult {
       stdout: """
         [de]
         Hänge über 2.400 m meiden. Hänge über 4.800 m meiden.
@@ -528,13 +481,12 @@ test "each edition writes a value in its own form" with scenarios {
 
 test "a value is typed in the form of the bulletin's language" with scenarios {
   with_tool(() => {
-    write_file("catalog", measured)
     space = each(" ", "\u{a0}", "\n", "")
     input = """
       Évitez les pentes au-dessus de 1{space}000 m. 5 à 200 cm sont attendus.
       Évitez les pentes au-dessus de 400 m. Il fait -12,5 °C.
       """
-    expect run_command("catalog --from fr --to en", input: input) == CommandResult {
+    expect run_tool(forecast(), "--from fr --to en", input) == CommandResult {
       stdout: """
         Avoid slopes above 1,000 m. Expect 5 to 200 cm.
         Avoid slopes above 400 m. It is -12.5°C.
@@ -559,18 +511,17 @@ test "a value that an option spells too is ambiguous, until one is picked" with 
           de: ein Meter
       """)
     input = "Expect 99 cm. Expect 100 cm.\n"
-    result = to_german(rivals, input)
+    result = run_tool(rivals, "--to de", input)
     expect result.exit_code == 1 and result.stdout == "" and result.stderr.contains("Meter")
-    expect codes_in(result).map(pick => run_command("catalog --to de {pick}", input: input).stdout)
+    expect codes_in(result).map(pick => run_tool(rivals, "--to de {pick}", input).stdout)
       == ["Erwartet: 99 cm. Erwartet: 100 cm.\n", "Erwartet: 99 cm. Erwartet: ein Meter.\n"]
   })
 }
 
 test "--explain shows a value and the line of its number" with scenarios {
   with_tool(() => {
-    write_file("catalog", measured)
-    expect run_command("catalog --explain", input: "Avoid slopes above 2400 m.").stderr
-      .ends_with("  sentence avoid (catalog line 14)\n    height: 2,400 (line 2)\n\n")
+    expect run_tool(forecast(), "--explain", "Avoid slopes above 2400 m.").stderr
+      .ends_with("  sentence above (catalog line 40)\n    height: 2,400 (line 5)\n\n")
   })
 }
 
@@ -600,11 +551,10 @@ test "a pair that breaks its where is no reading, so it's no rival either" with 
       Die Schneegrenze sinkt auf 1'500 m, heute noch 2'200 m.
 
       """
-    expect to_german(moving, input) == CommandResult { stdout: german }
-    expect to_german(moving, input.replace("1800", "900")).exit_code == 1
-    expect run_command("catalog --from de --to en", input: german).stdout
-      == input.replace("to 1", "to 1,")
-    expect run_command("catalog --from de", input: german.replace("sinkt", "steigt")).exit_code == 1
+    expect run_tool(moving, "--to de", input) == CommandResult { stdout: german }
+    expect run_tool(moving, "--to de", input.replace("1800", "900")).exit_code == 1
+    expect run_tool(moving, "--from de --to en", german).stdout == input.replace("to 1", "to 1,")
+    expect run_tool(moving, "--from de", german.replace("sinkt", "steigt")).exit_code == 1
   })
 }
 
@@ -619,7 +569,7 @@ test "a pair can have the widest range in the finest steps" with scenarios {
         where n#a < n#b
       """)
     input = "From -999,999.99 to 999999.99. From -1.1 to -1.09. From 999.99 to 1000.\n"
-    expect to_german(widest, input) == CommandResult {
+    expect run_tool(widest, "--to de", input) == CommandResult {
       stdout: "Von -999'999,99 bis 999'999,99. Von -1,1 bis -1,09. Von 999,99 bis 1'000.\n",
     }
   })
@@ -628,8 +578,9 @@ test "a pair can have the widest range in the finest steps" with scenarios {
 test "a catalog with a bad number is refused, even if it's unused" with scenarios {
   with_tool(() => {
     top = "sentence s; en: Avoid gullies.; de: Rinnen meiden."
-    expect to_german(
+    expect run_tool(
       small("{top}; number spare from 0 to 1 by 0.3; {two_forms}"),
+      "--to de",
       "Avoid gullies.\n",
     ) == refused(`catalog:5: the step has to land exactly on "to"`)
   })
@@ -637,7 +588,7 @@ test "a catalog with a bad number is refused, even if it's unused" with scenario
 
 test "a value that isn't allowed is reported with those that are" with scenarios {
   with_tool(() => {
-    expect to_german(measured, "Avoid slopes above 2450 m.\nExpect 40 to 20 cm.\n")
+    expect run_tool(forecast(), "--to de", "Avoid slopes above 2450 m.\nExpect 40 to 20 cm.\n")
       == CommandResult {
         exit_code: 1,
         stderr: """
@@ -662,7 +613,7 @@ test "a value that isn't allowed is reported with those that are" with scenarios
 
 test "the space stays before a point or a comma that begins a number" with scenarios {
   with_tool(() => {
-    write_file("catalog", small(`
+    phrases = small(`
       number n from 1 to 9
         en: 1,234.5
         de: 1.234,5
@@ -680,55 +631,15 @@ test "the space stays before a point or a comma that begins a number" with scena
           de: .
         - en: , 2 days ago.
           de: , vor 2 Tagen.
-      `))
+      `)
     german = "In Zone 3 fielen 0,5 m. Es fallen 0,5 m.\nIn Zone 4 fielen 0,5 m, vor 2 Tagen.\n"
     english = "In zone 3 .5 m fell. Expect .5 m.\nIn zone 4 .5 m fell, 2 days ago.\n"
-    expect run_command("catalog --from de --to en", input: german)
-      == CommandResult { stdout: english }
+    expect run_tool(phrases, "--from de --to en", german) == CommandResult { stdout: english }
 
     // Matching ignores that space.
-    expect run_command("catalog --to de", input: each(english, english.replace(" .5", ".5")))
+    expect run_tool(phrases, "--to de", each(english, english.replace(" .5", ".5")))
       == CommandResult { stdout: german }
   })
-}
-
-const drafting = small(
-  `
-    number depth from 5 to 200 by 5
-      en: 1,234.5
-      de: 1.234,5
-      fr: 1234,5
-    sentence outlook
-      en: Outlook
-      de: Tendenz
-      fr: Tendance
-    sentence avoid
-      en: Avoid steep slopes.
-      de: Steile Hänge meiden.
-      fr: Évitez les pentes raides.
-    sentence snow
-      en: Expect {depth#low} to {depth#high} cm.
-      de: Es fallen {depth#low} bis {depth#high} cm.
-      fr: {depth#low} à {depth#high} cm sont attendus.
-      where depth#low < depth#high
-    sentence large
-      en: {they} are large.
-      de: {they} sind gross.
-      fr: {they.1} sont {they.2}.
-    choice they
-      - en: they
-        de: sie
-        fr: elles | grandes
-      - en: they
-        de: sie
-        fr: ils | grands
-    `,
-  "en de fr",
-)
-
-fn run_draft(arguments: Str, input: Str) -> CommandResult {
-  write_file("catalog", drafting)
-  run_command("catalog {arguments}", input: input)
 }
 
 test "a note isn't translated, even if it spells an approved sentence" with scenarios {
@@ -741,7 +652,7 @@ test "a note isn't translated, even if it spells an approved sentence" with scen
       # Avoid steep slopes.
 
       """
-    expect run_draft("", input) == CommandResult {
+    expect run_tool(forecast(), "", input) == CommandResult {
       stdout: "[de]\nTendenz\nEs fallen 20 bis 40 cm.\n\n[fr]\nTendance\n20 à 40 cm sont attendus.\n",
     }
   })
@@ -750,7 +661,7 @@ test "a note isn't translated, even if it spells an approved sentence" with scen
 test "a note can go between the lines of a wrapped sentence" with scenarios {
   with_tool(() => {
     input = "Expect 20 to\n# was 30. Ask again at 15:00!\n40 cm. Avoid steep slopes.\n"
-    expect run_draft("--to de", input)
+    expect run_tool(forecast(), "--to de", input)
       == CommandResult { stdout: "Es fallen 20 bis 40 cm. Steile Hänge meiden.\n" }
   })
 }
@@ -758,7 +669,7 @@ test "a note can go between the lines of a wrapped sentence" with scenarios {
 test "a note neither divides a paragraph nor joins two" with scenarios {
   with_tool(() => {
     input = "Steile Hänge meiden.\r\n#\r\n\r\n# für morgen\r\n\r\nTendenz\r\n\t## prüfen\r\nEs fallen 5 bis 10 cm.\r\n# Ende"
-    expect run_draft("--from de --to en", input)
+    expect run_tool(forecast(), "--from de --to en", input)
       == CommandResult { stdout: "Avoid steep slopes.\n\nOutlook\nExpect 5 to 10 cm.\n" }
   })
 }
@@ -769,7 +680,7 @@ test "a report counts the notes' lines, but doesn't show them" with scenarios {
       "bulletin",
       "# first note\nOutlook\n# second note\n# third note\nAvoid steap slopes.\n",
     )
-    result = run_draft("bulletin", "")
+    result = run_tool(forecast(), "bulletin")
     expect result.exit_code == 1 and result.stdout == ""
     expect result.stderr.starts_with("bulletin:5: unmatched") and not result.stderr.contains("note")
   })
@@ -778,7 +689,7 @@ test "a report counts the notes' lines, but doesn't show them" with scenarios {
 test "--explain, ambiguous sentences and wrapped ones count the notes' lines too" with scenarios {
   with_tool(() => {
     input = "#\nOutlook\n#\n\nThey are\n#\nlarge. Expect 20 to\n#\n10 cm."
-    places = run_draft("--explain", input).stderr
+    places = run_tool(forecast(), "--explain", input).stderr
       .lines()
       .filter_map(line => line.strip_prefix("standard input:").map(rest => Text(rest)))
     expect places == ["2: Outlook", "5: ambiguous sentence", "9: unmatched sentence"]
@@ -788,21 +699,24 @@ test "--explain, ambiguous sentences and wrapped ones count the notes' lines too
 test "a pick code is the one that the bulletin has without its notes" with scenarios {
   with_tool(() => {
     note = each("", "# \"they\" are the snowdrifts, so reading 2\n")
-    expect run_draft("--to fr --pick e5ec2424", "Avoid steep slopes.\n{note}They are large.\n")
-      == CommandResult { stdout: "Évitez les pentes raides.\nIls sont grands.\n" }
+    expect run_tool(
+      forecast(),
+      "--to fr --pick e5ec2424",
+      "Avoid steep slopes.\n{note}They are large.\n",
+    ) == CommandResult { stdout: "Évitez les pentes raides.\nIls sont grands.\n" }
   })
 }
 
 test "a bulletin with only notes and blank lines is empty" with scenarios {
   with_tool(() => {
     input = each("# nothing yet\n\n  # Avoid steep slopes.\n", "#", "\u{feff}# nothing yet")
-    expect run_draft("", input) == refused("standard input: it's empty")
+    expect run_tool(forecast(), "", input) == refused("standard input: it's empty")
   })
 }
 
 test "a # after other text on a line doesn't begin a note" with scenarios {
   with_tool(() => {
-    result = run_draft("", "Avoid steep slopes. # check at noon\n")
+    result = run_tool(forecast(), "", "Avoid steep slopes. # check at noon\n")
     expect result.exit_code == 1 and result.stdout == ""
     expect result.stderr.contains("unmatched sentence")
       and result.stderr.contains("# check at noon")
@@ -836,7 +750,7 @@ test "a line that begins with # and a digit isn't a note" with scenarios {
   with_tool(() => {
     input =
       "The wind is strong.\n#3 is closed.\n# #4 is closed.\n#check at noon\r\r\n# 5 is closed.\n"
-    expect to_german(gullies, input)
+    expect run_tool(gullies, "--to de", input)
       == CommandResult { stdout: "Der Wind ist stark.\n#3 ist gesperrt.\n" }
   })
 }
@@ -844,7 +758,7 @@ test "a line that begins with # and a digit isn't a note" with scenarios {
 test "a sentence can be wrapped just before its #" with scenarios {
   with_tool(() => {
     input = "Avoid gullies #1\n  #2\n# was 2200\nabove 2400 m. Gully\n#\u{200b}5 is closed.\n"
-    expect to_german(gullies, input) == CommandResult {
+    expect run_tool(gullies, "--to de", input) == CommandResult {
       stdout: "Meiden Sie die Rinnen #1 #2 über 2400 m. Rinne #5 ist gesperrt.\n",
     }
   })
@@ -852,9 +766,8 @@ test "a sentence can be wrapped just before its #" with scenarios {
 
 test "an unmatched line that begins with # and a digit is told how to be a note" with scenarios {
   with_tool(() => {
-    write_file("catalog", gullies)
     write_file("bulletin", "The wind is strong.\n# a note\n#3 is clsed.\n")
-    expect run_command("catalog bulletin") == CommandResult {
+    expect run_tool(gullies, "bulletin") == CommandResult {
       exit_code: 1,
       stderr: """
         bulletin:3: unmatched sentence
@@ -874,13 +787,13 @@ test "an unmatched line that begins with # and a digit is told how to be a note"
 test "notes are only mentioned if the unmatched text is on such a line" with scenarios {
   with_tool(() => {
     (phrases, input, is_mentioned) = each(
-      (drafting, each("#3 ask Anna", "Outlook\n \u{200b}#\u{200b}3\nOutlook"), true),
-      (drafting, "{each("Expect", "Expct")} 20 to\n#30 before\n40 cm.", true),
+      (forecast(), each("#3 ask Anna", "Outlook\n \u{200b}#\u{200b}3\nOutlook"), true),
+      (forecast(), "{each("Expect", "Expct")} 20 to\n#30 before\n40 cm.", true),
       (gullies, "The wind is strong.\n#3 is closed. Ask Anna.", true),
       (gullies, each("Gully #3 is clsed.", "The wind is strong. #3 is clsed."), false),
       (gullies, "The wnd.\n#3 is closed.\nThe wnd.", false),
     )
-    result = to_german(phrases, input)
+    result = run_tool(phrases, "--to de", input)
     expect result.exit_code == 1 and result.stderr.contains("a note needs") == is_mentioned
   })
 }
@@ -901,7 +814,7 @@ test "a catalog is refused if a slot could make its text look like a note" with 
         4,
       ),
     )
-    expect to_german(small(body), "The wind is strong.\n#A\n")
+    expect run_tool(small(body), "--to de", "The wind is strong.\n#A\n")
       == refused("catalog:{line}: \{name} follows #, so it always has to begin with a digit")
   })
 }
@@ -909,9 +822,8 @@ test "a catalog is refused if a slot could make its text look like a note" with 
 test "a bulletin is refused if a note goes on after another kind of line break" with scenarios {
   with_tool(() => {
     line_break = each("\r", "\u{b}", "\u{c}", "\u{85}", "\u{2028}", "\u{2029}")
-    write_file("catalog", gullies)
     write_file("bulletin", "The wind is strong.\n# x{line_break}Gully #3 is closed.\n")
-    expect run_command("catalog bulletin")
+    expect run_tool(gullies, "bulletin")
       == refused("bulletin:2: this note goes on after a line break; end its line with LF or CR LF")
   })
 }
@@ -920,7 +832,7 @@ test "notes change nothing that's printed, except for line numbers" (seed: Int) 
   var rng = random.new(seed)
   made_up = model.made_up(edit rng, each(model.realistic, model.numeric, model.hashed))
   with_tool(() => {
-    write_file("drawn", made_up.catalog_text)
+    phrases = made_up.catalog_text
     for source, from in model.languages {
       possible = made_up.translations(source).keys()
       text = forecaster.disguised(edit rng, forecaster.bulletin(edit rng, possible))
@@ -928,11 +840,11 @@ test "notes change nothing that's printed, except for line numbers" (seed: Int) 
       (noted, numbers) = forecaster.with_notes(edit rng, text.split_inclusive('\n'), possible)
       mark = model.one_of(edit rng, ["", "\u{feff}"])
 
-      command = "drawn --from {from} --explain"
-      picks = codes_in(run_command(command, input: mark + text)).first() else ""
-      for arguments in [command, "{command} {picks}"] {
-        plain = run_command(arguments, input: mark + text)
-        expect run_command(arguments, input: mark + noted)
+      explaining = "--from {from} --explain"
+      picks = codes_in(run_tool(phrases, explaining, mark + text)).first() else ""
+      for arguments in [explaining, "{explaining} {picks}"] {
+        plain = run_tool(phrases, arguments, mark + text)
+        expect run_tool(phrases, arguments, mark + noted)
           == CommandResult { ..plain, stderr: renumbered(plain.stderr, numbers) }
       }
     }

@@ -2,9 +2,13 @@
 import /src/catalog
 
 const sample_file: [u8] = embed "../../test/sample.catalog"
+const forecast_file: [u8] = embed "../../test/forecast.catalog"
 
 // It has split, nested and empty options, a heading and an ambiguous sentence, in three languages.
 pub fn sample() -> Text { sample_file.utf8() else panic("the sample is UTF-8") }
+
+// It has two headings, three numbers, a range and an ambiguous sentence, in three languages.
+pub fn forecast() -> Text { forecast_file.utf8() else panic("the forecast is UTF-8") }
 
 // Each ";" in `body` starts a new line, and its first line is the catalog's second.
 pub fn small(body: Str, languages: Str = "en de") -> Text {
