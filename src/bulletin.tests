@@ -4,21 +4,7 @@ import ./catalog
 import ./testing/catalogs { of_pairs, sample, small }
 import ./testing/forecaster
 import ./testing/model
-
-// Returns each sentence's line, and its last translation or where it stopped.
-fn outcomes(catalog_text: Str, text: Str) -> List<Text> {
-  phrases = catalog.parse(catalog_text)
-  read_sentences(Matcher { catalog: phrases, source: 0, limit: 3 }, text).map(sentence => {
-    match sentence.outcome {
-      :translated(only) => "{sentence.line} {only.translations[0]}"
-      :ambiguous(versions, may_have_more) => {
-        more = if may_have_more { " or more" } else { "" }
-        "{sentence.line} {versions.map(each_one => each_one.translations[0]).join(" or ")}{more}"
-      }
-      :unmatched(miss) => "{miss.line} {miss.matched}|{miss.rest}"
-    }
-  })
-}
+import ./testing/summaries { misses, outcomes }
 
 test "the catalog tells headings, wrapped lines and abbreviations from the ends of sentences" {
   text = "The danger\nThe danger\neases. Avoid north-facing slopes near St.\nMoritz."
@@ -476,19 +462,9 @@ test "a damaged catalog is refused, or can be used without a panic" (position: u
   expect not outcomes(damaged, text).is_empty()
 }
 
-// Returns each unmatched sentence, what it's offered, and whether it's said to be a heading.
-fn misses(catalog_text: Str, text: Str) -> List<Text> {
-  phrases = catalog.parse(catalog_text)
-  read_sentences(Matcher { catalog: phrases, source: 0, limit: 2 }, text).filter_map(sentence => {
-    :unmatched(miss) = sentence.outcome else return none
-    next = miss.next.map(item => if item is :words(words) { words } else { "({item})" })
-    "{miss.matched}|{miss.rest} > {next.join(" / ")}{if miss.has_heading { " (heading)" } else { "" }}"
-  })
-}
-
 test "a new line is only offered after a heading that begins its line" {
   phrases = of_pairs([("a.", "A."), ("b", "B")])
-  expect misses(phrases, "b a.") == ["b|a. > (new_line)"]
+  expect misses(phrases, "b a.") == ["b|a. > (a new line)"]
   expect misses(phrases, "a. b a.") == ["|b a. > a."]
 }
 
@@ -501,20 +477,23 @@ test "a heading that ends a line that it didn't begin is pointed out, whatever i
     ("f. g", "F"),
     (", h", "H"),
   ])
-  expect misses(phrases, "a. b\na. x.") == ["b| > c d. (heading)", "|x. > a. / b c d. / c e."]
-  expect misses(phrases, "a. b\nc e.") == ["b c|e. > d. (heading)"]
+  expect misses(phrases, "a. b\na. x.")
+    == ["b| > c d. / a heading needs a line of its own", "|x. > a. / b c d. / c e."]
+  expect misses(phrases, "a. b\nc e.") == ["b c|e. > d. / a heading needs a line of its own"]
   expect misses(phrases, "a. b\nc x.") == ["b c|x. > d."]
-  expect misses(phrases, "a. f.\ng") == ["|f. g > a. / b c d. / c e. (heading)"]
+  expect misses(phrases, "a. f.\ng")
+    == ["|f. g > a. / b c d. / c e. / a heading needs a line of its own"]
   expect misses(phrases, "a. f. g\nx.").size == 2
-  expect misses(phrases, "a., h") == ["|, h > a. / b c d. / c e. (heading)"]
-  expect misses(phrases, "x: b").last() == "b| > c d. (heading)"
+  expect misses(phrases, "a., h")
+    == ["|, h > a. / b c d. / c e. / a heading needs a line of its own"]
+  expect misses(phrases, "x: b").last() == "b| > c d. / a heading needs a line of its own"
 }
 
 test "a sentence that breaks off before a heading isn't reported again with it" {
   (begun, rest) = each(("Around St.", "Moritz."), ("Danger:", "high."))
   whole = "{begun} {rest}"
   expect misses(of_pairs([(whole, "A."), ("Outlook", "B")]), "{begun} Outlook")
-    == ["{begun}| > {rest}", "|Outlook > {whole} (heading)"]
+    == ["{begun}| > {rest}", "|Outlook > {whole} / a heading needs a line of its own"]
 }
 
 test "offers from two ways to divide the text follow the words from where those part" {

@@ -1,4 +1,5 @@
-import ./testing/catalogs { of_pairs, small }
+import ./testing/catalogs { of_pairs, sample, small }
+import ./testing/summaries { misses }
 
 const en = 0
 const de = 1
@@ -6,11 +7,11 @@ const fr = 2
 
 // Returns the translation of each reading that covers all of `text`.
 fn translations(text: Str, from: Language, to: Language) -> List<Text> {
-  sample = catalog.parse(catalogs.sample())
+  phrases = catalog.parse(sample())
   paragraph = typed.paragraphs(text)[0]
-  matches = Matcher { catalog: sample, source: from, limit: 2 }.find(paragraph, 0).matches
+  matches = Matcher { catalog: phrases, source: from, limit: 2 }.find(paragraph, 0).matches
   whole = matches.first_where(found => found.end == paragraph.chars.size) else return []
-  whole.versions.map(found => found.readings[0].translate(sample, to))
+  whole.versions.map(found => found.readings[0].translate(phrases, to))
 }
 
 test "a choice is split in the translation" {
@@ -82,59 +83,48 @@ test "a reading that differs isn't lost behind others that only seemed to" {
   expect matches[0].versions.map(found => found.translations) == [["A b"], ["B a"]]
 }
 
-// Returns the text with a bar where matching stopped, and then what could come next.
-fn stop_in(text: Str, source: Language) -> Text {
-  sample = catalog.parse(catalogs.sample())
-  paragraph = typed.paragraphs(text)[0]
-  found = Matcher { catalog: sample, source, limit: 2 }.find(paragraph, 0).stop
-  next = found.next.map(item => if item is :words(words) { words } else { "({item})" })
-  before = paragraph.text(0, found.at)
-  "{before}|{paragraph.text(found.at, paragraph.chars.size)} > {next.sorted().join(" / ")}"
-}
-
 test "matching stops before the first word that doesn't fit" {
-  expect stop_in("Snow.", en) == "|Snow. > Avoid / The danger / they are"
-  expect stop_in("The danger rises slowly.", en) == "The danger rises|slowly. > . / quickly / today"
-  expect stop_in("The danger eases today", en) == "The danger eases today| > ."
-  expect stop_in("The danger ease today.", en)
-    == "The danger|ease today. > (new_line) / eases / grows / rises"
+  expect misses(sample(), "Snow.") == ["|Snow. > The danger / Avoid / they are"]
+  expect misses(sample(), "The danger rises slowly.")
+    == ["The danger rises|slowly. > quickly / today / ."]
+  expect misses(sample(), "The danger eases today") == ["The danger eases today| > ."]
+  expect misses(sample(), "The danger ease today.")
+    == ["The danger|ease today. > eases / rises / grows / (a new line)"]
 }
 
 test "only the second halves that fit the first are offered" {
-  expect stop_in("Die Gefahr nimmt heute an.", de) == "Die Gefahr nimmt heute|an. > ab / zu"
+  expect misses(sample(), "Die Gefahr nimmt heute an.", de)
+    == ["Die Gefahr nimmt heute|an. > ab / zu"]
 }
 
 test "a word that's made of several pieces is offered whole" {
-  expect stop_in("Meide Nordwesthänge.", de) == "Meide|Nordwesthänge. > Nordhänge / Nordost"
-  expect stop_in("Meide Nord hänge.", de) == "Meide|Nord hänge. > Nordhänge / Nordost"
+  expect misses(sample(), "Meide Nordwesthänge.", de)
+    == ["Meide|Nordwesthänge. > Nordost / Nordhänge"]
+  expect misses(sample(), "Meide Nord hänge.", de) == ["Meide|Nord hänge. > Nordost / Nordhänge"]
 }
 
 test "a missing or an extra space is pointed out" {
-  expect stop_in("They arelarge.", en) == "They|arelarge. > are large."
-  expect stop_in("They are large.They", en) == "They are large.|They > (space)"
-  expect stop_in("Aujourd' hui le danger", fr) == "Aujourd'|hui le danger > (no_space)"
+  expect misses(sample(), "They arelarge.") == ["They|arelarge. > are large."]
+  expect misses(sample(), "They are large.They") == ["They are large.|They > (a space)"]
+  expect misses(sample(), "Aujourd' hui le danger", fr)
+    == ["Aujourd'|hui le danger > (no space here)"]
 }
 
 test "a missing or an extra space is pointed out before punctuation too" {
-  expect stop_in("Avoid north -facing slopes.", en) == "Avoid north|-facing slopes. > (no_space)"
-
-  noted = catalog.parse(of_pairs([("High (4).", "x")]))
-  paragraph = typed.paragraphs("High(4).")[0]
-  found = Matcher { catalog: noted, source: en, limit: 2 }.find(paragraph, 0).stop
-  expect found.at == 4 and found.next.keys() == [:space]
+  expect misses(sample(), "Avoid north -facing slopes.")
+    == ["Avoid north|-facing slopes. > (no space here)"]
+  expect misses(of_pairs([("High (4).", "x")]), "High(4).") == ["High|(4). > (a space)"]
 }
 
 test "where matching stops doesn't depend on the style of an apostrophe" {
   apostrophe = each("'", "’", "‘", "ʼ")
-  expect stop_in("Aujourd{apostrophe}huy le danger", fr)
-    == "Aujourd{apostrophe}|huy le danger > hui"
+  expect misses(sample(), "Aujourd{apostrophe}huy le danger", fr)
+    == ["Aujourd{apostrophe}|huy le danger > hui"]
 }
 
 test "a space isn't offered after a heading, which needs a new line" {
-  headed = catalog.parse(of_pairs([("Danger (north)", "x")]))
-  paragraph = typed.paragraphs("Danger (north)High.")[0]
-  found = Matcher { catalog: headed, source: en, limit: 2 }.find(paragraph, 0).stop
-  expect found.at == 14 and found.next.keys() == [:new_line]
+  expect misses(of_pairs([("Danger (north)", "x")]), "Danger (north)High.")
+    == ["Danger (north)|High. > (a new line)"]
 }
 
 test "options that differ only by a space at their edge translate differently" {
