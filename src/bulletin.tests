@@ -2,9 +2,9 @@ import random
 import unicode
 import ./catalog
 import ./testing/catalogs { of_pairs, sample, small }
-import ./testing/forecaster
 import ./testing/model
 import ./testing/summaries { misses, outcomes }
+import ./testing/typos { Typo }
 
 test "the catalog tells headings, wrapped lines and abbreviations from the ends of sentences" {
   text = "The danger\nThe danger\neases. Avoid north-facing slopes near St.\nMoritz."
@@ -111,193 +111,42 @@ test "sentences, with and without typos, are read as the model reads them" (seed
         expect may_have_more or found == expected
       }
       :unmatched(miss) => {
-        expect expected.is_empty()
-        check_miss(miss, tidy, made_up.rows.map(row => row[source]))
+        expect expected.is_empty() and not miss.next.is_empty()
+        expect tidy.starts_with(miss.matched) and tidy.ends_with(miss.rest)
+
+        typo = Typo { text: tidy, miss, possible: translations[source].keys() }
+        expect typo.stops_at_wrong_word()
+        expect typo.offers_only_what_can_follow() and typo.offers_every_word()
       }
     }
   }
 }
 
-// `possible` is every sentence that the catalog can produce.
-fn check_miss(miss: Miss, text: Str, possible: [Text]) {
-  expect text.starts_with(miss.matched) and text.ends_with(miss.rest)
-  expect not miss.next.is_empty()
-
-  // No sentence agrees with the text beyond the word where matching stopped.
-  word_size = miss.rest.bytes.find_where(b => not b.is_letter()) else miss.rest.size
-  word_end = text.size - miss.rest.size + word_size
-  expect possible.all(other => other.common_prefix(text).size <= word_end)
-
-  // All that's offered can come next, and all that can come next is offered.
-  endings = possible.filter_map(other => other.strip_prefix(miss.matched))
-  offered = miss.next.filter_map(next => if next is :words(words) { words } else { none })
-  expect offered.all(words => endings.any(ending => ending.trim().starts_with(words)))
-  for ending in endings {
-    extends_last_word = miss.matched.bytes.last() is some('a' | 'b') and ending[0].is_letter()
-    expect extends_last_word
-      or offered.any(words => ending.trim().starts_with(words))
-      or miss.next.has(if ending[0] == ' ' { :space } else { :no_space })
-  }
-}
-
 test "with realistic wordings, matching stops and offers what the model does" (seed: Int) {
-  var rng = random.new(seed)
-  made_up = model.made_up(edit rng, model.realistic)
-  phrases = catalog.parse(made_up.catalog_text)
-  for source in 0..3 {
-    possible = made_up.translations(source).keys()
-    for _ in 0..10 {
-      text = forecaster.with_typo(edit rng, model.one_of(edit rng, possible))
-      typed_as = forecaster.disguised(edit rng, text)
-      first = read_sentences(Matcher { catalog: phrases, source, limit: 2 }, typed_as).first()
-      :unmatched(miss) = first?.outcome else continue
-      expect not possible.has(model.key(text))
-      check_offers(miss, possible)
-      check_offers_differ(miss)
-      check_stop(miss, model.key(text), possible)
-    }
+  for typo in typos.drawn(seed, model.realistic, :first_on_line) {
+    expect typo.stops_at_wrong_word()
+    expect typo.offers_only_what_can_follow() and typo.offers_every_word()
+    expect typo.offers_only_changes()
   }
 }
 
 test "after another sentence on its line, nothing is offered that only leads to a heading" (
   seed: Int,
 ) {
-  var rng = random.new(seed)
-  made_up = model.made_up(edit rng, model.realistic)
-  phrases = catalog.parse(made_up.catalog_text + "sentence first\nx: o.\ny: o.\nz: o.")
-  for source in 0..3 {
-    all_sentences = made_up.translations(source).keys()
-    possible = all_sentences.filter(sentence => model.ends_with_full_stop(sentence)) + ["o."]
-    for _ in 0..10 {
-      text = forecaster.with_typo(edit rng, model.one_of(edit rng, all_sentences))
-      typed_as = forecaster.disguised(edit rng, "o. {text}")
-      second = read_sentences(Matcher { catalog: phrases, source, limit: 2 }, typed_as).get(1)
-      :unmatched(miss) = second?.outcome else continue
-      expect not possible.has(text)
-      check_offers(miss, possible)
-      check_offers_differ(miss)
-      check_stop(miss, text, possible)
-    }
+  for typo in typos.drawn(seed, model.realistic, :mid_line) {
+    expect typo.stops_at_wrong_word()
+    expect typo.offers_only_what_can_follow() and typo.offers_every_word()
+    expect typo.offers_only_changes()
   }
 }
 
 test "every value that's offered can come next, and every one that can is offered" (seed: Int) {
-  var rng = random.new(seed)
-  made_up = model.made_up(edit rng, model.numeric)
-  phrases = catalog.parse(made_up.catalog_text + "sentence first\nx: o.\ny: o.\nz: o.")
-  for source in 0..3 {
-    matcher = Matcher { catalog: phrases, source, limit: 2 }
-    scales = made_up.scales.map(own => own[source])
-    all_sentences = made_up.translations(source).keys() + ["o."]
-    for position, before in ["", "o. "] {
-      possible = all_sentences.filter(other => position == 0 or model.ends_with_full_stop(other))
-      for _ in 0..5 {
-        text = forecaster.with_typo(edit rng, model.one_of(edit rng, all_sentences))
-        found = read_sentences(matcher, forecaster.disguised(edit rng, before + text))
-        :unmatched(miss) = found.get(position)?.outcome else continue
-        expect not possible.has(text)
-        check_value_offers(miss, scales, possible)
-        check_number_stop(miss, text, possible)
-      }
+  for position in typos.Position.all {
+    for typo in typos.drawn(seed, model.numeric, position) {
+      expect typo.stops_at_wrong_word_or_value()
+      expect typo.offers_only_what_can_follow() and typo.offers_every_word_and_value()
     }
   }
-}
-
-fn spelled_out(next: Next, scales: [model.Scale]) -> List<Next> {
-  :number(offer) = next else return [next]
-  for scale in scales {
-    if scale.step == offer.step
-        and scale.values.find(offer.from) is some(first)
-        and scale.values.find(offer.to) is some(last)
-        and first < last {
-      return scale.values[first..=last].map(value => :words(offer.before + value))
-    }
-  }
-
-  panic("an offer is two or more of one number's values")
-}
-
-fn check_value_offers(miss: Miss, scales: [model.Scale], possible: [Text]) {
-  matched = model.key(miss.matched)
-  endings = possible.filter_map(other => other.strip_prefix(matched))
-  offered = miss.next.flat_map(next => spelled_out(next, scales))
-  expect offered.all(next => endings.any(ending => begins(ending, next, matched)))
-
-  // A value is only offered with its group mark.
-  unmarked =
-    offered.filter_map(next => if next is :words(words) { without_marks(words) } else { none })
-  for ending in endings {
-    // A number that's joined to a word is part of it, even if it has a sign.
-    unsigned = if ending.bytes is ['-', '0'..='9', ..] { ending[1..] } else { ending }
-    expect goes_on(matched, unsigned)
-      or offered.any(next => begins(ending, next, matched))
-      or unmarked.any(words => words.size >= 4 and without_marks(ending).starts_with(words))
-  }
-}
-
-fn without_marks(text: Str) -> Text {
-  Text.from_chars(model.key(text).char_list().filter(c => c is not ('.' | ',' | '\'' | ' ')))
-}
-
-// Returns true if `rest` could go on with the word or the number that `text` ends with.
-fn goes_on(text: Str, rest: Str) -> Bool {
-  last = text.chars.last() else return false
-  (model.is_in_word(last) and begins_word(rest))
-    or (last.is_digit() and rest.bytes is ['.' | ',' | '\'' | ' ', '0'..='9', ..])
-    or (text.bytes is [.., '-'] | [.., '0'..='9', '.' | ',' | '\'' | ' ']
-      and rest.bytes is ['0'..='9', ..])
-}
-
-// No sentence agrees with the text beyond the word or the number where matching stopped, except
-// for a mark or a sign with which a longer number would have gone on.
-fn check_number_stop(miss: Miss, text: Str, possible: [Text]) {
-  var rest =
-    (text.strip_prefix(model.key(miss.matched)) else panic("what matched was typed")).trim()
-  _ = rest.next_char()
-  while goes_on(text[..text.size - rest.size], rest) { _ = rest.next_char() }
-  if rest.bytes is ['.' | ',' | '\'' | ' ' | '-', ..] { _ = rest.next_char() }
-  expect possible.all(other => other.common_prefix(text).size <= text.size - rest.size)
-}
-
-// All that's offered can come next, and all that can come next is offered.
-fn check_offers(miss: Miss, possible: [Text]) {
-  matched = model.key(miss.matched)
-  endings = possible.filter_map(other => other.strip_prefix(matched))
-  expect miss.next.all(next => endings.any(ending => begins(ending, next, matched)))
-  for ending in endings {
-    extends_last_word =
-      matched.chars.last() is some(last) and model.is_in_word(last) and begins_word(ending)
-    expect extends_last_word or miss.next.any(next => begins(ending, next, matched))
-  }
-}
-
-// Taking an offer changes the text: its words aren't the ones that are already there.
-fn check_offers_differ(miss: Miss) {
-  for next in miss.next {
-    :words(words) = next else continue
-    after = model.key(miss.rest).strip_prefix(model.key(words)) else continue
-    expect words.chars.last() is some(last) and model.is_in_word(last) and begins_word(after)
-  }
-}
-
-fn begins(ending: Str, next: Next, matched: Str) -> Bool {
-  match next {
-    :words(words) => ending.trim().starts_with(model.key(words))
-    :number(_) => panic("a number's values are spelled out first")
-    :space => ending.starts_with(" ") or (ending.is_empty() and model.ends_with_full_stop(matched))
-    :no_space => ending.bytes.first() is some(b) and b is not (' ' | ',' | '.' | ':' | '!' | ')')
-    :new_line => ending.is_empty()
-  }
-}
-
-fn begins_word(text: Str) -> Bool { text.chars.first() is some(c) and model.is_in_word(c) }
-
-// No sentence agrees with the text beyond the word where matching stopped.
-fn check_stop(miss: Miss, text: Str, possible: [Text]) {
-  rest = text.strip_prefix(model.key(miss.matched)) else panic("what matched was typed")
-  var after_word = rest.trim()
-  while begins_word(after_word) { _ = after_word.next_char() }
-  expect possible.all(other => other.common_prefix(text).size <= text.size - after_word.size)
 }
 
 test "a fault later in a paragraph is offered all that any way to divide it allows" (seed: Int) {
