@@ -4,6 +4,14 @@ import random
 
 pub const languages: List<Text> = ["x", "y", "z"]
 
+// These markers carry what plain substitution would lose. None is in a catalog or an edition.
+const kept_space = "_"      // is a space that the translator put before closing punctuation
+const spaced_bracket = "~"  // follows a "(" that has a space right after it, in the same wording
+const slot_end = "^"        // follows a slot that follows a #, so that an empty one can be seen
+const fraction = "="        // comes before a number's mark, so that it's spaced like any word
+const untyped_start = "<"   // comes before a group mark that's in the editions, but isn't typed
+const untyped_end = ">"     // follows that group mark
+
 // Some text for each part, in each language.
 type Wordings = List<List<Text>>
 
@@ -22,7 +30,6 @@ pub data Model {
   stray_hashes: List<Int>,
 }
 
-// In `words`, "_" stands for a space that the translator put before closing punctuation.
 pub data Style {
   words: List<Text>,
   max_parts: Int,
@@ -49,9 +56,9 @@ pub const realistic = Style {
     "(",
     "(",
     ")",
-    "_)",
+    "{kept_space})",
     ",",
-    "_:",
+    "{kept_space}:",
     "\u{a0}!",
     "«\u{a0}a.\u{a0}»",
   ],
@@ -61,7 +68,7 @@ pub const realistic = Style {
 
 // Brackets and the spaces around them meet slots and empty options in every way.
 pub const bracketed = Style {
-  words: ["a", "(", "(", "(", ")", "_)", "_:", "\u{a0}!"],
+  words: ["a", "(", "(", "(", ")", "{kept_space})", "{kept_space}:", "\u{a0}!"],
   max_parts: 2,
   endings: [".", ""],
 }
@@ -76,7 +83,7 @@ pub const numeric = Style {
 
 // Marks meet digits, in their own wording or in another, with and without spaces between them.
 pub const fractional = Style {
-  words: ["5", "5", ".", ",", ".5", ",5", "_.", "("],
+  words: ["5", "5", ".", ",", ".5", ",5", "{kept_space}.", "("],
   max_parts: 2,
   endings: [".", ""],
 }
@@ -93,70 +100,59 @@ pub const hashed_slots = Style {
   has_hashed_slots: true,
 }
 
+// A catalog that's being made up. `choices` has its numbers too.
+type Draft { style: Style, text: Text, choices: List<Choice> = [], stray_hashes: List<Int> = [] }
+
+// An option has a count of parts for each language.
+type PhraseKind = sentence | option(part_counts: List<Int>)
+
+data Slot { name: Text, choice: Choice }
+
+// One way to fill a phrase's slots, with the value in each that's for a number.
+data Expansion { wordings: Wordings, values: List<Int?> }
+
 pub fn made_up(edit rng: random.Rng, style: Style) -> Model {
-  var text = "languages: {languages.join(" ")}\n", choices = List<Choice>()
-  var scales = List<List<Scale>>(), stray_hashes = List<Int>()
-  for _ in 0..style.numbers { scales.push(add_number(edit text, edit rng, edit choices)) }
-
-  for number in style.numbers..4 {
-    text.add("choice c{number}\n")
-    var choice = Choice {
-      part_counts: List.filled_by(3, _ => 1 + rng.below(style.max_parts)),
-      expansions: [],
-    }
-
-    for _ in 0..=rng.below(3) {
-      text.add("- ")
-      choice.expansions.append(
-        add_phrase(
-          edit text,
-          edit stray_hashes,
-          edit rng,
-          style,
-          choices,
-          choice.part_counts,
-          false,
-        )
-      )
-    }
-
-    choices.push(choice)
-  }
-
-  var rows = List<List<Text>>()
+  var draft = Draft { style, text: "languages: {languages.join(" ")}\n" }
+  var scales = List<List<Scale>>(), rows = List<List<Text>>()
+  for _ in 0..style.numbers { scales.push(draft.add_number(edit rng)) }
+  for _ in style.numbers..4 { draft.add_choice(edit rng) }
   for number in 0..2 {
-    text.add("sentence s{number}\n")
-    for wordings in add_phrase(
-      edit text,
-      edit stray_hashes,
-      edit rng,
-      style,
-      choices,
-      [1, 1, 1],
-      true,
-    ) {
+    draft.text.add("sentence s{number}\n")
+    for wordings in draft.add_phrase(edit rng, :sentence) {
       rows.push(wordings.map(parts => tidied(parts[0])))
     }
   }
 
-  Model { catalog_text: text, rows, scales, stray_hashes }
+  Model { catalog_text: draft.text, rows, scales, stray_hashes: draft.stray_hashes }
+}
+
+fn Draft.add_choice(edit self, edit rng: random.Rng) {
+  @text.add("choice c{@choices.size}\n")
+  part_counts = List.filled_by(languages.size, _ => 1 + rng.below(@style.max_parts))
+  var expansions = List<Wordings>()
+  for _ in 0..=rng.below(3) {
+    @text.add("- ")
+    expansions.append(@add_phrase(edit rng, :option(part_counts)))
+  }
+
+  @choices.push(Choice { part_counts, expansions })
 }
 
 const group_marks: List<Text> = ["", ",", ".", "'", "’", " ", "\u{a0}"]
 
 // Adds a number to the catalog's text, and a choice with an option for each of its values.
-fn add_number(edit text: Text, edit rng: random.Rng, edit choices: List<Choice>) -> List<Scale> {
+fn Draft.add_number(edit self, edit rng: random.Rng) -> List<Scale> {
   from = [-100_000, -100, 0, 0, 100, 500, 99_950, 100_000][rng.below(8)]
   step = [5, 50, 100, 500, 1000, 50_000, 100_000][rng.below(7)]
   values = List.filled_by(1 + rng.below(4), steps => from + steps * step)
   bounds = [from, values[values.size - 1], step].map(value => written(value, "", "."))
-  text.add("number c{choices.size} from {bounds[0]} to {bounds[1]} by {bounds[2]}\n")
+  @text.add("number c{@choices.size} from {bounds[0]} to {bounds[1]} by {bounds[2]}\n")
 
   var forms = List<(Text, Text)>()
   for name in languages {
     point = one_of(edit rng, [".", ","])
     group = one_of(edit rng, group_marks.filter(mark => mark != point))
-    text.add("{name}: 1{group}234{point}5\n")
+    @text.add("{name}: 1{group}234{point}5\n")
     forms.push((group, point))
   }
 
@@ -167,12 +163,18 @@ fn add_number(edit text: Text, edit rng: random.Rng, edit choices: List<Choice>)
 
       choice.values.push(value)
       choice.expansions.push(forms.map(((group, point)) => {
-        [written(value, if is_typed { group } else { "<{group}>" }, point)]
+        [
+          written(
+            value,
+            if is_typed { group } else { "{untyped_start}{group}{untyped_end}" },
+            point,
+          ),
+        ]
       }))
     }
   }
 
-  choices.push(choice)
+  @choices.push(choice)
   forms.map(((group, point)) => Scale {
     step: written(step, group, point),
     values: values.map(value => written(value, group, point)),
@@ -181,91 +183,121 @@ fn add_number(edit text: Text, edit rng: random.Rng, edit choices: List<Choice>)
 
 pub fn written(hundredths: Int, group: Str, point: Str) -> Text {
   whole = (hundredths.abs() / 100).with_commas().replace(",", group)
-  fraction = (hundredths.abs() % 100).zero_pad(2).trim_suffix("0").trim_suffix("0")
-  "{if hundredths < 0 { "-" } else { "" }}{whole}{point}{fraction}".trim_suffix(point)
+  decimals = (hundredths.abs() % 100).zero_pad(2).trim_suffix("0").trim_suffix("0")
+  "{if hundredths < 0 { "-" } else { "" }}{whole}{point}{decimals}".trim_suffix(point)
 }
 
-// A group mark between < and > is in the editions, but isn't typed.
-fn as_typed(text: Str) -> Text { text.split('>').map(piece => piece.cut('<').0).join("") }
-fn as_printed(text: Str) -> Text { text.replace("<", "").replace(">", "") }
+fn as_typed(text: Str) -> Text {
+  text.split_text(untyped_end).map(piece => piece.cut_text(untyped_start).0).join("")
+}
+
+fn as_printed(text: Str) -> Text { text.replace(untyped_start, "").replace(untyped_end, "") }
 
 // Adds a phrase to the catalog's text, and returns all that it can expand to.
-fn add_phrase(
-  edit text: Text,
-  edit stray_hashes: List<Int>,
-  edit rng: random.Rng,
-  style: Style,
-  choices: [Choice],
-  part_counts: [Int],
-  is_sentence: Bool,
-) -> List<Wordings> {
-  var slots = List<(Text, Choice)>(), count = 1
-  for label in 0..min(choices.size, if is_sentence { 3 } else { rng.below(3) }) {
-    number = rng.below(choices.size)
-    count *= choices[number].expansions.size
-    if count > (if is_sentence { 200 } else { 12 }) { break }
-    slots.push(("c{number}#{label}", choices[number]))
-  }
-
-  first_line = text.count("\n") + 1
+fn Draft.add_phrase(edit self, edit rng: random.Rng, kind: PhraseKind) -> List<Wordings> {
+  slots = @draw_slots(edit rng, kind)
+  first_line = @text.count("\n") + 1
   var patterns = Wordings()
   for language, name in languages {
-    var items = slots.flat_map(((slot, choice)) => {
-      List.filled_by(choice.part_counts[language], part => "\{{slot}.{part + 1}}")
-    })
-
-    // Until the slots are filled, a "^" marks the end of each one that follows a #.
-    for edit item in items {
-      if style.has_hashed_slots and rng.below(8) == 0 { item = "#{item}^" }
-    }
-
-    for _ in 0..rng.below(3) { items.push(one_of(edit rng, style.words)) }
-    if is_sentence { items.push("a") }
-    rng.shuffle(edit items)
-
-    var parts = List.filled(part_counts[language], Text("\{}"))
-    for item in items {
-      space = if item is "," | "." | ")" | "\u{a0}!" or rng.below(5) == 0 { "" } else { " " }
-      edit part = parts[rng.below(parts.size)]
-      part.add(if style.has_hashed_slots and part == "\{}" { item } else { "{space}{item}" })
-    }
-
-    if is_sentence { parts[0].add(one_of(edit rng, style.endings)) }
-    text.add("{name}: {parts.join(" | ").replace("_", " ").replace("^", "")}\n")
-    marked = parts.map(part => part.replace("( ", "(~ ").replace("(_", "(~_"))
-    patterns.push(marked.map(part => part.replace("\{}", "")))
+    parts = @draw_wording(edit rng, kind, slots, language)
+    @text.add("{name}: {parts.join(" | ").replace(kept_space, " ").replace(slot_end, "")}\n")
+    patterns.push(parts.map(part => with_brackets_marked(part).replace("\{}", "")))
   }
 
-  // Each expansion comes with the value in each of its slots.
-  var expansions: List<(Wordings, List<Int?>)> = [(patterns, [])]
-  for (slot, choice) in slots {
-    expansions = expansions.flat_map(((outer, values)) => {
-      List.filled_by(choice.expansions.size, at => {
-        (filled(outer, slot, choice.expansions[at]), values + [choice.values.get(at)])
+  kept =
+    @add_where(edit rng, slots, expansions_of(patterns, slots)).map(each_one => each_one.wordings)
+  for language in 0..languages.size {
+    if kept.any(wordings => wordings[language].any(part => has_stray_hash(part))) {
+      @stray_hashes.push(first_line + language)
+    }
+  }
+
+  kept.map(wordings => wordings.map(parts => parts.map(part => part.replace(slot_end, ""))))
+}
+
+// It stops before there are too many expansions to write out.
+fn Draft.draw_slots(self, edit rng: random.Rng, kind: PhraseKind) -> List<Slot> {
+  (max_slots, max_expansions) = if kind is :sentence { (3, 200) } else { (rng.below(3), 12) }
+  var slots = List<Slot>(), count = 1
+  for label in 0..min(@choices.size, max_slots) {
+    number = rng.below(@choices.size)
+    count *= @choices[number].expansions.size
+    if count > max_expansions { break }
+    slots.push(Slot { name: "c{number}#{label}", choice: @choices[number] })
+  }
+
+  slots
+}
+
+// Returns the parts of one wording, which have each part of each slot and a few words.
+fn Draft.draw_wording(
+  self,
+  edit rng: random.Rng,
+  kind: PhraseKind,
+  slots: [Slot],
+  language: Int,
+) -> List<Text> {
+  var items = slots.flat_map(slot => {
+    List.filled_by(slot.choice.part_counts[language], part => "\{{slot.name}.{part + 1}}")
+  })
+
+  for edit item in items {
+    if @style.has_hashed_slots and rng.below(8) == 0 { item = "#{item}{slot_end}" }
+  }
+
+  for _ in 0..rng.below(3) { items.push(one_of(edit rng, @style.words)) }
+  if kind is :sentence { items.push("a") }
+  rng.shuffle(edit items)
+
+  part_count = if kind is :option(part_counts) { part_counts[language] } else { 1 }
+  var parts = List.filled(part_count, Text("\{}"))
+  for item in items {
+    space = if item is "," | "." | ")" | "\u{a0}!" or rng.below(5) == 0 { "" } else { " " }
+    edit part = parts[rng.below(parts.size)]
+    part.add(if @style.has_hashed_slots and part == "\{}" { item } else { "{space}{item}" })
+  }
+
+  if kind is :sentence { parts[0].add(one_of(edit rng, @style.endings)) }
+  parts
+}
+
+fn with_brackets_marked(part: Str) -> Text {
+  part.replace("( ", "({spaced_bracket} ").replace("({kept_space}", "({spaced_bracket}{kept_space}")
+}
+
+fn expansions_of(patterns: Wordings, slots: [Slot]) -> List<Expansion> {
+  var expansions: List<Expansion> = [Expansion { wordings: patterns, values: [] }]
+  for slot in slots {
+    expansions = expansions.flat_map(outer => {
+      List.filled_by(slot.choice.expansions.size, at => Expansion {
+        wordings: filled(outer.wordings, slot.name, slot.choice.expansions[at]),
+        values: outer.values + [slot.choice.values.get(at)],
       })
     })
   }
 
-  var numbered = List.filled_by(slots.size, at => at).filter(at => slots[at].1.values.size > 0)
+  expansions
+}
+
+// Adds a "where" on two number slots, if some of the expansions meet it. Returns those that are
+// left.
+fn Draft.add_where(
+  edit self,
+  edit rng: random.Rng,
+  slots: [Slot],
+  take expansions: List<Expansion>,
+) -> List<Expansion> {
+  var numbered = List.filled_by(slots.size, at => at).filter(at => slots[at].choice.values.size > 0)
   rng.shuffle(edit numbered)
-  if numbered is [low, high, ..] {
-    ordered = expansions.filter(((_, values)) => {
-      values[low] is some(a) and values[high] is some(b) and a < b
-    })
+  [low, high, ..] = numbered else return expansions
+  ordered = expansions.filter(each_one => {
+    each_one.values[low] is some(a) and each_one.values[high] is some(b) and a < b
+  })
 
-    if not ordered.is_empty() {
-      text.add("where {slots[low].0} < {slots[high].0}\n")
-      expansions = ordered
-    }
-  }
+  if ordered.is_empty() { return expansions }
 
-  for language in 0..languages.size {
-    if expansions.any(((wordings, _)) => wordings[language].any(part => has_stray_hash(part))) {
-      stray_hashes.push(first_line + language)
-    }
-  }
-
-  expansions.map(((wordings, _)) => wordings.map(parts => parts.map(part => part.replace("^", ""))))
+  @text.add("where {slots[low].name} < {slots[high].name}\n")
+  ordered
 }
 
 fn has_stray_hash(text: Str) -> Bool {
@@ -284,21 +316,23 @@ fn filled(take outer: Wordings, slot: Str, inner: Wordings) -> Wordings {
   outer
 }
 
-// A "~" after a bracket says that the translator wrote a space right there, in the same wording.
+// Spaces a sentence as an edition does.
 pub fn tidied(text: Str) -> Text {
-  // A "=" goes before each mark that belongs to a number, so that it's spaced like any word.
   var marked = ""
   for c in text.chars {
     if c.is_digit() and marked.bytes.last() is some('.' | ',') {
-      marked.insert(marked.size - 1, "=")
+      marked.insert(marked.size - 1, fraction)
     }
 
     marked.push_char(c)
   }
 
-  var tidy = marked.replace("_=", " =").words().list().join(" ")
-  for attached in [",", ".", ")", "_", "\u{a0}"] { tidy = tidy.replace(" {attached}", attached) }
-  tidy.replace("_", " ").replace("( ", "(").replace("~", "").replace("=", "")
+  var tidy = marked.replace("{kept_space}{fraction}", " {fraction}").words().list().join(" ")
+  for attached in [",", ".", ")", kept_space, "\u{a0}"] {
+    tidy = tidy.replace(" {attached}", attached)
+  }
+
+  tidy.replace(kept_space, " ").replace("( ", "(").replace(spaced_bracket, "").replace(fraction, "")
 }
 
 // Returns the one spelling that stands for all those that match `text`.
