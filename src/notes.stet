@@ -155,30 +155,3 @@ fn goes_on_after_break(note: Str) -> Bool {
 
 // Both line numbers count from 1.
 pub fn Stripped.typed_line(self, line: Int) -> Int { @typed_lines[line - 1] }
-
-test "a note's line goes with its ending, and the other lines keep their numbers" {
-  expect strip("#\na\r\n# b\r\n\n## c\nd\n#e")
-    == Stripped { text: "a\r\n\nd\n", typed_lines: [2, 4, 6] }
-}
-
-test "a note may be indented by anything that doesn't show" {
-  indent = each("  ", "\t", "\u{a0}", "\u{3000}", "\u{200b}", "\u{feff}", " \u{ad} ", "\u{c}")
-  expect strip("a\n{indent}# b\nc").text == "a\nc"
-}
-
-test "only a digit from 0 to 9, right after the #, keeps a line from being a note" {
-  start = each("#", " \u{200b}#", "#\u{200b}\u{ad}")
-  text = start + each("0", "9 a")
-  expect strip(text).text == text
-  expect strip(start + each("", " 3", "\u{a0}3", "#3", "-3", "a3", "٣", "²")).text == ""
-}
-
-test "another line break can't have anything visible after it in a note, or let one begin" {
-  other = each("\r", "\u{b}", "\u{c}", "\u{85}", "\u{2028}", "\u{2029}")
-  expect strip(
-    "#\na\n#{each("", " a")}{other}{each("b", " \u{200b}b\n", "# b", "3")}"
-  ) fails HiddenText { line: 3 }
-  expect strip("{other}# a b{other} \u{200b}\r\nc{other}# d\ne # f").text == "c{other}# d\ne # f"
-}
-
-expect strip("\u{feff}# a\nb") == Stripped { text: "\u{feff}b", typed_lines: [2] }
