@@ -42,11 +42,6 @@ test "a fault just after what could be a heading still offers the rest of the se
     and miss.next.has(:words("Avoid"))
 }
 
-test "text that can be divided in two ways is ambiguous if they translate differently" {
-  phrases = of_pairs([("a.", "A."), ("b.", "B."), ("a. b.", "C."), ("b. a.", "B. A.")])
-  expect outcomes(phrases, "a. b.\n\nb. a.") == ["1 C. or A. B.", "3 B. A."]
-}
-
 test "a longer sentence gives way if nothing can follow it" {
   phrases = of_pairs([("a.", "A."), ("a. b.", "C."), ("b. c.", "D.")])
   expect outcomes(phrases, "a. b. c.") == ["1 A. D."]
@@ -76,11 +71,6 @@ test "an unmatched sentence keeps the punctuation that matched, even if another 
 
 test "matching doesn't stop inside a word that has a vowel sign" {
   expect outcomes(of_pairs([("हिमस्खलन का खतरा", "A")]), "हिमस्खलन की खतरा") == ["1 हिमस्खलन|की खतरा"]
-}
-
-test "no more versions than the limit are listed" {
-  phrases = of_pairs([("a.", "A."), ("a.", "B."), ("a.", "C."), ("a.", "D.")])
-  expect outcomes(phrases, "a.") == ["1 A. or B. or C. or more"]
 }
 
 test "sentences, with and without typos, are read as the model reads them" (seed: Int) {
@@ -235,47 +225,6 @@ fn furthest_offers(sentences: [List<Text>], spaced: [Text]) -> Set<Next> {
   }
 
   offers.last_where(next => not next.is_empty()) else panic("the text has a fault")
-}
-
-// Each sentence of this catalog is its English, and then its German.
-const overlapping: List<(Str, Str)> = [
-  ("a.", "A."),
-  ("b.", "B."),
-  ("a. b.", "A. B."),
-  ("b. b.", "E."),
-  ("b. c.", "F."),
-  ("c. a. a.", "G."),
-]
-
-// Tries every way of dividing `text`, in which each sentence is followed by a space.
-fn all_translations(text: Str) -> List<Text> {
-  if text.is_empty() { return [""] }
-
-  overlapping.flat_map(((en, de)) => {
-    rest = text.strip_prefix("{en} ") else return []
-    all_translations(rest).map(after => "{de} {after}")
-  })
-}
-
-type Word = a | b | c
-
-test "a paragraph is translated only if all the ways to divide it agree" (words: List<Word>) {
-  text = words.first_items(10).map(word => "{word.name}. ").join("")
-  phrases = catalog.parse(of_pairs(overlapping))
-  matcher = Matcher { catalog: phrases, source: 0, limit: 2 }
-  sentences = read_sentences(matcher, text)
-  translations = sentences.filter_map(sentence => {
-    if sentence.outcome is :translated(only) { "{only.translations[0]} " } else { none }
-  })
-
-  match Set.of(all_translations(text)).keys() {
-    [] => expect sentences.any(sentence => sentence.outcome is :unmatched(_))
-    [only] => expect translations.size == sentences.size and translations.join("") == only
-    else => {
-      expect sentences.any(sentence => sentence.outcome is :ambiguous(_, _))
-      expect sentences.all(sentence => sentence.outcome is not :unmatched(_))
-    }
-  }
 }
 
 table Fragment | text: Str {

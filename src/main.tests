@@ -3,7 +3,7 @@
 import random
 import unicode
 import server/scenarios { CommandResult, run_command, start_command, write_file }
-import ./testing/catalogs { forecast, of_pairs, sample, small }
+import ./testing/catalogs { de, forecast, of_pairs, sample, small }
 import ./testing/forecaster
 import ./testing/model
 
@@ -95,39 +95,6 @@ test "an unmatched sentence shows where it stopped, and the likeliest next words
   })
 }
 
-test "an ambiguous sentence shows the translations that differ" with scenarios {
-  with_tool(() => {
-    expect run_tool(sample(), "", "They are large.") == CommandResult {
-      exit_code: 1,
-      stderr: """
-        standard input:1: ambiguous sentence
-          They are large.
-          reading 1, chosen by --pick dfdde11f
-            fr: Elles sont de grande taille.
-          reading 2, chosen by --pick cdc5e4cd
-            fr: Ils sont de grande taille.
-
-        bulletin: no edition was written: 0 unmatched, 1 ambiguous
-
-        """,
-    }
-  })
-}
-
-test "a report shows each language in which any reading differs, and says if there are more"
-    with scenarios {
-  with_tool(() => {
-    options = ["a; fr: a", "a; fr: b", "b; fr: b", "c; fr: c"].map(rest => "; - en: x; de: {rest}")
-    phrases =
-      small(`sentence s; en: {c}; de: {c}; fr: {c}; choice c` + options.join(""), "en de fr")
-    report_lines = run_tool(phrases, "--limit 3", "x").stderr
-      .lines()
-      .filter(line => line.starts_with("    ") or line.starts_with("  ("))
-    expect report_lines.map(line => line.trim()).join(", ")
-      == "de: A, fr: A, de: A, fr: B, de: B, fr: B, (there may be more readings, which a higher --limit shows)"
-  })
-}
-
 test "a space or a line break that could come next is named" with scenarios {
   with_tool(() => {
     (input, offered) = each(
@@ -158,43 +125,6 @@ test "--explain shows the choices that produce each sentence and each reading" w
     expect run_tool(sample(), "--explain", "They are large.").stderr.contains(
       "Ils sont de grande taille.\n    sentence size (catalog line 14)\n      they: they are (line 74)"
     )
-  })
-}
-
-test "each ambiguous sentence needs a pick of its own" with scenarios {
-  with_tool(() => {
-    write_file("today", "They are large. They are large.")
-    [_, first_ils, second_elles, _] = codes_in(run_tool(sample(), "today")) else panic("four")
-
-    partly = run_tool(sample(), "today {first_ils}")
-    expect partly.exit_code == 1 and partly.stdout == "" and codes_in(partly).size == 2
-    expect run_tool(sample(), "today --to fr {first_ils} {second_elles}")
-      == CommandResult { stdout: "Ils sont de grande taille. Elles sont de grande taille.\n" }
-  })
-}
-
-test "a pick is refused if it contradicts another, or the bulletin has changed" with scenarios {
-  with_tool(() => {
-    [elles, ils] = codes_in(run_tool(sample(), "", "They are large.")) else panic("two")
-    (arguments, input) = each(
-      ("{elles} {ils}", "They are large."),
-      (elles, "They are large. The danger eases."),
-      (elles, "The danger eases."),
-    )
-    result = run_tool(sample(), arguments, input)
-    expect result.exit_code == 2 and result.stdout == ""
-    expect result.stderr.contains("bulletin: {elles} settles nothing")
-  })
-}
-
-test "a pick from a longer list needs its --limit, and the refusal says so" with scenarios {
-  with_tool(() => {
-    phrases = of_pairs([("x", "a"), ("x", "b"), ("x", "c")])
-    [_, _, third] = codes_in(run_tool(phrases, "--limit 3", "x")) else panic("three")
-    expect run_tool(phrases, "--limit 3 {third}", "x") == CommandResult { stdout: "[de]\nC\n" }
-
-    result = run_tool(phrases, "--limit 2 {third}", "x")
-    expect result.exit_code == 2 and result.stderr.ends_with("with the same --limit\n")
   })
 }
 

@@ -4,6 +4,11 @@ import /src/catalog
 const sample_file: [u8] = embed "../../test/sample.catalog"
 const forecast_file: [u8] = embed "../../test/forecast.catalog"
 
+// The languages of both shared catalogs.
+pub const en = 0
+pub const de = 1
+pub const fr = 2
+
 // It has split, nested and empty options, a heading and an ambiguous sentence, in three languages.
 pub fn sample() -> Text { sample_file.utf8() else panic("the sample is UTF-8") }
 
@@ -18,7 +23,10 @@ pub fn small(body: Str, languages: Str = "en de") -> Text {
 // It has a sentence for each pair of an English and a German wording.
 pub fn of_pairs(pairs: [(Str, Str)]) -> Text {
   var body = ""
-  for number, (en, de) in pairs { body.add("sentence s{number}; en: {en}; de: {de};") }
+  for number, (english, german) in pairs {
+    body.add("sentence s{number}; en: {english}; de: {german};")
+  }
+
   small(body)
 }
 

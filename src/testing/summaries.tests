@@ -5,6 +5,7 @@ import /src/matcher { Matcher }
 import /src/notes
 import /src/picks { Picks }
 import /src/report { Reporter }
+import /src/typed
 
 // Returns each sentence's line, and then its first translation or where it stopped.
 pub fn outcomes(catalog_text: Str, text: Str) -> List<Text> {
@@ -19,6 +20,20 @@ pub fn outcomes(catalog_text: Str, text: Str) -> List<Text> {
       :unmatched(miss) => "{miss.line} {with_bar(miss)}"
     }
   })
+}
+
+// Returns each translation of the sentence that `text` begins with.
+pub fn translations(
+  catalog_text: Str,
+  text: Str,
+  from: Language = 0,
+  to: Language = 1,
+) -> List<Text> {
+  phrases = catalog.parse(catalog_text)
+  matcher = Matcher { catalog: phrases, source: from, limit: 2 }
+  target = matcher.targets().find(to) else panic("the languages differ")
+  matcher.find(typed.paragraphs(text)[0], 0).matches
+    .flat_map(found => found.versions.map(version => version.translations[target]))
 }
 
 // Returns where each unmatched sentence stopped, and then the offers and hints in its report.
