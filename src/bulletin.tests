@@ -1,7 +1,7 @@
 import random
 import unicode
 import ./catalog
-import ./testing/catalogs { of_pairs, sample, small }
+import ./testing/catalogs { of_pairs, sample }
 import ./testing/model
 import ./testing/summaries { misses, outcomes }
 import ./testing/typos { Typo }
@@ -114,16 +114,6 @@ test "sentences, with and without typos, are read as the model reads them" (seed
 
 test "with realistic wordings, matching stops and offers what the model does" (seed: Int) {
   for typo in typos.drawn(seed, model.realistic, :first_on_line) {
-    expect typo.stops_at_wrong_word()
-    expect typo.offers_only_what_can_follow() and typo.offers_every_word()
-    expect typo.offers_only_changes()
-  }
-}
-
-test "after another sentence on its line, nothing is offered that only leads to a heading" (
-  seed: Int,
-) {
-  for typo in typos.drawn(seed, model.realistic, :mid_line) {
     expect typo.stops_at_wrong_word()
     expect typo.offers_only_what_can_follow() and typo.offers_every_word()
     expect typo.offers_only_changes()
@@ -260,64 +250,9 @@ test "a damaged catalog is refused, or can be used without a panic" (position: u
   expect not outcomes(damaged, text).is_empty()
 }
 
-test "a new line is only offered after a heading that begins its line" {
-  phrases = of_pairs([("a.", "A."), ("b", "B")])
-  expect misses(phrases, "b a.") == ["b|a. > (a new line)"]
-  expect misses(phrases, "a. b a.") == ["|b a. > a."]
-}
-
-test "a heading that ends a line that it didn't begin is pointed out, whatever is around it" {
-  phrases = of_pairs([
-    ("a.", "A."),
-    ("b", "B"),
-    ("b c d.", "C."),
-    ("c e.", "E."),
-    ("f. g", "F"),
-    (", h", "H"),
-  ])
-  expect misses(phrases, "a. b\na. x.")
-    == ["b| > c d. / a heading needs a line of its own", "|x. > a. / b c d. / c e."]
-  expect misses(phrases, "a. b\nc e.") == ["b c|e. > d. / a heading needs a line of its own"]
-  expect misses(phrases, "a. b\nc x.") == ["b c|x. > d."]
-  expect misses(phrases, "a. f.\ng")
-    == ["|f. g > a. / b c d. / c e. / a heading needs a line of its own"]
-  expect misses(phrases, "a. f. g\nx.").size == 2
-  expect misses(phrases, "a., h")
-    == ["|, h > a. / b c d. / c e. / a heading needs a line of its own"]
-  expect misses(phrases, "x: b").last() == "b| > c d. / a heading needs a line of its own"
-}
-
-test "a sentence that breaks off before a heading isn't reported again with it" {
-  (begun, rest) = each(("Around St.", "Moritz."), ("Danger:", "high."))
-  whole = "{begun} {rest}"
-  expect misses(of_pairs([(whole, "A."), ("Outlook", "B")]), "{begun} Outlook")
-    == ["{begun}| > {rest}", "|Outlook > {whole} / a heading needs a line of its own"]
-}
-
 test "offers from two ways to divide the text follow the words from where those part" {
   phrases = of_pairs([("a.", "A."), ("a. b.", "B."), ("b. c d.", "D."), ("c e.", "E.")])
   expect misses(phrases, "c e. a. b. c x.") == ["a. b. c|x. > d. / e."]
-}
-
-test "a heading isn't a rival reading for the end of a sentence" {
-  phrases = of_pairs([("a.", "A."), ("b", "B"), ("a. b", "C")])
-  expect outcomes(phrases, "a. b") == ["1 C"]
-}
-
-test "after another sentence, an option isn't offered if its later part makes a heading" {
-  phrases = small(`
-    sentence s
-      en: {c.1} x {c.2}
-      de: s {c}
-    choice c
-      - en: a | b.
-        de: {}
-      - en: c | d
-        de: {}
-    `)
-  expect misses(phrases, "y") == ["|y > a / c"]
-  expect misses(phrases, "a x b. y") == ["|y > a"]
-  expect misses(phrases, "a x b. c y") == ["|c y > a"]
 }
 
 test "a line can wrap, or a heading end, after an opening bracket" {

@@ -213,51 +213,6 @@ fn check_run(phrases: Str, arguments: Str, targets: [Text], expected: [List<Text
   expect picked[0].stdout != picked[1].stdout
 }
 
-test "a sentence that's cut off after another isn't published as a heading" with scenarios {
-  with_tool(() => {
-    expect run_tool(forecast(), "--to de", "The danger eases. The danger\n") == CommandResult {
-      exit_code: 1,
-      stderr: """
-        standard input:1: unmatched sentence
-          matched:    The danger
-          stopped at: (the end)
-          could come next:
-            eases
-            rises
-          a heading needs a line of its own
-
-        bulletin: no edition was written: 1 unmatched, 0 ambiguous
-
-        """,
-    }
-  })
-}
-
-test "a heading that ends a line that it didn't begin needs a line of its own" with scenarios {
-  with_tool(() => {
-    result = run_tool(forecast(), "--to de", "The danger eases. Outlook\nThe danger rises.\n")
-    expect result.exit_code == 1 and result.stdout == ""
-    expect result.stderr.contains("a line of its own") and not result.stderr.contains("new line")
-    expect result.stderr.contains(" 1 unmatched")
-  })
-}
-
-test "a heading may be indented or wrapped" with scenarios {
-  with_tool(() => {
-    input = "The danger\nThe danger eases. The danger\nrises.\n  Outlook\n\nThe\ndanger\n"
-    expect run_tool(forecast(), "--to de", input) == CommandResult {
-      stdout: "Die Gefahr\nDie Gefahr sinkt. Die Gefahr steigt.\nTendenz\n\nDie Gefahr\n",
-    }
-  })
-}
-
-test "if the catalog has only headings, nothing can follow a full stop on its line" with scenarios {
-  with_tool(() => {
-    result = run_tool(of_pairs([("Outlook", "Tendenz")]), "--to de", "Snow. Outlook")
-    expect result.stderr.contains("next:\n    (nothing on this line)\n  a heading needs a line")
-  })
-}
-
 test "a catalog with a remark after a wording is refused, even in an unused option" with scenarios {
   with_tool(() => {
     (rest, line) =

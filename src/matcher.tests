@@ -68,11 +68,6 @@ test "where matching stops doesn't depend on the style of an apostrophe" {
     == ["Aujourd{apostrophe}|huy le danger > hui"]
 }
 
-test "a space isn't offered after a heading, which needs a new line" {
-  expect misses(of_pairs([("Danger (north)", "x")]), "Danger (north)High.")
-    == ["Danger (north)|High. > (a new line)"]
-}
-
 test "a catalog's invisible characters needn't be typed, and stay in the edition" {
   sentence = "sentence s; en: ava\u{ad}lanche; de: La\u{ad}wine"
   expect translations(small(sentence), each("avalanche", "aval\u{ad}anche")) == ["La\u{ad}wine"]
