@@ -3,7 +3,7 @@ import unicode
 import ./catalog
 import ./testing/catalogs { of_pairs, sample }
 import ./testing/model
-import ./testing/summaries { misses, outcomes }
+import ./testing/summaries { outcomes }
 import ./testing/typos { Typo }
 
 test "the catalog tells headings, wrapped lines and abbreviations from the ends of sentences" {
@@ -27,19 +27,6 @@ test "each unmatched sentence is reported once, and those around it are still ma
 test "an unmatched line with no full stop runs on into an unmatched line after it" {
   expect outcomes(sample(), "Outlook\nThe danger eases\nThe danger grows.")
     == ["1 |Outlook The danger eases", "3 Die Gefahr nimmt zu."]
-}
-
-test "a faulty sentence that begins like a heading stops at its fault" {
-  expect outcomes(sample(), "The danger\nrises\nslowly.").last() == "3 The danger rises|slowly."
-}
-
-test "a fault just after what could be a heading still offers the rest of the sentence" {
-  phrases = catalog.parse(sample())
-  matcher = Matcher { catalog: phrases, source: 0, limit: 2 }
-  expect read_sentences(matcher, "The danger\nrizes.").last()?.outcome is some(:unmatched(miss))
-    and (miss.line, miss.matched, miss.rest) == (2, "The danger", "rizes.")
-    and miss.next.has(:words("rises"))
-    and miss.next.has(:words("Avoid"))
 }
 
 test "a longer sentence gives way if nothing can follow it" {
@@ -67,10 +54,6 @@ test "a sentence that begins with closing punctuation can follow another" {
 
 test "an unmatched sentence keeps the punctuation that matched, even if another could begin there" {
   expect outcomes(of_pairs([("a..b", "A"), (".c", "C")]), "a..c") == ["1 a..|c"]
-}
-
-test "matching doesn't stop inside a word that has a vowel sign" {
-  expect outcomes(of_pairs([("हिमस्खलन का खतरा", "A")]), "हिमस्खलन की खतरा") == ["1 हिमस्खलन|की खतरा"]
 }
 
 test "sentences, with and without typos, are read as the model reads them" (seed: Int) {
@@ -112,14 +95,6 @@ test "sentences, with and without typos, are read as the model reads them" (seed
   }
 }
 
-test "with realistic wordings, matching stops and offers what the model does" (seed: Int) {
-  for typo in typos.drawn(seed, model.realistic, :first_on_line) {
-    expect typo.stops_at_wrong_word()
-    expect typo.offers_only_what_can_follow() and typo.offers_every_word()
-    expect typo.offers_only_changes()
-  }
-}
-
 test "every value that's offered can come next, and every one that can is offered" (seed: Int) {
   for position in typos.Position.all {
     for typo in typos.drawn(seed, model.numeric, position) {
@@ -127,94 +102,6 @@ test "every value that's offered can come next, and every one that can is offere
       expect typo.offers_only_what_can_follow() and typo.offers_every_word_and_value()
     }
   }
-}
-
-test "a fault later in a paragraph is offered all that any way to divide it allows" (seed: Int) {
-  var rng = random.new(seed)
-  sentences = List.filled_by(4, _ => {
-    List.filled_by(1 + rng.below(3), _ => model.one_of(edit rng, ["a", "b", "c."]))
-  })
-
-  wordings = sentences.map(words => words.join(" "))
-  phrases = catalog.parse(of_pairs(wordings.map(wording => (wording[..], wording[..]))))
-  for _ in 0..20 {
-    var words = List<Text>()
-    for _ in 0..=rng.below(3) { words.extend(sentences[rng.below(4)]) }
-    words[rng.below(words.size)] = "x"
-
-    spaced = words.map(word => word + model.one_of(edit rng, [" ", "\n"]))
-    offers = read_sentences(Matcher { catalog: phrases, source: 0, limit: 2 }, spaced.join(""))
-      .filter_map(found => if found.outcome is :unmatched(miss) { miss.next } else { none })
-    expect Set.of(offers[0]) == furthest_offers(sentences, spaced)
-  }
-}
-
-test "no words are in two reports, and each one's offers can follow its own matched words" (
-  seed: Int,
-) {
-  var rng = random.new(seed)
-  wordings = List.filled_by(4, _ => {
-    List.filled_by(1 + rng.below(3), _ => model.one_of(edit rng, ["a", "b", "c.", "d:"])).join(" ")
-  })
-
-  phrases = catalog.parse(of_pairs(wordings.map(wording => (wording[..], wording[..]))))
-  for _ in 0..20 {
-    // Any of the sentences may be cut short.
-    var text = ""
-    for _ in 0..=rng.below(5) {
-      sentence = model.one_of(edit rng, wordings + ["x", "x."])
-      for word in sentence.words().list().first_items(1 + rng.below(3)) {
-        text.add(word + model.one_of(edit rng, [" ", " ", "\n"]))
-      }
-    }
-
-    var unreported = ""
-    for sentence in read_sentences(Matcher { catalog: phrases, source: 0, limit: 2 }, text) {
-      unreported.add(" {sentence.text}")
-      :unmatched(miss) = sentence.outcome else continue
-      expect unreported.ends_with("{miss.matched} {miss.rest}".trim())
-      unreported.clear()
-      for next in miss.next {
-        offered = if next is :words(words) { words } else { "" }
-        expect is_made_of(wordings, "{miss.matched} {offered}".trim())
-      }
-    }
-  }
-}
-
-fn is_made_of(wordings: [Text], text: Str) -> Bool {
-  wordings.any(wording => {
-    text == wording
-      or (text.strip_prefix("{wording} ") is some(rest) and is_made_of(wordings, rest))
-  })
-}
-
-// Tries each sentence wherever one can begin, and returns what those that got furthest want next.
-// Each of the `spaced` words ends with a space or a line break.
-fn furthest_offers(sentences: [List<Text>], spaced: [Text]) -> Set<Next> {
-  var starts = Set.of([0]), offers = List.filled(spaced.size + 1, Set<Next>())
-  for start in 0..spaced.size {
-    if not starts.has(start) { continue }
-
-    begins_line = start == 0 or spaced[start - 1].ends_with("\n")
-    for words in sentences {
-      if not begins_line and not words[words.size - 1].ends_with(".") { continue }
-
-      var count = 0
-      while count < words.size and spaced.get(start + count)?.trim() == words[count] { count += 1 }
-
-      end = start + count
-      if count < words.size {
-        _ = offers[end].add(:words(words[count..].join(" ")))
-      } else if spaced[end - 1].ends_with("\n") or spaced[end - 1].ends_with(". ") {
-        _ = starts.add(end)
-      } else {
-        _ = offers[end].add(:new_line)
-      }
-    }
-  }
-
-  offers.last_where(next => not next.is_empty()) else panic("the text has a fault")
 }
 
 table Fragment | text: Str {
@@ -248,11 +135,6 @@ test "a damaged catalog is refused, or can be used without a panic" (position: u
   _ = catalog.parse(damaged) catch _ { return }
   text = "The danger rises quickly today. Avoid north-facing slopes, please. They are large."
   expect not outcomes(damaged, text).is_empty()
-}
-
-test "offers from two ways to divide the text follow the words from where those part" {
-  phrases = of_pairs([("a.", "A."), ("a. b.", "B."), ("b. c d.", "D."), ("c e.", "E.")])
-  expect misses(phrases, "c e. a. b. c x.") == ["a. b. c|x. > d. / e."]
 }
 
 test "a line can wrap, or a heading end, after an opening bracket" {

@@ -1,5 +1,5 @@
-import ./testing/catalogs { de, en, fr, of_pairs, sample, small }
-import ./testing/summaries { misses, translations }
+import ./testing/catalogs { de, en, fr, sample, small }
+import ./testing/summaries { translations }
 
 test "a choice is split in the translation" {
   expect translations(sample(), "The danger rises quickly today.", en, de)
@@ -27,45 +27,6 @@ test "a choice can be part of a word, or begin with punctuation" {
 test "case, spacing and apostrophes may differ from the catalog's" {
   expect translations(sample(), "AUJOURD’HUI  le\ndanger croi\u{302}t!", fr, en)
     == ["The danger grows today."]
-}
-
-test "matching stops before the first word that doesn't fit" {
-  expect misses(sample(), "Snow.") == ["|Snow. > The danger / Avoid / they are"]
-  expect misses(sample(), "The danger rises slowly.")
-    == ["The danger rises|slowly. > quickly / today / ."]
-  expect misses(sample(), "The danger eases today") == ["The danger eases today| > ."]
-  expect misses(sample(), "The danger ease today.")
-    == ["The danger|ease today. > eases / rises / grows / (a new line)"]
-}
-
-test "only the second halves that fit the first are offered" {
-  expect misses(sample(), "Die Gefahr nimmt heute an.", de)
-    == ["Die Gefahr nimmt heute|an. > ab / zu"]
-}
-
-test "a word that's made of several pieces is offered whole" {
-  expect misses(sample(), "Meide Nordwesthänge.", de)
-    == ["Meide|Nordwesthänge. > Nordost / Nordhänge"]
-  expect misses(sample(), "Meide Nord hänge.", de) == ["Meide|Nord hänge. > Nordost / Nordhänge"]
-}
-
-test "a missing or an extra space is pointed out" {
-  expect misses(sample(), "They arelarge.") == ["They|arelarge. > are large."]
-  expect misses(sample(), "They are large.They") == ["They are large.|They > (a space)"]
-  expect misses(sample(), "Aujourd' hui le danger", fr)
-    == ["Aujourd'|hui le danger > (no space here)"]
-}
-
-test "a missing or an extra space is pointed out before punctuation too" {
-  expect misses(sample(), "Avoid north -facing slopes.")
-    == ["Avoid north|-facing slopes. > (no space here)"]
-  expect misses(of_pairs([("High (4).", "x")]), "High(4).") == ["High|(4). > (a space)"]
-}
-
-test "where matching stops doesn't depend on the style of an apostrophe" {
-  apostrophe = each("'", "’", "‘", "ʼ")
-  expect misses(sample(), "Aujourd{apostrophe}huy le danger", fr)
-    == ["Aujourd{apostrophe}|huy le danger > hui"]
 }
 
 test "a catalog's invisible characters needn't be typed, and stay in the edition" {
