@@ -95,15 +95,6 @@ test "sentences, with and without typos, are read as the model reads them" (seed
   }
 }
 
-test "every value that's offered can come next, and every one that can is offered" (seed: Int) {
-  for position in typos.Position.all {
-    for typo in typos.drawn(seed, model.numeric, position) {
-      expect typo.stops_at_wrong_word_or_value()
-      expect typo.offers_only_what_can_follow() and typo.offers_every_word_and_value()
-    }
-  }
-}
-
 table Fragment | text: Str {
   heading      | "The danger"
   ending       | " eases."

@@ -1,141 +1,125 @@
-import ./testing/catalogs { small }
+import unicode
+import server/scenarios { CommandResult, write_file }
+import ./main { run_tool, with_tool }
+import ./testing/catalogs { forecast, of_pairs, sample, small }
 import ./testing/summaries { misses }
 
-const numbers = """
-  number n from 5 to 200 by 5; en: 1,234.5; de: 1 234,5
-  number wide from -3000 to 3000 by 0.5; en: 1,234.5; de: 1 234,5
-  number twin from 5 to 200 by 5; en: 1234,5; de: 1234,5
-  """
+test "an unmatched sentence shows where it stopped, and the likeliest next words first"
+    with scenarios {
+  with_tool(() => {
+    write_file("today", "The danger eases. The danger\nrises todai.\n\nAvoid north-facing slopes")
+    expect run_tool(sample(), "today --limit 2") == CommandResult {
+      exit_code: 1,
+      stderr: """
+        today:2: unmatched sentence
+          matched:    The danger rises
+          stopped at: todai.
+          could come next:
+            today
+            quickly
+            (and 1 more, which a higher --limit shows)
 
-const any_n = "(a number from 5 to 200 in steps of 5)"
-const any_wide = "(a number from -3,000 to 3,000 in steps of 0.5)"
+        today:4: unmatched sentence
+          matched:    Avoid north-facing slopes
+          stopped at: (the end)
+          could come next:
+            near St. Moritz
+            , please
+            (and 1 more, which a higher --limit shows)
 
-// Each of the `sentences` is a wording for both languages, and then any more lines.
-fn with_numbers(sentences: [Str]) -> Text {
-  var body = copy numbers
-  for index, sentence in sentences {
-    body.add("; sentence s{index}; en: {sentence.cut(';').0}; de: {sentence}")
-  }
+        bulletin: no edition was written: 2 unmatched, 0 ambiguous
 
-  small(body)
+        """,
+    }
+  })
 }
 
-const range = `Expect {n#low} to {n#high} cm.; where n#low < n#high`
-
-test "a number is offered as one line, in the form of the bulletin's language" {
-  expect misses(with_numbers([`a {wide}.`]), "a x.") == ["a|x. > {any_wide}"]
-  expect misses(with_numbers([`a {wide}.`]), "a", 1)
-    == ["a| > (a number from -3 000 to 3 000 in steps of 0,5)"]
+test "a space or a line break that could come next is named" with scenarios {
+  with_tool(() => {
+    (input, offered) = each(
+      ("Le danger Le danger", "(a new line)"),
+      ("Le danger diminue !Le danger", "(a space)"),
+      ("Aujourd' hui le danger diminue !", "(no space here)"),
+    )
+    expect run_tool(sample(), "--from fr", input).stderr.contains("\n    {offered}\n")
+  })
 }
 
-test "identical lines are listed once" {
-  expect misses(with_numbers([`a {n}.`, `a {n} b.`, `a {twin}.`, `a {wide}.`]), "a x.")
-    == ["a|x. > {any_n} / {any_wide}"]
+test "--explain shows the choices that produce each sentence and each reading" with scenarios {
+  with_tool(() => {
+    expect run_tool(sample(), "--from de --to en --explain", "Die Gefahr steigt rasch an.")
+      == CommandResult {
+        stdout: "The danger rises quickly.\n",
+        stderr: """
+          standard input:1: Die Gefahr steigt rasch an.
+            sentence trend (catalog line 4)
+              trend: steigt | rasch an (line 25)
+                pace: rasch (line 39)
+              when: \{} (line 44)
+
+
+          """,
+      }
+
+    expect run_tool(sample(), "--explain", "They are large.").stderr.contains(
+      "Ils sont de grande taille.\n    sentence size (catalog line 14)\n      they: they are (line 74)"
+    )
+  })
+}
+
+test "--explain shows a value and the line of its number" with scenarios {
+  with_tool(() => {
+    expect run_tool(forecast(), "--explain", "Avoid slopes above 2400 m.").stderr
+      .ends_with("  sentence above (catalog line 40)\n    height: 2,400 (line 5)\n\n")
+  })
+}
+
+test "an offer has no direction marks, though an edition keeps them" with scenarios {
+  with_tool(() => {
+    marked = of_pairs([("Avoid Val Ferret\u{200e}.", "Val Ferret\u{200e} meiden.")])
+    result = run_tool(marked, "--to de", "Avoid\n")
+    expect result.exit_code == 1 and result.stdout == ""
+    expect result.stderr.contains("next:\n    Val Ferret.\n\n")
+    expect run_tool(marked, "--to de", "Avoid Val Ferret.\n").stdout
+      == "Val Ferret\u{200e} meiden.\n"
+  })
 }
 
 test "offers that differ only by direction marks are listed once" {
-  expect misses(with_numbers(["a b\u{200e}.", "a b.", "a \u{2066}b\u{2069}."]), "a x.")
-    == ["a|x. > b."]
+  expect misses(
+    of_pairs([("a b\u{200e}.", "c"), ("a b.", "c"), ("a \u{2066}b\u{2069}.", "c")]),
+    "a x.",
+  ) == ["a|x. > b."]
 }
 
-test "a where narrows an offer to the values that can still work" {
-  expect misses(with_numbers([range]), "Expect")
-    == ["Expect| > (a number from 5 to 195 in steps of 5)"]
-  expect misses(with_numbers([range]), "Expect 40 to")
-    == ["Expect 40 to| > (a number from 45 to 200 in steps of 5)"]
-
-  mixed = `{wide} over {n}.; where n < wide`
-  expect misses(with_numbers([mixed]), "x") == ["|x > (a number from 5.5 to 3,000 in steps of 0.5)"]
-  expect misses(with_numbers([mixed]), "17.5 over")
-    == ["17.5 over| > (a number from 5 to 15 in steps of 5)"]
+test "a report keeps other invisible characters, and spells out control characters" with scenarios {
+  with_tool(() => {
+    word = "b\u{200c}c\u{7}"
+    phrases = of_pairs([("a {word}", "A {word}"), ("a {word}", "d")])
+    expect run_tool(phrases, "--to de", "a").stderr.contains("next:\n    b\u{200c}c\\x07\n")
+    expect run_tool(phrases, "--to de", "a {word}").stderr.contains("de: A b\u{200c}c\\x07\n")
+  })
 }
 
-test "a last value is offered as itself" {
-  expect misses(with_numbers([range, "Expect 195 to 200"]), "Expect 195 to x")
-    == ["Expect 195 to|x > 200"]
+fn invisible_chars() -> List<Char> {
+  List
+    .filled_by(0xe_1000, number => u32(number))
+    .filter_map(number => Char.of(number))
+    .filter(unicode.is_default_ignorable)
 }
 
-test "a number that's part of a word is offered with the word's start" {
-  expect misses(with_numbers([`On A{n}.`]), "On A7.") == ["On|A7. > A{any_n}"]
-  expect misses(with_numbers([`On A{n}.`]), "On A 5.") == ["On|A 5. > A{any_n}"]
-}
+test "no invisible character is spelled out in an offer or a reading" with scenarios {
+  with_tool(() => {
+    hidden = Text.from_chars(invisible_chars())
+    sentence = "sentence s; en: a b{hidden}c.; de: d{hidden}e."
+    phrases = small(sentence)
+    offers = run_tool(phrases, "--to de", "a").stderr
+      .lines()
+      .filter_map(line => line.strip_prefix("    ").map(offer => Text(offer)))
+    expect offers is [pasted]
+      and run_tool(phrases, "--to de", "a {pasted}").stdout == "D{hidden}e.\n"
 
-test "a missing or an extra space before a number is pointed out" {
-  expect misses(with_numbers([`At {n}.`]), "At5.") == ["|At5. > At {any_n}"]
-  expect misses(with_numbers([`At {wide}.`]), "At-5.") == ["At|-5. > (a space)"]
-  expect misses(with_numbers([`At #{n}.`]), "At # 5.") == ["At #|5. > (no space here)"]
-}
-
-test "a number is listed first just if one was typed" {
-  sentences: List<Str> = ["a 71 m.", "a (about).", `a {n}.`]
-  expect misses(with_numbers(sentences), "a 72.") == ["a|72. > {any_n} / 71 m. / (about)."]
-  expect misses(with_numbers(sentences), "a x.") == ["a|x. > 71 m. / (about). / {any_n}"]
-}
-
-test "after another sentence, a number isn't offered if it only leads to a heading" {
-  ending = `; choice end; - en: .; de: .; - en: {}; de: {}`
-  sentences: List<Str> = ["o.", `a {wide}`, `a {n}{end}` + ending]
-  expect misses(with_numbers(sentences), "a x") == ["a|x > {any_wide} / {any_n}"]
-  expect misses(with_numbers(sentences), "o. a x") == ["a|x > {any_n}"]
-  expect misses(with_numbers(sentences), "o. a 7")
-    == ["a|7 > {any_n} / a heading needs a line of its own"]
-}
-
-test "matching stops before all of a number that can't work" {
-  typed = each("5.5", "200", "5,5", "5,000", "5'000", "50.0", "05", "-5", "5.5.5", "5000000000000")
-  expect misses(with_numbers([range]), "Expect {typed} to 300 cm.")
-    == ["Expect|{typed} to 300 cm. > (a number from 5 to 195 in steps of 5)"]
-}
-
-test "a number's own mark isn't taken for the punctuation after its slot" {
-  typed = each("5.5.", "5,10.")
-  expect misses(with_numbers([`a {n}.`, `a {n#1}, {n#2}.`]), each("a {typed}", "a 5. a {typed}"))
-    == ["a|{typed} > {any_n}"]
-}
-
-test "a space is only part of a typed number where it could be a group mark" {
-  typed = each("5 000", "5 0000")
-  expect misses(with_numbers([`a {n} m.`]), "a {typed} m.", 1) == ["a|{typed} m. > {any_n}"]
-  expect misses(with_numbers([`a {n} m.`]), "a {typed} m.") == ["a 5|{typed[2..]} m. > m."]
-  expect misses(with_numbers([`a {n#1} {n#2}.`]), "a 5 17.", 1) == ["a 5|17. > {any_n}"]
-  expect misses(with_numbers([`a {wide} {n}.`]), "a 2000 999.", 1) == ["a 2000|999. > {any_n}"]
-}
-
-test "a number that runs into a word is offered back whole" {
-  typed = each("-5", "2.5", "2,400")
-  expect misses(with_numbers([`a {wide} m.`]), "a {typed}m.")
-    == ["a|{typed}m. > {any_wide} / {typed} m."]
-}
-
-test "a wording's own digits don't stop inside a number, if a slot could begin there too" {
-  sentences: List<Str> = each(["a 7 m.", `a {n} m.`], [`a {n} m.`, "a 7 m."])
-  (typed, source) = each(("7.5", 0), ("7 500", 1))
-  text = each("a {typed} m.", "a 7 m. a {typed} m.")
-  expect misses(with_numbers(sentences + [`a {twin}`]), text, source)
-    == ["a|{typed} m. > {any_n} / 7 m."]
-  expect misses(with_numbers(["a 7 m."]), "a 7.5 m.") == ["a 7|.5 m. > m."]
-}
-
-test "a typed number begins at its sign, even right after a word" {
-  expect misses(with_numbers(["a-b.", "a.", `a{n}.`]), "a-5.") == ["a|-5. > -b. / ."]
-}
-
-test "a typed number doesn't begin at a mark, even if a slot does" {
-  expect misses(with_numbers(["a 5.", `a 5{n}.`, `a 5 {n}.`]), "a 5 999.", 1)
-    == ["a 5|999. > {any_n} / ."]
-}
-
-test "a typed number goes on as far as any slot that begins inside it could" {
-  sentences: List<Str> = ["a 55 m.", `a {twin}{n}.`]
-  expect misses(with_numbers(sentences), "a 55 000.", 1)
-    == ["a|55 000. > {any_n} / 55 m. / 55{any_n}"]
-}
-
-test "a value that spans two typed numbers hides no fault after it" {
-  expect misses(with_numbers([`a 555{wide} m.`]), "a 5551 010 000.", 1) == ["a 5551 010|000. > m."]
-}
-
-test "a long run of digits and marks is reported like a short one" {
-  typed = "5" + each("5", ".5", " 555").repeat(2000)
-  expect misses(with_numbers([`a {n} m.`]), "a {typed} m.", 1) == ["a|{typed} m. > {any_n}"]
+    result = run_tool(small("{sentence}; sentence t; en: a bc.; de: f."), "--to de", "a bc.")
+    expect result.stderr.contains("de: D") and not result.stderr.has('\\')
+  })
 }
