@@ -2,9 +2,9 @@
 import server/scenarios { CommandResult }
 import ./bulletin
 import ./catalog
-import ./main { run_tool, with_tool }
+import ./main { codes_in, run_tool, with_tool }
 import ./matcher { Match, Matcher }
-import ./testing/catalogs { de, en, fr, of_pairs, sample, small }
+import ./testing/catalogs { en, fr, of_pairs, sample, small }
 import ./testing/summaries { outcomes, translations }
 import ./typed
 
@@ -161,4 +161,27 @@ test "a paragraph is translated only if all the ways to divide it agree" (words:
       expect sentences.all(sentence => sentence.outcome is not :unmatched(_))
     }
   }
+}
+
+test "a value that an option spells too is ambiguous, until one is picked" with scenarios {
+  with_tool(() => {
+    rivals = small(`
+      number depth from 1 to 300
+        en: 1,234.5
+        de: 1'234,5
+      sentence snow
+        en: Expect {amount}.
+        de: Erwartet: {amount}.
+      choice amount
+        - en: {depth} cm
+          de: {depth} cm
+        - en: 100 cm
+          de: ein Meter
+      `)
+    input = "Expect 99 cm. Expect 100 cm.\n"
+    result = run_tool(rivals, "--to de", input)
+    expect result.exit_code == 1 and result.stdout == "" and result.stderr.contains("Meter")
+    expect codes_in(result).map(pick => run_tool(rivals, "--to de {pick}", input).stdout)
+      == ["Erwartet: 99 cm. Erwartet: 100 cm.\n", "Erwartet: 99 cm. Erwartet: ein Meter.\n"]
+  })
 }

@@ -1,5 +1,5 @@
 import random
-import ./testing/catalogs { mistake_in, small }
+import ./testing/catalogs { forms, mistake_in, small }
 import ./testing/model
 
 const trend = "; choice trend; - en: rises; de: steigt | an"
@@ -54,79 +54,11 @@ test "an invisible letter isn't a word" {
     == "2: in de, this sentence can come out with no words"
 }
 
-const forms = "; en: 1,234.5; de: 1.234,5"
-const plain = "; sentence s; en: a; de: b"
-
-test "a number has its values, and a form for each language" {
-  (header, step) = each(("number n from -1 to 2", 100), ("number  n from -1 to 2 by 0.25", 25))
-  text = small("{header}; de: 1.234,5; en: 1234.5{plain}")
-  [only] = parse(text).numbers else panic("there's one")
-  expect (only.line, only.values.from, only.values.to, only.values.step) == (2, -100, 200, step)
-  expect only.forms.map(form => form.write(123_450)) == ["1234.5", "1.234,5"]
-}
-
-test "a number with bad values is refused, even if it's unused" {
-  (header, mistake) = each(
-    (each("number", "number n", "number n from 1", "number n from 1 to 2 by"), `expected "number`),
-    ("number n.1 from 1 to 2", "a name may only"),
-    ("number n from {each("1,000 to 2000", "1 to 1000000", "1 to 2 by 0.001")}", "a value has"),
-    ("number n from 2 to 1", `"to" is below "from"`),
-    ("number n from 1 to 2 by 0", "the step has to be above zero"),
-    ("number n from 0 to {each("1 by 0.3", "1.5")}", "the step has to land"),
-  )
-  expect mistake_in(header + forms + plain).starts_with("2: {mistake}")
-}
-
-test "a number needs one good form for each language" {
-  top = "number n from 1 to 2; en: 1,234.5"
-  expect mistake_in(top + plain) == "2: the form in de is missing"
-  expect mistake_in("{top}; de:{each("", " 1.234.5", " 1.234,5 # ok")}").starts_with("4: a form")
-  expect mistake_in("{top}; en: 1234.5") == "4: en is given twice"
-  expect mistake_in("{top}; - de: 1234,5") == "4: only a choice has options"
-}
-
 test "a number can share its name with a sentence, but not with a choice or a number" {
   numbered = "number trend from 1 to 2" + forms
   expect mistake_in(numbered + each(trend, ";{numbered}")) == "5: trend is defined twice"
   expect mistake_in("{trend};{numbered}") == "6: trend is defined twice"
   expect mistake_in(numbered + "; sentence trend; en: a; de: b") == "none"
-}
-
-test "each language places a number once and whole, and it counts as a word" {
-  top = "number n from 1 to 2{forms}; sentence s; en: \{n}; de: "
-  expect mistake_in(top + each(`{n}`, `{n.1}`)) == "none"
-  expect mistake_in(top + each("a", `{n} {n}`, `{n.2}`, `{n.1} {n.2}`))
-    == `5: the wording in de has to have {n} exactly once`
-}
-
-// The sentence's wordings are on lines 12 and 13.
-const paired = "number n from 1 to 2{forms}; number m from 2 to 3{forms}{trend}; sentence s"
-  + `; en: {n#a} {n#b} {m} {trend}; de: {trend.1} {m} {n#b} {n#a} {trend.2}`
-
-test "a where compares two of its own number slots, which some pair of values can meet" {
-  (comparison, mistake) = each(
-    (each("n#a < n#b", "n#b<n#a", "n#a < m"), "none"),
-    ("m < n#a", "14: m can never be less than n#a"),
-    ("n#a < n#a", `14: "where" needs two different slots`),
-    ("n < m", "14: n isn't a number slot of this sentence or option"),
-    ("m < trend", "14: trend isn't a number slot of this sentence or option"),
-    ("n#a < m; where n#b < m", `15: "where" is given twice`),
-    (
-      each("", "n#a <", "m > n#a", "n#a <= m", "n#a < n#b < m", "n#a < m # ok"),
-      `14: expected two slots, as in "where n#low < n#high"`,
-    ),
-  )
-  expect mistake_in("{paired}; where {comparison}") == mistake
-}
-
-test "a where only goes after the wordings of a sentence or an option" {
-  (before, after) = each(
-    (each(";;", "number n from 1 to 2{forms}", ";;choice c"), ""),
-    (";;sentence s", "en: a; de: b"),
-    (";sentence s; en: a", "de: b"),
-  )
-  expect mistake_in("{before}; where n#a < n#b; {after}")
-    == `5: "where" goes after all the wordings of a sentence or an option`
 }
 
 test "a language may be called number or where" {

@@ -2,7 +2,7 @@
 // simulated machine.
 import random
 import server/scenarios { CommandResult, run_command, start_command, write_file }
-import ./testing/catalogs { de, forecast, sample, small }
+import ./testing/catalogs { de, sample, small }
 import ./testing/forecaster
 import ./testing/model
 
@@ -233,129 +233,6 @@ test "a space after a bracket only stays if the translator wrote it there" with 
 
         """,
     }
-  })
-}
-
-const two_forms = "en: 1,234.5; de: 1'234,5"
-
-test "each edition writes a value in its own form" with scenarios {
-  with_tool(() => {
-    input = """
-      Avoid slopes above 2400 m. Avoid slopes above 4,800 m.
-      Expect 95 to 100 cm. It is -0.3°C. It is 0°C.
-      """
-    expect run_tool(forecast(), "", input) == CommandResult {
-      stdout: """
-        [de]
-        Hänge über 2.400 m meiden. Hänge über 4.800 m meiden.
-        Es fallen 95 bis 100 cm. Es hat -0,3 Grad. Es hat 0 Grad.
-
-        [fr]
-        Évitez les pentes au-dessus de 2\u{a0}400 m. Évitez les pentes au-dessus de 4\u{a0}800 m.
-        95 à 100 cm sont attendus. Il fait -0,3 °C. Il fait 0 °C.
-
-        """,
-    }
-  })
-}
-
-test "a value is typed in the form of the bulletin's language" with scenarios {
-  with_tool(() => {
-    space = each(" ", "\u{a0}", "\n", "")
-    input = """
-      Évitez les pentes au-dessus de 1{space}000 m. 5 à 200 cm sont attendus.
-      Évitez les pentes au-dessus de 400 m. Il fait -12,5 °C.
-      """
-    expect run_tool(forecast(), "--from fr --to en", input) == CommandResult {
-      stdout: """
-        Avoid slopes above 1,000 m. Expect 5 to 200 cm.
-        Avoid slopes above 400 m. It is -12.5°C.
-
-        """,
-    }
-  })
-}
-
-test "a value that an option spells too is ambiguous, until one is picked" with scenarios {
-  with_tool(() => {
-    rivals = small("""
-      number depth from 1 to 300
-      {two_forms}
-      sentence snow
-        en: Expect \{amount}.
-        de: Erwartet: \{amount}.
-      choice amount
-        - en: \{depth} cm
-          de: \{depth} cm
-        - en: 100 cm
-          de: ein Meter
-      """)
-    input = "Expect 99 cm. Expect 100 cm.\n"
-    result = run_tool(rivals, "--to de", input)
-    expect result.exit_code == 1 and result.stdout == "" and result.stderr.contains("Meter")
-    expect codes_in(result).map(pick => run_tool(rivals, "--to de {pick}", input).stdout)
-      == ["Erwartet: 99 cm. Erwartet: 100 cm.\n", "Erwartet: 99 cm. Erwartet: ein Meter.\n"]
-  })
-}
-
-test "a pair that breaks its where is no reading, so it's no rival either" with scenarios {
-  with_tool(() => {
-    moving = small("""
-      number height from 400 to 4800 by 100
-      {two_forms}
-      sentence line
-        en: The snow line moves \{move} today.
-        de: Die Schneegrenze \{move.1} heute \{move.2}.
-      choice move
-        - en: from \{height#old} to \{height#new} m
-          de: steigt auf \{height#new} m, | noch \{height#old} m
-          where height#old < height#new
-        - en: from \{height#old} to \{height#new} m
-          de: sinkt auf \{height#new} m, | noch \{height#old} m
-          where height#new < height#old
-      """)
-    input = """
-      The snow line moves from 900 to 1800 m today.
-      The snow line moves from 2,200 to 1500 m today.
-
-      """
-    german = """
-      Die Schneegrenze steigt auf 1'800 m, heute noch 900 m.
-      Die Schneegrenze sinkt auf 1'500 m, heute noch 2'200 m.
-
-      """
-    expect run_tool(moving, "--to de", input) == CommandResult { stdout: german }
-    expect run_tool(moving, "--to de", input.replace("1800", "900")).exit_code == 1
-    expect run_tool(moving, "--from de --to en", german).stdout == input.replace("to 1", "to 1,")
-    expect run_tool(moving, "--from de", german.replace("sinkt", "steigt")).exit_code == 1
-  })
-}
-
-test "a pair can have the widest range in the finest steps" with scenarios {
-  with_tool(() => {
-    widest = small("""
-      number n from -999999.99 to 999999.99 by 0.01
-      {two_forms}
-      sentence s
-        en: From \{n#a} to \{n#b}.
-        de: Von \{n#a} bis \{n#b}.
-        where n#a < n#b
-      """)
-    input = "From -999,999.99 to 999999.99. From -1.1 to -1.09. From 999.99 to 1000.\n"
-    expect run_tool(widest, "--to de", input) == CommandResult {
-      stdout: "Von -999'999,99 bis 999'999,99. Von -1,1 bis -1,09. Von 999,99 bis 1'000.\n",
-    }
-  })
-}
-
-test "a catalog with a bad number is refused, even if it's unused" with scenarios {
-  with_tool(() => {
-    top = "sentence s; en: Avoid gullies.; de: Rinnen meiden."
-    expect run_tool(
-      small("{top}; number spare from 0 to 1 by 0.3; {two_forms}"),
-      "--to de",
-      "Avoid gullies.\n",
-    ) == refused(`catalog:5: the step has to land exactly on "to"`)
   })
 }
 

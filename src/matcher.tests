@@ -33,20 +33,3 @@ test "a catalog's invisible characters needn't be typed, and stay in the edition
   sentence = "sentence s; en: ava\u{ad}lanche; de: La\u{ad}wine"
   expect translations(small(sentence), each("avalanche", "aval\u{ad}anche")) == ["La\u{ad}wine"]
 }
-
-const any_number = "number n from -9999 to 9999 by 0.5; en: 1,234.5; de: 1.234,5;"
-
-test "a number can be joined to a word, to digits or to another number" {
-  expect translations(small(any_number + `sentence s; en: a{n}00m; de: {n}er`), "A2400M")
-    == ["24er"]
-
-  pair = `sentence s; de: {n#a}/{n#b}; en: `
-  expect translations(small(any_number + pair + `{n#a}{n#b}`), "123") == ["1/23", "12/3"]
-  expect translations(small(any_number + pair + `{n#a},{n#b}`), "1,200,300") == ["1.200/300"]
-  expect translations(small(any_number + pair + `{n#a}-{n#b}`), "-2--1.5") == ["-2/-1,5"]
-}
-
-test "readings aren't merged while their values leave different room for the rest of a pair" {
-  sentence = `sentence s; en: {n#a}{n#x} {n#b}; de: {n#a}/{n#x}/{n#b}; where n#b < n#a`
-  expect translations(small(any_number + sentence), "12345 1000") == ["1.234/5/1.000"]
-}

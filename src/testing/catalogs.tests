@@ -15,6 +15,9 @@ pub fn sample() -> Text { sample_file.utf8() else panic("the sample is UTF-8") }
 // It has two headings, three numbers, a range and an ambiguous sentence, in three languages.
 pub fn forecast() -> Text { forecast_file.utf8() else panic("the forecast is UTF-8") }
 
+// The lines that follow a number's first, in a small catalog.
+pub const forms = "; en: 1,234.5; de: 1.234,5"
+
 // Each ";" in `body` starts a new line, and its first line is the catalog's second.
 pub fn small(body: Str, languages: Str = "en de") -> Text {
   "languages: {languages}\n{body.replace(";", "\n")}\n"
