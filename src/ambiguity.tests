@@ -103,6 +103,8 @@ test "options that differ only by a space at their end translate differently" {
 test "options that differ only by a space before a point translate differently before a digit" {
   options = "choice c; - en: x; de: {each(`{} {}.`, `{} .`)}; - en: x; de: ."
   expect translations(small(`sentence s; en: {c}; de: 3{c}5;` + options), "x") == ["3 .5", "3.5"]
+  expect outcomes(small(`sentence s; en: Zone {c}.; de: Zone 3{c}5 m.;` + options), "Zone x.")
+    == ["1 Zone 3 .5 m. or Zone 3.5 m."]
 }
 
 test "readings that put a word on different sides of a later slot translate differently" {
@@ -120,6 +122,18 @@ test "options aren't merged if a slot that's still to be matched tells them apar
 test "text that can be divided in two ways is ambiguous if they translate differently" {
   phrases = of_pairs([("a.", "A."), ("b.", "B."), ("a. b.", "C."), ("b. a.", "B. A.")])
   expect outcomes(phrases, "a. b.\n\nb. a.") == ["1 C. or A. B.", "3 B. A."]
+}
+
+test "two sentences that the catalog also has as one hold back the editions" with scenarios {
+  with_tool(() => {
+    phrases = of_pairs([
+      ("Snow falls.", "Es schneit."),
+      ("Stay home.", "Bleiben Sie daheim."),
+      ("Snow falls. Stay home.", "Bleiben Sie bei Schneefall daheim."),
+    ])
+    result = run_tool(phrases, "", "Snow falls. Stay home.\n")
+    expect result.exit_code == 1 and result.stdout == "" and result.stderr.contains("Schneefall")
+  })
 }
 
 // Each sentence of this catalog is its English, and then its German.

@@ -51,6 +51,14 @@ test "if the catalog has only headings, nothing can follow a full stop on its li
   })
 }
 
+test "a sentence is a heading if its full stop has any other quote or bracket after it" {
+  wording = each("[ Stay home. ]", "“ Stay home. ”", "「Stay home!」")
+  phrases = of_pairs([("Snow falls.", "Es schneit."), (wording, "Daheim bleiben.")])
+  expect misses(phrases, "Snow falls. {wording}\n")
+    == ["|{wording} > Snow falls. / a heading needs a line of its own"]
+  expect outcomes(phrases, "Snow falls.\n{wording}\n") == ["1 Es schneit.", "2 Daheim bleiben."]
+}
+
 test "a heading isn't a rival reading for the end of a sentence" {
   phrases = of_pairs([("a.", "A."), ("b", "B"), ("a. b", "C")])
   expect outcomes(phrases, "a. b") == ["1 C"]

@@ -55,6 +55,23 @@ test "any language can be the source, and one edition can be printed alone" with
   })
 }
 
+test "a split choice is read with the choices inside it, and written in each language"
+    with scenarios {
+  with_tool(() => {
+    input = "Die Gefahr steigt heute rasch an. Die Gefahr nimmt ab.\n"
+    result = run_tool(sample(), "--from de --explain", input)
+    expect result.exit_code == 0 and result.stderr.contains("pace: rasch")
+    expect result.stdout == """
+      [en]
+      The danger rises quickly today. The danger eases.
+
+      [fr]
+      Aujourd'hui le danger augmente vite ! Le danger diminue !
+
+      """
+  })
+}
+
 test "one unmatched or ambiguous sentence holds back every edition" with scenarios {
   with_tool(() => {
     faulty = each("Snow.", "They are large.", "The danger eases")
@@ -281,6 +298,11 @@ test "a catalog is refused if a slot could make its text look like a note" with 
           + `choice name; - en: one; de: 1; - en: {other}; de: {other};`
           + `choice other; - en: two; de: 2; - en: {}; de: {}`,
         4,
+      ),
+      (
+        `sentence s; en: Gully #{name}5 is closed.; de: Rinne {name}5 ist gesperrt.;`
+          + `choice name; - en: {}; de: {}; - en: 1; de: 1`,
+        3,
       ),
     )
     expect run_tool(small(body), "--to de", "The wind is strong.\n#A\n")

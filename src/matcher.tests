@@ -27,6 +27,8 @@ test "a choice can be part of a word, or begin with punctuation" {
 test "case, spacing and apostrophes may differ from the catalog's" {
   expect translations(sample(), "AUJOURD’HUI  le\ndanger croi\u{302}t!", fr, en)
     == ["The danger grows today."]
+  expect translations(sample(), "AUJOURD’HUI  le dan\u{ad}ger\ncroi\u{302}t!\n", fr, de)
+    == ["Die Gefahr nimmt heute zu."]
 }
 
 test "a catalog's invisible characters needn't be typed, and stay in the edition" {

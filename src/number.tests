@@ -186,3 +186,8 @@ test "a number can be joined to a word, to digits or to another number" {
   expect translations(small(pair + `{n#a},{n#b}`), "1,200,300") == ["1.200/300"]
   expect translations(small(pair + `{n#a}-{n#b}`), "-2--1.5") == ["-2/-1,5"]
 }
+
+test "a space before a decimal mark is ignored, as it is before any closing punctuation" {
+  phrases = small("number n from 1 to 9 by 0.5{forms}; " + `sentence s; en: {n} m.; de: {n} m.`)
+  expect translations(phrases, "3 .5 m.") == ["3,5 m."]
+}

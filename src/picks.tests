@@ -28,6 +28,14 @@ test "a pick is refused if it contradicts another, or the bulletin has changed" 
   })
 }
 
+test "a made-up code is refused, even if nothing is ambiguous" with scenarios {
+  with_tool(() => {
+    result = run_tool(sample(), "--pick 00000000", "The danger eases.\n")
+    expect result.exit_code == 2 and result.stdout == ""
+    expect result.stderr.starts_with("bulletin: --pick 00000000 settles nothing")
+  })
+}
+
 test "a pick from a longer list needs its --limit, and the refusal says so" with scenarios {
   with_tool(() => {
     phrases = of_pairs([("x", "a"), ("x", "b"), ("x", "c")])

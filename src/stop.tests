@@ -20,6 +20,8 @@ test "matching stops before the first word that doesn't fit" {
 test "only the second halves that fit the first are offered" {
   expect misses(sample(), "Die Gefahr nimmt heute an.", de)
     == ["Die Gefahr nimmt heute|an. > ab / zu"]
+  expect misses(sample(), "Die Gefahr nimmt ab. Die Gefahr steigt heute ab.\n", de)
+    == ["Die Gefahr steigt heute|ab. > an / rasch"]
 }
 
 test "a word that's made of several pieces is offered whole" {
