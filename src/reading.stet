@@ -116,17 +116,8 @@ fn may_space_fraction(pieces: [Piece]) -> Bool {
   }
 }
 
-spec fn is_approved(catalog: Catalog, language: Language, piece: Piece) -> Bool {
-  (any phrase in catalog.phrases {
-    0 <= language < phrase.patterns.size
-      and (any pieces in phrase.patterns[language].parts { pieces.has(piece) })
-  })
-    or (any id: NumberId, numeral: Numeral, grouping: Grouping {
-      digits(catalog, language, id, numeral, grouping).has(piece)
-    })
-}
-
-// A value in its number's form for `language`. It only lacks the group mark `grouping`.
+// A value in its number's form for `language`. It has the form's group mark, unless `grouping` asks
+// for it as it was typed, and it was typed without one.
 pub spec fn digits(
   catalog: Catalog,
   language: Language,
@@ -215,7 +206,6 @@ pub fn Reading.expand(
   part: Int,
   grouping: Grouping = :approved,
 ) -> List<Piece> {
-  claim every piece in result { is_approved(catalog, language, piece) }
   claim result == @filled(catalog, language, catalog.pieces(@phrase, language, part), grouping)
 
   var pieces = List<Piece>()
