@@ -1,8 +1,8 @@
 // A reading is a sentence with an option or a value for each of its slots. It's the same in every
 // language, so translating is only a matter of spelling it in another.
-part proofs/left_out, proofs/values
+part ranges, proofs/left_out, proofs/values
 
-import unicode
+import ./capitals { capitalized, is_capitalized }
 import ./catalog { Catalog, Language, NumberId, Pair, PhraseId }
 import ./letters { without_spaces }
 import ./number { Numeral, Value, Values }
@@ -33,52 +33,6 @@ pub fn Reading.value_in(self, slot: Int) -> Value? {
     numeral.value
   } else {
     none
-  }
-}
-
-// The slot has this value, or it's still empty and the catalog allows the value there.
-spec fn Reading.could_hold(self, catalog: Catalog, slot: Int, value: Value) -> Bool {
-  if @value_in(slot) is some(given) { given == value } else { catalog.allows(@phrase, slot, value) }
-}
-
-// The catalog allows the value in this slot, and if that's half of a pair, it has a partner.
-pub spec fn Reading.can_take(self, catalog: Catalog, slot: Int, value: Value) -> Bool {
-  if not catalog.allows(@phrase, slot, value) { return false }
-
-  pair = catalog.phrases[@phrase].pair else return true
-  if slot == pair.low {
-    any other: Value { value < other and @could_hold(catalog, pair.high, other) }
-  } else if slot == pair.high {
-    any other: Value { other < value and @could_hold(catalog, pair.low, other) }
-  } else {
-    true
-  }
-}
-
-// Returns the values that can still work in a number slot, given the other half of any pair.
-pub fn Reading.values_for(self, catalog: Catalog, slot: Int) -> Values? {
-  claim every value: Value {
-    (result is some(values) and values.has(value)) == @can_take(catalog, slot, value)
-  }
-
-  phrase = catalog.phrases[@phrase]
-  own = try catalog.values_of(phrase.slots[slot])
-  pair = phrase.pair else return own
-  if slot == pair.low {
-    own.below(@value_in(pair.high) else (try catalog.values_of(phrase.slots[pair.high])).to)
-  } else if slot == pair.high {
-    own.above(@value_in(pair.low) else (try catalog.values_of(phrase.slots[pair.low])).from)
-  } else {
-    own
-  }
-}
-
-// Returns the value in one half of the phrase's pair, while the other half is still empty.
-pub fn Reading.unpaired_value(self, catalog: Catalog) -> Value? {
-  pair = try catalog.phrases[@phrase].pair
-  match (@value_in(pair.low), @value_in(pair.high)) {
-    (some(value), none) | (none, some(value)) => value
-    else => none
   }
 }
 
@@ -290,34 +244,4 @@ fn begins_fraction(words: Str, later: [Piece]) -> Bool {
   }
 
   false
-}
-
-// This doesn't call the letters module, so that a slip there can't change the claim too.
-spec fn is_read_aloud(c: Char) -> Bool {
-  unicode.is_letter(c) or unicode.category(c) is :decimal_number | :letter_number | :other_number
-}
-
-// A character can only differ by being its capital, and only if no letter or number is before it.
-pub spec fn is_capitalized(text: Str, plain: Str) -> Bool {
-  after = utf8_chars(text)
-  before = plain.chars.remaining()
-  after.size == before.size
-    and (every at, c in before {
-      after[at] == Int(c)
-        or (after[at] == Int(unicode.title_char(c))
-          and (every earlier in before[..at] { not is_read_aloud(earlier) }))
-    })
-}
-
-// An option doesn't know if it will begin a sentence. Dutch "'s nachts" keeps its small s.
-fn capitalized(text: Str) -> Text {
-  claim is_capitalized(result, text)
-
-  var chars = text.char_list()
-  if chars.find_where(c => letters.is_letter_or_number(c) or letters.folded(c) == '\'')
-      is some(at) {
-    chars[at] = unicode.title_char(chars[at])
-  }
-
-  Text.from_chars(chars)
 }

@@ -6,13 +6,6 @@ expect join([:words("a"), :gap, :words(" : b")]) == "a : b"
 expect join([:words("a"), :gap, :words("\u{a0}!")]) == "a\u{a0}!"
 expect join([:words("«\u{202f}"), :gap, :words("a")]) == "«\u{202f}a"
 
-expect capitalized("über 2000 m") == "Über 2000 m"
-expect capitalized("¿dónde?") == "¿Dónde?"
-expect capitalized("30 cm") == "30 cm"
-expect capitalized("½ m Neuschnee") == "½ m Neuschnee"
-expect capitalized("⚠\u{fe0f} nasse Lawinen") == "⚠\u{fe0f} Nasse Lawinen"
-expect capitalized("'s nachts") == "'s nachts"
-
 test "a split option's halves go to their own positions, with the choices inside them" {
   catalog = catalog.parse(small(`
     sentence s
