@@ -9,7 +9,7 @@ test "a slot finds its choice, even one that's defined later" {
   sentence = catalog.phrases[catalog.sentences[0]]
   expect sentence.slots[0].kind is :choice(id) and catalog.choices[id].name == "trend"
   expect catalog.find_language("en") == 0 and catalog.find_language("fr") is none
-  expect sentence.patterns[0].parts == [[:words("It"), :gap, :slot(0, 0)]]
+  expect sentence.patterns[0].parts == [[:words("It"), :gap(:plain), :slot(0, 0)]]
 }
 
 test "nothing may be missing or defined twice" {

@@ -70,7 +70,7 @@ fn Catalog.start_of(
 ) -> Start {
   for piece in pieces {
     start: Start = match piece {
-      :gap | :bracket_gap => :anything
+      :gap(_) => :anything
       :words(words) => match letters.first_char(words) {
         some('0'..='9') => :digit
         none => :digit_or_nothing

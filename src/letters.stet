@@ -27,6 +27,9 @@ pub fn first_char(text: Str) -> Char? {
   none
 }
 
+// This only decodes the end of the text, however long that is.
+pub fn last_char(text: Str) -> Char? { text.last_bytes(4).chars.last() }
+
 pub fn is_letter_or_number(c: Char) -> Bool {
   if c == 'ʼ' { return false }  // Unicode calls this apostrophe a letter.
 

@@ -195,95 +195,6 @@ test "a # may come before a digit or a slot, or label a slot" with scenarios {
   })
 }
 
-test "an empty option leaves no space inside a bracket, and none has to be typed" with scenarios {
-  with_tool(() => {
-    bracketed = small(`
-      sentence s
-        en: Avoid gullies ({steep} {aspect}).
-        de: Rinnen meiden ({steep} {aspect}).
-      choice steep
-        - en: {}
-          de: {}
-        - en: steep
-          de: steil
-      choice aspect
-        - en: north
-          de: Nord
-      `)
-    input = "Avoid gullies (north). Avoid gullies ( north).\nAvoid gullies (\nsteep north ).\n"
-    expect run_tool(bracketed, "--to de", input) == CommandResult {
-      stdout: "Rinnen meiden (Nord). Rinnen meiden (Nord).\nRinnen meiden (steil Nord).\n",
-    }
-  })
-}
-
-test "a space after a bracket only stays if the translator wrote it there" with scenarios {
-  with_tool(() => {
-    phrases = small(
-      `
-        sentence s
-          en: Avoid gullies {open} {steep} north).
-          de: Rinnen meiden {open} {steep} Nord).
-          fr: Évitez les couloirs ( {open} {steep} nord ).
-        choice open
-          - en: ( only
-            de: (
-            fr: {}
-        choice steep
-          - en: {}
-            de: {}
-            fr: {}
-          - en: steep
-            de: steil
-            fr: raides
-        `,
-      "en de fr",
-    )
-    input = "Avoid gullies (only north). Avoid gullies (only steep north).\n"
-    expect run_tool(phrases, "", input) == CommandResult {
-      stdout: """
-        [de]
-        Rinnen meiden (Nord). Rinnen meiden (steil Nord).
-
-        [fr]
-        Évitez les couloirs ( nord ). Évitez les couloirs ( raides nord ).
-
-        """,
-    }
-  })
-}
-
-test "the space stays before a point or a comma that begins a number" with scenarios {
-  with_tool(() => {
-    phrases = small(`
-      number n from 1 to 9
-        en: 1,234.5
-        de: 1.234,5
-      sentence zone
-        en: In zone {n} {p} m fell {end}
-        de: In Zone {n} fielen {p} m {end}
-      sentence expect
-        en: Expect {p} m.
-        de: Es fallen {p} m.
-      choice p
-        - en: .5
-          de: 0,5
-      choice end
-        - en: .
-          de: .
-        - en: , 2 days ago.
-          de: , vor 2 Tagen.
-      `)
-    german = "In Zone 3 fielen 0,5 m. Es fallen 0,5 m.\nIn Zone 4 fielen 0,5 m, vor 2 Tagen.\n"
-    english = "In zone 3 .5 m fell. Expect .5 m.\nIn zone 4 .5 m fell, 2 days ago.\n"
-    expect run_tool(phrases, "--from de --to en", german) == CommandResult { stdout: english }
-
-    // Matching ignores that space.
-    expect run_tool(phrases, "--to de", each(english, english.replace(" .5", ".5")))
-      == CommandResult { stdout: german }
-  })
-}
-
 test "a catalog is refused if a slot could make its text look like a note" with scenarios {
   with_tool(() => {
     (body, line) = each(

@@ -14,6 +14,7 @@ import ./catalog { Catalog, ChoiceId, Language, NumberId, PhraseId }
 import ./letters { without_spaces }
 import ./number { Form, Numeral, Spacing, Value, Values }
 import ./reading { Reading }
+import ./spaces
 import ./stop { Stop }
 import ./typed { Paragraph }
 import ./version { Version }
@@ -232,7 +233,7 @@ fn Matcher.match_of(self, end: Int, candidates: [Candidate]) -> Match {
 fn Matcher.check_spelling(self, found: Reading, typed_text: Str) {
   claim found.spelling(@catalog, @source) == letters.spelling(letters.visible(typed_text))
 
-  spelled = reading.join(found.expand(@catalog, @source, 0, :typed))
+  spelled = spaces.join(found.expand(@catalog, @source, 0, :typed))
   if letters.key(spelled) != letters.key(typed_text) { panic("a reading spells what was typed") }
 }
 
@@ -332,7 +333,7 @@ fn Search.match_part(edit self, take begun: Candidate, part: Int) -> List<Candid
     var advanced = List<Candidate>()
     for candidate in take candidates {
       match piece {
-        :gap | :bracket_gap => {
+        :gap(_) => {
           advanced.push(Candidate {
             ..candidate,
             cursor: Cursor { ..candidate.cursor, has_gap: true },

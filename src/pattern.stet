@@ -4,11 +4,15 @@ part proofs/marks
 
 import ./letters
 
+// A run of words has no plain space at either end. Any that the translator wrote there is a gap.
 pub type Piece =
   | words(Text)
-  | gap  // a space, which is dropped if the choices around it leave it nothing to separate
-  | bracket_gap  // a gap that the translator wrote right after "(", which that doesn't drop
+  | gap(Gap)
   | slot(slot: Int, part: Int)  // both count from 0
+
+// Whether a gap becomes a space depends on the choices around it. It also matters if the translator
+// wrote it right beside punctuation that otherwise takes none, as in "( {c}" or French "{c} :".
+pub type Gap = plain | after_opening | before_closing
 
 spec fn bytes_of(piece: Piece) -> [u8] {
   if piece is :words(words) { words.bytes } else { [] }
@@ -66,7 +70,7 @@ pub spec fn marks_of_text(text: [u8]) -> [Mark] {
 pub spec fn marks_of_piece(piece: Piece, slot_names: [Text]) -> [Mark] {
   match piece {
     :words(words) => marks_of_words(words.bytes)
-    :gap | :bracket_gap => []
+    :gap(_) => []
     :slot(slot, part) => if slot_names.get(slot) is some(name) {
       [Mark.slot(name.bytes, part + 1)]
     } else {
@@ -179,27 +183,20 @@ fn parse_words(text: Str) -> List<Piece> {
 
   words = text.words().list().join(" ")
   proof rejoined_words(text)
-  first = words.char_list().first() else return if text.is_empty() { [] } else { [:gap] }
+  first = words.char_list().first() else return if text.is_empty() { [] } else { [:gap(:plain)] }
 
-  var pieces: List<Piece> = if text.trim_start().size == text.size {
-    [:words(words)]
-  } else if letters.is_closing(first) {
-    // A gap would be dropped here, but the translator wants this space, as in French " :".
-    [:words(" {words}")]
-  } else {
-    [:gap, :words(words)]
+  var pieces = List<Piece>()
+  if text.trim_start().size < text.size {
+    pieces.push(:gap(if letters.is_closing(first) { :before_closing } else { :plain }))
   }
 
-  prove words_in(pieces) == letters.without_spaces(text)
+  pieces.push(:words(words))
   if text.trim_end().size < text.size {
-    pieces.push(if ends_with_opening(words) { :bracket_gap } else { :gap })
+    is_after_opening = letters.last_char(words) is some(last) and letters.is_opening(last)
+    pieces.push(:gap(if is_after_opening { :after_opening } else { :plain }))
   }
 
   pieces
-}
-
-pub fn ends_with_opening(text: Str) -> Bool {
-  text.last_bytes(4).chars.last() is some(last) and letters.is_opening(last)
 }
 
 fn parse_slot(text: Str, edit slot_names: List<Text>) -> Piece {

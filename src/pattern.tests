@@ -5,10 +5,21 @@ fn parts_of(text: Str) -> List<List<Piece>> {
 
 expect parts_of("very \t steep") == [[:words("very steep")]]
 
-expect parts_of(`on {aspect}hänge {x}.`)
-  == [[:words("on"), :gap, :slot(0, 0), :words("hänge"), :gap, :slot(1, 0), :words(".")]]
+expect parts_of(`on {aspect}hänge {x}.`) == [
+  [
+    :words("on"),
+    :gap(:plain),
+    :slot(0, 0),
+    :words("hänge"),
+    :gap(:plain),
+    :slot(1, 0),
+    :words("."),
+  ],
+]
 
-expect parts_of(`{a} {b} : x`) == [[:slot(0, 0), :gap, :slot(1, 0), :words(" : x")]]
+expect parts_of(`{a} {b} : x`)
+  == [[:slot(0, 0), :gap(:plain), :slot(1, 0), :gap(:before_closing), :words(": x")]]
+
 expect parts_of("steigt | an") == [[:words("steigt")], [:words("an")]]
 expect parts_of(`sinkt | {}`) == [[:words("sinkt")], []]
 

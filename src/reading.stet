@@ -7,6 +7,7 @@ import ./catalog { Catalog, Language, NumberId, Pair, PhraseId }
 import ./letters { without_spaces }
 import ./number { Numeral, Value, Values }
 import ./pattern { Piece, words_in }
+import ./spaces
 
 // While it's being matched, a slot has no filler until its last part is reached.
 pub data Reading { phrase: PhraseId, fillers: List<Filler?> }
@@ -25,7 +26,7 @@ pub fn Reading.translate(self, catalog: Catalog, language: Language) -> Text {
 
   claim every piece in @chosen(catalog, language, 0) { piece is not :slot(_, _) }
 
-  capitalized(join(@expand(catalog, language, 0)))
+  capitalized(spaces.join(@expand(catalog, language, 0)))
 }
 
 pub fn Reading.value_in(self, slot: Int) -> Value? {
@@ -41,33 +42,10 @@ pub fn Reading.value_in(self, slot: Int) -> Value? {
 pub fn Reading.sketch(self, catalog: Catalog, language: Language) -> List<Text> {
   var sketches = List<Text>()
   for part in 0..catalog.phrases[@phrase].patterns[language].parts.size {
-    pieces = @expand(catalog, language, part)
-    sketches.push(join_around(pieces, unknown_word))
-    if may_space_fraction(pieces) { sketches.push(join_around(pieces, unknown_digit)) }
+    spaces.add_sketches(edit sketches, @expand(catalog, language, part))
   }
 
   sketches
-}
-
-// No wording has a brace.
-const unknown_word = Piece.words("\{}")
-const unknown_digit = Piece.words("0\{}")
-
-// Puts `unknown` in the empty slots, and at the ends, to keep the gaps that `join` would drop
-// there.
-fn join_around(pieces: [Piece], unknown: Piece) -> Text {
-  join(
-    [unknown] + pieces.map(piece => if piece is :slot(_, _) { unknown } else { piece }) + [unknown]
-  )
-}
-
-// Returns true if there's a space before a mark that would begin a fraction, given a digit next.
-fn may_space_fraction(pieces: [Piece]) -> Bool {
-  any at, piece in pieces {
-    piece is :words(words)
-      and (words.starts_with(" ") or pieces.get(at - 1) is some(:gap | :bracket_gap))
-      and begins_fraction(words.trim_prefix(" "), [unknown_digit])
-  }
 }
 
 // A value in its number's form for `language`. It has the form's group mark, unless `grouping` asks
@@ -180,68 +158,4 @@ pub fn Reading.expand(
   }
 
   pieces
-}
-
-// Gaps become one space, except at either end, before closing punctuation, and beside a space that
-// the wording has itself, such as a no-break one. After "(", there's only a space if the translator
-// wrote it right there. A number such as ".5" is spaced like any word.
-pub fn join(pieces: [Piece]) -> Text {
-  // Apart from spaces, nothing is added, lost or moved.
-  claim without_spaces(result.bytes) == words_in(pieces)
-  claim letters.visible(result) == pattern.visible_in(pieces)
-
-  var text = "", has_gap = false, follows_opening = false
-  for at, piece in pieces {
-    invariant without_spaces(text.bytes) == words_in(pieces[..at])
-    invariant letters.visible(text) == pattern.visible_in(pieces[..at])
-
-    match piece {
-      :gap => has_gap = not follows_opening
-      :bracket_gap => {
-        has_gap = true
-        follows_opening = false
-      }
-      :words(written) => {
-        is_fraction = begins_fraction(written.trim_prefix(" "), pieces[at + 1..])
-        if is_fraction and written.starts_with(" ") { has_gap = not follows_opening }
-
-        words = if follows_opening or is_fraction { written.trim_prefix(" ") } else { written[..] }
-        if has_gap and can_take_space(text) and (is_fraction or not is_attached(words)) {
-          text.push(' ')
-        }
-
-        prove letters.visible(text) == pattern.visible_in(pieces[..at])
-        proof utf8_chars_join(text, words)
-        text.add(words)
-        has_gap = false
-        follows_opening = pattern.ends_with_opening(words)
-      }
-      :slot(_, _) => panic("a reading is finished before it's written")
-    }
-  }
-
-  text
-}
-
-fn can_take_space(text: Str) -> Bool {
-  text.last_bytes(4).chars.last() is some(last) and not last.is_space()
-}
-
-fn is_attached(words: Str) -> Bool {
-  var rest = words
-  rest.next_char() is some(first) and (first.is_space() or letters.is_closing(first))
-}
-
-// Returns true if `words` begin with a "." or a "," and then a digit, which may be in a later
-// piece.
-fn begins_fraction(words: Str, later: [Piece]) -> Bool {
-  if words.get(0) is not some('.' | ',') { return false }
-  if letters.first_char(words[1..]) is some(next) { return next.is_digit() }
-
-  for piece in later {
-    :words(more) = piece else break
-    if letters.first_char(more) is some(next) { return next.is_digit() }
-  }
-
-  false
 }

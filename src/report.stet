@@ -6,6 +6,7 @@ import ./matcher { Matcher }
 import ./notes { Stripped }
 import ./picks { Picks }
 import ./reading { Reading }
+import ./spaces
 import ./stop { Next }
 import ./version { Version }
 
@@ -151,7 +152,7 @@ fn Reporter.add_fillers(self, edit lines: List<Text>, outer: Reading, indent: St
       :option(inner) => {
         option = catalog.phrases[inner.phrase]
         parts = List.filled_by(option.patterns[@matcher.source].parts.size, part => {
-          words = reading.join(inner.expand(catalog, @matcher.source, part))
+          words = spaces.join(inner.expand(catalog, @matcher.source, part))
           if words.is_empty() { "\{}" } else { words }
         })
 
