@@ -28,7 +28,6 @@ pub data Phrase {
   line: Int,
   slots: List<Slot>,
   patterns: List<Pattern>,
-  wording_lines: List<Int>,  // of each pattern
   pair: Pair? = none,
 }
 
@@ -223,13 +222,12 @@ fn resolve(name: Str, draft: DraftPhrase, languages: [Text], kinds: Map<Text, Sl
   }
 
   line = draft.line
-  var phrase = Phrase { name, line, slots: [], patterns: [], wording_lines: [] }
+  var phrase = Phrase { name, line, slots: [], patterns: [] }
   for language in languages {
     wording = draft.patterns.get(language)
       else fail CatalogError { line, message: "the wording in {language} is missing" }
 
     phrase.patterns.push(wording)
-    phrase.wording_lines.push(draft.wording_lines.get(language) else panic("a wording has a line"))
   }
 
   for slot_name in draft.slot_names {

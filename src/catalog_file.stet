@@ -22,8 +22,7 @@ pub data Entry { kind: EntryKind, name: Text, line: Int, phrases: List<DraftPhra
 pub data DraftPhrase {
   line: Int,
   slot_names: List<Text> = [],
-  patterns: Map<Text, Pattern> = Map(),   // by language
-  wording_lines: Map<Text, Int> = Map(),  // by language
+  patterns: Map<Text, Pattern> = Map(),  // by language
   pair: DraftPair? = none,
 }
 
@@ -229,10 +228,9 @@ fn DraftPhrase.add_wording(edit self, language: Str, wording: Str, line: Int) {
     fail CatalogError { line: early.line, message: misplaced_pair }
   }
 
-  parsed = pattern.parse(wording, edit @slot_names) catch mistake {
+  parsed = pattern.parse(wording, line, edit @slot_names) catch mistake {
     fail CatalogError { line, message: mistake.message }
   }
 
   @patterns[language] = parsed
-  @wording_lines[language] = line
 }

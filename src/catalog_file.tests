@@ -20,7 +20,7 @@ test "sentences and options are read with their lines" {
   expect outline.entries[0].phrases[0].slot_names == ["trend"]
   expect outline.entries[1].phrases.map(phrase => phrase.line) == [8, 10]
   expect outline.entries[1].phrases[1].patterns.get("en")
-    == Pattern { parts: [[:words("falling")]] }
+    == Pattern { line: 11, parts: [[:words("falling")]] }
 }
 
 test "the languages come first" {

@@ -31,7 +31,7 @@ fn Catalog.check_after_hash(
   rest: [Piece],
   starts: Starts,
 ) {
-  line = phrase.wording_lines[language]
+  line = phrase.patterns[language].line
   if rest is [:slot(slot, _), ..] and @start_of(phrase, language, rest[..1], starts) is not :digit {
     message = "\{{phrase.slots[slot].name}} follows #, so it always has to begin with a digit"
     fail CatalogError { line, message }

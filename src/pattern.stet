@@ -26,8 +26,9 @@ pub spec fn visible_in(pieces: [Piece]) -> [Int] {
   pieces.flat_map(piece => letters.visible(bytes_of(piece)))
 }
 
-// An option that's split has a part for each of its positions. Anything else has one part.
-pub data Pattern { parts: List<List<Piece>> }
+// An option that's split has a part for each of its positions. Anything else has one part. `line`
+// is where it's written in the catalog.
+pub data Pattern { line: Int, parts: List<List<Piece>> }
 
 pub table Mistake | message: Str {
   blank           | "a wording is blank; write \{} if it's meant to have no words"
@@ -112,7 +113,7 @@ pub spec fn Pattern.is_read_from(self, text: [u8], slot_names: [Text]) -> Bool {
 
 // The languages of one sentence or option share `slot_names`, so that they number their slots
 // alike, whatever their word order. New names are added to it.
-pub fn parse(text: Str, edit slot_names: List<Text>) -> Pattern {
+pub fn parse(text: Str, line: Int, edit slot_names: List<Text>) -> Pattern {
   claim if succeeds {
     result.is_read_from(text, slot_names) and (old slot_names).is_prefix_of(slot_names)
   }
@@ -131,7 +132,7 @@ pub fn parse(text: Str, edit slot_names: List<Text>) -> Pattern {
     parts.push(pieces)
   }
 
-  Pattern { parts }
+  Pattern { line, parts }
 }
 
 fn parse_part(text: Str, edit slot_names: List<Text>) -> List<Piece> {

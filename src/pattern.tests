@@ -1,6 +1,6 @@
 fn parts_of(text: Str) -> List<List<Piece>> {
   var slot_names = List<Text>()
-  parse(text, edit slot_names).parts
+  parse(text, 1, edit slot_names).parts
 }
 
 expect parts_of("very \t steep") == [[:words("very steep")]]
@@ -25,8 +25,8 @@ expect parts_of(`sinkt | {}`) == [[:words("sinkt")], []]
 
 test "languages number their slots alike" {
   var names = List<Text>()
-  _ = parse(`{a#from} {a#to} {b}`, edit names)
-  expect parse(`{b.2}{a#to}{b.1}`, edit names).parts == [[:slot(2, 1), :slot(1, 0), :slot(2, 0)]]
+  _ = parse(`{a#from} {a#to} {b}`, 1, edit names)
+  expect parse(`{b.2}{a#to}{b.1}`, 1, edit names).parts == [[:slot(2, 1), :slot(1, 0), :slot(2, 0)]]
   expect names == ["a#from", "a#to", "b"]
 }
 
