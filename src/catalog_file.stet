@@ -29,6 +29,8 @@ pub data DraftPhrase {
 // The line "where low < high".
 pub data DraftPair { line: Int, low: Text, high: Text }
 
+const misplaced_pair = `"where" goes after all the wordings of a sentence or an option`
+
 pub fn lines_of(text: Str) -> List<Text> {
   spec raw_lines = unicode.nfc(text).lines()
   claim result.size == raw_lines.size
@@ -125,59 +127,22 @@ fn Outline.add_line(edit self, lines: [Text], line: Int) {
 
   content = lines[line - 1]
   if parse_header(content, line) is some((kind, name)) {
-    if not pattern.is_name(name) {
-      fail CatalogError { line, message: "a name may only have A to Z, a to z, digits, _ and -" }
-    }
+    @add_entry(kind, name, line)
+  } else if content.cut(':') is (label, some(text)) {
+    language = @language_in(label, line)
+    edit entry = @entries.last()
+      else fail CatalogError { line, message: `expected "sentence NAME" or "choice NAME" first` }
 
-    phrases: List<DraftPhrase> = if kind is :sentence { [DraftPhrase { line }] } else { [] }
-    @entries.push(Entry { kind, name, line, phrases })
-    return
-  }
-
-  if content.words().first() == "where" and not content.has(':') {
+    if label.starts_with("-") { entry.add_option(line) }
+    entry.add_text(language, text, line, proof_only(lines))
+  } else if content.words().first() == "where" {
     @add_pair(content.trim_prefix("where"), line)
-    return
-  }
-
-  (before_colon, some(wording)) = content.cut(':') else fail CatalogError {
-    line,
-    message: `expected "sentence NAME", "choice NAME", "number NAME …", "where …" or "LANGUAGE: …"`,
-  }
-
-  language = before_colon.trim_prefix("-").trim()
-  if not @languages.any(known => known == language) {
-    fail CatalogError { line, message: "\"{language}\" isn't one of the catalog's languages" }
-  }
-
-  edit entry = @entries.last()
-    else fail CatalogError { line, message: `expected "sentence NAME" or "choice NAME" first` }
-
-  if content.starts_with("-") {
-    if entry.kind is not :choice {
-      fail CatalogError { line, message: "only a choice has options" }
+  } else {
+    fail CatalogError {
+      line,
+      message: `expected "sentence NAME", "choice NAME", "number NAME …", "where …" or "LANGUAGE: …"`,
     }
-
-    entry.phrases.push(DraftPhrase { line })
   }
-
-  if edit entry.kind is :number(_, forms) {
-    if forms.has(language) {
-      fail CatalogError { line, message: "{language} is given twice" }
-    }
-
-    forms[language] = number.parse_form(wording.trim()) catch mistake {
-      fail CatalogError { line, message: mistake.message }
-    }
-
-    return
-  }
-
-  edit phrase = entry.phrases.last()
-    else fail CatalogError { line, message: `each option begins with "-"` }
-
-  spec before = phrase
-  phrase.add_wording(language, wording, line)
-  proof wording_added(lines, line, before, phrase, language, wording)
 }
 
 // Returns the kind and the name of the entry that this line begins, if it begins one.
@@ -202,19 +167,58 @@ fn parse_header(content: Str, line: Int) -> (EntryKind, Text)? {
   (:number(values, Map()), name)
 }
 
-const misplaced_pair = `"where" goes after all the wordings of a sentence or an option`
-
-fn Outline.add_pair(edit self, comparison: Str, line: Int) {
-  edit entry = @entries.last() else fail CatalogError { line, message: misplaced_pair }
-  edit phrase = entry.phrases.last() else fail CatalogError { line, message: misplaced_pair }
-  if phrase.pair is not none {
-    fail CatalogError { line, message: `"where" is given twice` }
+fn Outline.add_entry(edit self, take kind: EntryKind, name: Str, line: Int) {
+  if not pattern.is_name(name) {
+    fail CatalogError { line, message: "a name may only have A to Z, a to z, digits, _ and -" }
   }
 
-  [[low], [high]] = comparison.split('<').map(side => side.words().list())
-    else fail CatalogError { line, message: `expected two slots, as in "where n#low < n#high"` }
+  phrases: List<DraftPhrase> = if kind is :sentence { [DraftPhrase { line }] } else { [] }
+  @entries.push(Entry { kind, name, line, phrases })
+}
 
-  phrase.pair = DraftPair { line, low, high }
+// `label` is what comes before a line's colon, such as "en" or "- en".
+fn Outline.language_in(self, label: Str, line: Int) -> Text {
+  language = label.trim_prefix("-").trim()
+  if not @languages.any(known => known == language) {
+    fail CatalogError { line, message: "\"{language}\" isn't one of the catalog's languages" }
+  }
+
+  language
+}
+
+fn Entry.add_option(edit self, line: Int) {
+  if @kind is not :choice {
+    fail CatalogError { line, message: "only a choice has options" }
+  }
+
+  @phrases.push(DraftPhrase { line })
+}
+
+// What follows a language's name is a form under a number, and otherwise a wording.
+fn Entry.add_text(edit self, language: Str, text: Str, line: Int, lines: ProofOnly<[Text]>) {
+  proved require @is_from(lines), @is_open(lines, line), is_labelled(lines, line, language, text)
+  claim if succeeds { @is_from(lines) and @is_open(lines, line) }
+
+  if edit @kind is :number(_, forms) {
+    add_form(edit forms, language, text, line)
+  } else {
+    edit phrase = @phrases.last()
+      else fail CatalogError { line, message: `each option begins with "-"` }
+
+    spec before = phrase
+    phrase.add_wording(language, text, line)
+    proof wording_added(lines, line, before, phrase, language, text)
+  }
+}
+
+fn add_form(edit forms: Map<Text, Form>, language: Str, text: Str, line: Int) {
+  if forms.has(language) {
+    fail CatalogError { line, message: "{language} is given twice" }
+  }
+
+  forms[language] = number.parse_form(text.trim()) catch mistake {
+    fail CatalogError { line, message: mistake.message }
+  }
 }
 
 fn DraftPhrase.add_wording(edit self, language: Str, wording: Str, line: Int) {
@@ -233,4 +237,17 @@ fn DraftPhrase.add_wording(edit self, language: Str, wording: Str, line: Int) {
   }
 
   @patterns[language] = parsed
+}
+
+fn Outline.add_pair(edit self, comparison: Str, line: Int) {
+  edit entry = @entries.last() else fail CatalogError { line, message: misplaced_pair }
+  edit phrase = entry.phrases.last() else fail CatalogError { line, message: misplaced_pair }
+  if phrase.pair is not none {
+    fail CatalogError { line, message: `"where" is given twice` }
+  }
+
+  [[low], [high]] = comparison.split('<').map(side => side.words().list())
+    else fail CatalogError { line, message: `expected two slots, as in "where n#low < n#high"` }
+
+  phrase.pair = DraftPair { line, low, high }
 }

@@ -11,6 +11,14 @@ spec fn Outline.has_read(self, lines: [Text], done: Int) -> Bool {
     and (if @entries.last() is some(entry) { entry.is_open(lines, done) } else { true })
 }
 
+// The line is "LANGUAGE: text", perhaps after a "-".
+spec fn is_labelled(lines: [Text], line: Int, language: Str, text: Str) -> Bool {
+  1 <= line <= lines.size
+    and lines[line - 1].bytes.cut(':') is (label, some(rest))
+    and rest == text.bytes
+    and (label.strip_prefix("-") else label).trim() == language.bytes
+}
+
 spec fn DraftPhrase.extends(self, before: DraftPhrase, language: Str, text: Str) -> Bool {
   @line == before.line
     and before.slot_names.is_prefix_of(@slot_names)
@@ -34,9 +42,7 @@ proof fn wording_added(
   require before.is_from(lines),
     after.extends(before, language, text),
     has_no_boundary(lines, before.line, line)
-  require lines[line - 1].bytes.cut(':') is (label, some(rest))
-    and rest == text.bytes
-    and (label.strip_prefix("-") else label).trim() == language.bytes
+  require is_labelled(lines, line, language, text)
   claim after.is_from(lines)
 
   prove every name, wording in after.patterns {
