@@ -1,9 +1,8 @@
 // The approved sentences, choices and numbers. A Catalog only comes from `parse`, which checks that
 // every phrase is worded in every language, and that no wording leaves out or repeats a slot.
-part hashes
-
 import graph
 import ./catalog_file { CatalogError, DraftPair, DraftPhrase, Entry }
+import ./hashes
 import ./letters
 import ./number { Form, Value, Values }
 import ./pattern { Pattern, Piece }
@@ -175,7 +174,7 @@ pub fn parse(text: Str) -> Catalog {
   for phrase in catalog.phrases { catalog.check_slots(phrase) }
   innermost_first = catalog.innermost_first()
   catalog.check_sentences_have_words(innermost_first)
-  catalog.check_hashes(innermost_first)
+  hashes.check_slots(catalog, innermost_first)
   catalog
 }
 

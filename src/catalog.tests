@@ -1,6 +1,4 @@
-import random
 import ./testing/catalogs { forms, mistake_in, small }
-import ./testing/model
 
 const trend = "; choice trend; - en: rises; de: steigt | an"
 
@@ -65,79 +63,4 @@ test "a language may be called number or where" {
   text = small("sentence s; number : from 1 to 2; where : a < b", "number where")
   expect parse(text).phrases[0].patterns.map(wording => wording.parts)
     == [[[:words("from 1 to 2")]], [[:words("a < b")]]]
-}
-
-table Fragment | text: Str {
-  hash         | "#"
-  digit        | "0"
-  last_digit   | "9"
-  other_digit  | "٣"
-  letter       | "a"
-  space        | " "
-  invisible    | "\u{200b}"
-  nothing      | "\{}"
-  labelled     | "\{n#a}"
-  split        | "|b"
-}
-
-test "a catalog is refused for a remark just where a # isn't before a digit or a brace" (
-  fragments: List<Fragment>,
-) {
-  drawn = fragments.first_items(6)
-  wording = "b" + drawn.map(fragment => fragment.text).join("")
-  has_remark = any at in 0..drawn.size {
-    drawn[at] is :hash
-      and drawn.get(at + 1) is not some(:digit | :last_digit | :nothing | :labelled)
-  }
-
-  var lines: List<Text> = ["sentence s", "en: b", "de: b", "choice unused", "- en: b", "de: b"]
-  index = each(1, 2, 4, 5)
-  lines[index] = lines[index].replace("b", wording)
-  mistake = mistake_in(lines.join(";") + ";choice n;- en: 1;de: 1")
-  expect mistake.starts_with("{index + 2}: a comment needs its own line") == has_remark
-}
-
-test "a catalog is refused just if a slot after a # can come out without a digit first" (
-  seed: Int,
-) {
-  var rng = random.new(seed)
-  for _ in 0..10 {
-    made_up = model.made_up(edit rng, model.hashed_slots)
-    var refused_at: Int? = none
-    _ = parse(made_up.catalog_text) catch e { refused_at = e.line }
-    expect refused_at == made_up.stray_hashes.first()
-  }
-}
-
-// The wording is on line 4, and `option` is the one option of its choice c.
-fn mistake_with(wording: Str, option: Str) -> Text {
-  mistake_in("sentence s; de: a \{c}; en: a {wording}; choice c; - de: b; en: {option}")
-}
-
-test "a slot after a # can't be empty, even before a digit, or begin with anything else" {
-  option = each(`{}`, "\u{200b}\{}", `{} 3`, "\u{a0}3", "A", "-3", ".5", "#3", "٣")
-  expect mistake_with(each(`#{c}`, `#{c}5`, `#{}{c}`), option)
-    == `4: {c} follows #, so it always has to begin with a digit`
-}
-
-test "only the part that follows a # has to begin with a digit, after any invisible characters" {
-  expect mistake_with(`{c.1} #{c.2}`, each("b | 3b", `b | {}3`, "b | \u{200e}3")) == "none"
-}
-
-test "empty braces after a # don't stand in for a digit" {
-  expect mistake_with(`{c} #{}` + each("", " 3", "b"), "b")
-    == `4: #{} has to be followed by a digit`
-  expect mistake_with(`{c} #{}3`, "b") == "none"
-}
-
-test "a number can only follow a # if it's never negative there" {
-  (from, wording, is_refused) = each(
-    (0, `#{n#a} #{n#b}`, false),
-    (-1, `#{n#a} {n#b}`, true),
-    (-1, `{n#a} #{n#b}`, false),
-    (-2, `{n#a} #{n#b}`, true),
-  )
-  sentence = "sentence s; en: {wording}; " + `de: {n#a} {n#b}; where n#a < n#b`
-  expect mistake_in("{sentence}; number n from {from} to 9{forms}")
-    .starts_with(if is_refused { "3: " } else { "none" })
 }

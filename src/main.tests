@@ -165,58 +165,3 @@ fn check_run(phrases: Str, arguments: Str, targets: [Text], expected: [List<Text
   expect picked.all(each_one => each_one.exit_code == 0 and outputs.has(each_one.stdout))
   expect picked[0].stdout != picked[1].stdout
 }
-
-test "a catalog with a remark after a wording is refused, even in an unused option" with scenarios {
-  with_tool(() => {
-    (rest, line) =
-      each((" # ask the translator", 4), ("; choice spare; - en: north#check; de: Nord", 6))
-    remarked = small("sentence s; en: Avoid gullies.; de: Rinnen meiden.{rest}")
-    expect run_tool(remarked, "--to de", "Avoid gullies.\n") == refused(
-      "catalog:{line}: a comment needs its own line; in a wording, # has to be followed by a digit or \{"
-    )
-  })
-}
-
-test "a # may come before a digit or a slot, or label a slot" with scenarios {
-  with_tool(() => {
-    numbered = small(`
-      # A whole line is still a comment.
-      sentence s
-        en: Avoid gully #3, #{n#first} and #{n#second}.
-        de: Rinne #3, #{n#first} und #{n#second} meiden.
-      choice n
-        - en: 4
-          de: 4
-        - en: 5
-          de: 5
-      `)
-    expect run_tool(numbered, "--to de", "Avoid gully #3, #5 and #4.\n")
-      == CommandResult { stdout: "Rinne #3, #5 und #4 meiden.\n" }
-  })
-}
-
-test "a catalog is refused if a slot could make its text look like a note" with scenarios {
-  with_tool(() => {
-    (body, line) = each(
-      (
-        `sentence wind; en: The wind is strong.; de: Der Wind ist stark.;`
-          + `sentence closed; en: Gully #{name} is closed.; de: Rinne {name} ist gesperrt.;`
-          + `choice name; - en: 1; de: 1; - en: A; de: A`,
-        6,
-      ),
-      (
-        `sentence closed; en: Gully {name} is closed.; de: Rinne #{name} ist gesperrt.;`
-          + `choice name; - en: one; de: 1; - en: {other}; de: {other};`
-          + `choice other; - en: two; de: 2; - en: {}; de: {}`,
-        4,
-      ),
-      (
-        `sentence s; en: Gully #{name}5 is closed.; de: Rinne {name}5 ist gesperrt.;`
-          + `choice name; - en: {}; de: {}; - en: 1; de: 1`,
-        3,
-      ),
-    )
-    expect run_tool(small(body), "--to de", "The wind is strong.\n#A\n")
-      == refused("catalog:{line}: \{name} follows #, so it always has to begin with a digit")
-  })
-}

@@ -308,7 +308,7 @@ fn Search.match_phrases(edit self, ids: [PhraseId], part: Int, cursor: Cursor) -
   for id in ids {
     phrase = @matcher.catalog.phrases[id]
     begun = Candidate {
-      reading: Reading { phrase: id, fillers: List.filled(phrase.slots.size, none) },
+      reading: Reading(@matcher.catalog, id),
       cursor,
       parts_left: phrase.patterns[@matcher.source].parts.size,
     }

@@ -2,6 +2,7 @@
 // "Die Gefahr {trend.1} {when} {trend.2}." or, for an option that's split, "steigt | an".
 part proofs/marks
 
+import ./hashes
 import ./letters
 
 // A run of words has no plain space at either end. Any that the translator wrote there is a gap.
@@ -151,7 +152,7 @@ fn parse_part(text: Str, edit slot_names: List<Text>) -> List<Piece> {
     invariant has_no_remark(rest) == has_no_remark(text)
 
     (before, after_brace) = rest.cut('{')
-    if any at in 0..before.size { begins_remark(rest, at) } { fail Mistake.remark }
+    if any at in 0..before.size { hashes.begins_remark(rest, at) } { fail Mistake.remark }
     if before.has('}') { fail Mistake.unbalanced }
     words = parse_words(before)
     proof only_words(words, slot_names)
@@ -170,11 +171,6 @@ fn parse_part(text: Str, edit slot_names: List<Text>) -> List<Piece> {
 
     rest = after
   }
-}
-
-// A # is only part of a wording if it marks a number, as in "gully #3" or "gully #{number}".
-fn begins_remark(text: Str, at: Int) -> Bool {
-  text[at] == '#' and not (text.get(at + 1) is some(next) and (next.is_digit() or next == '{'))
 }
 
 // Returns the pieces for the text between two slots.

@@ -16,6 +16,11 @@ pub type Filler = option(Frozen<Reading>) | number(NumberId, Numeral)
 // Whether values have the group marks that their forms call for, or just those that were typed.
 pub type Grouping = approved | typed
 
+// Returns a reading of the phrase in which no slot is filled yet.
+pub fn Reading.new(catalog: Catalog, phrase: PhraseId) -> Reading {
+  Reading { phrase, fillers: List.filled(catalog.phrases[phrase].slots.size, none) }
+}
+
 // Returns a finished reading of a sentence as it's printed in `language`.
 pub fn Reading.translate(self, catalog: Catalog, language: Language) -> Text {
   // It's the words of the chosen options, all of them and in order, with one capital letter.
