@@ -24,15 +24,15 @@ pub spec fn Outcome.versions(self) -> [Version] {
 }
 
 // Matching stopped on `line`, between `matched` and `rest`. `has_heading` says that a whole heading
-// ends a line there that it didn't begin. `may_be_note` says that one of its lines begins like
-// "#3".
+// ends a line there that it didn't begin. `has_numbered_line` says that one of its lines begins
+// like "#3", which isn't a note, but may have been meant as one.
 pub data Miss {
   line: Int,
   matched: Text,
   rest: Text,
   next: List<Next>,
   has_heading: Bool,
-  may_be_note: Bool,
+  has_numbered_line: Bool,
 }
 
 pub spec fn typed_in(sentences: [Sentence]) -> [Int] {
@@ -206,7 +206,7 @@ fn miss_at(matcher: Matcher, paragraph: Paragraph, stop: Stop, start: Int, end: 
     rest: paragraph.text(at, end),
     next: stop.next.keys(),
     has_heading: stop.heading_end > start and not is_wrapped(matcher, paragraph, stop),
-    may_be_note: paragraph.has_hash_line(start, end),
+    has_numbered_line: paragraph.has_numbered_line(start, end),
   }
 }
 

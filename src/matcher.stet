@@ -253,7 +253,7 @@ fn Search.match_sentences(edit self) -> List<Candidate> {
   ended
 }
 
-// Returns true if the sentence can end at `cursor`, and otherwise notes why not.
+// Returns true if the sentence can end at `cursor`, and otherwise records why not.
 fn Search.match_end(edit self, cursor: Cursor) -> Bool {
   at = cursor.at
   is_misplaced_heading = not @paragraph.follows_full_stop(at) and not @paragraph.begins_line(@start)
@@ -261,7 +261,7 @@ fn Search.match_end(edit self, cursor: Cursor) -> Bool {
     if not is_misplaced_heading { return true }
     @stop.heading_end = max(@stop.heading_end, at)
   } else if not is_misplaced_heading {
-    @note(cursor, at, wants_space: true, rest: "")
+    @offer_words(cursor, at, wants_space: true, rest: "")
   }
 
   false
@@ -436,7 +436,7 @@ fn Search.match_words(edit self, words: Str, cursor: Cursor) -> Cursor? {
 
     if has_gap and not letters.is_closing(c) and @can_have_space(at) {
       if not @paragraph.is_space(at) {
-        @note(cursor, at, wants_space: true, rest: words[offset..])
+        @offer_words(cursor, at, wants_space: true, rest: words[offset..])
         return none
       }
 
@@ -444,7 +444,7 @@ fn Search.match_words(edit self, words: Str, cursor: Cursor) -> Cursor? {
     }
 
     if @paragraph.chars.get(at).map(letters.folded) != letters.folded(c) {
-      @note(cursor, at, wants_space: false, rest: words[offset..])
+      @offer_words(cursor, at, wants_space: false, rest: words[offset..])
       return none
     }
 
@@ -459,9 +459,9 @@ fn Search.match_words(edit self, words: Str, cursor: Cursor) -> Cursor? {
   }
 }
 
-// Notes a fault at `at`, in a pattern that went on from `cursor`.
-fn Search.note(edit self, cursor: Cursor, at: Int, wants_space: Bool, rest: Str) {
-  if not @cuts_number(cursor, at) { @stop.note(@paragraph, at, wants_space, rest) }
+// Records a fault at `at`, in a pattern that went on from `cursor`.
+fn Search.offer_words(edit self, cursor: Cursor, at: Int, wants_space: Bool, rest: Str) {
+  if not @cuts_number(cursor, at) { @stop.offer_words(@paragraph, at, wants_space, rest) }
 }
 
 fn Search.can_have_space(self, at: Int) -> Bool {

@@ -27,7 +27,7 @@ pub fn Matcher.without_headings(self, paragraph: Paragraph, take stop: Stop) -> 
       scout.match_phrases([id], 0, Cursor { at: start })
     }
 
-    // These calls note what could come next in the search's stop. The scout's own is thrown away.
+    // These calls record what could come next in the search's stop. The scout's own is thrown away.
     for candidate in candidates {
       if candidate.fault is some(index) {
         fault = scout.faults[index]

@@ -36,10 +36,13 @@ fn Search.match_number(
   wants_space = cursor.has_gap and @can_have_space(cursor.at)
   lacks_space = wants_space and not @paragraph.is_space(cursor.at)
   at = if wants_space { @paragraph.start_after(cursor.at) } else { cursor.at }
-  if not @cuts_number(cursor, at) { @stop.note_number(@paragraph, at, lacks_space, values, form) }
+  if not @cuts_number(cursor, at) {
+    @stop.offer_number(@paragraph, at, lacks_space, values, form)
+  }
+
   if lacks_space { return [] }
 
-  @stop.note_slot_start(@paragraph, at, form.spacing())
+  @stop.add_number_start(@paragraph, at, form.spacing())
   var found = List<(Numeral, Cursor)>()
   for end in at + 1..=min(at + number.max_chars, @paragraph.chars.size) {
     numeral = form.read(@paragraph.chars[at..end]) else continue

@@ -59,7 +59,7 @@ fn Reporter.describe_miss(self, miss: Miss) -> List<Text> {
   }
 
   if miss.has_heading { lines.push("  a heading needs a line of its own") }
-  if miss.may_be_note { lines.push("  a note needs a space before the digit") }
+  if miss.has_numbered_line { lines.push("  a note needs a space before the digit") }
 
   lines
 }

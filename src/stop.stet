@@ -25,8 +25,8 @@ pub fn Stop.restarted(self) -> Stop {
   Stop { start: @start, at: @start, number_starts: @number_starts }
 }
 
-// Notes that a number slot begins at `at`, in case a typed number does too.
-pub fn Stop.note_slot_start(edit self, paragraph: Paragraph, at: Int, spacing: Spacing) {
+// Records that a number slot begins at `at`, in case a typed number does too.
+pub fn Stop.add_number_start(edit self, paragraph: Paragraph, at: Int, spacing: Spacing) {
   if paragraph.chars.get(at) is some('0'..='9' | '-') { @number_starts.push_unique((at, spacing)) }
 }
 
@@ -36,17 +36,17 @@ pub fn Stop.is_inside_number(self, paragraph: Paragraph, at: Int) -> Bool {
   )
 }
 
-// Notes that a pattern wanted `rest` at `at`, after a space if `wants_space`, and that something
+// Records that a pattern wanted `rest` at `at`, after a space if `wants_space`, and that something
 // else was typed. If `rest` is empty, the pattern was finished, but a sentence can't end here.
-pub fn Stop.note(edit self, paragraph: Paragraph, at: Int, wants_space: Bool, rest: Str) {
+pub fn Stop.offer_words(edit self, paragraph: Paragraph, at: Int, wants_space: Bool, rest: Str) {
   // Only the attempts that got furthest are kept.
   claim @at >= old @at
 
-  @note_wanted(paragraph, at, wants_space, rest, before => :words(before + rest))
+  @offer(paragraph, at, wants_space, rest, before => :words(before + rest))
 }
 
-// Notes that any of `values` could come at `at`, after a space if `wants_space`.
-pub fn Stop.note_number(
+// Records that any of `values` could come at `at`, after a space if `wants_space`.
+pub fn Stop.offer_number(
   edit self,
   paragraph: Paragraph,
   at: Int,
@@ -58,7 +58,7 @@ pub fn Stop.note_number(
 
   // Unless its sign was typed, a number wants a digit, and it doesn't matter which.
   has_sign = values.from < 0 and paragraph.chars.get(paragraph.start_after(at)) == '-'
-  @note_wanted(paragraph, at, wants_space, if has_sign { "-" } else { "0" }, before => {
+  @offer(paragraph, at, wants_space, if has_sign { "-" } else { "0" }, before => {
     from = form.write(values.from)
     if values.from == values.to { return :words("{before}{from}") }
 
@@ -66,14 +66,15 @@ pub fn Stop.note_number(
   })
 }
 
-// `offer` makes what was wanted, which begins as `rest` does. It's given any text to put before it.
-fn Stop.note_wanted(
+// Works out which mistake was made at `at`, and so where to stop and what to offer there.
+// `with_prefix` makes what was wanted, which begins as `rest` does, after the text that it's given.
+fn Stop.offer(
   edit self,
   paragraph: Paragraph,
   at: Int,
   wants_space: Bool,
   rest: Str,
-  offer: fn(Str) -> Next,
+  with_prefix: fn(Str) -> Next,
 ) {
   here = paragraph.start_after(at)
   if here < @at { return }
@@ -84,20 +85,25 @@ fn Stop.note_wanted(
   follows_word = at > @start and paragraph.is_in_word(at - 1)
   if (follows_word and (wants_word or paragraph.is_in_word(at)))
       or @is_inside_number(paragraph, at) {
+    // A word or a number goes wrong partway, as "suny" does for "sunny". It's offered whole.
     word_start = @start_of_word(paragraph, at - 1)
     if word_start < @at { return }
 
     var before = paragraph.text(word_start, at)
     if (wants_space and wanted is not none) or paragraph.is_space(at - 1) { before.push(' ') }
-    @add(word_start, offer(before))
+    @add(word_start, with_prefix(before))
   } else if wanted is none {
+    // The sentence is finished, but runs into more text, as in "Stay home.Snow" or "Outlook Snow".
     @add(here, if paragraph.follows_full_stop(at) { :space } else { :new_line })
   } else if wants_space and (paragraph.is_in_word(at) or wants_what_follows) {
+    // A space is missing beside punctuation, as in "High(4)" for "High (4)".
     @add(here, :space)
   } else if paragraph.is_space(at) and (wants_word or wants_what_follows) {
+    // There's an extra space beside punctuation, as in "north -facing" for "north-facing".
     @add(here, :no_space)
   } else {
-    @add(here, offer(""))
+    // Another word or mark was typed, or the text ends too soon.
+    @add(here, with_prefix(""))
   }
 }
 

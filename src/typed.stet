@@ -97,10 +97,15 @@ pub fn Paragraph.begins_line(self, start: Int) -> Bool {
   start == 0 or @is_line_break(if @is_space(start - 1) { start - 1 } else { start })
 }
 
-// Returns true if any of the text from `from` to `to` is on a line that begins with #.
-pub fn Paragraph.has_hash_line(self, from: Int, to: Int) -> Bool {
+// Returns true if any of the text from `from` to `to` is on a line that begins like "#3".
+pub fn Paragraph.has_numbered_line(self, from: Int, to: Int) -> Bool {
   line_start = @start_after(@lines.partition_point(line => line < @lines[from]))
-  @chars[line_start] == '#' or (any at in from..to { @chars[at] == '#' and @begins_line(at) })
+  @has_hash_and_digit(line_start)
+    or (any at in from..to { @has_hash_and_digit(at) and @begins_line(at) })
+}
+
+fn Paragraph.has_hash_and_digit(self, at: Int) -> Bool {
+  @chars[at] == '#' and @has_digits(at + 1, at + 2)
 }
 
 // Returns true after a sentence's final punctuation, and any quotes or brackets.
