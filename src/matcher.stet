@@ -9,11 +9,12 @@
 // again with more room if what it left out could hide an ambiguity.
 part mid_line, number_slots, proofs/search
 
-import unicode
 import ./catalog { Catalog, ChoiceId, Language, NumberId, PhraseId }
 import ./letters { without_spaces }
-import ./number { Form, Numeral, Spacing, Value, Values }
+import ./number { Value }
 import ./reading { Reading }
+import ./scanner { Cursor, Scanner }
+import ./scout { Scout }
 import ./spaces
 import ./stop { Stop }
 import ./typed { Paragraph }
@@ -80,16 +81,6 @@ pub fn Match.followed_by(self, separator: Str, next: Match) -> Match {
 // didn't match got furthest, and has to go through `without_headings` before it's shown.
 pub data Attempt { matches: List<Match>, stop: Stop }
 
-// `has_gap` says that the pattern wants a space before its next word. Past a fault, a scout's
-// cursor has no position, and just says how the pattern's words so far end. `cut_number` is set
-// while it's inside a typed number of which a slot took only the start.
-data Cursor {
-  at: Int,
-  has_gap: Bool = false,
-  past_fault: Ending? = none,
-  cut_number: Spacing? = none,
-}
-
 // The text that one part of a split choice took.
 data Span { slot: Int, part: Int, from: Cursor, to: Cursor }
 
@@ -101,18 +92,13 @@ data Candidate {
   parts_left: Int,         // of its own phrase
   spans: List<Span> = [],  // of the slots that have parts still to come
   has_rivals: Bool = false,
-  fault: Int? = none,  // in a scout's `faults`
 }
 
 type Search {
   matcher: read Matcher,
-  paragraph: read Paragraph,
-  start: Int,
-  stop: Stop,
+  scanner: Scanner,
   room: Int,  // for candidates that will match the same text from here on
   known: Map<(ChoiceId, List<Span>, Int, Cursor), List<Candidate>> = Map(),  // from match_choice
-  is_scout: Bool = false,  // it follows each pattern past its fault, to see how it can end
-  faults: List<Fault> = [],
 }
 
 // The targets are the catalog's languages in order, without the source.
@@ -173,7 +159,12 @@ pub fn Matcher.find(self, paragraph: Paragraph, start: Int) -> Attempt {
 
   var room: Int = @limit
   loop {
-    var search = Search { matcher: self, paragraph, start, stop: Stop { start, at: start }, room }
+    var search = Search {
+      matcher: self,
+      scanner: Scanner { paragraph, start, stop: Stop { start, at: start } },
+      room,
+    }
+
     var matches = List<Match>()
     for end, candidates in search.match_sentences().group_by(candidate => candidate.cursor.at) {
       typed_text = paragraph.text(start, end)
@@ -189,7 +180,7 @@ pub fn Matcher.find(self, paragraph: Paragraph, start: Int) -> Attempt {
     }
 
     if matches.all(each_one => each_one.versions.size > 1 or not each_one.may_have_more) {
-      return Attempt { matches, stop: @outside_numbers(paragraph, search.stop) }
+      return Attempt { matches, stop: @outside_numbers(paragraph, search.scanner.stop) }
     }
 
     room *= 2
@@ -198,7 +189,8 @@ pub fn Matcher.find(self, paragraph: Paragraph, start: Int) -> Attempt {
 
 // Begins another search of the sentence that got as far as `stop`.
 fn Matcher.search_again(self, paragraph: Paragraph, stop: Stop) -> Search {
-  Search { matcher: self, paragraph, start: stop.start, stop: stop.restarted(), room: @limit }
+  restarted = Scanner { paragraph, start: stop.start, stop: stop.restarted() }
+  Search { matcher: self, scanner: restarted, room: @limit }
 }
 
 fn Matcher.match_of(self, end: Int, candidates: [Candidate]) -> Match {
@@ -241,30 +233,16 @@ fn Search.match_sentences(edit self) -> List<Candidate> {
   proved require @is_sound()
   claim (old @matcher).all_fit(result, (old @matcher).catalog.sentences)
   claim every candidate in result {
-    (old @paragraph).follows_full_stop(candidate.cursor.at)
-      or (old @paragraph).has_own_lines(old @start, candidate.cursor.at)
+    (old @scanner.paragraph).follows_full_stop(candidate.cursor.at)
+      or (old @scanner.paragraph).has_own_lines(old @scanner.start, candidate.cursor.at)
   }
 
   var ended = List<Candidate>()
-  for candidate in @match_phrases(@matcher.catalog.sentences, 0, Cursor { at: @start }) {
-    if @match_end(candidate.cursor) { ended.push(candidate) }
+  for candidate in @match_phrases(@matcher.catalog.sentences, 0, Cursor { at: @scanner.start }) {
+    if @scanner.match_end(candidate.cursor) { ended.push(candidate) }
   }
 
   ended
-}
-
-// Returns true if the sentence can end at `cursor`, and otherwise records why not.
-fn Search.match_end(edit self, cursor: Cursor) -> Bool {
-  at = cursor.at
-  is_misplaced_heading = not @paragraph.follows_full_stop(at) and not @paragraph.begins_line(@start)
-  if @paragraph.can_end_sentence(at) {
-    if not is_misplaced_heading { return true }
-    @stop.heading_end = max(@stop.heading_end, at)
-  } else if not is_misplaced_heading {
-    @offer_words(cursor, at, wants_space: true, rest: "")
-  }
-
-  false
 }
 
 // Matches one part of each option whose other parts so far took the `earlier` spans.
@@ -339,10 +317,8 @@ fn Search.match_part(edit self, take begun: Candidate, part: Int) -> List<Candid
             cursor: Cursor { ..candidate.cursor, has_gap: true },
           })
         }
-        :words(words) => if @match_words(words, candidate.cursor) is some(after) {
+        :words(words) => if @scanner.match_words(words, candidate.cursor) is some(after) {
           advanced.push(Candidate { ..candidate, cursor: after })
-        } else if @is_scout {
-          advanced.push(@pass_fault(candidate, :words(words)))
         }
         :slot(slot, inner_part) => advanced.append(@fill_slot(candidate, slot, inner_part))
       }
@@ -379,16 +355,15 @@ fn Search.fill_slot(edit self, outer: Candidate, slot: Int, part: Int) -> List<C
     var filled = Candidate { ..outer, cursor: filler.cursor }
     filled.spans.retain(span => span.slot != slot)
     if filler.has_rivals { filled.has_rivals = true }
-    if filler.fault is not none { filled.fault = filler.fault }
     filled.reading.fillers[slot] = :option(Frozen.of(filler.reading))
     filled
   })
 }
 
 // Candidates with the same prospects will match the same text from here on, with the same options.
-fn Candidate.prospects(self, catalog: Catalog) -> (Cursor, PhraseId?, List<Span>, Int?, Value?) {
+fn Candidate.prospects(self, catalog: Catalog) -> (Cursor, PhraseId?, List<Span>, Value?) {
   unfinished: PhraseId? = if @parts_left > 0 { @reading.phrase } else { none }
-  (@cursor, unfinished, @spans, @fault, @reading.unpaired_value(catalog))
+  (@cursor, unfinished, @spans, @reading.unpaired_value(catalog))
 }
 
 // Among candidates with the same prospects, any one can stand in for the rest.
@@ -401,11 +376,6 @@ fn Search.thinned(self, take candidates: List<Candidate>) -> List<Candidate> {
 
   var kept = List<Candidate>()
   for _, group in candidates.group_by(each_one => each_one.prospects(@matcher.catalog)) {
-    if @is_scout {  // It has no use for translations.
-      kept.push(group[0])
-      continue
-    }
-
     first = kept.size
     var seen = Set<List<Text>>()
     for candidate in group {
@@ -421,49 +391,4 @@ fn Search.thinned(self, take candidates: List<Candidate>) -> List<Candidate> {
 
 fn Matcher.sketches(self, begun: Reading) -> List<Text> {
   @targets().flat_map(language => begun.sketch(@catalog, language))
-}
-
-fn Search.match_words(edit self, words: Str, cursor: Cursor) -> Cursor? {
-  if cursor.past_fault is not none { return none }
-
-  var at = cursor.at, has_gap = cursor.has_gap
-  for (offset, c) in unicode.char_indices(words) {
-    if letters.is_invisible(c) { continue }
-    if c.is_space() {
-      has_gap = true
-      continue
-    }
-
-    if has_gap and not letters.is_closing(c) and @can_have_space(at) {
-      if not @paragraph.is_space(at) {
-        @offer_words(cursor, at, wants_space: true, rest: words[offset..])
-        return none
-      }
-
-      at += 1
-    }
-
-    if @paragraph.chars.get(at).map(letters.folded) != letters.folded(c) {
-      @offer_words(cursor, at, wants_space: false, rest: words[offset..])
-      return none
-    }
-
-    at += 1
-    has_gap = false
-  }
-
-  Cursor {
-    at,
-    has_gap,
-    cut_number: if @cuts_number(cursor, at) { cursor.cut_number } else { none },
-  }
-}
-
-// Records a fault at `at`, in a pattern that went on from `cursor`.
-fn Search.offer_words(edit self, cursor: Cursor, at: Int, wants_space: Bool, rest: Str) {
-  if not @cuts_number(cursor, at) { @stop.offer_words(@paragraph, at, wants_space, rest) }
-}
-
-fn Search.can_have_space(self, at: Int) -> Bool {
-  at > @start and not @paragraph.follows_opening(at)
 }
