@@ -308,23 +308,27 @@ fn Search.match_part(edit self, take begun: Candidate, part: Int) -> List<Candid
   for piece in pieces {
     if candidates.is_empty() { break }
 
-    var advanced = List<Candidate>()
-    for candidate in take candidates {
-      match piece {
-        :gap(_) => {
-          advanced.push(Candidate {
-            ..candidate,
-            cursor: Cursor { ..candidate.cursor, has_gap: true },
-          })
+    match piece {
+      :gap(_) => for edit candidate in candidates { candidate.cursor.has_gap = true }
+      :words(words) => {
+        var advanced = List<Candidate>()
+        for candidate in take candidates {
+          if @scanner.match_words(words, candidate.cursor) is some(after) {
+            advanced.push(Candidate { ..candidate, cursor: after })
+          }
         }
-        :words(words) => if @scanner.match_words(words, candidate.cursor) is some(after) {
-          advanced.push(Candidate { ..candidate, cursor: after })
+
+        candidates = advanced
+      }
+      :slot(slot, inner_part) => {
+        var advanced = List<Candidate>()
+        for candidate in take candidates {
+          advanced.append(@fill_slot(candidate, slot, inner_part))
         }
-        :slot(slot, inner_part) => advanced.append(@fill_slot(candidate, slot, inner_part))
+
+        candidates = @thinned(advanced)
       }
     }
-
-    candidates = if piece is :slot(_, _) { @thinned(advanced) } else { advanced }
   }
 
   for edit candidate in candidates { candidate.parts_left -= 1 }
