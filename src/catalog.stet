@@ -174,7 +174,7 @@ pub fn parse(text: Str) -> Catalog {
   for phrase in catalog.phrases { catalog.check_slots(phrase) }
   innermost_first = catalog.innermost_first()
   catalog.check_sentences_have_words(innermost_first)
-  hashes.check_slots(catalog, innermost_first)
+  hashes.check_catalog(catalog, innermost_first)
   catalog
 }
 

@@ -2,8 +2,8 @@
 // after a wording would be published, and approved text would be taken for a note wherever its #
 // began a line of a bulletin.
 //
-// `begins_remark` checks a wording as it's read, but has to let "#{" through. `check_slots` sees to
-// those, once the whole catalog is known.
+// `begins_remark` checks a wording as it's read, but has to let "#{" through. `check_catalog` sees
+// to those, once the whole catalog is known.
 import ./catalog { Catalog, ChoiceId, Language, PhraseId }
 import ./catalog_file { CatalogError }
 import ./letters
@@ -22,7 +22,7 @@ type Start = digit | digit_or_nothing | anything
 type Starts { catalog: read Catalog, of_choices: Map<(ChoiceId, Language, Int), Start> = Map() }
 
 // Refuses the catalog if any "#{" can lead to something other than a digit.
-pub fn check_slots(catalog: Catalog, innermost_first: [ChoiceId]) {
+pub fn check_catalog(catalog: Catalog, innermost_first: [ChoiceId]) {
   var starts = Starts { catalog }
   for choice in innermost_first { starts.add_choice(choice) }
 

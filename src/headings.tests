@@ -119,6 +119,12 @@ test "after another sentence, an option isn't offered if its later part makes a 
   expect misses(phrases, "a x b. c y") == ["|c y > a"]
 }
 
+test "after another sentence, an option is offered if invisible characters follow its full stop" {
+  phrases =
+    small("sentence s; en: a \{c}; de: s \{c}; choice c; - en: b.\u{200b}; de: b; - en: c; de: c")
+  expect misses(phrases, "a b. a x") == ["a|x > b.\u{200b}"]
+}
+
 test "after another sentence on its line, nothing is offered that only leads to a heading" (
   seed: Int,
 ) {

@@ -2,7 +2,7 @@
 // simulated machine.
 import random
 import server/scenarios { CommandResult, run_command, start_command, write_file }
-import ./testing/catalogs { de, sample, small }
+import ./testing/catalogs { sample, small }
 import ./testing/forecaster
 import ./testing/model
 

@@ -7,7 +7,6 @@
 import ./catalog { Catalog, ChoiceId, Language, NumberId, PhraseId }
 import ./letters
 import ./number { Form, Value, Values }
-import ./pattern { Piece }
 import ./reading { Reading }
 import ./scanner { Cursor, Scanner }
 import ./typed
