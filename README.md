@@ -1,23 +1,84 @@
 # bulletin
 
-Matches a typed avalanche bulletin against a catalog of approved sentences, and prints it in the
-catalog's other languages. If any sentence is unmatched or ambiguous, it prints no edition, and says why.
+Avalanche forecasters have to publish in several languages, with no time to wait for a translator. This
+command matches a typed bulletin against a catalog of sentences that were translated beforehand, and prints
+an edition in each of the catalog's other languages. Every word of an edition comes from the catalog. If any
+sentence is unmatched, or could be translated in two ways, it prints no edition, and says why.
 
-    stet build    # writes tmp/main
-    tmp/main example/alpine.catalog example/bulletin.txt
-    tmp/main example/alpine.catalog example/bulletin.txt --to de | tmp/main example/alpine.catalog --from de
+## Translating a bulletin
 
-| Option | |
+Build the command with `stet build`, which writes tmp/main. Then give it a catalog, and a bulletin on standard
+input or in a file:
+
+    $ echo 'The danger will increase quickly overnight.' | tmp/main example/alpine.catalog
+    [de]
+    Die Gefahr steigt in der Nacht rasch an.
+
+    [fr]
+    Le danger va augmenter rapidement pendant la nuit.
+
+    [it]
+    Durante la notte il pericolo aumenterà rapidamente.
+
+    $ tmp/main example/alpine.catalog example/bulletin.txt --to de
+    Lawinengefahr
+    Im Wallis und rund um St. Moritz ist die Lawinengefahr erheblich.
+    Schneebrettlawinen sind an sehr steilen Nordhängen oberhalb von 2.400 m möglich.
+
+    Tendenz
+    Es fallen 20 bis 40 cm Neuschnee. Die Gefahr steigt in der Nacht rasch an.
+
+The example catalog is only a starting point, since no translator has approved its wordings.
+
+| Option | What it does |
 |-|-|
-| `--from LANGUAGE` | The bulletin's language, if it isn't the catalog's first |
-| `--to LANGUAGE` | Print only this edition, without its `[de]` heading |
-| `--pick CODE` | Settle an ambiguous sentence. Repeat it for each one |
-| `--explain` | Show the choices and values behind each sentence, with their lines in the catalog |
-| `--limit N` | List up to N readings or next phrases for a sentence (12 by default) |
+| `--from LANGUAGE` | Names the bulletin's language, if it isn't the catalog's first. |
+| `--to LANGUAGE` | Prints only this edition, without its `[de]` heading. |
+| `--pick CODE` | Settles an ambiguous sentence. Repeat it for each one. |
+| `--explain` | Shows the choices and values behind each sentence, with their lines in the catalog. |
+| `--limit N` | Lists up to N readings or next phrases for a sentence. The default is 12. |
 
 Editions go to standard output, and all else to standard error. It exits with 0 if the editions are
 complete, 1 if a sentence holds them back, 2 for a bad catalog, file, option or pick, and 3 if the
 output couldn't be written.
+
+## When a sentence holds back the editions
+
+For a sentence that isn't in the catalog, the report shows where matching stopped and what could come next:
+
+    $ echo 'Wet avalanches are possible on steep suny slopes.' | tmp/main example/alpine.catalog
+    standard input:1: unmatched sentence
+      matched:    Wet avalanches are possible on steep
+      stopped at: suny slopes.
+      could come next:
+        sunny slopes
+        south
+        north
+        east
+        west
+
+    bulletin: no edition was written: 1 unmatched, 0 ambiguous
+
+A sentence is ambiguous if it has two readings that translate differently. The report gives each reading a
+code, and you pick the one that you meant:
+
+    $ echo 'They can be triggered by a single skier.' | tmp/main example/alpine.catalog
+    standard input:1: ambiguous sentence
+      They can be triggered by a single skier.
+      reading 1, chosen by --pick 1e167b51
+        fr: Elles peuvent être déclenchées par un seul skieur.
+        it: Esse possono essere provocate da un singolo sciatore.
+      reading 2, chosen by --pick 98fbae06
+        fr: Ils peuvent être déclenchés par un seul skieur.
+        it: Essi possono essere provocati da un singolo sciatore.
+
+    bulletin: no edition was written: 0 unmatched, 1 ambiguous
+
+    $ echo 'They can be triggered by a single skier.' | tmp/main example/alpine.catalog --to fr --pick 1e167b51
+    Elles peuvent être déclenchées par un seul skieur.
+
+A code only holds for that exact bulletin, apart from its notes, so mend the unmatched sentences before
+you pick.
 
 ## Typing a bulletin
 
@@ -32,7 +93,9 @@ the quotes and brackets `) ] " ' ’ ‘ ʼ ” “ » « › ‹` may follow th
 also follow it after a space. No others count.
 
 Any other sentence is a heading. So `Outlook` and `[ Stay home. ]` are headings, but `[Stay home.]` and
-`( Stay home. )` aren't. A heading needs a line of its own, though it may be indented or wrapped.
+`( Stay home. )` aren't. A heading needs a line of its own, though it may be indented or wrapped. A cut-off
+sentence that's alone on its line and spells a heading can't be told from one, so it's published as that
+heading.
 
 ### Notes
 
@@ -56,43 +119,9 @@ bulletin is refused, with exit 2 and the note's line.
 If the bulletin's last line has no line break, adding one changes the pick codes, even if it's only to put
 a note below. So end that line before you pick.
 
-## When a sentence holds back the editions
-
-    $ echo 'Wet avalanches are possible on steep suny slopes.' | tmp/main example/alpine.catalog
-    standard input:1: unmatched sentence
-      matched:    Wet avalanches are possible on steep
-      stopped at: suny slopes.
-      could come next:
-        sunny slopes
-        south
-        north
-        east
-        west
-
-    bulletin: no edition was written: 1 unmatched, 0 ambiguous
-
-    $ echo 'They can be triggered by a single skier.' | tmp/main example/alpine.catalog
-    standard input:1: ambiguous sentence
-      They can be triggered by a single skier.
-      reading 1, chosen by --pick 1e167b51
-        fr: Elles peuvent être déclenchées par un seul skieur.
-        it: Esse possono essere provocate da un singolo sciatore.
-      reading 2, chosen by --pick 98fbae06
-        fr: Ils peuvent être déclenchés par un seul skieur.
-        it: Essi possono essere provocati da un singolo sciatore.
-
-    bulletin: no edition was written: 0 unmatched, 1 ambiguous
-
-    $ echo 'They can be triggered by a single skier.' | tmp/main example/alpine.catalog --to fr --pick 1e167b51
-    Elles peuvent être déclenchées par un seul skieur.
-
-A code only holds for that exact bulletin, apart from its notes, so mend the unmatched sentences before
-you pick.
-
-A cut-off sentence that's alone on its line and spells a heading can't be told from one, so it's published
-as that heading.
-
 ## Writing a catalog
+
+A catalog names its languages, and then gives each sentence and each choice in all of them:
 
     # A line that begins with # is a comment. Indentation is only for the reader.
     languages: en de
@@ -133,6 +162,8 @@ as that heading.
 
 ### Numbers and ranges
 
+A slot can also be for a number, and a `where` line keeps two of them in order:
+
     number depth from 5 to 200 by 5
       en: 1,234.5
       de: 1.234,5
@@ -164,14 +195,18 @@ A report offers a number as one line, with the values that can still work:
       could come next:
         (a number from 45 to 200 in steps of 5)
 
-The example catalog shows all of these. No translator has approved its wordings.
+    bulletin: no edition was written: 1 unmatched, 0 ambiguous
+
+The example catalog shows all of these.
 
 ## What's proved, and what isn't
 
 The figures in brackets refer to the rules in NOTES.md. A program that refused every bulletin would meet
 these proofs, so it's the tests that show that good ones get through.
 
-Proved, from the text that's read to the bytes that are printed:
+### Proved
+
+These are proved, from the text that's read to the bytes that are printed:
 - **Only approved words (1).** Apart from spaces and a capital at its start, a printed sentence is just the
   wordings and values that were chosen, in order. Each wording comes from a line in the catalog's file that
   names that language and belongs to that sentence or option. Where the spaces go, and that the capital is
@@ -200,7 +235,9 @@ These rely on the catalog being read rightly, and some of that is only tested: t
 over, which choice or number a slot's name finds, which choice an option belongs to, and the reading of
 values, forms and `where` lines. So is which characters count as alike, or as invisible.
 
-Proved only in part, so that each rule as a whole rests on tests:
+### Proved in part
+
+Only a part of each of these is proved, so the rule as a whole rests on tests:
 - **No guessing (3).** If the search ends with two different translations, comparing them, joining them to
   the next sentence or cutting the list to `--limit` never leaves just one. An ambiguous sentence is settled
   just when the code of exactly one of its readings was given, and then as that reading. That the search
@@ -212,26 +249,39 @@ Proved only in part, so that each rule as a whole rests on tests:
   allows and that can still meet its `where`. Recognizing them in the text, and the line that offers them,
   are only tested.
 
-Checked on every run: that the options and values which were chosen spell what was typed, so that a number
-has the value that was typed (4, 9). If they didn't, the program would stop with no edition. It's proved
-that no printed sentence escapes this check, though the proof leaves out its spaces.
+### Checked on every run
 
-Only tested: that every sentence is recognized, where matching stops and what's offered next (5), and
-that ambiguous sentences are flagged and no others. A model writes out every sentence of small random
-catalogs, and tries every way of dividing a bulletin. The catalogs have headings, capitals, accents,
-apostrophes, abbreviations, brackets, no-break spaces, numbers, ranges, words such as `#3` and `.5`, and
-options in up to three parts. The bulletins have wrapped lines, typos and other spellings, and go through the
-whole command, with and without notes. The catalog's error messages, the reports' layout, leaving out
-direction marks and stopping before a whole number are tested by examples.
+The program checks that the options and values which it chose spell what was typed, so that a number has the
+value that was typed (4, 9). If they didn't, it would stop with no edition. It's proved that no printed
+sentence escapes this check, though the proof leaves out its spaces.
 
-With 200 sentences and 20,000 options, the catalog loads in about 50 ms and a sentence takes about 2 ms.
-A number's count of values doesn't matter: 20,000 ranges over 200 million values take about 0.1 s.
-Matching slows down if many split choices in a row could each take the same repeated word: 16 of them
-take half a second, and each one more doubles that.
-A report on a sentence that doesn't begin its line takes longer if its full stop comes from an option:
-about 40 ms on that catalog. It doubles in the same way for each open split choice whose early parts only
-sometimes end with a full stop, and 16 of those take a second.
-A mid-line typo can take a minute to report, if full stops come from an option and many sentences share a
-split choice of thousands.
-Choices that are nested tens of thousands deep overflow the stack, which exits with 101 and no edition.
-An unmatched sentence holds all that could come next until the report, at 1 MB for 10,000 phrases.
+### Only tested
+
+Only tests show that every sentence is recognized, that matching stops and offers what it should (5), and that
+ambiguous sentences are flagged and no others. A model writes out every sentence of small random catalogs, and
+tries every way of dividing a bulletin. The catalogs have headings, capitals, accents, apostrophes,
+abbreviations, brackets, no-break spaces, numbers, ranges, words such as `#3` and `.5`, and options in up to
+three parts. The bulletins have wrapped lines, typos and other spellings, and go through the whole command,
+with and without notes. The catalog's error messages, the reports' layout, leaving out direction marks and
+stopping before a whole number are tested by examples.
+
+To check all of this, run `stet prove --thorough` and then `stet test --thorough --scripts`. The tests of each
+rule are together in src/, in files such as notes.tests and headings.tests. The model and the helpers that
+they share are in src/testing/, and the scripts in test/ run the built command, mostly on very large input.
+
+## Speed and limits
+
+With 200 sentences and 20,000 options, the catalog loads in about 50 ms, and a sentence takes about 2 ms. It
+doesn't matter how many values a number has: 20,000 ranges over 200 million values take about 0.1 s.
+
+Some unusual catalogs take much more time or memory:
+- **Many split choices in a row** slow matching down, if each could take the same repeated word. Sixteen of
+  them take half a second, and each one more doubles that.
+- **A full stop that comes from an option** slows down the report on a sentence that doesn't begin its line.
+  That takes about 40 ms with the 20,000 options above. The time doubles for each open split choice whose
+  early parts only sometimes end with a full stop, and 16 of those take a second. If many sentences also share
+  a split choice with thousands of options, one typo can take a minute to report.
+- **Many phrases that could come next** are all kept until the report is printed. Each unmatched sentence
+  takes 1 MB for 10,000 of them.
+- **Choices that are nested tens of thousands deep** overflow the stack. The command then exits with 101, and
+  prints no edition.
