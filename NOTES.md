@@ -1,5 +1,10 @@
 # Notes
 
+## Open questions
+- Should `#{c}` be allowed where `c` is `{d.1}{d.2}`, and `d` has the options `{} | 1` and `2 | b`? Only a
+  digit could follow that `#`, but the catalog is refused, since each part of a split choice is judged as if
+  it could come from any option.
+
 ## Rules that must always hold
 1. Every word of an edition was approved in the catalog, for that language.
 2. No edition is printed while any sentence is unmatched, and a printed one has every sentence, in

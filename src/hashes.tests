@@ -117,6 +117,14 @@ test "only the part that follows a # has to begin with a digit, after any invisi
   expect mistake_with(`{c.1} #{c.2}`, each("b | 3b", `b | {}3`, "b | \u{200e}3")) == "none"
 }
 
+// Both options give a digit first here, so the drawn test above fails on the rare catalog that's
+// like this one, as with the seed 523986010171. See the open question in NOTES.md.
+test "the parts of a split choice after a # are judged as if they came from any options" {
+  sentence = `sentence s; en: a #{c}; de: a {c}; choice c; - en: {d.1}{d.2}; de: {d};`
+  expect mistake_in(sentence + `choice d; - en: {} | 1; de: 1; - en: 2 | b; de: 2`)
+    == `3: {c} follows #, so it always has to begin with a digit`
+}
+
 test "empty braces after a # don't stand in for a digit" {
   expect mistake_with(`{c} #{}` + each("", " 3", "b"), "b")
     == `4: #{} has to be followed by a digit`
