@@ -23,11 +23,13 @@ pub data Scale { step: Text, values: List<Text> }
 
 // Each row is one reading, in each language. Each number has a scale for each language.
 // On each of the `stray_hashes` lines, a slot after a # can be empty or begin with no digit.
+// On the `doubtful_hashes` lines, it could if each part of a split choice came from any option.
 pub data Model {
   catalog_text: Text,
   rows: List<List<Text>>,
   scales: List<List<Scale>>,
   stray_hashes: List<Int>,
+  doubtful_hashes: List<Int>,
 }
 
 pub data Style {
@@ -101,12 +103,23 @@ pub const hashed_slots = Style {
 }
 
 // A catalog that's being made up. `choices` has its numbers too.
-type Draft { style: Style, text: Text, choices: List<Choice> = [], stray_hashes: List<Int> = [] }
+type Draft {
+  style: Style,
+  text: Text,
+  choices: List<Choice> = [],
+  stray_hashes: List<Int> = [],
+  doubtful_hashes: List<Int> = [],
+  openings: Map<(Int, Int, Int), Openings> = Map(),  // by choice, language and part
+}
 
 // An option has a count of parts for each language.
 type PhraseKind = sentence | option(part_counts: List<Int>)
 
-data Slot { name: Text, choice: Choice }
+// `position` is its choice's, in the draft's `choices`.
+data Slot { name: Text, position: Int, choice: Choice }
+
+// Each character that some text can begin with, and "" if it can be empty.
+type Openings = Set<Text>
 
 // One way to fill a phrase's slots, with the value in each that's for a number.
 data Expansion { wordings: Wordings, values: List<Int?> }
@@ -123,7 +136,13 @@ pub fn made_up(edit rng: random.Rng, style: Style) -> Model {
     }
   }
 
-  Model { catalog_text: draft.text, rows, scales, stray_hashes: draft.stray_hashes }
+  Model {
+    catalog_text: draft.text,
+    rows,
+    scales,
+    stray_hashes: draft.stray_hashes,
+    doubtful_hashes: draft.doubtful_hashes,
+  }
 }
 
 fn Draft.add_choice(edit self, edit rng: random.Rng) {
@@ -204,15 +223,23 @@ fn Draft.add_phrase(edit self, edit rng: random.Rng, kind: PhraseKind) -> List<W
     patterns.push(parts.map(part => with_brackets_marked(part).replace("\{}", "")))
   }
 
-  kept =
-    @add_where(edit rng, slots, expansions_of(patterns, slots)).map(each_one => each_one.wordings)
-  for language in 0..languages.size {
-    if kept.any(wordings => wordings[language].any(part => has_stray_hash(part))) {
+  kept = @add_where(edit rng, slots, expansions_of(patterns, slots))
+  for language, parts in patterns {
+    if kept.any(each_one => each_one.wordings[language].any(part => has_stray_hash(part))) {
       @stray_hashes.push(first_line + language)
     }
+
+    fillers = @slot_openings(slots, kept, language)
+    if parts.any(part => has_doubtful_hash(part, fillers)) {
+      @doubtful_hashes.push(first_line + language)
+    }
+
+    if kind is :option(_) { @add_openings(language, parts, fillers) }
   }
 
-  kept.map(wordings => wordings.map(parts => parts.map(part => part.replace(slot_end, ""))))
+  kept.map(
+    each_one => each_one.wordings.map(parts => parts.map(part => part.replace(slot_end, "")))
+  )
 }
 
 // It stops before there are too many expansions to write out.
@@ -223,7 +250,7 @@ fn Draft.draw_slots(self, edit rng: random.Rng, kind: PhraseKind) -> List<Slot> 
     number = rng.below(@choices.size)
     count *= @choices[number].expansions.size
     if count > max_expansions { break }
-    slots.push(Slot { name: "c{number}#{label}", choice: @choices[number] })
+    slots.push(Slot { name: "c{number}#{label}", position: number, choice: @choices[number] })
   }
 
   slots
@@ -302,6 +329,50 @@ fn Draft.add_where(
 
 fn has_stray_hash(text: Str) -> Bool {
   any at in 0..text.size { text[at] == '#' and text.get(at + 1) is not some('0'..='9') }
+}
+
+// Returns the openings of each part of each slot, by how that's written in a wording.
+fn Draft.slot_openings(
+  self,
+  slots: [Slot],
+  kept: [Expansion],
+  language: Int,
+) -> Map<Text, Openings> {
+  var fillers = Map<Text, Openings>()
+  for at, slot in slots {
+    values = kept.filter_map(each_one => each_one.values[at])
+    for part in 0..slot.choice.part_counts[language] {
+      fillers["\{{slot.name}.{part + 1}}"] = @openings.get((slot.position, language, part))
+        else Set.of(values.map(value => Text("{value}"[..1])))
+    }
+  }
+
+  fillers
+}
+
+// The `parts` are an option's, of the choice that's being added.
+fn Draft.add_openings(edit self, language: Int, parts: [Text], fillers: Map<Text, Openings>) {
+  for part, text in parts {
+    @openings.get_or_insert((@choices.size, language, part), Set())
+      .add_all(openings_of(text, fillers))
+  }
+}
+
+fn openings_of(text: Str, fillers: Map<Text, Openings>) -> Openings {
+  for slot, own in fillers {
+    rest = text.strip_prefix(slot) else continue
+    return Set.of(own.keys().flat_map(first => if first.is_empty() {
+      openings_of(rest, fillers).keys()
+    } else {
+      [first]
+    }))
+  }
+
+  Set.of([Text(text.first_bytes(1))])
+}
+
+fn has_doubtful_hash(text: Str, fillers: Map<Text, Openings>) -> Bool {
+  fillers.any((slot, own) => text.contains("#{slot}") and own.any(first => first.to_int() is none))
 }
 
 pub fn one_of(edit rng: random.Rng, texts: [Text]) -> Text { texts[rng.below(texts.size)] }
